@@ -1,0 +1,41 @@
+// A hundred frames a second, and clocks that agree within a tenth of a second.
+const usual = Timing { period: 10_000, tolerance: 100_000 }
+
+fn heard(counter: u16, milliseconds: Int) -> Sighting {
+  Sighting { time: milliseconds * 1000, counter }
+}
+
+test "the counter runs on through a wrap" {
+  expect usual.steps_between(heard(65_535, 0), heard(0, 10)) == 1
+  expect usual.steps_between(heard(0, 10), heard(65_535, 0)) == -1
+}
+
+test "the same counter is the same frame, or whole cycles away" {
+  expect usual.steps_between(heard(7, 0), heard(7, 100)) == 0
+  expect usual.steps_between(heard(7, 0), heard(7, 101)) is none
+  expect usual.steps_between(heard(7, 0), heard(7, 655_360)) == 65_536
+  expect usual.steps_between(heard(7, 0), heard(7, 3 * 655_360 - 100)) == 3 * 65_536
+}
+
+test "a slow clock can stamp a later frame earlier" {
+  expect usual.steps_between(heard(7, 100), heard(9, 40)) == 2
+}
+
+test "a restart just as the counter would wrap is still a restart" {
+  expect usual.steps_between(heard(65_535, 0), heard(0, 3000)) is none
+  expect usual.allows_restart(heard(65_535, 0), heard(0, 3000))
+}
+
+test "a restart needs time to be silent, and then to count up" {
+  expect usual.allows_restart(heard(900, 0), heard(50, 601))
+  expect not usual.allows_restart(heard(900, 0), heard(50, 600))
+}
+
+test "the tolerance has to be under half a cycle" {
+  expect Timing.of(1, 32_767) is not none
+  expect Timing.of(1, 32_768) is none
+}
+
+test "any time and period give an answer" (timing: Timing, from: Sighting, to: Sighting) {
+  expect timing.steps_between(from, to).map(steps => -steps) == timing.steps_between(to, from)
+}
