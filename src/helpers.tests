@@ -1,6 +1,15 @@
 // Builders that several modules' tests share.
 import crc
 import ./frame { Frame }
+import ./index { Listing, Reception, Station }
+import ./timing { Sighting, Timing }
+
+// A hundred frames a second, and clocks that agree within a tenth of a second.
+pub const usual = Timing { period: 10_000, tolerance: 100_000 }
+
+pub fn heard(counter: u16, milliseconds: Int) -> Sighting {
+  Sighting { time: milliseconds * 1000, counter }
+}
 
 // A frame as the satellite sends it.
 pub fn frame_bytes(counter: u16, first_message: u16, data: [u8]) -> List<u8> {
@@ -14,4 +23,10 @@ pub fn frame_bytes(counter: u16, first_message: u16, data: [u8]) -> List<u8> {
 
 pub fn valid_frame(counter: u16, first_message: u16, data: [u8]) -> Frame {
   frame.parse(frame_bytes(counter, first_message, data)) else panic("the test's frame is invalid")
+}
+
+pub fn received(station: Station, sighting: Sighting, data: [u8] = "data") -> Reception {
+  checksum = valid_frame(sighting.counter, 0, data).checksum
+  listing = Listing { station, record: 0, sighting, quality: 50, checksum }
+  listing.verify(frame_bytes(sighting.counter, 0, data)) else panic("the test's copy is invalid")
 }

@@ -1,9 +1,4 @@
-// A hundred frames a second, and clocks that agree within a tenth of a second.
-const usual = Timing { period: 10_000, tolerance: 100_000 }
-
-fn heard(counter: u16, milliseconds: Int) -> Sighting {
-  Sighting { time: milliseconds * 1000, counter }
-}
+import ./helpers { heard, usual }
 
 test "the counter runs on through a wrap" {
   expect usual.steps_between(heard(65_535, 0), heard(0, 10)) == 1

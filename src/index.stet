@@ -1,0 +1,49 @@
+// A station's quality index, which lists its recording a frame at a time.
+import json { Json }
+import ./frame { Frame, FrameSize }
+import ./timing { Period, Sighting, Time }
+
+pub type Station = a | b
+pub type Quality = Int where 0 <= it <= 100
+
+// The counter and the checksum are as the station heard them, so either may be garbled.
+pub data Entry is Json { time_us: Time, counter: u16, quality: Quality, checksum: u32 }
+
+pub data Index is Json { frame_size: FrameSize, frame_period_us: Period, frames: List<Entry> }
+
+// A copy that a station offers. `record` is its position in the recording, counting frames from 0.
+pub data Listing {
+  station: Station,
+  record: Size,
+  sighting: Sighting,
+  quality: Quality,
+  checksum: u32,
+}
+
+pub fn Index.listings(self, station: Station) -> List<Listing> {
+  var listings = List<Listing>()
+  for record, entry in @frames {
+    sighting = Sighting { time: entry.time_us, counter: entry.counter }
+    listings.push(Listing {
+      station,
+      record,
+      sighting,
+      quality: entry.quality,
+      checksum: entry.checksum,
+    })
+  }
+
+  listings
+}
+
+// A valid copy of a frame.
+pub type Reception { pub readonly listing: Listing, pub readonly frame: Frame }
+  // The time in the index belongs to this frame, and not to another that was served in its place.
+  claim @frame.counter == @listing.sighting.counter and @frame.checksum == @listing.checksum
+
+// Returns none if the bytes are damaged, or aren't the frame that was listed.
+pub fn Listing.verify(self, bytes: [u8]) -> Reception? {
+  received = try frame.parse(bytes)
+  if received.counter != @sighting.counter or received.checksum != @checksum { return none }
+  Reception { listing: self, frame: received }
+}

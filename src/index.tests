@@ -1,0 +1,35 @@
+import ./helpers { frame_bytes, valid_frame }
+
+const example = `
+  {"frame_size": 12, "frame_period_us": 10000, "frames": [
+    {"time_us": 500, "counter": 7, "quality": 90, "checksum": 4294967295},
+    {"time_us": 20500, "counter": 9, "quality": 0, "checksum": 1, "elevation": 5}]}
+  `
+
+test "an index lists its records in order" {
+  listings = json.decode<Index>(example).listings(:b)
+  sighting = Sighting { time: 20_500, counter: 9 }
+  expect listings.size == 2
+  expect listings[1] == Listing { station: :b, record: 1, sighting, quality: 0, checksum: 1 }
+}
+
+test "a number out of range is refused" {
+  (good, bad) = each(
+    (": 12,", ": 8,"),
+    (": 10000,", ": 0,"),
+    (": 500,", ": -1,"),
+    (": 7,", ": 65536,"),
+    (": 90,", ": 101,"),
+    ("4294967295", "4294967296"),
+  )
+  expect json.decode<Index>(example.replace(good, bad)) fails json.Error { .. }
+}
+
+test "a valid frame that isn't the one listed is refused" {
+  checksum = valid_frame(7, 0, "abcd").checksum
+  sighting = Sighting { time: 0, counter: 7 }
+  listing = Listing { station: :a, record: 0, sighting, quality: 90, checksum }
+  expect listing.verify(frame_bytes(7, 0, "abcd")) is not none
+  expect listing.verify(frame_bytes(7, 0, "from another cycle")) is none
+  expect listing.verify(frame_bytes(8, 0, "abcd")) is none
+}

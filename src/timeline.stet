@@ -1,0 +1,147 @@
+// Puts valid copies in the order that the satellite sent them. Damaged copies have no say in it,
+// since their counters may be garbled.
+import ./index { Reception }
+import ./place { Place }
+import ./timing { Sighting, Timing }
+
+// These two can't both be right, given the frame period and the tolerance.
+pub data Contradiction { earlier: Sighting, later: Sighting }
+
+pub data Placed { place: Place, reception: Reception }
+
+fn Placed.sighting(self) -> Sighting { @reception.listing.sighting }
+
+// The copies of one frame.
+pub data Slot { place: Place, copies: List<Reception> } where copies.size > 0
+
+// `later` is as far from `earlier` as the counters and the clocks say. It begins a new boot only if
+// they allow no distance at all.
+spec fn is_placed_after(timing: Timing, earlier: Placed, later: Placed) -> Bool {
+  from = earlier.sighting()
+  to = later.sighting()
+  if later.place.boot == earlier.place.boot {
+    timing.allows(from, to, later.place.number - earlier.place.number)
+  } else {
+    later.place.boot == earlier.place.boot + 1
+      and later.place.number == to.counter
+      and every steps: Int { not timing.allows(from, to, steps) }
+  }
+}
+
+fn place_after(timing: Timing, previous: Placed, sighting: Sighting) -> Place {
+  earlier = previous.sighting()
+  if timing.steps_between(earlier, sighting) is some(steps) { return previous.place.plus(steps) }
+  if not timing.allows_restart(earlier, sighting) {
+    fail Contradiction { earlier, later: sighting }
+  }
+
+  Place { boot: previous.place.boot + 1, number: sighting.counter }
+}
+
+// Each copy is measured from the one that was heard before it, so a drift can't build up.
+fn unwrap(timing: Timing, take by_time: List<Reception>) -> List<Placed> {
+  claim if succeeds { result.map(placed => placed.reception) == old by_time }
+  claim if succeeds {
+    every i in 1..result.size { is_placed_after(timing, result[i - 1], result[i]) }
+  }
+
+  var unwrapped = List<Placed>()
+  for reception in take by_time {
+    sighting = reception.listing.sighting
+    place = match unwrapped.last() {
+      some(previous) => place_after(timing, previous, sighting)
+      none => Place { boot: 0, number: sighting.counter }
+    }
+
+    unwrapped.push(Placed { place, reception })
+  }
+
+  unwrapped
+}
+
+// The copies have one counter, and were heard too close together to be from different cycles.
+pub spec fn are_one_frame(timing: Timing, copies: [Reception]) -> Bool {
+  every one in copies {
+    every other in copies {
+      timing.allows(one.listing.sighting, other.listing.sighting, 0)
+    }
+  }
+}
+
+// Copies in between can link two that are further apart than the tolerance, so this tests each
+// pair.
+fn Slot.admit(edit self, timing: Timing, take reception: Reception) {
+  proved require are_one_frame(timing, @copies)
+  claim if succeeds { are_one_frame(timing, @copies) }
+  claim if succeeds {
+    @place == old @place and identical(@copies, old @copies + [old reception])
+  }
+
+  later = reception.listing.sighting
+  for at, other in @copies {
+    invariant every each in @copies[..at] { timing.allows(each.listing.sighting, later, 0) }
+
+    earlier = other.listing.sighting
+    if timing.steps_between(earlier, later) != 0 { fail Contradiction { earlier, later } }
+  }
+
+  @copies.push(reception)
+}
+
+pub spec fn is_ascending(slots: [Slot]) -> Bool {
+  every i in 1..slots.size { slots[i - 1].place < slots[i].place }
+}
+
+spec fn contents(slots: [Slot]) -> [Placed] {
+  slots.flat_map(slot => slot.copies.map(reception => Placed { place: slot.place, reception }))
+}
+
+fn gather(timing: Timing, take by_place: List<Placed>) -> List<Slot> {
+  proved require every i in 1..by_place.size { by_place[i - 1].place <= by_place[i].place }
+  claim if succeeds {
+    every slot in result { are_one_frame(timing, slot.copies) }
+  }
+
+  claim if succeeds { is_ascending(result) }
+
+  // Each copy is in one slot, which is the one for its place.
+  claim if succeeds { identical(contents(result), old by_place) }
+
+  var slots = List<Slot>()
+  for at, placed in take by_place {
+    invariant every slot in slots { are_one_frame(timing, slot.copies) }
+    invariant is_ascending(slots)
+    invariant if at == 0 {
+      slots.size == 0
+    } else {
+      slots.size > 0 and slots[slots.size - 1].place == (old by_place)[at - 1].place
+    }
+
+    invariant identical(contents(slots), (old by_place)[..at])
+
+    if edit slots.last() is some(slot) and slot.place == placed.place {
+      slot.admit(timing, placed.reception)
+    } else {
+      slots.push(Slot { place: placed.place, copies: [placed.reception] })
+    }
+  }
+
+  slots
+}
+
+// Returns a slot for each frame, in true order.
+pub fn arrange(timing: Timing, take receptions: List<Reception>) -> List<Slot> {
+  claim if succeeds {
+    every slot in result { are_one_frame(timing, slot.copies) }
+  }
+
+  claim if succeeds { is_ascending(result) }
+  claim if succeeds {
+    is_permutation(contents(result).map(placed => placed.reception), old receptions)
+  }
+
+  receptions.sort_by_int(reception => reception.listing.sighting.time)
+  var unwrapped = unwrap(timing, receptions)
+  unwrapped.sort_by(placed => placed.place)
+  gather(timing, unwrapped)
+}
