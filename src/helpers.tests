@@ -25,8 +25,14 @@ pub fn valid_frame(counter: u16, first_message: u16, data: [u8]) -> Frame {
   frame.parse(frame_bytes(counter, first_message, data)) else panic("the test's frame is invalid")
 }
 
-pub fn received(station: Station, sighting: Sighting, data: [u8] = "data") -> Reception {
-  checksum = valid_frame(sighting.counter, 0, data).checksum
+pub fn received(
+  station: Station,
+  sighting: Sighting,
+  data: [u8] = "data",
+  first_message: u16 = 0,
+) -> Reception {
+  checksum = valid_frame(sighting.counter, first_message, data).checksum
   listing = Listing { station, record: 0, sighting, quality: 50, checksum }
-  listing.verify(frame_bytes(sighting.counter, 0, data)) else panic("the test's copy is invalid")
+  listing.verify(frame_bytes(sighting.counter, first_message, data))
+    else panic("the test's copy is invalid")
 }
