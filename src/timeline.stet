@@ -9,10 +9,12 @@ pub data Contradiction { earlier: Sighting, later: Sighting }
 
 pub data Placed { place: Place, reception: Reception }
 
-fn Placed.sighting(self) -> Sighting { @reception.listing.sighting }
+pub fn Placed.sighting(self) -> Sighting { @reception.listing.sighting }
 
 // The copies of one frame.
 pub data Slot { place: Place, copies: List<Reception> } where copies.size > 0
+
+pub fn Slot.sighting(self) -> Sighting { @copies[0].listing.sighting }
 
 // `later` is as far from `earlier` as the counters and the clocks say. It begins a new boot only if
 // they allow no distance at all.

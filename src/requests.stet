@@ -1,0 +1,82 @@
+// Works out which ranges of frames to ask for on the next pass.
+import ./merge { is_in_order }
+import ./place { Place }
+import ./timeline { Placed, Slot, is_ascending }
+import ./timing { Period, Sighting, Timing }
+
+// The frames from `from` up to but not including `until`. `time` is about when the first was sent.
+pub data Range { from: Place, until: Place, time: Int }
+
+pub spec fn Range.covers(self, place: Place) -> Bool { @from <= place and place < @until }
+
+// Returns none for a range across a restart, since nobody knows when the counting stopped.
+pub fn Range.frame_count(self) -> Int? {
+  if @from.boot == @until.boot { @until.number - @from.number } else { none }
+}
+
+// A damaged copy's counter may be garbled, so if it doesn't fit, the clock alone decides.
+fn estimate_steps(timing: Timing, valid: Sighting, damaged: Sighting) -> Int {
+  by_clock = (damaged.time - valid.time + timing.period / 2).floor_div(timing.period)
+  timing.steps_between(valid, damaged) else by_clock
+}
+
+// Returns the range from the first frame that was heard to the last, counting damaged ones.
+pub fn extent(timing: Timing, slots: [Slot], damaged: [Sighting]) -> Range {
+  require slots.size > 0
+  proved require is_ascending(slots)
+  claim every slot in slots { result.covers(slot.place) }
+  claim if damaged.is_empty() {
+    result.from == slots[0].place and result.until == slots[slots.size - 1].place.plus(1)
+  }
+
+  first = slots[0]
+  last = slots[slots.size - 1]
+  var before = 0, after = 0
+  for sighting in damaged {
+    before = min(before, estimate_steps(timing, first.sighting(), sighting))
+    after = max(after, estimate_steps(timing, last.sighting(), sighting))
+  }
+
+  Range {
+    from: first.place.plus(before),
+    until: last.place.plus(after + 1),
+    time: first.sighting().time + before * timing.period,
+  }
+}
+
+// Returns the parts of the pass that weren't recovered.
+pub fn missing(pass: Range, recovered: [Placed], period: Period) -> List<Range> {
+  proved require is_in_order(recovered), every frame in recovered { pass.covers(frame.place) }
+  claim every place: Place {
+    (any range in result { range.covers(place) })
+      == (pass.covers(place) and not any frame in recovered { frame.place == place })
+  }
+
+  // No shorter list would do, since no range is empty and no two touch.
+  claim every range in result { range.from < range.until }
+  claim every i in 1..result.size { result[i - 1].until < result[i].from }
+
+  var ranges = List<Range>(), rest = pass
+  for at, frame in recovered {
+    invariant rest.until == pass.until and pass.from <= rest.from
+    invariant every each in recovered[..at] { each.place < rest.from }
+    invariant every each in recovered[at..] { rest.from <= each.place }
+    invariant at == 0 or rest.from <= pass.until
+    invariant if at == 0 { rest.from == pass.from }
+    invariant every range in ranges { range.from < range.until and range.until < rest.from }
+    invariant every i in 1..ranges.size { ranges[i - 1].until < ranges[i].from }
+    invariant every place: Place {
+      (any range in ranges { range.covers(place) })
+        == (pass.from <= place
+          and place < rest.from
+          and not any each in recovered[..at] { each.place == place })
+    }
+
+    if rest.from < frame.place { ranges.push(Range { ..rest, until: frame.place }) }
+    rest.from = frame.place.plus(1)
+    rest.time = frame.sighting().time + period
+  }
+
+  if rest.from < rest.until { ranges.push(rest) }
+  ranges
+}
