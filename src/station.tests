@@ -1,0 +1,40 @@
+fn server() -> Server { Server.at(:b, "https://station.example/passes/17", 10s) }
+
+fn partial(range: Str, body: Str) -> web.SendResult {
+  web.reply(206, body, [("content-range", range)])
+}
+
+test "the index is read from below the station's address, after a retry" {
+  index = `{"frame_size": 12, "frame_period_us": 10000, "frames": []}`
+  var http = web.FakeHttp { replies: [web.reply(503), web.reply(200, index)] }
+  with Http = edit http { expect server().index().frame_size == 12 }
+  expect http.sent[1].url == "https://station.example/passes/17/index.json"
+}
+
+test "an index that's missing or isn't one is the station's failure" {
+  replies = [each(web.reply(404), web.reply(200, "<html>"), web.reply(200, `{"frames": []}`))]
+  with Http = web.FakeHttp { replies } {
+    expect server().index() fails StationError { station: :b, .. }
+  }
+}
+
+test "frames are asked for by a range of bytes" {
+  var http = web.FakeHttp { replies: [partial("bytes 4-7/100", "abcd")] }
+  with Http = edit http { expect server().read(4, 8) == "abcd".bytes }
+  expect http.sent[0].header("range") == "bytes=4-7"
+}
+
+test "any other bytes are refused" {
+  reply = each(
+    web.reply(200, "the whole recording"),
+    web.reply(200, "abcd"),
+    web.reply(416),
+    partial("bytes 0-3/100", "abcd"),
+    partial("bytes 4-6/7", "abc"),
+    partial("bytes 4-7/100", "abc"),
+    partial("bytes 4-7/100", "abcdefgh"),
+  )
+  with Http = web.FakeHttp { replies: [reply] } {
+    expect server().read(4, 8) fails StationError { station: :b, .. }
+  }
+}
