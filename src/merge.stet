@@ -32,6 +32,9 @@ pub fn settle(take slots: List<Slot>) -> Merged {
       .map(slot => Placed { place: slot.place, reception: slot.copies[0] }),
   )
   claim is_in_order(result.recovered)
+  claim every slot in result.conflicts {
+    every frame in result.recovered { frame.place != slot.place }
+  }
 
   var recovered = List<Placed>(), conflicts = List<Slot>()
   for at, slot in take slots {
@@ -44,6 +47,11 @@ pub fn settle(take slots: List<Slot>) -> Merged {
     )
     invariant is_in_order(recovered)
     invariant every each in recovered { at > 0 and each.place <= (old slots)[at - 1].place }
+
+    invariant every each in conflicts { at > 0 and each.place <= (old slots)[at - 1].place }
+    invariant every each in conflicts {
+      every frame in recovered { frame.place != each.place }
+    }
 
     if is_conflict(slot) {
       conflicts.push(slot)
