@@ -1,0 +1,65 @@
+// The lines of the three output files, and the summary.
+import codec
+import json { Json }
+import ./index { Station }
+import ./messages { Message }
+import ./pass { Pass }
+import ./requests { Range }
+import ./timeline { Slot }
+
+data MessageLine is Json { first_frame: Text, last_frame: Text, time_us: Int, hex: Text }
+data RequestLine is Json { from: Text, until: Text, frames: Int?, time_us: Int }
+data ConflictLine is Json { frame: Text, copies: List<ConflictCopy> }
+
+data ConflictCopy is Json {
+  station: Station,
+  record: Int,
+  time_us: Int,
+  first_message: Int?,
+  hex: Text,
+}
+
+fn line<T: Json>(value: T) -> Text { json.encode(value) + "\n" }
+
+pub fn message_line(pass: Pass, message: Message) -> Text {
+  first = pass.recovered[message.start.frame]
+  line(MessageLine {
+    first_frame: first.place.label(),
+    last_frame: pass.recovered[message.end.frame].place.label(),
+    time_us: first.sighting().time,
+    hex: codec.hex(message.body()),
+  })
+}
+
+pub fn request_line(range: Range) -> Text {
+  line(RequestLine {
+    from: range.from.label(),
+    until: range.until.label(),
+    frames: range.frame_count(),
+    time_us: range.time,
+  })
+}
+
+pub fn conflict_line(slot: Slot) -> Text {
+  copies = slot.copies.map(reception => ConflictCopy {
+    station: reception.listing.station,
+    record: reception.listing.record,
+    time_us: reception.listing.sighting.time,
+    first_message: reception.frame.first_message,
+    hex: codec.hex(reception.frame.data),
+  })
+
+  line(ConflictLine { frame: slot.place.label(), copies })
+}
+
+pub fn summary(pass: Pass) -> Text {
+  found = pass.extracted
+  """
+    frames:    {pass.recovered.size} recovered, {pass.frames_from(:a)} from a and {pass.frames_from(:b)} from b
+    damaged:   {pass.damaged_copies} fetched, {pass.replaced_copies} replaced by another copy
+    conflicts: {pass.conflicts.size}
+    restarts:  {pass.restarts}
+    messages:  {found.messages.size} recovered, {found.cut_short} cut short, {found.malformed} malformed
+    requests:  {pass.requests.size}
+    """
+}
