@@ -7,6 +7,13 @@ import ./timing { Sighting, Timing }
 // These two can't both be right, given the frame period and the tolerance.
 pub data Contradiction { earlier: Sighting, later: Sighting }
 
+pub Contradiction is Shown {
+  fn text(self) -> LogLine {
+    earlier: LogLine = "{@earlier.counter} at {@earlier.time}"
+    "counter {@later.counter} at time {@later.time} doesn't fit with {earlier}"
+  }
+}
+
 pub data Placed { place: Place, reception: Reception }
 
 pub fn Placed.sighting(self) -> Sighting { @reception.listing.sighting }

@@ -1,0 +1,179 @@
+// These tests run the real main against two fake stations, on a simulated machine.
+import json
+import server/scenarios {
+  CommandResult, FakeResponse, PeerRequest, Peers, peer_address, read_file, run_command, set_peer,
+  write_file,
+}
+import ./helpers { frame_bytes, heard }
+import ./index { Entry, Quality, Station }
+
+// ## The fake stations
+
+// Every frame here has four bytes of data.
+const frame_size = 12
+
+data Recording {
+  index: Index = Index { frame_size, frame_period_us: 10_000, frames: [] },
+  bytes: List<u8> = [],
+}
+
+// `served` has the station and the record of each frame that was sent.
+shared type Stations {
+  a: Recording = Recording {},
+  b: Recording = Recording {},
+  served: List<(Text, Int)> = [],
+}
+
+Stations is Peers {
+  fn respond(edit self, request: PeerRequest) -> FakeResponse {
+    recording = if request.peer == "a" { @a } else { @b }
+    if request.route == ["GET", "index.json"] {
+      return FakeResponse { body: json.encode(recording.index) }
+    }
+
+    expect request.route == ["GET", "frames.bin"]
+
+    range = (request.header("range") else "").trim_prefix("bytes=")
+    [first, last] = range.split('-').filter_map(each => each.to_int()) else panic("no range")
+    bytes = copy recording.bytes.slice(first, last + 1) else return FakeResponse { status: 416 }
+    headers: List<(Text, Text)> = [("content-range", "bytes {range}/{recording.bytes.size}")]
+    for record in first / frame_size..=last / frame_size { @served.push((request.peer, record)) }
+    FakeResponse { status: 206, headers, binary_body: bytes }
+  }
+}
+
+with scenarios
+with Peers = Stations {}
+
+// The station indexes whatever it hears, so a garbled frame may get a garbled entry.
+fn record(station: Station, time: Int, bytes: [u8], quality: Quality = 50) {
+  counter = bytes.be16(0) else panic("a frame has a counter")
+  checksum = bytes.be32(8) else panic("a frame has a checksum")
+  edit recording = if station == :a { Peers.a } else { Peers.b }
+  recording.index.frames.push(Entry { time_us: time, counter, quality, checksum })
+  recording.bytes.extend(bytes)
+}
+
+fn garbled(take bytes: List<u8>, at: Int) -> List<u8> {
+  bytes[at] ^= 1
+  bytes
+}
+
+fn with_stations(story: fn()) { scenarios.run(main, autostart: false, story) }
+
+fn arguments(out: Str = "out") -> Text { "{peer_address("a")} {peer_address("b")} {out}" }
+
+fn lines_of(name: Str) -> List<Text> {
+  text = read_file("out/{name}.jsonl") else panic("{name} wasn't saved")
+  text.lines().map(line => copy line)
+}
+
+// "hello" spans a wrap, and neither station has all of it intact. Nobody heard frame 2.
+fn record_short_pass() {
+  frames = [
+    frame_bytes(65_535, 0, [0, 5, 'h', 'e']),
+    frame_bytes(0, 3, ['l', 'l', 'o', 0]),
+    frame_bytes(1, 2, [1, '!', 0, 4]),
+    frame_bytes(3, 0, [0, 2, 'o', 'k']),
+  ]
+  record(:a, 0, frames[0], quality: 90)
+  record(:a, 10_000, garbled(frames[1], 5), quality: 90)
+  record(:a, 20_000, frames[2], quality: 90)
+  record(:b, 45_000, frames[1])
+  record(:b, 55_000, frames[2])
+  record(:b, 75_000, frames[3])
+}
+
+fn expect_short_pass_saved() {
+  expect lines_of("messages") == [
+    `{"first_frame":"0/0/65535","last_frame":"0/1/0","time_us":0,"hex":"68656c6c6f"}`,
+    `{"first_frame":"0/1/0","last_frame":"0/1/1","time_us":45000,"hex":"21"}`,
+    `{"first_frame":"0/1/3","last_frame":"0/1/3","time_us":75000,"hex":"6f6b"}`,
+  ]
+  expect lines_of("requests") == [`{"from":"0/1/2","until":"0/1/3","frames":1,"time_us":30000}`]
+  expect lines_of("conflicts").is_empty()
+}
+
+fn expect_refusal(command: Str, exit_code: Int, message: Str) {
+  outcome = run_command(command)
+  expect outcome.exit_code == exit_code
+    and outcome.stderr.contains(message)
+    and outcome.stdout == ""
+  expect read_file("out/messages.jsonl") is none
+}
+
+// ## Tests
+
+test "it merges a pass, and fetches a second copy of just the damaged frame" {
+  record_short_pass()
+  with_stations(() => {
+    stdout = """
+      frames:    4 recovered, 2 from a and 2 from b
+      damaged:   1 fetched, 1 replaced by another copy
+      conflicts: 0
+      restarts:  0
+      messages:  3 recovered, 1 cut short, 0 malformed
+      requests:  1
+
+      """
+    expect run_command(arguments()) == CommandResult { stdout }
+    expect_short_pass_saved()
+    expect Peers.served.sorted() == [("a", 0), ("a", 1), ("a", 2), ("b", 0), ("b", 2)]
+  })
+}
+
+test "a conflict is saved, and the exit code says so" {
+  record(:a, 0, frame_bytes(7, 0, [0, 2, 'n', 'o']), quality: 100)
+  record(:b, 0, frame_bytes(7, 0, [0, 2, 'o', 'k']), quality: 1)
+  with_stations(() => {
+    expect run_command(arguments()).exit_code == 1
+    expect lines_of("conflicts").size == 1 and lines_of("messages").is_empty()
+    expect lines_of("requests") == [`{"from":"0/0/7","until":"0/0/8","frames":1,"time_us":0}`]
+  })
+}
+
+test "bad arguments are refused" {
+  record_short_pass()
+  with_stations(() => {
+    expect_refusal("", 2, "STATION_A")
+    expect_refusal("ftp://a {peer_address("b")} out", 2, "STATION_A isn't")
+    expect_refusal("{arguments()} --timeout 0s", 2, "--timeout")
+    expect_refusal("{arguments()} --tolerance 6m", 2, "half of the counter's cycle")
+    write_file("out/mine", "keep")
+    expect_refusal(arguments(), 2, "already exists")
+    expect read_file("out/mine") == "keep"
+  })
+}
+
+test "nothing is saved if a station fails" {
+  record_short_pass()
+  with_stations(() => {
+    command = arguments()
+    set_peer("b", each(:down, :stall, :drop, :status(500), :status(404)))
+    expect_refusal(command, 3, "station b: can't read index.json")
+  })
+}
+
+test "a recording that's shorter than its index is the station's failure" {
+  record_short_pass()
+  Peers.a.bytes.truncate(30)
+  with_stations(() => expect_refusal(arguments(), 3, "station a: can't read frames.bin"))
+}
+
+test "recordings that can't be merged are refused" {
+  with_stations(() => {
+    expect_refusal(arguments(), 4, "neither station has a valid frame")
+    Peers.b.index.frame_period_us = 20_000
+    expect_refusal(arguments(), 4, "the stations disagree")
+  })
+}
+
+test "a clock that's far out is refused, until the tolerance allows for it" {
+  record(:a, 0, frame_bytes(500, 0, [0, 2, 'o', 'k']))
+  record(:b, 2_000_000, frame_bytes(500, 0, [0, 2, 'o', 'k']))
+  with_stations(() => {
+    expect_refusal(arguments(), 4, "counter 500 at time 2000000 doesn't fit with 500 at 0")
+    expect run_command("{arguments()} --tolerance 2s").exit_code == 0
+    expect lines_of("messages").size == 1
+  })
+}
