@@ -1,4 +1,5 @@
 // These tests run the real main against two fake stations, on a simulated machine.
+import codec
 import json
 import server/scenarios {
   CommandResult, FakeResponse, PeerRequest, Peers, peer_address, read_file, run_command, set_peer,
@@ -175,5 +176,145 @@ test "a clock that's far out is refused, until the tolerance allows for it" {
     expect_refusal(arguments(), 4, "counter 500 at time 2000000 doesn't fit with 500 at 0")
     expect run_command("{arguments()} --tolerance 2s").exit_code == 0
     expect lines_of("messages").size == 1
+  })
+}
+
+// ## Faults
+
+test "whatever fails, a run saves the whole result or nothing" {
+  record_short_pass()
+  with_stations(() => {
+    command = arguments()
+    first = simulate(() => run_command(command))
+    if ["messages", "requests", "conflicts"].all(name => read_file("out/{name}.jsonl") is none) {
+      expect first.exit_code != 0
+      expect run_command(command).exit_code == 0
+    }
+
+    expect_short_pass_saved()
+  })
+}
+
+test "of two runs into one folder, one saves its result and the other fails" {
+  record_short_pass()
+  with_stations(() => {
+    command = arguments()
+    runs = simulate(only: [], () => tasks.map_index(2, _ => run_command(command)))
+    expect runs.count(each => each.exit_code == 0) == 1
+    expect_short_pass_saved()
+  })
+}
+
+// ## Generated passes, compared with what the satellite really sent
+
+type Reception = good | also_good | lost | bad_data | bad_counter | bad_checksum
+
+// What happens before a message: nothing, a stretch that nobody hears, or a restart.
+type Interlude = nothing | short_gap | whole_cycle | gap_to_wrap | restart
+
+// A message of 6 bytes. With its length, it fills two frames. If `b_differs`, station b hears other
+// valid bytes in the first of them.
+data Step {
+  interlude: Interlude,
+  at_a: [Reception; 2],
+  at_b: [Reception; 2],
+  quality_at_b: Quality,
+  b_differs: Bool,
+}
+
+type Skew = Int where -100_000 <= it <= 100_000
+
+// Records what the station heard, and returns whether that was a valid copy.
+fn hear(station: Station, reception: Reception, time: Int, bytes: [u8], quality: Quality) -> Bool {
+  match reception {
+    :good | :also_good => record(station, time, bytes, quality)
+    :lost => {}
+    :bad_data => record(station, time, garbled(bytes, 7), quality)
+    :bad_counter => record(station, time, garbled(bytes, Int(quality) % 2), quality)
+    :bad_checksum => record(station, time, garbled(bytes, 11), quality)
+  }
+
+  reception is :good | :also_good
+}
+
+data SentFrame { is_recoverable: Bool, is_conflict: Bool }
+data Truth { frames: List<SentFrame> = [], messages: List<Text> = [] }
+
+fn transmit(steps: [Step], skew: Skew) -> Truth {
+  var truth = Truth {}, number = 65_531, time = 1_000_000
+  for serial, step in steps {
+    unheard = match step.interlude {
+      :nothing | :restart => 0
+      :short_gap => 3
+      :whole_cycle => 65_534  // The last message's counters come around again.
+      :gap_to_wrap => 65_535 - number % 65_536
+    }
+
+    number += unheard
+    time += unheard * 10_000
+    if step.interlude == :restart {
+      number = 0
+      time += 200_001
+    }
+
+    // Half of the frames have the same bytes in every cycle.
+    body = concat([[1, 2, 3, 4], u16(serial).be_bytes()])
+    stream = concat([[0, 6], body])
+    var is_whole = true
+    for half in 0..2 {
+      counter = u16(number % 65_536)
+      sent = frame_bytes(counter, if half == 0 { 0 } else { 0xffff }, stream[half * 4..][..4])
+      differs = step.b_differs and half == 0 and step.at_a[0] == :good
+      at_b = if differs { frame_bytes(counter, 0, [0, 6, 9, 9]) } else { sent }
+      a_has_it = hear(:a, step.at_a[half], time, sent, 50)
+      b_has_it = hear(:b, step.at_b[half], time + skew, at_b, step.quality_at_b)
+
+      is_conflict = differs and b_has_it
+      is_recoverable = (a_has_it or b_has_it) and not is_conflict
+      truth.frames.push(SentFrame { is_recoverable, is_conflict })
+      is_whole = is_whole and is_recoverable
+      number += 1
+      time += 10_000
+    }
+
+    if is_whole { truth.messages.push(codec.hex(body)) }
+  }
+
+  truth
+}
+
+test "the output matches what was sent" (steps: List<Step>, skew: Skew) {
+  truth = transmit(steps, skew)
+  recoverable = truth.frames.count(frame => frame.is_recoverable)
+  conflicts = truth.frames.count(frame => frame.is_conflict)
+  with_stations(() => {
+    if recoverable + conflicts == 0 { return expect_refusal(arguments(), 4, "neither station") }
+
+    outcome = run_command(arguments())
+    expect outcome.exit_code == if conflicts > 0 { 1 } else { 0 }
+    expect outcome.stdout.starts_with("frames:    {recoverable} recovered")
+    expect lines_of("messages").map(line => copy json.parse(line).at("hex").text())
+      == truth.messages
+    expect lines_of("conflicts").size == conflicts
+    expect Set.of(Peers.served).size == Peers.served.size
+  })
+}
+
+test "if no frame is damaged, each is fetched once" (
+  hearers: List<Station?>,
+  skew: Skew,
+  quality: Quality,
+) {
+  for number, only in hearers + [none] {
+    bytes = frame_bytes(u16(number), 0, [0, 0, 0, 0])
+    if only != :b { record(:a, 1_000_000 + number * 10_000, bytes) }
+    if only != :a {
+      record(:b, 1_000_000 + number * 10_000 + skew, bytes, quality)
+    }
+  }
+
+  with_stations(() => {
+    expect run_command(arguments()).exit_code == 0
+    expect Peers.served.size == hearers.size + 1 and lines_of("requests").is_empty()
   })
 }
