@@ -1,0 +1,130 @@
+"""Simulates a pass, and serves two stations' recordings of it on the loopback address.
+
+    python3 demo/stations.py [PORT]
+
+The stations are at /a and /b. The server stops by itself after ten minutes.
+"""
+import collections
+import http.server
+import json
+import random
+import struct
+import sys
+import threading
+import time
+import zlib
+
+DATA_SIZE = 248
+FRAME_SIZE = DATA_SIZE + 8
+PERIOD_US = 10_000
+START_US = 1_800_000_000_000_000
+
+Frame = collections.namedtuple("Frame", "boot number time_us content")
+Message = collections.namedtuple("Message", "first last body")  # The ends are indexes of frames.
+Recording = collections.namedtuple("Recording", "index content intact")
+
+
+def transmit(frame_count, rng):
+    """Returns the frames and the messages of a pass that soon wraps, and restarts halfway."""
+    frames, messages = [], []
+    time_us = START_US
+    boots = [(65_000, frame_count // 2), (0, frame_count - frame_count // 2)]
+    for boot, (first_number, count) in enumerate(boots):
+        stream, starts = bytearray(), {}
+        while len(stream) < count * DATA_SIZE:
+            start = len(stream)
+            starts.setdefault(start // DATA_SIZE, start % DATA_SIZE)
+            body = rng.randbytes(rng.choice([0, 20, 75, 300, 900]))
+            stream += struct.pack(">H", len(body)) + body
+            if body and len(stream) <= count * DATA_SIZE:
+                ends = (len(frames) + at // DATA_SIZE for at in (start, len(stream) - 1))
+                messages.append(Message(*ends, body))
+
+        for i in range(count):
+            content = struct.pack(">HH", (first_number + i) % 65_536, starts.get(i, 0xFFFF))
+            content += stream[i * DATA_SIZE : (i + 1) * DATA_SIZE]
+            content += struct.pack(">I", zlib.crc32(content))
+            frames.append(Frame(boot, first_number + i, time_us, content))
+            time_us += PERIOD_US
+
+        time_us += 3_000_000
+    return frames, messages
+
+
+def record(frames, rises, sets, clock_error_us, rng):
+    """Returns what a station hears between two fractions of the pass. It hears best midway."""
+    entries, content, intact = [], bytearray(), set()
+    first, end = int(rises * len(frames)), int(sets * len(frames))
+    for i in range(first, end):
+        height = 1 - abs(2 * (i - first) / (end - first) - 1)
+        risk = 0.001 + 0.02 * (1 - height) ** 2
+        if rng.random() < risk:
+            continue
+
+        heard = bytearray(frames[i].content)
+        if rng.random() < risk:
+            heard[rng.randrange(FRAME_SIZE)] ^= 1 << rng.randrange(8)
+        else:
+            intact.add(i)
+        content += heard
+        entries.append({
+            "time_us": frames[i].time_us + clock_error_us + rng.randrange(2000),
+            "counter": int.from_bytes(heard[:2], "big"),
+            "quality": int(20 + 75 * height) + rng.randrange(5),
+            "checksum": int.from_bytes(heard[-4:], "big"),
+        })
+
+    index = {"frame_size": FRAME_SIZE, "frame_period_us": PERIOD_US, "frames": entries}
+    return Recording(json.dumps(index).encode(), bytes(content), intact)
+
+
+def simulate(frame_count):
+    rng = random.Random(1)
+    frames, messages = transmit(frame_count, rng)
+    recordings = {"a": record(frames, 0, 0.7, 0, rng), "b": record(frames, 0.3, 1, 35_000, rng)}
+    return frames, messages, recordings
+
+
+def serve(recordings, port):
+    """Serves in the background, and returns a list that gets each (station, start, end) sent."""
+    served = []
+
+    class Handler(http.server.BaseHTTPRequestHandler):
+        protocol_version = "HTTP/1.1"
+        disable_nagle_algorithm = True
+
+        def do_GET(self):
+            station, _, name = self.path[1:].partition("/")
+            if station in recordings and name == "index.json":
+                self.reply(200, recordings[station].index)
+            elif station in recordings and name == "frames.bin" and "Range" in self.headers:
+                content = recordings[station].content
+                first, last = map(int, self.headers["Range"].removeprefix("bytes=").split("-"))
+                served.append((station, first, last + 1))
+                self.reply(206, content[first : last + 1], f"bytes {first}-{last}/{len(content)}")
+            else:
+                self.reply(404, b"")
+
+        def reply(self, status, body, content_range=None):
+            self.send_response(status)
+            self.send_header("Content-Length", str(len(body)))
+            if content_range:
+                self.send_header("Content-Range", content_range)
+            self.end_headers()
+            self.wfile.write(body)
+
+        def log_message(self, *_):
+            pass
+
+    class Server(http.server.ThreadingHTTPServer):
+        request_queue_size = 64
+
+    threading.Thread(target=Server(("127.0.0.1", port), Handler).serve_forever, daemon=True).start()
+    return served
+
+
+if __name__ == "__main__":
+    port = int(sys.argv[1]) if len(sys.argv) > 1 else 8017
+    serve(simulate(6000)[2], port)
+    print(f"The stations are http://127.0.0.1:{port}/a and http://127.0.0.1:{port}/b", flush=True)
+    time.sleep(600)
