@@ -38,20 +38,15 @@ pub fn settle(take slots: List<Slot>) -> Merged {
 
   var recovered = List<Placed>(), conflicts = List<Slot>()
   for at, slot in take slots {
-    invariant identical(conflicts, (old slots)[..at].filter(each => has_two_that_differ(each)))
     invariant identical(
       recovered,
       (old slots)[..at]
         .filter(each => not has_two_that_differ(each))
         .map(each => Placed { place: each.place, reception: each.copies[0] }),
     )
-    invariant is_in_order(recovered)
     invariant every each in recovered { at > 0 and each.place <= (old slots)[at - 1].place }
 
     invariant every each in conflicts { at > 0 and each.place <= (old slots)[at - 1].place }
-    invariant every each in conflicts {
-      every frame in recovered { frame.place != each.place }
-    }
 
     if is_conflict(slot) {
       conflicts.push(slot)

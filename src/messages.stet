@@ -77,11 +77,12 @@ fn read_message(frames: [Placed], start: Cursor) -> Message {
   var bytes = copy data[start.offset..end.offset]
   while bytes.size < size {
     invariant start < end and end.frame < frames.size and bytes.size <= size
-    invariant end.offset <= frames[end.frame].reception.frame.data.size
+
+    // What has been read so far is the stream itself, from frames with no gap between them.
     invariant has_no_gap(frames, start.frame, end.frame)
-    invariant bytes == stream_between(frames, start, end.frame, end.offset)
+      and bytes == stream_between(frames, start, end.frame, end.offset)
+
     invariant bytes.size == size or end.offset == frames[end.frame].reception.frame.data.size
-    invariant bytes.size >= 1 and bytes[0] == data[start.offset]
     invariant if bytes.size == 1 {
       end.frame == start.frame
     } else {
@@ -132,10 +133,6 @@ pub fn extract(frames: [Placed]) -> Extracted {
   while find_start(frames, cursor) is some(start) {
     invariant every message in extracted.messages {
       is_faithful(frames, message) and message.end <= cursor
-    }
-
-    invariant every i in 1..extracted.messages.size {
-      extracted.messages[i - 1].end <= extracted.messages[i].start
     }
 
     message = read_message(frames, start) catch loss {

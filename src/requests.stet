@@ -61,10 +61,7 @@ pub fn missing(pass: Range, recovered: [Placed], period: Period) -> List<Range> 
     invariant rest.until == pass.until and pass.from <= rest.from
     invariant every each in recovered[..at] { each.place < rest.from }
     invariant every each in recovered[at..] { rest.from <= each.place }
-    invariant at == 0 or rest.from <= pass.until
-    invariant if at == 0 { rest.from == pass.from }
     invariant every range in ranges { range.from < range.until and range.until < rest.from }
-    invariant every i in 1..ranges.size { ranges[i - 1].until < ranges[i].from }
     invariant every place: Place {
       (any range in ranges { range.covers(place) })
         == (pass.from <= place

@@ -87,9 +87,7 @@ fn Slot.admit(edit self, timing: Timing, take reception: Reception) {
   }
 
   later = reception.listing.sighting
-  for at, other in @copies {
-    invariant every each in @copies[..at] { timing.allows(each.listing.sighting, later, 0) }
-
+  for other in @copies {
     earlier = other.listing.sighting
     if timing.steps_between(earlier, later) != 0 { fail Contradiction { earlier, later } }
   }
