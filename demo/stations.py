@@ -119,6 +119,11 @@ def serve(recordings, port):
     class Server(http.server.ThreadingHTTPServer):
         request_queue_size = 64
 
+        def handle_error(self, request, address):
+            # A client hangs up on one station when the other has failed.
+            if not isinstance(sys.exc_info()[1], ConnectionError):
+                super().handle_error(request, address)
+
     threading.Thread(target=Server(("127.0.0.1", port), Handler).serve_forever, daemon=True).start()
     return served
 

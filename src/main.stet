@@ -23,9 +23,7 @@ data Options {
   out: cli.File,                // a new folder for the results
   tolerance: Duration = 100ms,  // how far the stations' timestamps may disagree
   timeout: Duration = 60s,      // the time limit for each request
-}
-  where tolerance >= 0s, "--tolerance can't be negative",
-    timeout > 0s, "--timeout has to be above 0"
+} where timeout > 0s, "--timeout has to be above 0"
 
 Options is cli.Cli {
   station_a as "STATION_A", station_b as "STATION_B", out as "OUT"

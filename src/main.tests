@@ -140,6 +140,7 @@ test "bad arguments are refused" {
     expect_refusal("ftp://a {peer_address("b")} out", 2, "STATION_A isn't")
     expect_refusal("{arguments()} --timeout 0s", 2, "--timeout")
     expect_refusal("{arguments()} --tolerance 6m", 2, "half of the counter's cycle")
+    expect_refusal("{arguments()} --tolerance=-1s", 2, "--tolerance")
     write_file("out/mine", "keep")
     expect_refusal(arguments(), 2, "already exists")
     expect read_file("out/mine") == "keep"
@@ -177,6 +178,11 @@ test "a clock that's far out is refused, until the tolerance allows for it" {
     expect run_command("{arguments()} --tolerance 2s").exit_code == 0
     expect lines_of("messages").size == 1
   })
+}
+
+test "results that can't be saved are a failure" {
+  record_short_pass()
+  with_stations(() => expect_refusal(arguments(out: "no/such"), 5, "can't save the results"))
 }
 
 // ## Faults

@@ -53,13 +53,14 @@ pub fn conflict_line(slot: Slot) -> Text {
 }
 
 pub fn summary(pass: Pass) -> Text {
-  found = pass.extracted
+  sources = "{pass.frames_from(:a)} from a and {pass.frames_from(:b)} from b"
+  losses = "{pass.extracted.cut_short} cut short, {pass.extracted.malformed} malformed"
   """
-    frames:    {pass.recovered.size} recovered, {pass.frames_from(:a)} from a and {pass.frames_from(:b)} from b
+    frames:    {pass.recovered.size} recovered, {sources}
     damaged:   {pass.damaged_copies} fetched, {pass.replaced_copies} replaced by another copy
     conflicts: {pass.conflicts.size}
     restarts:  {pass.restarts}
-    messages:  {found.messages.size} recovered, {found.cut_short} cut short, {found.malformed} malformed
+    messages:  {pass.extracted.messages.size} recovered, {losses}
     requests:  {pass.requests.size}
     """
 }
