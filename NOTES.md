@@ -7,9 +7,11 @@ SPEC.md is a brief, so these were decided here. The owner may want them otherwis
    are this project's own, modeled on CCSDS telemetry, and README.md defines them.
 2. **How are cycles and restarts told apart?** A frame carries only its counter, so they are told
    apart by when it was heard. That assumes a steady frame rate, station clocks that agree within a
-   tolerance, and a restart that is silent for more than twice that tolerance.
+   tolerance, and a restart that is silent for more than twice that tolerance. If real frames
+   carry a boot count or an onboard time, that would be safer.
 3. **How is a conflict seen, if second copies are fetched only for damage?** An index lists each
    frame's checksum. Where the two differ, one copy is damaged or they conflict, so both are fetched.
+   Two valid copies that differ and yet share a CRC-32 would be missed.
 4. **Which side of a conflict wins?** Neither. Both are reported, and the frame is requested again.
 5. **Should one station be enough when the other is down?** It isn't. The run fails, since it would
    miss conflicts, and would ask the satellite for frames that are already on the ground.
@@ -22,3 +24,20 @@ SPEC.md is a brief, so these were decided here. The owner may want them otherwis
 5. A frame that fails its checksum is never used.
 6. A second copy is fetched only where the first is missing or damaged, or the indexes disagree.
 7. The next pass is asked for every frame that I lack, and for none that I have.
+
+## Other rules
+- A stretch is 64 frames, and the better station is the one with the higher total quality over it.
+  A tie goes to STATION_A.
+- A frame that passes its CRC counts as damaged if its first-message offset is outside its data, or
+  if it isn't the frame that the index lists.
+- Two copies that agree don't outvote a third that differs. One station's copies can conflict too.
+- A message is malformed, and dropped, if a frame that it runs into disagrees about where the next
+  message begins. Its frames are valid, so they aren't requested again.
+- "Cut short" counts only the messages whose start was recovered.
+- Nothing is requested from before the first frame that was heard, or after the last. A damaged
+  frame counts as heard, and is located by its time if its counter doesn't fit.
+- A restart always gives a request, since frames may have been lost just before it.
+- A restart that happens to leave the counter where a wrap would have, within the tolerance, is
+  named as a wrap with a gap. No frame is merged and no message is joined across it.
+- Each boot's cycle 0 is that of its earliest valid copy, so a frame just before can be in cycle -1.
+- Each request is tried up to four times, and up to eight run at once. Redirects aren't followed.

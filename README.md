@@ -1,3 +1,108 @@
 # Best Copy of Every Frame
-`bestcopy` merges two ground stations' recordings of a satellite's pass. It is being built: SPEC.md
-says what it will do, and NOTES.md has its rules.
+`bestcopy` merges two ground stations' recordings of a satellite's pass. It reads both quality
+indexes, fetches each stretch from the better station, and fetches second copies where frames are
+missing or damaged. It undoes counter wraps and onboard restarts, and writes the recovered messages
+and the ranges to request on the next pass.
+
+## Running it
+    bestcopy STATION_A STATION_B OUT [--tolerance 100ms] [--timeout 60s]
+
+The stations are URLs, and OUT is a folder that doesn't exist yet. To try it on two simulated
+stations, which stop by themselves after ten minutes:
+
+    stet build
+    python3 demo/stations.py &
+    sleep 2
+    tmp/main http://127.0.0.1:8017/a http://127.0.0.1:8017/b tmp/pass-1
+
+It prints:
+
+    frames:    5946 recovered, 2997 from a and 2949 from b
+    damaged:   33 fetched, 2 replaced by another copy
+    conflicts: 0
+    restarts:  1
+    messages:  4360 recovered, 53 cut short, 0 malformed
+    requests:  53
+
+| Exit code | Meaning |
+|-|-|
+| 0 | Saved. There may be frames to request. |
+| 1 | Saved, but there are conflicts or malformed messages. |
+| 2 | An argument is wrong, or OUT exists. |
+| 3 | A station failed, or sent something that isn't its index or the range asked for. |
+| 4 | The recordings can't be merged: their timing contradicts itself, or no frame is valid. |
+| 5 | OUT couldn't be saved. |
+
+A pass is held in memory. One of a million 256-byte frames took 2 s and 750 MB over loopback.
+
+## What it assumes
+A counter alone can't show a wrap or a restart, so the times in the indexes decide. That works if:
+- the satellite sends frames at a steady rate, and counts from 0 again after a restart;
+- the stations' timestamps agree, with each other and with that rate, within `--tolerance`;
+- a restart silences the satellite for more than twice `--tolerance`.
+
+Timing that contradicts this is refused. But a clock that's wrong by more than the length of the pass
+can look just like a restart, so check that `restarts` is what you expect.
+
+## What a station serves
+Any web server that supports `Range` requests will do. Below the station's URL are two files.
+
+**frames.bin** is the frames as they were heard, one after another. Numbers are big-endian.
+
+| Bytes | Field |
+|-|-|
+| 2 | The counter, which wraps after 65,535. |
+| 2 | The offset in the data where the first message begins, or 65,535 if none begins there. |
+| 1 or more | Data. Across frames it's a stream of messages, each a 2-byte length and that many bytes. An empty message is filler. |
+| 4 | The CRC-32, as in zlib, of all that's before it. |
+
+**index.json** has an entry for each frame in frames.bin, in the same order. `time_us` is when it was
+heard, in microseconds since 1970, and `quality` is from 0 to 100. `counter` and `checksum` are the
+frame's first two and last four bytes, garbled or not.
+
+    {"frame_size": 256, "frame_period_us": 10000, "frames": [
+      {"time_us": 1800000000001278, "counter": 65000, "quality": 22, "checksum": 305419896}]}
+
+## What it writes
+OUT has three files, with a JSON object on each line. A frame is named `boot/cycle/counter`, where
+boots and cycles are counted from what was heard in this pass.
+
+**messages.jsonl** has the messages in the order that they were sent, each with the time that its
+first frame was heard.
+
+    {"first_frame":"0/0/65535","last_frame":"0/1/0","time_us":1800000005350000,"hex":"68656c6c6f"}
+
+**requests.jsonl** has the ranges that are missing. `until` is the first frame after the range, and
+`time_us` is about when the range began. A range across a restart has no count of frames.
+
+    {"from":"0/0/65024","until":"0/0/65026","frames":2,"time_us":1800000000241310}
+    {"from":"0/1/2464","until":"1/0/0","time_us":1800000030000246}
+
+**conflicts.jsonl** has each `frame` whose valid `copies` differ. Each copy has its `station`, its
+`record` number in frames.bin, its `time_us`, its `first_message` if it has one, and its data in `hex`.
+
+## What's proved, and what's tested
+Proved, for all inputs:
+- A frame is accepted just if it's well formed and passes its CRC (src/frame.stet), and is used only
+  if it has the counter and checksum that its index lists (src/index.stet).
+- Copies are merged only if they have the same counter and were heard within the tolerance of each
+  other, which is under half a cycle (src/timeline.stet). They're paired as substitutes for the
+  download only if they also list the same checksum (src/plan.stet).
+- Each valid copy is placed as far from the one heard before it as their counters and times say, or
+  after a restart if no distance fits. Two frames on either side of a restart are never measured as
+  the same frame or as neighbors, given the assumptions above (src/timeline.stet, src/timing.stet).
+- Each valid copy that was fetched belongs to exactly one frame. That frame is a conflict if two of
+  its copies differ, and otherwise is recovered, once and in order (src/merge.stet).
+- Each message is whole, and is cut from frames that were placed one straight after another in one
+  boot. No byte is in two messages (src/messages.stet).
+- Between the two ends of the pass, the requests cover exactly the frames that weren't recovered,
+  including conflicts, in as few ranges as possible (src/requests.stet, src/pass.stet).
+
+Checked on every run: that the timing doesn't contradict itself, and that a station sent the range
+that was asked for.
+
+Only tested: that the frames end up in their true order, and a sound pass isn't refused; that every
+message whose frames survived is found; which station is preferred, and when second copies are
+fetched; how far damaged frames extend the ends of the pass; the HTTP calls; the text of the output;
+and that OUT is saved whole or not at all. The tests compare the command with what a simulated
+satellite sent, and run it under network faults, kills and power cuts.
