@@ -41,8 +41,9 @@ A counter alone can't show a wrap or a restart, so the times in the indexes deci
 - the stations' timestamps agree, with each other and with that rate, within `--tolerance`;
 - a restart silences the satellite for more than twice `--tolerance`.
 
-Timing that contradicts this is refused. But a clock that's wrong by more than the length of the pass
-can look just like a restart, so check that `restarts` is what you expect.
+Timing that contradicts this is refused. But a clock so far out that one recording seems to begin after
+the other has ended can look just like a restart, and then their shared frames come out twice. So
+check that `restarts` is what you expect.
 
 ## What a station serves
 Any web server that supports `Range` requests will do. Below the station's URL are two files.
