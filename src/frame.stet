@@ -23,22 +23,25 @@ pub type Frame {
   claim @data.size > 0
   claim if @first_message is some(offset) { offset < @data.size }
 
-spec fn is_valid(bytes: [u8]) -> Bool {
+pub spec fn is_valid(bytes: [u8]) -> Bool {
   bytes.size >= 9
     and bytes.be32(bytes.size - 4) == crc.crc32(0, bytes[..bytes.size - 4])
     and bytes.be16(2) is some(offset)
     and (offset == 0xffff or offset < bytes.size - 8)
 }
 
+pub spec fn Frame.is_read_from(self, bytes: [u8]) -> Bool {
+  bytes.size >= 9
+    and bytes.be16(0) == @counter
+    and bytes.be16(2) == (@first_message else 0xffff)
+    and @data == bytes[4..bytes.size - 4]
+    and bytes.be32(bytes.size - 4) == @checksum
+}
+
 // Returns none if the frame is damaged.
 pub fn parse(bytes: [u8]) -> Frame? {
   claim (result is not none) == is_valid(bytes)
-  claim if result is some(frame) {
-    bytes.be16(0) == frame.counter
-      and bytes.be16(2) == (frame.first_message else 0xffff)
-      and frame.data == bytes[4..bytes.size - 4]
-      and bytes.be32(bytes.size - 4) == frame.checksum
-  }
+  claim if result is some(frame) { frame.is_read_from(bytes) }
 
   if bytes.size <= header_size + checksum_size { return none }
   data_end = bytes.size - checksum_size

@@ -20,7 +20,19 @@ pub data Listing {
   checksum: u32,
 }
 
+pub spec fn Listing.is_entry(self, station: Station, record: Int, entry: Entry) -> Bool {
+  @station == station
+    and @record == record
+    and @sighting.time == entry.time_us
+    and @sighting.counter == entry.counter
+    and @quality == entry.quality
+    and @checksum == entry.checksum
+}
+
 pub fn Index.listings(self, station: Station) -> List<Listing> {
+  claim result.size == @frames.size
+  claim every record, listing in result { listing.is_entry(station, record, @frames[record]) }
+
   var listings = List<Listing>()
   for record, entry in @frames {
     sighting = Sighting { time: entry.time_us, counter: entry.counter }
@@ -41,8 +53,20 @@ pub type Reception { pub readonly listing: Listing, pub readonly frame: Frame }
   // The time in the index belongs to this frame, and not to another that was served in its place.
   claim @frame.counter == @listing.sighting.counter and @frame.checksum == @listing.checksum
 
+// The bytes are a valid frame, with the counter and the checksum that were listed.
+pub spec fn Listing.accepts(self, bytes: [u8]) -> Bool {
+  frame.is_valid(bytes)
+    and bytes.be16(0) == @sighting.counter
+    and bytes.be32(bytes.size - 4) == @checksum
+}
+
 // Returns none if the bytes are damaged, or aren't the frame that was listed.
 pub fn Listing.verify(self, bytes: [u8]) -> Reception? {
+  claim (result is not none) == @accepts(bytes)
+  claim if result is some(reception) {
+    reception.listing == self and reception.frame.is_read_from(bytes)
+  }
+
   received = try frame.parse(bytes)
   if received.counter != @sighting.counter or received.checksum != @checksum { return none }
   Reception { listing: self, frame: received }
