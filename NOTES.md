@@ -15,6 +15,10 @@ SPEC.md is a brief, so these were decided here. The owner may want them otherwis
 4. **Which side of a conflict wins?** Neither. Both are reported, and the frame is requested again.
 5. **Should one station be enough when the other is down?** It isn't. The run fails, since it would
    miss conflicts, and would ask the satellite for frames that are already on the ground.
+6. **Should one impossible timestamp fail the whole run?** It does, even on a damaged frame, since
+   the station's other times are then in doubt. That's a time out of order in its recording, or one
+   more than `--max-gap` from the rest. The default of a day is a guess. A shorter one would catch
+   more wrong clocks.
 
 ## Rules that must always hold
 1. Frames with the same counter from different cycles are never merged.

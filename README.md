@@ -5,7 +5,7 @@ missing or damaged. It undoes counter wraps and onboard restarts, and writes the
 and the ranges to request on the next pass.
 
 ## Running it
-    bestcopy STATION_A STATION_B OUT [--tolerance 100ms] [--timeout 60s]
+    bestcopy STATION_A STATION_B OUT [--tolerance 100ms] [--max-gap 24h] [--timeout 60s]
 
 The stations are URLs, and OUT is a folder that doesn't exist yet. To try it on two simulated
 stations, which stop by themselves after ten minutes:
@@ -41,9 +41,21 @@ A counter alone can't show a wrap or a restart, so the times in the indexes deci
 - the stations' timestamps agree, with each other and with that rate, within `--tolerance`;
 - a restart silences the satellite for more than twice `--tolerance`.
 
-Timing that contradicts this is refused. But a clock so far out that one recording seems to begin after
-the other has ended can look just like a restart, and then their shared frames come out twice. So
-check that `restarts` is what you expect.
+The command can't check all of that. It refuses these, with exit code 4:
+- a recording whose times run backward by more than `--tolerance`;
+- a stretch of more than `--max-gap` in which neither station heard anything, as when a frame is
+  stamped in 1970;
+- two valid frames, heard one after the other, that fit neither a steady count nor a restart;
+- two copies of one frame that were heard more than `--tolerance` apart.
+
+Any other wrong time is believed, since a sound pass could have given the same indexes. For example:
+- A clock that jumps ahead, a recording's first frame stamped early or its last stamped late, or one
+  recording that seems to begin after the other has ended, can each look like a restart. Frames may
+  then come out twice, and be requested though they were recovered. So check that `restarts` is what
+  you expect.
+- A clock that's out by a whole number of cycles puts its frames in the wrong cycle, where they may
+  be merged with others or conflict with them. At 55 µs a frame, a cycle is only 3.6 s.
+- A restart that's silent too briefly can look like no restart at all.
 
 ## What a station serves
 Any web server that supports `Range` requests will do. Below the station's URL are two files.

@@ -7,6 +7,7 @@ import io
 import settings
 import system
 import tasks
+import ./clocks { BadClock }
 import ./download
 import ./index { Index }
 import ./pass { NoValidFrame, Pass }
@@ -22,8 +23,9 @@ data Options {
   station_b: cli.Setting,       // the same for the other station
   out: cli.File,                // a new folder for the results
   tolerance: Duration = 100ms,  // how far the stations' timestamps may disagree
+  max_gap: Duration = 24h,      // the longest that a pass may go unheard by both stations
   timeout: Duration = 60s,      // the time limit for each request
-} where timeout > 0s, "--timeout has to be above 0"
+} where timeout > 0s, "--timeout has to be above 0", max_gap > 0s, "--max-gap has to be above 0"
 
 Options is cli.Cli {
   station_a as "STATION_A", station_b as "STATION_B", out as "OUT"
@@ -66,10 +68,15 @@ fn shared_timing(a: Index, b: Index, tolerance: Duration) -> Timing {
   fail Failure.bad_argument("--tolerance has to be less than half of the counter's cycle")
 }
 
-fn fetch_pass(a: Server, b: Server, tolerance: Duration) -> Pass {
+fn fetch_pass(a: Server, b: Server, options: Options) -> Pass {
   (index_a, index_b) = tasks.all(() => a.index(), () => b.index())
-  timing = shared_timing(index_a, index_b, tolerance)
-  choices = plan.choose(timing, index_a.listings(:a) + index_b.listings(:b))
+  timing = shared_timing(index_a, index_b, options.tolerance)
+  (at_a, at_b) = (index_a.listings(:a), index_b.listings(:b))
+  clocks.check_order(at_a, timing.tolerance)
+  clocks.check_order(at_b, timing.tolerance)
+  listings = at_a + at_b
+  clocks.check_gaps(listings.map(listing => listing.sighting.time), options.max_gap.micros())
+  choices = plan.choose(timing, listings)
   downloaded = download.download(choices, index_a.frame_size, span => match span.station {
     :a => a.read(span.start, span.end)
     :b => b.read(span.start, span.end)
@@ -104,13 +111,17 @@ fn run(options: Options) -> Pass {
   is_taken = io.exists(out) catch e { fail Failure.cannot_save("{e}") }
   if is_taken { fail Failure.bad_argument("{out} already exists") }
 
-  merged = fetch_pass(a, b, options.tolerance) catch e {
+  merged = fetch_pass(a, b, options) catch e {
     fail match e {
       Failure(failure) => failure
       StationError(problem) =>
         Failure.bad_station("station {problem.station.name}: {problem.reason}")
       NoValidFrame(_) => Failure.cannot_merge("neither station has a valid frame")
       Contradiction(pair) => Failure.cannot_merge("{pair}; check the clocks, or raise --tolerance")
+      BadClock(fault) => {
+        limit: LogLine = if fault is :long_gap(_, _) { "--max-gap" } else { "--tolerance" }
+        Failure.cannot_merge("{fault}; check the clocks, or raise {limit}")
+      }
     }
   }
 

@@ -13,6 +13,9 @@ import ./index { Entry, Quality, Station }
 // Every frame here has four bytes of data.
 const frame_size = 12
 
+// A time in January 2027.
+const recently = 1_800_000_000_000_000
+
 data Recording {
   index: Index = Index { frame_size, frame_period_us: 10_000, frames: [] },
   bytes: List<u8> = [],
@@ -141,6 +144,7 @@ test "bad arguments are refused" {
     expect_refusal("{arguments()} --timeout 0s", 2, "--timeout")
     expect_refusal("{arguments()} --tolerance 6m", 2, "half of the counter's cycle")
     expect_refusal("{arguments()} --tolerance=-1s", 2, "--tolerance")
+    expect_refusal("{arguments()} --max-gap 0s", 2, "--max-gap")
     write_file("out/mine", "keep")
     expect_refusal(arguments(), 2, "already exists")
     expect read_file("out/mine") == "keep"
@@ -177,6 +181,35 @@ test "a clock that's far out is refused, until the tolerance allows for it" {
     expect_refusal(arguments(), 4, "counter 500 at time 2000000 doesn't fit with 500 at 0")
     expect run_command("{arguments()} --tolerance 2s").exit_code == 0
     expect lines_of("messages").size == 1
+  })
+}
+
+// Five frames in a row, of which one has the wrong time.
+fn record_with_wrong_time(station: Station, wrong: Int, time: Int) {
+  for i in 0..5 {
+    stamp = if i == wrong { time } else { recently + i * 10_000 }
+    record(station, stamp, frame_bytes(u16(500 + i), 0, [0, 2, 'o', 'k']))
+  }
+}
+
+test "a frame that's stamped in 1970 or in the far future isn't taken for a restart" {
+  record_with_wrong_time(each(Station.all), each(0..5), each(0, 2 * recently))
+  with_stations(() => expect_refusal(arguments(), 4, "check the clocks"))
+}
+
+test "a time that's out of order in its recording is refused, even if it's a whole cycle out" {
+  record_with_wrong_time(:b, 2, recently + 20_000 - each(60_000_000, 655_360_000))
+  with_stations(() => {
+    expect_refusal(arguments(), 4, "station b lists record 1 at time 1800000000010000 before")
+  })
+}
+
+test "a station whose clock was never set is refused, until --max-gap allows for it" {
+  record(:a, 0, frame_bytes(500, 0, [0, 2, 'o', 'k']))
+  record(:b, recently, frame_bytes(500, 0, [0, 2, 'o', 'k']))
+  with_stations(() => {
+    expect_refusal(arguments(), 4, "until 1800000000000000; check the clocks, or raise --max-gap")
+    expect run_command("{arguments()} --max-gap 500000h").exit_code == 0
   })
 }
 
