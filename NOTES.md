@@ -39,7 +39,9 @@ SPEC.md is a brief, so these were decided here. The owner may want them otherwis
   message begins. Its frames are valid, so they aren't requested again.
 - "Cut short" counts only the messages whose start was recovered.
 - Nothing is requested from before the first frame that was heard, or after the last. A damaged
-  frame counts as heard, and is located by its time if its counter doesn't fit.
+  frame counts as heard. It moves an end of the pass only if it lies outside all the sound frames of
+  its own recording. It's located by its counter if that agrees and fits the clocks, and otherwise
+  by its time. So if that counter is garbled, the end may be out by about the tolerance.
 - A restart always gives a request, since frames may have been lost just before it.
 - A restart that happens to leave the counter where a wrap would have, within the tolerance, is
   named as a wrap with a gap. No frame is merged and no message is joined across it.

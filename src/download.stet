@@ -3,7 +3,6 @@ import tasks
 import ./frame { FrameSize }
 import ./index { Listing, Reception, Station }
 import ./plan { Choice }
-import ./timing { Sighting }
 
 // A longer run of frames is fetched in pieces, so that a retry doesn't repeat much.
 const max_span_bytes = 1 << 20
@@ -14,9 +13,16 @@ pub data Span { station: Station, start: Int, end: Int }
 
 pub data Downloaded {
   valid: List<Reception> = [],
-  damaged: List<Sighting> = [],
+  damaged: List<Listing> = [],
+  // These weren't fetched, since a valid copy of the same frame was.
+  skipped: List<Listing> = [],
   // How many of the valid copies took the place of a damaged one.
   replaced: Size = 0,
+}
+
+// The listings whose counters can be trusted.
+pub fn Downloaded.sound(self) -> List<Listing> {
+  @valid.map(reception => reception.listing) + @skipped
 }
 
 // Splits the listings into runs of neighboring records, each of which takes one request.
@@ -77,9 +83,10 @@ pub fn download<E>(
     for at, outcome in take results {
       if take outcome is some(reception) {
         downloaded.valid.push(reception)
+        downloaded.skipped.extend(choices[at].copies[round + 1..])
         if round > 0 { downloaded.replaced += 1 }
       } else {
-        downloaded.damaged.push(choices[at].copies[round].sighting)
+        downloaded.damaged.push(choices[at].copies[round])
         if round + 1 < choices[at].copies.size { to_try_again.push(choices[at]) }
       }
     }

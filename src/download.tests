@@ -40,6 +40,7 @@ test "neighbors are fetched together, and the other station isn't asked"
   got = download([3, 0, 1, 2, 7].map(record => prefer_a(record)), 10, span => Stations.read(span))
   expect Stations.spans_read() == ["a 0..4", "a 7..8"]
   expect got.valid.size == 5 and got.damaged.is_empty() and got.replaced == 0
+  expect got.skipped.size == 5 and got.skipped.all(listing => listing.station == :b)
 }
 
 test "a second copy is fetched for just the damaged frames"
@@ -48,6 +49,7 @@ test "a second copy is fetched for just the damaged frames"
   expect Stations.spans_read() == ["a 0..6", "b 1..3", "b 4..5"]
   expect got.valid.map(reception => reception.frame.counter).sorted() == [0, 1, 2, 3, 5]
   expect got.damaged.size == 4 and got.replaced == 2
+  expect got.skipped.map(listing => listing.record).sorted() == [0, 3, 5]
 }
 
 test "a long run is fetched in pieces" with Stations = Recordings { size: 65_536 } {

@@ -11,6 +11,10 @@ pub fn heard(counter: u16, milliseconds: Int) -> Sighting {
   Sighting { time: milliseconds * 1000, counter }
 }
 
+pub fn offered(station: Station, sighting: Sighting) -> Listing {
+  Listing { station, record: 0, sighting, quality: 50, checksum: 0 }
+}
+
 // A frame as the satellite sends it.
 pub fn frame_bytes(counter: u16, first_message: u16, data: [u8]) -> List<u8> {
   var bytes = List<u8>()

@@ -136,6 +136,22 @@ test "a conflict is saved, and the exit code says so" {
   })
 }
 
+test "a garbled counter in mid-recording requests nothing, even if it fits the clocks" {
+  Peers.a.index.frame_period_us = 55
+  Peers.b.index.frame_period_us = 55
+  quality_at_b = each(10, 90)  // At 90, none of station a's intact copies is fetched.
+  for i in 0..6 {
+    bytes = frame_bytes(u16(256 + i), 0, [0, 2, 'o', 'k'])
+    record(:a, recently + i * 55, if i == 3 { garbled(bytes, 0) } else { bytes })
+    record(:b, recently + i * 55, bytes, quality_at_b)
+  }
+
+  with_stations(() => {
+    expect run_command(arguments()).exit_code == 0
+    expect lines_of("messages").size == 6 and lines_of("requests").is_empty()
+  })
+}
+
 test "bad arguments are refused" {
   record_short_pass()
   with_stations(() => {

@@ -34,9 +34,10 @@ pub fn reconstruct(timing: Timing, take downloaded: Downloaded) -> Pass {
     }
   }
 
+  sound = downloaded.sound()
   slots = timeline.arrange(timing, take downloaded.valid)
   if slots.is_empty() { fail NoValidFrame {} }
-  extent = requests.extent(timing, slots, downloaded.damaged)
+  extent = requests.extent(timing, slots, sound, downloaded.damaged)
   merged = merge.settle(slots)
   extracted = messages.extract(merged.recovered)
   ranges = requests.missing(extent, merged.recovered, timing.period)

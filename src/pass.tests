@@ -1,4 +1,4 @@
-import ./helpers { heard, received, usual }
+import ./helpers { heard, offered, received, usual }
 
 test "a conflict cuts the message that needs it, and is requested again" {
   pass = reconstruct(usual, Downloaded {
@@ -24,5 +24,7 @@ test "gaps and restarts need no attention, but a malformed message does" {
 }
 
 test "a pass of only damaged frames isn't taken for a complete one" {
-  expect reconstruct(usual, Downloaded { damaged: [heard(1, 10)] }) fails NoValidFrame {}
+  expect reconstruct(usual, Downloaded {
+    damaged: [offered(:a, heard(1, 10))],
+  }) fails NoValidFrame {}
 }

@@ -1,5 +1,5 @@
 import ./download { Downloaded }
-import ./helpers { heard, received, usual }
+import ./helpers { heard, offered, received, usual }
 import ./pass { reconstruct }
 
 // A message across a wrap, then a conflict, and then a restart.
@@ -12,7 +12,7 @@ fn example() -> Pass {
     received(:a, heard(2, 40), [0, 0, 0, 0]),
     received(:a, heard(5, 9000), [0, 0, 0, 0]),
   ]
-  reconstruct(usual, Downloaded { valid, damaged: [heard(0, 20)], replaced: 1 })
+  reconstruct(usual, Downloaded { valid, damaged: [offered(:a, heard(0, 20))], replaced: 1 })
 }
 
 test "a message names its frames, and leaves out its length" {

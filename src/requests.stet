@@ -1,8 +1,10 @@
 // Works out which ranges of frames to ask for on the next pass.
+import ./ends { End }
+import ./index { Listing }
 import ./merge { is_in_order }
 import ./place { Place }
 import ./timeline { Placed, Slot, is_ascending }
-import ./timing { Period, Sighting, Timing }
+import ./timing { Period, Timing }
 
 // The frames from `from` up to but not including `until`. `time` is about when the first was sent.
 pub data Range { from: Place, until: Place, time: Int }
@@ -14,14 +16,25 @@ pub fn Range.frame_count(self) -> Int? {
   if @from.boot == @until.boot { @until.number - @from.number } else { none }
 }
 
-// A damaged copy's counter may be garbled, so if it doesn't fit, the clock alone decides.
-fn estimate_steps(timing: Timing, valid: Sighting, damaged: Sighting) -> Int {
-  by_clock = (damaged.time - valid.time + timing.period / 2).floor_div(timing.period)
-  timing.steps_between(valid, damaged) else by_clock
+// The range is from `first` to `last`, and beyond them only as far as damaged copies were heard.
+pub spec fn is_extent(
+  range: Range,
+  timing: Timing,
+  first: Slot,
+  last: Slot,
+  sound: [Listing],
+  damaged: [Listing],
+) -> Bool {
+  before = first.place.number - range.from.number
+  after = range.until.number - 1 - last.place.number
+  range.from.boot == first.place.boot
+    and range.until.boot == last.place.boot
+    and End.start.is_reach(before, timing, first.sighting(), sound, damaged)
+    and End.finish.is_reach(after, timing, last.sighting(), sound, damaged)
 }
 
 // Returns the range from the first frame that was heard to the last, counting damaged ones.
-pub fn extent(timing: Timing, slots: [Slot], damaged: [Sighting]) -> Range {
+pub fn extent(timing: Timing, slots: [Slot], sound: [Listing], damaged: [Listing]) -> Range {
   require slots.size > 0
   proved require is_ascending(slots)
   claim every slot in slots { result.covers(slot.place) }
@@ -29,18 +42,16 @@ pub fn extent(timing: Timing, slots: [Slot], damaged: [Sighting]) -> Range {
     result.from == slots[0].place and result.until == slots[slots.size - 1].place.plus(1)
   }
 
+  claim is_extent(result, timing, slots[0], slots[slots.size - 1], sound, damaged)
+
   first = slots[0]
   last = slots[slots.size - 1]
-  var before = 0, after = 0
-  for sighting in damaged {
-    before = min(before, estimate_steps(timing, first.sighting(), sighting))
-    after = max(after, estimate_steps(timing, last.sighting(), sighting))
-  }
-
+  before = End.start.reach(timing, first.sighting(), sound, damaged)
+  after = End.finish.reach(timing, last.sighting(), sound, damaged)
   Range {
-    from: first.place.plus(before),
+    from: first.place.plus(-before),
     until: last.place.plus(after + 1),
-    time: first.sighting().time + before * timing.period,
+    time: first.sighting().time - before * timing.period,
   }
 }
 

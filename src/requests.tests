@@ -1,11 +1,14 @@
-import ./helpers { heard, received, usual }
+import ./helpers { heard, offered, received, usual }
 import ./merge
 import ./timeline
+import ./timing { Sighting }
 
-// Describes each range by its ends, and its time in milliseconds.
+// Describes each range by its ends, and its time in milliseconds. Station a heard the valid copies,
+// and station b the damaged ones.
 fn requested(valid: [Sighting], damaged: [Sighting] = []) -> List<Text> {
   slots = timeline.arrange(usual, valid.map(sighting => received(:a, sighting)))
-  pass = extent(usual, slots, damaged)
+  sound = valid.map(sighting => offered(:a, sighting))
+  pass = extent(usual, slots, sound, damaged.map(sighting => offered(:b, sighting)))
   missing(pass, merge.settle(slots).recovered, usual.period).map(range => {
     "{range.from.label()} to {range.until.label()} at {range.time / 1000}"
   })

@@ -1,0 +1,108 @@
+// Works out how far the pass reaches beyond its outermost valid copies. A damaged copy shows that a
+// frame was sent, but its counter may be garbled, and at a high frame rate a garbled counter can
+// still fit the clocks. So each is judged by the sound copies in its own station's recording.
+import ./index { Listing, Station }
+import ./timing { Period, Sighting, Timing }
+
+pub type End = start | finish
+
+// Turns a difference in frames, records or time into one that's positive toward this end.
+pub fn End.outward(self, difference: Int) -> Int {
+  if self == :start { -difference } else { difference }
+}
+
+// Its station recorded no sound copy that is nearer to this end.
+pub spec fn End.is_open_to(self, listing: Listing, sound: [Listing]) -> Bool {
+  every other in sound {
+    if other.station == listing.station { @outward(other.record - listing.record) <= 0 }
+  }
+}
+
+fn End.outermost(self, station: Station, sound: [Listing]) -> Listing? {
+  claim if result is some(listing) {
+    sound.has(listing) and listing.station == station and @is_open_to(listing, sound)
+  } else {
+    every listing in sound { listing.station != station }
+  }
+
+  var found: Listing? = none
+  for listing in sound {
+    if listing.station != station { continue }
+    if found is some(best) and @outward(listing.record - best.record) <= 0 { continue }
+    found = listing
+  }
+
+  found
+}
+
+fn steps_by_clock(period: Period, from: Sighting, to: Sighting) -> Int {
+  claim -period <= 2 * (to.time - from.time - result * period) <= period
+
+  (to.time - from.time + period / 2).floor_div(period)
+}
+
+// That many steps agree with the two times, as nearly as the clocks and a frame's length allow.
+pub spec fn is_about(timing: Timing, steps: Int, elapsed: Int) -> Bool {
+  (elapsed - steps * timing.period).abs() <= timing.tolerance + timing.period
+}
+
+// Returns how many frames after `valid` the damaged copy was sent. `inner` is the sound copy next
+// to it in its recording. The counter decides if it fits the clocks and lies outside `inner`.
+// Otherwise the time from `inner` does, since both were stamped by one clock.
+fn End.locate(self, timing: Timing, valid: Sighting, damaged: Sighting, inner: Sighting?) -> Int {
+  claim is_about(timing, result, damaged.time - valid.time)
+
+  by_counter = timing.steps_between(valid, damaged)
+  neighbor = inner else return by_counter else steps_by_clock(timing.period, valid, damaged)
+  to_neighbor =
+    timing.steps_between(valid, neighbor) else steps_by_clock(timing.period, valid, neighbor)
+  if by_counter is some(steps) and @outward(steps - to_neighbor) > 0 { return steps }
+  to_neighbor + steps_by_clock(timing.period, neighbor, damaged)
+}
+
+// The pass goes on for `frames` beyond `valid`. That's about as far as the outermost damaged copy
+// was heard, and one that lies between two sound copies in its recording has no say in it.
+pub spec fn End.is_reach(
+  self,
+  frames: Int,
+  timing: Timing,
+  valid: Sighting,
+  sound: [Listing],
+  damaged: [Listing],
+) -> Bool {
+  is_heard = any listing in damaged {
+    @is_open_to(listing, sound)
+      and is_about(timing, frames, @outward(listing.sighting.time - valid.time))
+  }
+
+  is_far_enough = every listing in damaged {
+    beyond = @outward(listing.sighting.time - valid.time) - frames * timing.period
+    if @is_open_to(listing, sound) { beyond <= timing.tolerance + timing.period }
+  }
+
+  frames >= 0 and (frames == 0 or is_heard) and is_far_enough
+}
+
+// Returns how many frames were heard beyond `valid`, which is the valid copy at this end. A listing
+// is sound if it's of a valid copy, or was skipped for one.
+pub fn End.reach(
+  self,
+  timing: Timing,
+  valid: Sighting,
+  sound: [Listing],
+  damaged: [Listing],
+) -> Int {
+  claim @is_reach(result, timing, valid, sound, damaged)
+
+  (inner_a, inner_b) = (@outermost(:a, sound), @outermost(:b, sound))
+  var frames = 0
+  for at, listing in damaged {
+    invariant @is_reach(frames, timing, valid, sound, damaged[..at])
+
+    inner = if listing.station == :a { inner_a } else { inner_b }
+    if inner is some(neighbor) and @outward(neighbor.record - listing.record) > 0 { continue }
+    frames = max(frames, @outward(@locate(timing, valid, listing.sighting, inner?.sighting)))
+  }
+
+  frames
+}
