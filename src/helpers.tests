@@ -40,3 +40,8 @@ pub fn received(
   listing.verify(frame_bytes(sighting.counter, first_message, data))
     else panic("the test's copy is invalid")
 }
+
+pub fn garbled(take bytes: List<u8>, at: Int, bit: u8 = 0) -> List<u8> {
+  bytes[at] ^= 1 << bit
+  bytes
+}

@@ -1,23 +1,20 @@
 // These tests run the real main against two fake stations, on a simulated machine.
-import codec
-import json
+import json { Json }
 import server/scenarios {
   CommandResult, FakeResponse, PeerRequest, Peers, peer_address, read_file, run_command, set_peer,
   write_file,
 }
-import ./helpers { frame_bytes, heard }
+import ./helpers { frame_bytes, garbled }
 import ./index { Entry, Quality, Station }
+import ./simulation { Gap, Heard, Link, Skew, Step, Truth, tolerance, widest_error }
 
 // ## The fake stations
-
-// Every frame here has four bytes of data.
-const frame_size = 12
 
 // A time in January 2027.
 const recently = 1_800_000_000_000_000
 
 data Recording {
-  index: Index = Index { frame_size, frame_period_us: 10_000, frames: [] },
+  index: Index = Index { frame_size: 12, frame_period_us: 10_000, frames: [] },
   bytes: List<u8> = [],
 }
 
@@ -41,7 +38,8 @@ Stations is Peers {
     [first, last] = range.split('-').filter_map(each => each.to_int()) else panic("no range")
     bytes = copy recording.bytes.slice(first, last + 1) else return FakeResponse { status: 416 }
     headers: List<(Text, Text)> = [("content-range", "bytes {range}/{recording.bytes.size}")]
-    for record in first / frame_size..=last / frame_size { @served.push((request.peer, record)) }
+    size = recording.index.frame_size
+    for record in first / size..=last / size { @served.push((request.peer, record)) }
     FakeResponse { status: 206, headers, binary_body: bytes }
   }
 }
@@ -52,15 +50,10 @@ with Peers = Stations {}
 // The station indexes whatever it hears, so a garbled frame may get a garbled entry.
 fn record(station: Station, time: Int, bytes: [u8], quality: Quality = 50) {
   counter = bytes.be16(0) else panic("a frame has a counter")
-  checksum = bytes.be32(8) else panic("a frame has a checksum")
+  checksum = bytes.be32(bytes.size - 4) else panic("a frame has a checksum")
   edit recording = if station == :a { Peers.a } else { Peers.b }
   recording.index.frames.push(Entry { time_us: time, counter, quality, checksum })
   recording.bytes.extend(bytes)
-}
-
-fn garbled(take bytes: List<u8>, at: Int) -> List<u8> {
-  bytes[at] ^= 1
-  bytes
 }
 
 fn with_stations(story: fn()) { scenarios.run(main, autostart: false, story) }
@@ -262,96 +255,97 @@ test "of two runs into one folder, one saves its result and the other fails" {
 
 // ## Generated passes, compared with what the satellite really sent
 
-type Reception = good | also_good | lost | bad_data | bad_counter | bad_checksum
-
-// What happens before a message: nothing, a stretch that nobody hears, or a restart.
-type Interlude = nothing | short_gap | whole_cycle | gap_to_wrap | restart
-
-// A message of 6 bytes. With its length, it fills two frames. If `b_differs`, station b hears other
-// valid bytes in the first of them.
-data Step {
-  interlude: Interlude,
-  at_a: [Reception; 2],
-  at_b: [Reception; 2],
-  quality_at_b: Quality,
-  b_differs: Bool,
+fn record_all(link: Link, truth: Truth) {
+  index = Index { frame_size: link.data_size + 8, frame_period_us: link.rate.period, frames: [] }
+  Peers.a.index = index
+  Peers.b.index = index
+  for frame in truth.frames {
+    for heard in frame.copies {
+      record(heard.station, heard.time, heard.bytes, heard.quality)
+    }
+  }
 }
 
-type Skew = Int where -100_000 <= it <= 100_000
+data SavedRequest is Json { from: Text, until: Text, frames: Int?, time_us: Int }
+data SavedCopy is Json { station: Station, record: Int }
+data SavedConflict is Json { frame: Text, copies: List<SavedCopy> }
 
-// Records what the station heard, and returns whether that was a valid copy.
-fn hear(station: Station, reception: Reception, time: Int, bytes: [u8], quality: Quality) -> Bool {
-  match reception {
-    :good | :also_good => record(station, time, bytes, quality)
-    :lost => {}
-    :bad_data => record(station, time, garbled(bytes, 7), quality)
-    :bad_counter => record(station, time, garbled(bytes, Int(quality) % 2), quality)
-    :bad_checksum => record(station, time, garbled(bytes, 11), quality)
+// Only counters are compared, since boots and cycles are numbered from what was heard.
+fn names(label: Str, number: Int) -> Bool { label.ends_with("/{number % 65_536}") }
+
+fn expect_conflicts(truth: Truth) {
+  saved = lines_of("conflicts").map(line => json.decode<SavedConflict>(line))
+  conflicts = truth.frames.filter(frame => frame.is_conflict())
+  expect saved.size == conflicts.size
+  for i, frame in conflicts {
+    expect names(saved[i].frame, frame.number)
+    expect saved[i].copies.map(each => (Int(each.station), each.record)).sorted()
+      == frame.copies.map(each => (Int(each.station), each.record))
+  }
+}
+
+fn turn_of(heard: Heard) -> Int? { Peers.served.find((heard.station.name, heard.record)) }
+
+// A copy is fetched unless one that looks the same has already turned out to be valid.
+fn expect_fetches(truth: Truth) {
+  expect Set.of(Peers.served).size == Peers.served.size
+  for frame in truth.frames {
+    for heard in frame.copies {
+      has_substitute = frame.copies.any(other => {
+        other.is_intact()
+          and other.looks_like(heard)
+          and turn_of(other) is some(turn)
+          and turn < (turn_of(heard) else Peers.served.size)
+      })
+
+      expect (turn_of(heard) is none) == has_substitute
+    }
+  }
+}
+
+// An end that can't be known exactly is compared by its time.
+fn is_request_for(saved: SavedRequest, gap: Gap, period: Int) -> Bool {
+  slack = if gap.is_from_known { tolerance } else { widest_error(period) }
+  if (saved.time_us - gap.from.time).abs() > slack { return false }
+  if gap.is_from_known and not names(saved.from, gap.from.number) { return false }
+  if gap.is_until_known and not names(saved.until, gap.until.number) { return false }
+
+  // A restart has no count, unless it happened to look like a wrap.
+  frames = saved.frames else return gap.from.boot != gap.until.boot
+  if gap.is_from_known and gap.is_until_known and gap.from.boot == gap.until.boot {
+    return frames == gap.until.number - gap.from.number
   }
 
-  reception is :good | :also_good
+  restarts = gap.until.boot - gap.from.boot
+  error = saved.time_us + frames * period - gap.until.time
+  error.abs() <= widest_error(period) + restarts * 2 * tolerance
 }
 
-data SentFrame { is_recoverable: Bool, is_conflict: Bool }
-data Truth { frames: List<SentFrame> = [], messages: List<Text> = [] }
-
-fn transmit(steps: [Step], skew: Skew) -> Truth {
-  var truth = Truth {}, number = 65_531, time = 1_000_000
-  for serial, step in steps {
-    unheard = match step.interlude {
-      :nothing | :restart => 0
-      :short_gap => 3
-      :whole_cycle => 65_534  // The last message's counters come around again.
-      :gap_to_wrap => 65_535 - number % 65_536
-    }
-
-    number += unheard
-    time += unheard * 10_000
-    if step.interlude == :restart {
-      number = 0
-      time += 200_001
-    }
-
-    // Half of the frames have the same bytes in every cycle.
-    body = concat([[1, 2, 3, 4], u16(serial).be_bytes()])
-    stream = concat([[0, 6], body])
-    var is_whole = true
-    for half in 0..2 {
-      counter = u16(number % 65_536)
-      sent = frame_bytes(counter, if half == 0 { 0 } else { 0xffff }, stream[half * 4..][..4])
-      differs = step.b_differs and half == 0 and step.at_a[0] == :good
-      at_b = if differs { frame_bytes(counter, 0, [0, 6, 9, 9]) } else { sent }
-      a_has_it = hear(:a, step.at_a[half], time, sent, 50)
-      b_has_it = hear(:b, step.at_b[half], time + skew, at_b, step.quality_at_b)
-
-      is_conflict = differs and b_has_it
-      is_recoverable = (a_has_it or b_has_it) and not is_conflict
-      truth.frames.push(SentFrame { is_recoverable, is_conflict })
-      is_whole = is_whole and is_recoverable
-      number += 1
-      time += 10_000
-    }
-
-    if is_whole { truth.messages.push(codec.hex(body)) }
-  }
-
-  truth
+fn expect_requests(truth: Truth, period: Int) {
+  saved = lines_of("requests").map(line => json.decode<SavedRequest>(line))
+  expect truth.right_requests(period).any(gaps => {
+    gaps.size == saved.size
+      and List.filled_by(gaps.size, i => is_request_for(saved[i], gaps[i], period)).all(ok => ok)
+  })
 }
 
-test "the output matches what was sent" (steps: List<Step>, skew: Skew) {
-  truth = transmit(steps, skew)
-  recoverable = truth.frames.count(frame => frame.is_recoverable)
-  conflicts = truth.frames.count(frame => frame.is_conflict)
+test "the output matches what was sent" (link: Link, steps: List<Step>) {
+  truth = simulation.transmit(link, steps)
+  record_all(link, truth)
+  recoverable = truth.frames.count(frame => frame.is_recoverable())
+  conflicts = truth.frames.count(frame => frame.is_conflict())
   with_stations(() => {
-    if recoverable + conflicts == 0 { return expect_refusal(arguments(), 4, "neither station") }
+    command = "{arguments()} --max-gap 10000h"  // A few slow cycles take more than a day.
+    if recoverable + conflicts == 0 { return expect_refusal(command, 4, "has a valid frame") }
 
-    outcome = run_command(arguments())
+    outcome = run_command(command)
     expect outcome.exit_code == if conflicts > 0 { 1 } else { 0 }
     expect outcome.stdout.starts_with("frames:    {recoverable} recovered")
     expect lines_of("messages").map(line => copy json.parse(line).at("hex").text())
       == truth.messages
-    expect lines_of("conflicts").size == conflicts
-    expect Set.of(Peers.served).size == Peers.served.size
+    expect_conflicts(truth)
+    expect_requests(truth, link.rate.period)
+    expect_fetches(truth)
   })
 }
 

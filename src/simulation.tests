@@ -1,0 +1,209 @@
+// A satellite and two stations' receivers, which know what was really sent. Nothing here uses the
+// code that merges a pass.
+import codec
+import ./helpers { frame_bytes, garbled }
+import ./index { Quality, Station }
+
+pub const tolerance = 100_000
+
+// At the fastest, a cycle is only just longer than twice the tolerance.
+pub table Rate | period: Int {
+  usual        | 10_000
+  fast         | 55
+  fastest      | 4
+  slow         | 150_000
+}
+
+type DataSize = Int where 3 <= it <= 300
+pub type Skew = Int where -100_000 <= it <= 100_000
+type Percent = Int where 0 <= it <= 100
+
+// Station b's clock is `skew` ahead of a's. If `has_jitter`, each time is also late by up to what
+// is left of the tolerance.
+pub data Link { rate: Rate, data_size: DataSize, skew: Skew, has_jitter: Bool }
+
+pub type Fate = good | also_good | lost | bad_data | bad_counter | bad_checksum
+
+// What becomes of a frame at one station. `bit` is the one that a bad counter has flipped.
+pub data Hearing { fate: Fate, jitter: Percent, bit: u8 }
+
+// What happens before a message: nothing, a stretch that nobody hears, or a restart.
+pub type Interlude = nothing | short_gap | whole_cycle | gap_to_wrap | restart
+
+// A message that fills two frames. If `b_differs`, station b hears other valid bytes in the first.
+pub data Step {
+  interlude: Interlude,
+  at_a: [Hearing; 2],
+  at_b: [Hearing; 2],
+  quality_at_b: Quality,
+  b_differs: Bool,
+}
+
+pub data Heard {
+  station: Station,
+  record: Int,
+  time: Int,
+  bytes: List<u8>,
+  quality: Quality,
+  fate: Fate,
+}
+
+pub fn Heard.is_intact(self) -> Bool { @fate is :good | :also_good }
+
+// The two have the same counter and the same checksum, which is all that an index shows.
+pub fn Heard.looks_like(self, other: Heard) -> Bool {
+  @bytes[..2] == other.bytes[..2] and @bytes.last_items(4) == other.bytes.last_items(4)
+}
+
+pub data SentFrame { boot: Int, number: Int, time: Int, copies: List<Heard> = [] }
+
+pub fn SentFrame.has_valid_copy(self) -> Bool { @copies.any(each => each.is_intact()) }
+
+pub fn SentFrame.is_conflict(self) -> Bool {
+  @copies.count(each => each.is_intact()) == 2 and @copies[0].bytes != @copies[1].bytes
+}
+
+pub fn SentFrame.is_recoverable(self) -> Bool { @has_valid_copy() and not @is_conflict() }
+
+// `frames` are those that either station heard, and `messages` those that can be recovered.
+pub data Truth {
+  frames: List<SentFrame> = [],
+  messages: List<Text> = [],
+  records: [Int; 2] = [0, 0],
+}
+
+fn Truth.hear(
+  edit self,
+  edit frame: SentFrame,
+  link: Link,
+  station: Station,
+  hearing: Hearing,
+  sent: [u8],
+  quality: Quality,
+) {
+  bytes = match hearing.fate {
+    :good | :also_good => copy sent
+    :lost => return
+    :bad_data => garbled(sent, sent.size - 5)
+    :bad_counter => garbled(sent, Int(hearing.bit) / 8 % 2, bit: hearing.bit % 8)
+    :bad_checksum => garbled(sent, sent.size - 1)
+  }
+
+  jitter = if link.has_jitter { (tolerance - link.skew.abs()) * hearing.jitter / 100 } else { 0 }
+  time = frame.time + jitter + if station == :b { link.skew } else { 0 }
+  edit record = @records[Int(station)]
+  frame.copies.push(Heard { station, record, time, bytes, quality, fate: hearing.fate })
+  record += 1
+}
+
+pub fn transmit(link: Link, steps: [Step]) -> Truth {
+  var truth = Truth {}, boot = 0, number = 65_531, time = 1_000_000
+  size = link.data_size
+  for serial, step in steps {
+    unheard = match step.interlude {
+      :nothing | :restart => 0
+      :short_gap => 3
+      :whole_cycle => 65_534  // The last message's counters come around again.
+      :gap_to_wrap => 65_535 - number % 65_536
+    }
+
+    number += unheard
+    time += unheard * link.rate.period
+    if step.interlude == :restart {
+      boot += 1
+      number = 0
+      time += 2 * tolerance + 1
+    }
+
+    // Half of the frames have the same bytes in every cycle.
+    body = concat([List.filled(2 * size - 4, u8(1)), u16(serial).be_bytes()])
+    stream = concat([u16(body.size).be_bytes(), body])
+    var is_whole = true
+    for half in 0..2 {
+      counter = u16(number % 65_536)
+      data = stream[half * size..][..size]
+      sent = frame_bytes(counter, if half == 0 { 0 } else { 0xffff }, data)
+      differs = step.b_differs and half == 0 and step.at_a[0].fate == :good
+      at_b = if differs { frame_bytes(counter, 0, garbled(data, 2, bit: 7)) } else { sent }
+
+      var frame = SentFrame { boot, number, time }
+      truth.hear(edit frame, link, :a, step.at_a[half], sent, 50)
+      truth.hear(edit frame, link, :b, step.at_b[half], at_b, step.quality_at_b)
+      is_whole = is_whole and frame.is_recoverable()
+      if not frame.copies.is_empty() { truth.frames.push(frame) }
+      number += 1
+      time += link.rate.period
+    }
+
+    if is_whole { truth.messages.push(codec.hex(body)) }
+  }
+
+  truth
+}
+
+// ## What should be requested
+
+pub data Point { boot: Int, number: Int, time: Int }
+
+fn SentFrame.start(self) -> Point { Point { boot: @boot, number: @number, time: @time } }
+
+fn SentFrame.end(self, period: Int) -> Point {
+  Point { boot: @boot, number: @number + 1, time: @time + period }
+}
+
+// The frames from `from` up to but not including `until`.
+pub data Gap { from: Point, until: Point, is_from_known: Bool = true, is_until_known: Bool = true }
+
+// How far out an unknown end may be. It's measured between two stamps that may disagree by the
+// tolerance, and those may be as far again from the true time.
+pub fn widest_error(period: Int) -> Int { 2 * tolerance + period }
+
+// Whether an end of the pass can be known exactly, given its frames from that end inward. It can't
+// if a restart hides its distance from a valid copy, or if a recording ends in a garbled counter.
+fn is_known(frames: [SentFrame]) -> Bool {
+  copies = frames.flat_map(frame => frame.copies)
+  frames.first_where(frame => frame.has_valid_copy())?.boot == frames[0].boot
+    and Station.all.all(station => {
+      first = copies.first_where(each => {
+        each.station == station and (each.is_intact() or each.fate == :bad_counter)
+      })
+
+      first?.fate != :bad_counter
+    })
+}
+
+// A gap at an unknown end may be left out, if it's so short that it may not be there.
+fn Truth.may_leave_out(self, gap: Gap, period: Int) -> Bool {
+  not (gap.is_from_known and gap.is_until_known)
+    and gap.until.time - gap.from.time <= widest_error(period)
+    and not @frames.any(
+      frame => frame.is_conflict() and gap.from.time <= frame.time < gap.until.time
+    )
+}
+
+// Returns each list of requests that would be right. There's only one if both ends are known.
+pub fn Truth.right_requests(self, period: Int) -> List<List<Gap>> {
+  var gaps = List<Gap>()
+  var rest = Gap {
+    from: @frames[0].start(),
+    until: @frames[@frames.size - 1].end(period),
+    is_from_known: is_known(@frames),
+    is_until_known: is_known(@frames.reversed()),
+  }
+
+  for frame in @frames.filter(each => each.is_recoverable()) {
+    gaps.push(Gap { ..rest, until: frame.start(), is_until_known: true })
+    rest = Gap { ..rest, from: frame.end(period), is_from_known: true }
+  }
+
+  gaps.push(rest)
+  gaps.retain(gap => gap.from != gap.until or not (gap.is_from_known and gap.is_until_known))
+
+  var lists: List<List<Gap>> = [[]]
+  for gap in gaps {
+    with_it = lists.map(list => list + [gap])
+    lists = if @may_leave_out(gap, period) { with_it + lists } else { with_it }
+  }
+
+  lists
+}
