@@ -12,12 +12,38 @@ pub data Choice { copies: List<Listing> } where copies.size > 0
 
 // A copy is only ever skipped for one with the same counter, from the same cycle, and with the same
 // checksum. So both sides of a conflict are fetched.
-spec fn are_interchangeable(timing: Timing, copies: [Listing]) -> Bool {
+pub spec fn are_interchangeable(timing: Timing, copies: [Listing]) -> Bool {
   every one in copies {
     every other in copies {
       timing.allows(one.sighting, other.sighting, 0) and one.checksum == other.checksum
     }
   }
+}
+
+// The indexes disagree about some copy of one and some copy of the other, so both have to be
+// fetched.
+pub spec fn are_distinct(timing: Timing, first: Choice, second: Choice) -> Bool {
+  any one in first.copies {
+    any other in second.copies {
+      not timing.allows(one.sighting, other.sighting, 0) or one.checksum != other.checksum
+    }
+  }
+}
+
+// How many times the choices have this copy.
+pub spec fn times_offered(choices: [Choice], listing: Listing) -> Int {
+  choices.sum(choice => choice.copies.count_of(listing))
+}
+
+// Each copy is in one choice, and a choice has all the copies that the indexes show to be the same.
+pub spec fn is_plan(timing: Timing, choices: [Choice], listings: [Listing]) -> Bool {
+  (every listing: Listing {
+    times_offered(choices, listing) == listings.count_of(listing)
+  })
+    and (every choice in choices { are_interchangeable(timing, choice.copies) })
+    and every i in 0..choices.size {
+      every j in 0..choices.size { i == j or are_distinct(timing, choices[i], choices[j]) }
+    }
 }
 
 fn is_repeat(timing: Timing, first: Listing, later: Listing) -> Bool {
@@ -26,11 +52,15 @@ fn is_repeat(timing: Timing, first: Listing, later: Listing) -> Bool {
     and 0 <= later.sighting.time - first.sighting.time <= timing.tolerance
 }
 
+fn sort_key(listing: Listing) -> (u16, u32, Int) {
+  (listing.sighting.counter, listing.checksum, listing.sighting.time)
+}
+
 fn pair_up(timing: Timing, take listings: List<Listing>) -> List<Choice> {
-  claim every choice in result { are_interchangeable(timing, choice.copies) }
+  claim is_plan(timing, result, old listings)
   claim is_permutation(result.flat_map(choice => choice.copies), old listings)
 
-  listings.sort_by(listing => (listing.sighting.counter, listing.checksum, listing.sighting.time))
+  listings.sort_by(listing => sort_key(listing))
   var choices = List<Choice>()
   for at, listing in listings {
     invariant every choice in choices {
@@ -38,6 +68,20 @@ fn pair_up(timing: Timing, take listings: List<Listing>) -> List<Choice> {
     }
 
     invariant identical(choices.flat_map(choice => choice.copies), listings[..at])
+    invariant every each: Listing {
+      times_offered(choices, each) == listings[..at].count_of(each)
+    }
+
+    invariant every choice in choices {
+      every later in listings[at..] { sort_key(choice.copies[0]) <= sort_key(later) }
+    }
+
+    invariant every j in 0..choices.size {
+      every i in 0..j {
+        sort_key(choices[i].copies[0]) <= sort_key(choices[j].copies[0])
+          and not is_repeat(timing, choices[i].copies[0], choices[j].copies[0])
+      }
+    }
 
     if edit choices.last() is some(choice) and is_repeat(timing, choice.copies[0], listing) {
       choice.copies.push(listing)
@@ -61,17 +105,33 @@ fn better_station(stretch: [Choice]) -> Station {
   if lead_of_a >= 0 { :a } else { :b }
 }
 
+// Puts the better station's copies first, a stretch at a time.
+fn rank(edit choices: List<Choice>) {
+  claim choices.size == old choices.size
+  claim every i in 0..choices.size { is_permutation(choices[i].copies, (old choices)[i].copies) }
+
+  var better = Station.a
+  for at in 0..choices.size {
+    invariant choices.size == old choices.size
+    invariant every i in 0..choices.size {
+      is_permutation(choices[i].copies, (old choices)[i].copies)
+    }
+
+    if at % stretch_length == 0 {
+      better = better_station(choices[at..].first_items(stretch_length))
+    }
+
+    choices[at].copies.sort_by(listing => (listing.station != better, -listing.quality))
+  }
+}
+
 // Returns what has to be fetched, with each choice's copies in the order in which to try them.
 pub fn choose(timing: Timing, take listings: List<Listing>) -> List<Choice> {
+  claim is_plan(timing, result, old listings)
+
   var choices = pair_up(timing, listings)
   choices.sort_by_int(choice => choice.copies[0].sighting.time)
-  for start in 0..choices.size by stretch_length {
-    edit stretch = choices[start..min(start + stretch_length, choices.size)]
-    better = better_station(stretch)
-    for edit choice in stretch {
-      choice.copies.sort_by(listing => (listing.station != better, -listing.quality))
-    }
-  }
-
+  prove is_plan(timing, choices, old listings)
+  rank(edit choices)
   choices
 }
