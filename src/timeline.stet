@@ -24,7 +24,7 @@ pub data Slot { place: Place, copies: List<Reception> } where copies.size > 0
 pub fn Slot.sighting(self) -> Sighting { @copies[0].listing.sighting }
 
 // `later` is as far from `earlier` as the counters and the clocks say. It begins a new boot only if
-// they allow no distance at all.
+// they allow no distance at all, and there was time for a restart.
 spec fn is_placed_after(timing: Timing, earlier: Placed, later: Placed) -> Bool {
   from = earlier.sighting()
   to = later.sighting()
@@ -33,8 +33,18 @@ spec fn is_placed_after(timing: Timing, earlier: Placed, later: Placed) -> Bool 
   } else {
     later.place.boot == earlier.place.boot + 1
       and later.place.number == to.counter
+      and timing.has_time_for_restart(from, to)
       and every steps: Int { not timing.allows(from, to, steps) }
   }
+}
+
+// The copies are in the order that they were heard, and each is placed from the one before it.
+pub spec fn is_timeline(timing: Timing, copies: [Placed]) -> Bool {
+  (copies.size == 0 or copies[0].place == Place { boot: 0, number: copies[0].sighting().counter })
+    and every i in 1..copies.size {
+      copies[i - 1].sighting().time <= copies[i].sighting().time
+        and is_placed_after(timing, copies[i - 1], copies[i])
+    }
 }
 
 fn place_after(timing: Timing, previous: Placed, sighting: Sighting) -> Place {
@@ -49,10 +59,12 @@ fn place_after(timing: Timing, previous: Placed, sighting: Sighting) -> Place {
 
 // Each copy is measured from the one that was heard before it, so a drift can't build up.
 fn unwrap(timing: Timing, take by_time: List<Reception>) -> List<Placed> {
-  claim if succeeds { result.map(placed => placed.reception) == old by_time }
-  claim if succeeds {
-    every i in 1..result.size { is_placed_after(timing, result[i - 1], result[i]) }
+  proved require every i in 1..by_time.size {
+    by_time[i - 1].listing.sighting.time <= by_time[i].listing.sighting.time
   }
+
+  claim if succeeds { result.map(placed => placed.reception) == old by_time }
+  claim if succeeds { is_timeline(timing, result) }
 
   var unwrapped = List<Placed>()
   for reception in take by_time {
@@ -99,7 +111,7 @@ pub spec fn is_ascending(slots: [Slot]) -> Bool {
   every i in 1..slots.size { slots[i - 1].place < slots[i].place }
 }
 
-spec fn contents(slots: [Slot]) -> [Placed] {
+pub spec fn contents(slots: [Slot]) -> [Placed] {
   slots.flat_map(slot => slot.copies.map(reception => Placed { place: slot.place, reception }))
 }
 
@@ -145,6 +157,12 @@ pub fn arrange(timing: Timing, take receptions: List<Reception>) -> List<Slot> {
   claim if succeeds { is_ascending(result) }
   claim if succeeds {
     is_permutation(contents(result).map(placed => placed.reception), old receptions)
+  }
+
+  claim if succeeds {
+    any by_time: List<Placed> {
+      is_timeline(timing, by_time) and is_permutation(contents(result), by_time)
+    }
   }
 
   receptions.sort_by_int(reception => reception.listing.sighting.time)

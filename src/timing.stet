@@ -44,9 +44,17 @@ pub fn Timing.steps_between(self, from: Sighting, to: Sighting) -> Int? {
   counted + wraps * cycle_length
 }
 
+// There's time between the two for a silence, less the clocks' error, and for counting up to
+// `after`.
+pub spec fn Timing.has_time_for_restart(self, before: Sighting, after: Sighting) -> Bool {
+  after.time - before.time > @tolerance + after.counter * @period
+}
+
 // A restart silences the satellite for a while, and then it counts from 0 again. Returns whether
 // there was time for both between these two.
 pub fn Timing.allows_restart(self, before: Sighting, after: Sighting) -> Bool {
+  claim result == @has_time_for_restart(before, after)
+
   counting_began = after.time - Int(after.counter) * @period
   counting_began - before.time > @tolerance
 }
