@@ -1,5 +1,8 @@
 // Puts valid copies in the order that the satellite sent them. Damaged copies have no say in it,
 // since their counters may be garbled.
+part proofs/timeline
+
+import ./history { History, are_placed_truly, is_steady }
 import ./index { Reception }
 import ./place { Place }
 import ./timing { Sighting, Timing }
@@ -47,7 +50,25 @@ pub spec fn is_timeline(timing: Timing, copies: [Placed]) -> Bool {
     }
 }
 
+spec fn agree(history: History, one: Placed, other: Placed) -> Bool {
+  are_placed_truly(history.of(one.reception), one.place, history.of(other.reception), other.place)
+}
+
+pub spec fn has_true_places(history: History, copies: [Placed]) -> Bool {
+  every one in copies {
+    every other in copies { agree(history, one, other) }
+  }
+}
+
+// Neither a steady count nor a restart leads from one to the other.
+pub spec fn is_impossible(timing: Timing, earlier: Sighting, later: Sighting) -> Bool {
+  not timing.has_time_for_restart(earlier, later)
+    and every steps: Int { not timing.allows(earlier, later, steps) }
+}
+
 fn place_after(timing: Timing, previous: Placed, sighting: Sighting) -> Place {
+  claim fails == is_impossible(timing, previous.sighting(), sighting)
+
   earlier = previous.sighting()
   if timing.steps_between(earlier, sighting) is some(steps) { return previous.place.plus(steps) }
   if not timing.allows_restart(earlier, sighting) {
@@ -65,6 +86,15 @@ fn unwrap(timing: Timing, take by_time: List<Reception>) -> List<Placed> {
 
   claim if succeeds { result.map(placed => placed.reception) == old by_time }
   claim if succeeds { is_timeline(timing, result) }
+  claim if fails {
+    any i in 1..(old by_time).size {
+      is_impossible(
+        timing,
+        (old by_time)[i - 1].listing.sighting,
+        (old by_time)[i].listing.sighting,
+      )
+    }
+  }
 
   var unwrapped = List<Placed>()
   for reception in take by_time {
@@ -94,6 +124,12 @@ pub spec fn are_one_frame(timing: Timing, copies: [Reception]) -> Bool {
 fn Slot.admit(edit self, timing: Timing, take reception: Reception) {
   proved require are_one_frame(timing, @copies)
   claim if succeeds { are_one_frame(timing, @copies) }
+  claim if fails {
+    any other in old @copies {
+      not timing.allows(other.listing.sighting, (old reception).listing.sighting, 0)
+    }
+  }
+
   claim if succeeds {
     @place == old @place and identical(@copies, old @copies + [old reception])
   }
@@ -122,6 +158,14 @@ fn gather(timing: Timing, take by_place: List<Placed>) -> List<Slot> {
   }
 
   claim if succeeds { is_ascending(result) }
+
+  claim if fails {
+    any one in old by_place {
+      any other in old by_place {
+        one.place == other.place and not timing.allows(one.sighting(), other.sighting(), 0)
+      }
+    }
+  }
 
   // Each copy is in one slot, which is the one for its place.
   claim if succeeds { identical(contents(result), old by_place) }
@@ -165,8 +209,35 @@ pub fn arrange(timing: Timing, take receptions: List<Reception>) -> List<Slot> {
     }
   }
 
+  // A sound pass is never refused, and its copies are placed as they were sent.
+  claim every history: History {
+    if history.is_sound(timing, old receptions) {
+      succeeds and has_true_places(history, contents(result))
+    }
+  }
+
   receptions.sort_by_int(reception => reception.listing.sighting.time)
+  prove every history: History {
+    if history.is_sound(timing, old receptions) {
+      every i in 1..receptions.size {
+        not is_impossible(
+          timing,
+          receptions[i - 1].listing.sighting,
+          receptions[i].listing.sighting,
+        )
+      }
+    }
+  } by {
+    every_step_is_possible(timing, history, receptions)
+  }
+
   var unwrapped = unwrap(timing, receptions)
+  prove every history: History {
+    if history.is_sound(timing, old receptions) { has_true_places(history, unwrapped) }
+  } by {
+    timeline_is_true(timing, history, unwrapped)
+  }
+
   unwrapped.sort_by(placed => placed.place)
   gather(timing, unwrapped)
 }
