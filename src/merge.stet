@@ -3,7 +3,7 @@ import ./timeline { Placed, Slot, is_ascending }
 
 pub data Merged { recovered: List<Placed>, conflicts: List<Slot> }
 
-spec fn has_two_that_differ(slot: Slot) -> Bool {
+pub spec fn has_two_that_differ(slot: Slot) -> Bool {
   any one in slot.copies {
     any other in slot.copies { one.frame != other.frame }
   }

@@ -40,7 +40,7 @@ spec fn has_no_gap(frames: [Placed], first: Int, last: Int) -> Bool {
 }
 
 // The message is whole, and is cut from frames that were sent one straight after another.
-spec fn is_faithful(frames: [Placed], message: Message) -> Bool {
+pub spec fn is_faithful(frames: [Placed], message: Message) -> Bool {
   message.start < message.end
     and message.end.frame < frames.size
     and message.start.offset < frames[message.start.frame].reception.frame.data.size

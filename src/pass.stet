@@ -1,16 +1,21 @@
 // Turns the downloaded copies into all that is known about the pass.
+part proofs/pass
+
 import ./download { Downloaded }
-import ./index { Station }
-import ./merge { is_in_order }
-import ./messages { Extracted }
-import ./requests { Range }
-import ./timeline { Placed, Slot }
+import ./index { Listing, Reception, Station }
+import ./merge { has_two_that_differ, is_in_order }
+import ./messages { Extracted, is_faithful }
+import ./place { Place }
+import ./requests { Range, is_extent }
+import ./timeline { Placed, Slot, are_one_frame }
 import ./timing { Timing }
 
 pub data Pass {
   recovered: List<Placed>,
   conflicts: List<Slot>,
   extracted: Extracted,
+  // From the first frame that was heard to the last.
+  extent: Range,
   requests: List<Range>,
   restarts: Int,
   damaged_copies: Size,
@@ -19,6 +24,56 @@ pub data Pass {
 
 // With no frame to count from, the request list would be empty, as if nothing were missing.
 pub data NoValidFrame {}
+
+// The copy is in a conflict, or else the frame that was recovered has its bytes and its cycle.
+pub spec fn Pass.has_kept(self, timing: Timing, reception: Reception) -> Bool {
+  (any slot in @conflicts { slot.copies.has(reception) }) or any frame in @recovered {
+    frame.reception.frame == reception.frame
+      and timing.allows(frame.sighting(), reception.listing.sighting, 0)
+  }
+}
+
+// No valid copy is lost, none is made up, and no conflict is reported without cause.
+pub spec fn Pass.has_frames_of(self, timing: Timing, valid: [Reception]) -> Bool {
+  (every reception in valid { @has_kept(timing, reception) })
+    and (every frame in @recovered { valid.has(frame.reception) })
+    and every slot in @conflicts {
+      are_one_frame(timing, slot.copies)
+        and has_two_that_differ(slot)
+        and every each in slot.copies { valid.has(each) }
+    }
+}
+
+// Each message is cut whole from neighboring frames, and no byte is in two of them.
+pub spec fn Pass.has_faithful_messages(self) -> Bool {
+  messages = @extracted.messages
+  (every message in messages { is_faithful(@recovered, message) })
+    and every i in 1..messages.size { messages[i - 1].end <= messages[i].start }
+}
+
+pub spec fn Pass.requests_what_it_lacks(self) -> Bool {
+  every place: Place {
+    (any range in @requests { range.covers(place) })
+      == (@extent.covers(place) and not any frame in @recovered { frame.place == place })
+  }
+}
+
+spec fn Pass.has_slot(self, slot: Slot) -> Bool {
+  @conflicts.has(slot) or @recovered.has(Placed { place: slot.place, reception: slot.copies[0] })
+}
+
+// The extent has every frame, and goes beyond them only as far as damaged copies were heard.
+pub spec fn Pass.has_extent_of(self, timing: Timing, sound: [Listing], damaged: [Listing]) -> Bool {
+  (every frame in @recovered { @extent.covers(frame.place) })
+    and (every slot in @conflicts { @extent.covers(slot.place) })
+    and any first: Slot {
+      any last: Slot {
+        @has_slot(first)
+          and @has_slot(last)
+          and is_extent(@extent, timing, first, last, sound, damaged)
+      }
+    }
+}
 
 pub fn reconstruct(timing: Timing, take downloaded: Downloaded) -> Pass {
   claim if succeeds { is_in_order(result.recovered) }
@@ -34,22 +89,43 @@ pub fn reconstruct(timing: Timing, take downloaded: Downloaded) -> Pass {
     }
   }
 
+  claim if succeeds { result.has_frames_of(timing, old downloaded.valid) }
+  claim if succeeds { result.has_faithful_messages() }
+  claim if succeeds { result.requests_what_it_lacks() }
+  claim if succeeds {
+    result.has_extent_of(timing, (old downloaded).sound(), old downloaded.damaged)
+  }
+
   sound = downloaded.sound()
   slots = timeline.arrange(timing, take downloaded.valid)
   if slots.is_empty() { fail NoValidFrame {} }
   extent = requests.extent(timing, slots, sound, downloaded.damaged)
+  spec arranged = slots
+  proof timeline.slots_hold_the_same_copies(slots, old downloaded.valid)
   merged = merge.settle(slots)
+  prove every slot in arranged {
+    if has_two_that_differ(slot) {
+      merged.conflicts.has(slot)
+    } else {
+      merged.recovered.has(Placed { place: slot.place, reception: slot.copies[0] })
+    }
+  }
+
   extracted = messages.extract(merged.recovered)
   ranges = requests.missing(extent, merged.recovered, timing.period)
-  Pass {
+  pass = Pass {
     recovered: take merged.recovered,
     conflicts: take merged.conflicts,
     extracted,
+    extent,
     requests: ranges,
     restarts: extent.until.boot - extent.from.boot,
     damaged_copies: downloaded.damaged.size,
     replaced_copies: downloaded.replaced,
   }
+
+  proof no_copy_is_lost(pass, timing, arranged, old downloaded.valid)
+  pass
 }
 
 pub fn Pass.frames_from(self, station: Station) -> Size {

@@ -75,3 +75,46 @@ proof fn every_step_is_possible(timing: Timing, history: History, by_time: [Rece
     step_is_possible(timing, history, by_time[i - 1], by_time[i])
   }
 }
+
+pub proof fn contents_are_the_copies(slots: [Slot]) {
+  claim every slot in slots {
+    every reception in slot.copies { contents(slots).has(Placed { place: slot.place, reception }) }
+  }
+
+  claim every placed in contents(slots) {
+    any slot in slots {
+      slot.place == placed.place and slot.copies.has(placed.reception)
+    }
+  }
+
+  decreases slots.size
+
+  if slots.size > 0 {
+    last = slots[slots.size - 1]
+    contents_are_the_copies(slots[..slots.size - 1])
+    prove identical(
+      contents(slots),
+      contents(slots[..slots.size - 1])
+        + last.copies.map(reception => Placed { place: last.place, reception }),
+    )
+  }
+}
+
+pub proof fn slots_hold_the_same_copies(slots: [Slot], receptions: [Reception]) {
+  require is_permutation(contents(slots).map(placed => placed.reception), receptions)
+  claim every reception in receptions {
+    any slot in slots { slot.copies.has(reception) }
+  }
+
+  claim every slot in slots {
+    every reception in slot.copies { receptions.has(reception) }
+  }
+
+  contents_are_the_copies(slots)
+  permutation_has_same_items(contents(slots).map(placed => placed.reception), receptions)
+  prove every reception in receptions {
+    any placed in contents(slots) { placed.reception == reception }
+  }
+
+  prove every placed in contents(slots) { receptions.has(placed.reception) }
+}
