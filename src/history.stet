@@ -23,6 +23,10 @@ pub spec fn History.of(self, reception: Reception) -> Sent {
   @frames.get(reception.listing) else Sent { boot: 0, number: 0, time: 0 }
 }
 
+pub spec fn History.are_one_frame(self, one: Reception, other: Reception) -> Bool {
+  @of(one).boot == @of(other).boot and @of(one).number == @of(other).number
+}
+
 // The copy has its frame's counter, and a time that's right to within the tolerance.
 pub spec fn History.explains(self, timing: Timing, reception: Reception) -> Bool {
   sent = @of(reception)

@@ -2,12 +2,13 @@
 part proofs/pass
 
 import ./download { Downloaded }
+import ./history { History, are_placed_truly }
 import ./index { Listing, Reception, Station }
 import ./merge { has_two_that_differ, is_in_order }
 import ./messages { Extracted, is_faithful }
 import ./place { Place }
 import ./requests { Range, is_extent }
-import ./timeline { Placed, Slot, are_one_frame }
+import ./timeline { Placed, Slot, are_one_frame, has_true_places }
 import ./timing { Timing }
 
 pub data Pass {
@@ -75,6 +76,58 @@ pub spec fn Pass.has_extent_of(self, timing: Timing, sound: [Listing], damaged: 
     }
 }
 
+// Rule 1: a copy only ever counts toward the frame that it's really of.
+spec fn Pass.merges_only_one_frame(self, history: History, valid: [Reception]) -> Bool {
+  every reception in valid {
+    (any frame in @recovered {
+      history.are_one_frame(frame.reception, reception) and frame.reception.frame == reception.frame
+    })
+      or any slot in @conflicts {
+        slot.copies.has(reception)
+          and every other in slot.copies { history.are_one_frame(reception, other) }
+      }
+  }
+}
+
+// Rule 2: each frame of a message was sent straight after the one before it.
+spec fn Pass.joins_only_neighbors(self, history: History) -> Bool {
+  every message in @extracted.messages {
+    message.end.frame < @recovered.size and every i in message.start.frame..message.end.frame {
+      history.of(@recovered[i].reception).is_just_before(history.of(@recovered[i + 1].reception))
+    }
+  }
+}
+
+// Rule 3: the frames are in the order that they were sent, and none is there twice.
+spec fn Pass.has_each_frame_once(self, history: History) -> Bool {
+  every i in 0..@recovered.size {
+    every j in i + 1..@recovered.size {
+      history.of(@recovered[i].reception).is_before(history.of(@recovered[j].reception))
+    }
+  }
+}
+
+// Rule 4: two copies of a frame that differ are reported together, and that frame isn't used.
+spec fn Pass.reports_conflicts(self, history: History, valid: [Reception]) -> Bool {
+  every one in valid {
+    every other in valid {
+      if history.are_one_frame(one, other) and one.frame != other.frame {
+        (any slot in @conflicts { slot.copies.has(one) and slot.copies.has(other) })
+          and not any frame in @recovered { history.are_one_frame(frame.reception, one) }
+      }
+    }
+  }
+}
+
+// NOTES.md's rules, stated of the frames that were sent and not of the places that they were given.
+pub spec fn Pass.is_true_to(self, history: History, valid: [Reception]) -> Bool {
+  has_true_places(history, @recovered)
+    and @merges_only_one_frame(history, valid)
+    and @joins_only_neighbors(history)
+    and @has_each_frame_once(history)
+    and @reports_conflicts(history, valid)
+}
+
 pub fn reconstruct(timing: Timing, take downloaded: Downloaded) -> Pass {
   claim if succeeds { is_in_order(result.recovered) }
   claim if succeeds {
@@ -94,6 +147,12 @@ pub fn reconstruct(timing: Timing, take downloaded: Downloaded) -> Pass {
   claim if succeeds { result.requests_what_it_lacks() }
   claim if succeeds {
     result.has_extent_of(timing, (old downloaded).sound(), old downloaded.damaged)
+  }
+
+  claim every history: History {
+    if history.is_sound(timing, old downloaded.valid) and old downloaded.valid.size > 0 {
+      succeeds and result.is_true_to(history, old downloaded.valid)
+    }
   }
 
   sound = downloaded.sound()
@@ -125,6 +184,14 @@ pub fn reconstruct(timing: Timing, take downloaded: Downloaded) -> Pass {
   }
 
   proof no_copy_is_lost(pass, timing, arranged, old downloaded.valid)
+  prove every history: History {
+    if history.is_sound(timing, old downloaded.valid) {
+      pass.is_true_to(history, old downloaded.valid)
+    }
+  } by {
+    pass_is_true(pass, timing, history, arranged, old downloaded.valid)
+  }
+
   pass
 }
 

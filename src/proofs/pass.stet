@@ -37,3 +37,62 @@ proof fn no_copy_is_lost(pass: Pass, timing: Timing, slots: [Slot], valid: [Rece
     every reception in slot.copies { pass.has_kept(timing, reception) }
   }
 }
+
+proof fn places_are_true(history: History, slots: [Slot]) {
+  require has_true_places(history, timeline.contents(slots))
+  claim are_true_slots(history, slots)
+
+  timeline.contents_are_the_copies(slots)
+}
+
+spec fn are_true_slots(history: History, slots: [Slot]) -> Bool {
+  every slot in slots {
+    every one in slot.copies {
+      every other_slot in slots {
+        every other in other_slot.copies {
+          are_placed_truly(history.of(one), slot.place, history.of(other), other_slot.place)
+        }
+      }
+    }
+  }
+}
+
+proof fn pass_is_true(
+  pass: Pass,
+  timing: Timing,
+  history: History,
+  slots: [Slot],
+  valid: [Reception],
+) {
+  require pass.is_settled_from(slots), hold_just(slots, valid), timeline.is_ascending(slots)
+  require history.is_sound(timing, valid), has_true_places(history, timeline.contents(slots))
+  require is_in_order(pass.recovered), pass.has_faithful_messages()
+  claim pass.is_true_to(history, valid)
+
+  places_are_true(history, slots)
+  prove every reception in valid { history.of(reception).number >= 0 }
+  prove every frame in pass.recovered { history.of(frame.reception).number >= 0 }
+  prove every i in 0..slots.size {
+    every j in i + 1..slots.size { slots[i].place < slots[j].place }
+  }
+
+  prove every slot in slots {
+    every one in slot.copies {
+      every other in slot.copies { history.are_one_frame(one, other) }
+    }
+  }
+
+  prove every slot in slots {
+    every one in slot.copies {
+      every other in valid {
+        if history.are_one_frame(one, other) { slot.copies.has(other) }
+      }
+    }
+  }
+
+  prove has_true_places(history, pass.recovered)
+  prove pass.has_each_frame_once(history)
+  prove pass.joins_only_neighbors(history)
+  prove pass.merges_only_one_frame(history, valid)
+  prove pass.reports_conflicts(history, valid)
+}
