@@ -8,10 +8,9 @@ import settings
 import system
 import tasks
 import ./clocks { BadClock }
-import ./download
 import ./index { Index }
 import ./pass { NoValidFrame, Pass }
-import ./plan
+import ./recovery
 import ./report
 import ./station { Server, StationError }
 import ./timeline { Contradiction }
@@ -72,17 +71,11 @@ fn fetch_pass(a: Server, b: Server, options: Options) -> Pass {
   (index_a, index_b) = tasks.all(() => a.index(), () => b.index())
   timing = shared_timing(index_a, index_b, options.tolerance)
   (at_a, at_b) = (index_a.listings(:a), index_b.listings(:b))
-  clocks.check_order(at_a, timing.tolerance)
-  clocks.check_order(at_b, timing.tolerance)
-  listings = at_a + at_b
-  clocks.check_gaps(listings.map(listing => listing.sighting.time), options.max_gap.micros())
-  choices = plan.choose(timing, listings)
-  downloaded = download.download(choices, index_a.frame_size, span => match span.station {
+  max_gap = options.max_gap.micros()
+  recovery.recover(timing, max_gap, at_a, at_b, index_a.frame_size, span => match span.station {
     :a => a.read(span.start, span.end)
     :b => b.read(span.start, span.end)
   })
-
-  pass.reconstruct(timing, downloaded)
 }
 
 // The folder appears whole or not at all, so its files are always from one run.
@@ -104,6 +97,11 @@ fn save(out: Path, merged: Pass) {
 }
 
 fn run(options: Options) -> Pass {
+  // What's saved is just what was recovered, so the claims on `recover` are true of it.
+  claim before save(_, saved) {
+    any recovery.recover returned recovered { identical(saved, recovered) }
+  }
+
   (a, b) = connect(options)
 
   // Saving would refuse this too, but only after the whole download.

@@ -1,0 +1,93 @@
+// The whole way from the two indexes to the merged pass. Its claims join up those of the steps.
+import ./clocks { is_one_pass, runs_forward }
+import ./download { Downloaded }
+import ./fetch { Span }
+import ./frame { FrameSize }
+import ./history { History }
+import ./index { Listing }
+import ./pass { Pass }
+import ./plan { Choice, is_plan, times_offered }
+import ./timing { Timing }
+
+// Each copy is counted once. It's only passed over for a valid one with the same counter, from the
+// same cycle and with the same checksum, so both sides of a conflict are fetched.
+spec fn accounts_for(downloaded: Downloaded, timing: Timing, listings: [Listing]) -> Bool {
+  (every listing: Listing {
+    downloaded.times_counted(listing) == listings.count_of(listing)
+  })
+    and every listing in listings {
+      downloaded.damaged.has(listing) or any valid in downloaded.valid {
+        valid.listing.checksum == listing.checksum
+          and timing.allows(valid.listing.sighting, listing.sighting, 0)
+      }
+    }
+}
+
+spec fn is_made_from(merged: Pass, timing: Timing, downloaded: Downloaded) -> Bool {
+  merged.has_frames_of(timing, downloaded.valid)
+    and merged.has_extent_of(timing, downloaded.sound(), downloaded.damaged)
+    and every history: History {
+      if history.is_sound(timing, downloaded.valid) { merged.is_true_to(history, downloaded.valid) }
+    }
+}
+
+proof fn nothing_is_passed_over(
+  downloaded: Downloaded,
+  timing: Timing,
+  choices: [Choice],
+  listings: [Listing],
+) {
+  require is_plan(timing, choices, listings),
+    every choice in choices { downloaded.has_settled(choice) }
+  require every listing: Listing {
+    downloaded.times_counted(listing) == times_offered(choices, listing)
+  }
+
+  claim accounts_for(downloaded, timing, listings)
+
+  prove every listing in listings { times_offered(choices, listing) > 0 }
+  prove every listing in listings {
+    any choice in choices { choice.copies.has(listing) }
+  }
+}
+
+// `read` has to return all of a span's bytes, or fail.
+pub fn recover<E>(
+  timing: Timing,
+  max_gap: Int,
+  at_a: [Listing],
+  at_b: [Listing],
+  frame_size: FrameSize,
+  read: concurrent fn(Span) -> List<u8> fails E,
+) -> Pass {
+  require max_gap >= 0
+  claim if succeeds {
+    runs_forward(at_a, timing.tolerance) and runs_forward(at_b, timing.tolerance)
+  }
+
+  claim if succeeds {
+    is_one_pass((at_a + at_b).map(listing => listing.sighting.time), max_gap)
+  }
+
+  claim if succeeds {
+    result.has_faithful_messages() and result.requests_what_it_lacks()
+  }
+
+  claim if succeeds {
+    any downloaded: Downloaded {
+      downloaded.is_as_read(frame_size)
+        and accounts_for(downloaded, timing, at_a + at_b)
+        and is_made_from(result, timing, downloaded)
+    }
+  }
+
+  clocks.check_order(at_a, timing.tolerance)
+  clocks.check_order(at_b, timing.tolerance)
+  listings = at_a + at_b
+  clocks.check_gaps(listings.map(listing => listing.sighting.time), max_gap)
+  choices = plan.choose(timing, listings)
+  spec planned = choices
+  downloaded = download.download(choices, frame_size, read)
+  proof nothing_is_passed_over(downloaded, timing, planned, at_a + at_b)
+  pass.reconstruct(timing, downloaded)
+}
