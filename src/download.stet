@@ -14,7 +14,13 @@ pub data Downloaded {
 }
 
 // The listings whose counters can be trusted.
+pub spec fn Downloaded.sound_listings(self) -> [Listing] {
+  @valid.map(reception => reception.listing) + @skipped
+}
+
 pub fn Downloaded.sound(self) -> List<Listing> {
+  claim result == @sound_listings()
+
   @valid.map(reception => reception.listing) + @skipped
 }
 

@@ -7,14 +7,22 @@ import ./timing { Period, Sighting, Timing }
 pub type End = start | finish
 
 // Turns a difference in frames, records or time into one that's positive toward this end.
-pub fn End.outward(self, difference: Int) -> Int {
+fn End.outward(self, difference: Int) -> Int {
   if self == :start { -difference } else { difference }
+}
+
+// How far `outer` lies beyond `inner` at this end. The claims use this, so as to check `outward`.
+spec fn End.beyond(self, inner: Int, outer: Int) -> Int {
+  match self {
+    :start => inner - outer
+    :finish => outer - inner
+  }
 }
 
 // Its station recorded no sound copy that is nearer to this end.
 pub spec fn End.is_open_to(self, listing: Listing, sound: [Listing]) -> Bool {
   every other in sound {
-    if other.station == listing.station { @outward(other.record - listing.record) <= 0 }
+    if other.station == listing.station { @beyond(listing.record, other.record) <= 0 }
   }
 }
 
@@ -72,12 +80,12 @@ pub spec fn End.is_reach(
 ) -> Bool {
   is_heard = any listing in damaged {
     @is_open_to(listing, sound)
-      and is_about(timing, frames, @outward(listing.sighting.time - valid.time))
+      and is_about(timing, frames, @beyond(valid.time, listing.sighting.time))
   }
 
   is_far_enough = every listing in damaged {
-    beyond = @outward(listing.sighting.time - valid.time) - frames * timing.period
-    if @is_open_to(listing, sound) { beyond <= timing.tolerance + timing.period }
+    left_out = @beyond(valid.time, listing.sighting.time) - frames * timing.period
+    if @is_open_to(listing, sound) { left_out <= timing.tolerance + timing.period }
   }
 
   frames >= 0 and (frames == 0 or is_heard) and is_far_enough

@@ -52,9 +52,11 @@ spec fn Span.yields(
   outcome: Reception?,
 ) -> Bool {
   offset = listing.record * frame_size - @start
-  @station == listing.station
-    and 0 <= offset <= bytes.size - frame_size
-    and identical(outcome, listing.verify(bytes[offset..offset + frame_size]))
+  if @station != listing.station or not 0 <= offset <= bytes.size - frame_size { return false }
+
+  sent = bytes[offset..offset + frame_size]
+  reception = outcome else return not listing.accepts(sent)
+  listing.accepts(sent) and reception.listing == listing and reception.frame.is_read_from(sent)
 }
 
 // This copy's bytes came from its station, and `outcome` is what came of verifying them.

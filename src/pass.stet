@@ -146,7 +146,7 @@ pub fn reconstruct(timing: Timing, take downloaded: Downloaded) -> Pass {
   claim if succeeds { result.has_faithful_messages() }
   claim if succeeds { result.requests_what_it_lacks() }
   claim if succeeds {
-    result.has_extent_of(timing, (old downloaded).sound(), old downloaded.damaged)
+    result.has_extent_of(timing, (old downloaded).sound_listings(), old downloaded.damaged)
   }
 
   claim every history: History {

@@ -25,7 +25,7 @@ spec fn accounts_for(downloaded: Downloaded, timing: Timing, listings: [Listing]
 
 spec fn is_made_from(merged: Pass, timing: Timing, downloaded: Downloaded) -> Bool {
   merged.has_frames_of(timing, downloaded.valid)
-    and merged.has_extent_of(timing, downloaded.sound(), downloaded.damaged)
+    and merged.has_extent_of(timing, downloaded.sound_listings(), downloaded.damaged)
     and every history: History {
       if history.is_sound(timing, downloaded.valid) { merged.is_true_to(history, downloaded.valid) }
     }
