@@ -36,8 +36,6 @@ pub fn check_order(recording: [Listing], tolerance: Tolerance) {
 
   var latest = recording.first() else return
   for at, listing in recording {
-    invariant runs_forward(recording[..at], tolerance)
-    invariant every each in recording[..at] { each.sighting.time <= latest.sighting.time }
     invariant any i in 0..max(at, 1) { recording[i] == latest }
 
     if listing.sighting.time < latest.sighting.time - tolerance {

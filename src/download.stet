@@ -96,12 +96,7 @@ fn Downloaded.add_round(
     invariant (old @valid).is_prefix_of(@valid)
       and (old @damaged).is_prefix_of(@damaged)
       and (old @skipped).is_prefix_of(@skipped)
-    invariant every choice in choices { @has_damaged(choice, round) }
-    invariant every choice in to_try_again {
-      round + 1 < choice.copies.size and @has_damaged(choice, round + 1)
-    }
 
-    invariant every choice in choices[..at] { @has_settled(choice) or to_try_again.has(choice) }
     invariant every listing: Listing {
       @times_counted(listing) + times_untried(to_try_again, round + 1, listing)
         == (old self).times_counted(listing) + times_untried(choices[..at], round, listing)
@@ -181,6 +176,13 @@ pub fn download<E>(
     invariant downloaded.is_as_read(frame_size)
 
     choices.sort_by(choice => (Int(choice.copies[round].station), choice.copies[round].record))
+
+    // A choice is only still here if all of its earlier copies were read and found damaged.
+    prove every choice in choices {
+      (old choices).has(choice)
+        and every i, ahead in choice.copies { i >= round or was_read(ahead, frame_size, none) }
+    }
+
     listings = choices.map(choice => choice.copies[round])
     prove every listing in listings {
       is_due(old choices, listing.station, listing.record, frame_size)

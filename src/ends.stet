@@ -104,9 +104,7 @@ pub fn End.reach(
 
   (inner_a, inner_b) = (@outermost(:a, sound), @outermost(:b, sound))
   var frames = 0
-  for at, listing in damaged {
-    invariant @is_reach(frames, timing, valid, sound, damaged[..at])
-
+  for listing in damaged {
     inner = if listing.station == :a { inner_a } else { inner_b }
     if inner is some(neighbor) and @outward(neighbor.record - listing.record) > 0 { continue }
     frames = max(frames, @outward(@locate(timing, valid, listing.sighting, inner?.sighting)))

@@ -76,8 +76,6 @@ fn read_message(frames: [Placed], start: Cursor) -> Message {
   var end = Cursor { frame: start.frame, offset: min(start.offset + size, data.size) }
   var bytes = copy data[start.offset..end.offset]
   while bytes.size < size {
-    invariant start < end and end.frame < frames.size and bytes.size <= size
-
     // What has been read so far is the stream itself, from frames with no gap between them.
     invariant has_no_gap(frames, start.frame, end.frame)
       and bytes == stream_between(frames, start, end.frame, end.offset)

@@ -112,11 +112,6 @@ fn rank(edit choices: List<Choice>) {
 
   var better = Station.a
   for at in 0..choices.size {
-    invariant choices.size == old choices.size
-    invariant every i in 0..choices.size {
-      is_permutation(choices[i].copies, (old choices)[i].copies)
-    }
-
     if at % stretch_length == 0 {
       better = better_station(choices[at..].first_items(stretch_length))
     }

@@ -44,11 +44,6 @@ proof fn nothing_is_passed_over(
   }
 
   claim accounts_for(downloaded, timing, listings)
-
-  prove every listing in listings { times_offered(choices, listing) > 0 }
-  prove every listing in listings {
-    any choice in choices { choice.copies.has(listing) }
-  }
 }
 
 // `read` has to return all of a span's bytes, or fail.

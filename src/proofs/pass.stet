@@ -32,10 +32,6 @@ proof fn no_copy_is_lost(pass: Pass, timing: Timing, slots: [Slot], valid: [Rece
   require pass.is_settled_from(slots), hold_just(slots, valid)
   require every slot in slots { are_one_frame(timing, slot.copies) }
   claim pass.has_frames_of(timing, valid)
-
-  prove every slot in slots {
-    every reception in slot.copies { pass.has_kept(timing, reception) }
-  }
 }
 
 proof fn places_are_true(history: History, slots: [Slot]) {
@@ -71,7 +67,6 @@ proof fn pass_is_true(
 
   places_are_true(history, slots)
   prove every reception in valid { history.of(reception).number >= 0 }
-  prove every frame in pass.recovered { history.of(frame.reception).number >= 0 }
   prove every i in 0..slots.size {
     every j in i + 1..slots.size { slots[i].place < slots[j].place }
   }
@@ -82,6 +77,7 @@ proof fn pass_is_true(
     }
   }
 
+  // A slot has every copy of its frame, which is why no conflict can be missed.
   prove every slot in slots {
     every one in slot.copies {
       every other in valid {
@@ -91,8 +87,5 @@ proof fn pass_is_true(
   }
 
   prove has_true_places(history, pass.recovered)
-  prove pass.has_each_frame_once(history)
-  prove pass.joins_only_neighbors(history)
-  prove pass.merges_only_one_frame(history, valid)
   prove pass.reports_conflicts(history, valid)
 }

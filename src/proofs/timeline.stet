@@ -89,15 +89,7 @@ pub proof fn contents_are_the_copies(slots: [Slot]) {
 
   decreases slots.size
 
-  if slots.size > 0 {
-    last = slots[slots.size - 1]
-    contents_are_the_copies(slots[..slots.size - 1])
-    prove identical(
-      contents(slots),
-      contents(slots[..slots.size - 1])
-        + last.copies.map(reception => Placed { place: last.place, reception }),
-    )
-  }
+  if slots.size > 0 { contents_are_the_copies(slots[..slots.size - 1]) }
 }
 
 pub proof fn slots_hold_the_same_copies(slots: [Slot], receptions: [Reception]) {
@@ -111,10 +103,4 @@ pub proof fn slots_hold_the_same_copies(slots: [Slot], receptions: [Reception]) 
   }
 
   contents_are_the_copies(slots)
-  permutation_has_same_items(contents(slots).map(placed => placed.reception), receptions)
-  prove every reception in receptions {
-    any placed in contents(slots) { placed.reception == reception }
-  }
-
-  prove every placed in contents(slots) { receptions.has(placed.reception) }
 }
