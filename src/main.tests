@@ -150,6 +150,7 @@ test "bad arguments are refused" {
   with_stations(() => {
     expect_refusal("", 2, "STATION_A")
     expect_refusal("ftp://a {peer_address("b")} out", 2, "STATION_A isn't")
+    expect_refusal("{peer_address("a")} ftp://b out", 2, "STATION_B isn't")
     expect_refusal("{arguments()} --timeout 0s", 2, "--timeout")
     expect_refusal("{arguments()} --tolerance 6m", 2, "half of the counter's cycle")
     expect_refusal("{arguments()} --tolerance=-1s", 2, "--tolerance")

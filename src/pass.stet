@@ -52,11 +52,14 @@ pub spec fn Pass.has_faithful_messages(self) -> Bool {
     and every i in 1..messages.size { messages[i - 1].end <= messages[i].start }
 }
 
+// No shorter list of requests would do, since none is empty and no two touch.
 pub spec fn Pass.requests_what_it_lacks(self) -> Bool {
-  every place: Place {
+  (every place: Place {
     (any range in @requests { range.covers(place) })
       == (@extent.covers(place) and not any frame in @recovered { frame.place == place })
-  }
+  })
+    and (every range in @requests { range.from < range.until })
+    and every i in 1..@requests.size { @requests[i - 1].until < @requests[i].from }
 }
 
 spec fn Pass.has_slot(self, slot: Slot) -> Bool {

@@ -5,6 +5,7 @@ import ./fetch { Span }
 import ./frame { FrameSize }
 import ./history { History }
 import ./index { Listing }
+import ./merge { is_in_order }
 import ./pass { Pass }
 import ./plan { Choice, is_plan, times_offered }
 import ./timing { Timing }
@@ -65,7 +66,9 @@ pub fn recover<E>(
   }
 
   claim if succeeds {
-    result.has_faithful_messages() and result.requests_what_it_lacks()
+    is_in_order(result.recovered)
+      and result.has_faithful_messages()
+      and result.requests_what_it_lacks()
   }
 
   claim if succeeds {
