@@ -33,7 +33,7 @@ It prints:
 | 4 | The recordings can't be merged: their timing contradicts itself, or no frame is valid. |
 | 5 | OUT couldn't be saved. |
 
-A pass is held in memory. One of a million 256-byte frames took 2 s and 750 MB over loopback.
+A pass is held in memory. One of a million 256-byte frames took 2 s and 810 MB over loopback.
 
 ## What it assumes
 A counter alone can't show a wrap or a restart, so the times in the indexes decide. That works if:
@@ -46,9 +46,9 @@ The command can't check all of that. It refuses these, with exit code 4:
 - a stretch of more than `--max-gap` in which neither station heard anything, as when a frame is
   stamped in 1970;
 - two valid frames, heard one after the other, that fit neither a steady count nor a restart;
-- two copies of one frame that were heard more than `--tolerance` apart.
+- two copies that the count makes one frame, but that were heard more than `--tolerance` apart.
 
-Any other wrong time is believed, since a sound pass could have given the same indexes. For example:
+Any other wrong time is believed, and the run can exit with 0. For example:
 - A clock that jumps ahead, a recording's first frame stamped early or its last stamped late, or one
   recording that seems to begin after the other has ended, can each look like a restart. Frames may
   then come out twice, and be requested though they were recovered. So check that `restarts` is what
@@ -95,27 +95,54 @@ first frame was heard.
 `record` number in frames.bin, its `time_us`, its `first_message` if it has one, and its data in `hex`.
 
 ## What's proved, and what's tested
-Proved, for all inputs:
-- A frame is accepted just if it's well formed and passes its CRC (src/frame.stet), and is used only
-  if it has the counter and checksum that its index lists (src/index.stet).
-- Copies are merged only if they have the same counter and were heard within the tolerance of each
-  other, which is under half a cycle (src/timeline.stet). They're paired as substitutes for the
-  download only if they also list the same checksum (src/plan.stet).
-- Each valid copy is placed as far from the one heard before it as their counters and times say, or
-  after a restart if no distance fits. Two frames on either side of a restart are never measured as
-  the same frame or as neighbors, given the assumptions above (src/timeline.stet, src/timing.stet).
-- Each valid copy that was fetched belongs to exactly one frame. That frame is a conflict if two of
-  its copies differ, and otherwise is recovered, once and in order (src/merge.stet).
-- Each message is whole, and is cut from frames that were placed one straight after another in one
-  boot. No byte is in two messages (src/messages.stet).
-- Between the two ends of the pass, the requests cover exactly the frames that weren't recovered,
+**Proved, whatever the stations send.** Except for the refusals, these are about runs that succeed.
+- A copy is accepted just if it's well formed, passes its CRC, and has the counter and checksum that
+  its index lists (src/frame.stet, src/index.stet).
+- Times that run backward, or that leave a gap of more than `--max-gap`, are always refused, and
+  those two checks refuse nothing else (src/clocks.stet).
+- No listed copy is lost. Each is fetched and judged by the bytes that were sent for it, or else is
+  skipped for a valid copy with the same counter, cycle and checksum. So another copy is tried after
+  a damaged one, and both sides of a conflict are fetched if their checksums differ
+  (src/recovery.stet).
+- Copies that the indexes show to be the same are grouped, and no two groups could be one
+  (src/plan.stet). A copy isn't asked for until all those ahead of it in its group have been read
+  and found damaged (src/download.stet).
+- Each valid copy is placed as far from the one before it in time as their counters and times say.
+  It begins a new boot only if no distance fits and there was time for a restart. Copies are merged
+  only if they have the same counter and were heard within the tolerance of each other, which is
+  under half a cycle (src/timeline.stet).
+- Each valid copy that was fetched is in a conflict, or has the bytes of a recovered frame from its
+  cycle. Each conflict has two copies that differ. No place is recovered twice (src/pass.stet).
+- Each message has as many bytes as its length says, and is cut from frames that were placed one
+  straight after another in one boot. No byte is in two messages (src/messages.stet, src/pass.stet).
+- Between the two ends of the pass, the requests cover exactly the places that weren't recovered,
   including conflicts, in as few ranges as possible (src/requests.stet, src/pass.stet).
+- An end lies beyond the outermost valid frame only for a damaged copy at the edge of its recording.
+  It agrees with that copy's time, to within the tolerance and one frame (src/ends.stet).
+- The pass that's handed over to be saved is the one that all this is proved of (src/main.stet).
 
-Checked on every run: that the timing doesn't contradict itself, and that a station sent the range
-that was asked for.
+**Proved, if the valid copies meet the three assumptions above.** These are about the frames that
+the satellite really sent (src/history.stet, src/pass.stet). They don't cover a clock that drifts by
+more than the tolerance over a pass, though such a pass is accepted.
+- Their counters and times are never refused as a contradiction, and one boot is never split in two.
+- Frames from different cycles or boots are never merged.
+- The frames of a message were sent one straight after another.
+- The recovered frames are in the order that they were sent, and none is there twice. Those of one
+  boot are numbered as far apart as they were sent.
+- Two fetched copies of a frame that are valid and differ are reported together, and neither is
+  used.
 
-Only tested: that the frames end up in their true order, and a sound pass isn't refused; that every
-message whose frames survived is found; which station is preferred, and when second copies are
-fetched; how far damaged frames extend the ends of the pass; the HTTP calls; the text of the output;
-and that OUT is saved whole or not at all. The tests compare the command with what a simulated
-satellite sent, and run it under network faults, kills and power cuts.
+**Checked on every run:** the four kinds of wrong timing that are listed above, and that a station
+sent the range that was asked for.
+
+**Only tested:**
+- finding where messages begin, and so that every message whose frames survived is found;
+- which station is preferred, and that no copy is asked for twice;
+- the exact frame at which a damaged copy ends the pass, and the time of each request;
+- reading the indexes, the HTTP calls, and that each goes to the right station;
+- the text of the output, the counts in the summary and the exit codes;
+- that OUT is saved whole or not at all.
+
+The tests compare the messages, conflicts, requests and fetches with what a simulated satellite
+sent, for many frame sizes, four frame rates, and clocks with skew and jitter. They also run the
+command under network faults, kills and power cuts, and on a pass of 300,000 frames.
