@@ -176,6 +176,19 @@ test "a recording that's shorter than its index is the station's failure" {
   with_stations(() => expect_refusal(arguments(), 3, "station a: can't read frames.bin"))
 }
 
+test "a recording with frames that its index leaves out is the station's failure" {
+  record_short_pass()
+  _ = Peers.b.index.frames.remove(each(0..3))
+  Peers.b.index.frames[0].quality = 100
+  with_stations(() => expect_refusal(arguments(), 3, "station b: frames.bin"))
+}
+
+test "a recording that was replaced after its index was made is the station's failure" {
+  record_short_pass()
+  Peers.a.bytes = [900, 901, 902].flat_map(n => frame_bytes(u16(n), 0, [0, 2, 'n', 'o']))
+  with_stations(() => expect_refusal(arguments(), 3, "station a: frames.bin"))
+}
+
 test "recordings that can't be merged are refused" {
   with_stations(() => {
     expect_refusal(arguments(), 4, "neither station has a valid frame")
