@@ -43,7 +43,8 @@ pub fn read_span<E>(span: Span, read: concurrent fn(Span) -> List<u8> fails E) -
   read(span)
 }
 
-// `outcome` is what comes of verifying this copy, given that `bytes` were sent for the span.
+// `outcome` is what comes of verifying this copy, given that `bytes` were sent for the span. A
+// valid frame is never passed off as a damaged one.
 spec fn Span.yields(
   self,
   bytes: [u8],
@@ -55,7 +56,7 @@ spec fn Span.yields(
   if @station != listing.station or not 0 <= offset <= bytes.size - frame_size { return false }
 
   sent = bytes[offset..offset + frame_size]
-  reception = outcome else return not listing.accepts(sent)
+  reception = outcome else return not frame.is_valid(sent)
   listing.accepts(sent) and reception.listing == listing and reception.frame.is_read_from(sent)
 }
 

@@ -381,3 +381,43 @@ test "if no frame is damaged, each is fetched once" (
     expect Peers.served.size == hearers.size + 1 and lines_of("requests").is_empty()
   })
 }
+
+// ## Generated mishaps to a recording, after it was indexed
+
+type Mishap = bit_flipped | bytes_added | bytes_lost | frame_added | frame_lost | frame_replaced
+type RecordNumber = Int where 0 <= it < 4
+type ByteCount = Int where 1 <= it < 12
+
+fn numbered_frame(number: u16) -> List<u8> {
+  frame_bytes(number, 0, concat([[u8(0), 2], number.be_bytes()]))
+}
+
+fn after_mishap(bytes: [u8], mishap: Mishap, at: Int, count: ByteCount) -> List<u8> {
+  (before, rest) = (bytes[..at], bytes[at..])
+  match mishap {
+    :bit_flipped => garbled(bytes, at + count)
+    :bytes_added => concat([before, List.filled(count, u8(0)), rest])
+    :bytes_lost => concat([before, rest[count..]])
+    :frame_added => concat([before, numbered_frame(9), rest])
+    :frame_lost => concat([before, rest[12..]])
+    :frame_replaced => concat([before, numbered_frame(9), rest[12..]])
+  }
+}
+
+test "a run that succeeds has used every valid frame in the recording" (
+  mishap: Mishap,
+  affected: RecordNumber,
+  count: ByteCount,
+) {
+  for number in 0..4 { record(:a, number * 10_000, numbered_frame(u16(number))) }
+  Peers.a.bytes = after_mishap(Peers.a.bytes, mishap, affected * 12, count)
+  on_the_ground = [u16(0), 1, 2, 3, 9].filter(n => Peers.a.bytes.contains(numbered_frame(n)))
+  with_stations(() => {
+    outcome = run_command(arguments())
+    if outcome.exit_code == 3 and mishap != :bit_flipped { return }
+
+    expect outcome.exit_code == 0
+    expect lines_of("messages").map(line => copy json.parse(line).at("hex").text())
+      == on_the_ground.map(number => number.hex(4))
+  })
+}
