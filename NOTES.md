@@ -32,8 +32,7 @@ SPEC.md is a brief, so these were decided here. The owner may want them otherwis
 ## Other rules
 - A stretch is 64 frames, and the better station is the one with the higher total quality over it.
   A tie goes to STATION_A.
-- A frame that passes its CRC counts as damaged if its first-message offset is outside its data, or
-  if it isn't the frame that the index lists.
+- A frame that passes its CRC counts as damaged if its first-message offset is outside its data.
 - Two copies that agree don't outvote a third that differs. One station's copies can conflict too.
 - A message is malformed, and dropped, if a frame that it runs into disagrees about where the next
   message begins. Its frames are valid, so they aren't requested again.

@@ -29,7 +29,7 @@ It prints:
 | 0 | Saved. There may be frames to request. |
 | 1 | Saved, but there are conflicts or malformed messages. |
 | 2 | An argument is wrong, or OUT exists. |
-| 3 | A station failed, or sent something that isn't its index or the range asked for. |
+| 3 | A station failed, sent something other than what was asked for, or its two files don't match. |
 | 4 | The recordings can't be merged: their timing contradicts itself, or no frame is valid. |
 | 5 | OUT couldn't be saved. |
 
@@ -76,6 +76,10 @@ frame's first two and last four bytes, garbled or not.
     {"frame_size": 256, "frame_period_us": 10000, "frames": [
       {"time_us": 1800000000001278, "counter": 65000, "quality": 22, "checksum": 305419896}]}
 
+The run fails if frames.bin isn't the size that the index accounts for, or if a valid frame that's
+fetched isn't the one listed, so wait until a station has finished recording. The size isn't seen
+if the server doesn't give it, or if nothing is fetched from that station.
+
 ## What it writes
 OUT has three files, with a JSON object on each line. A frame is named `boot/cycle/counter`, where
 boots and cycles are counted from what was heard in this pass.
@@ -97,7 +101,7 @@ first frame was heard.
 ## What's proved, and what's tested
 **Proved, whatever the stations send.** Except for the refusals, these are about runs that succeed.
 - A copy is accepted just if it's well formed, passes its CRC, and has the counter and checksum that
-  its index lists (src/frame.stet, src/index.stet).
+  its index lists. A valid frame is never counted as damaged (src/index.stet, src/fetch.stet).
 - Times that run backward, or that leave a gap of more than `--max-gap`, are always refused, and
   those two checks refuse nothing else (src/clocks.stet).
 - No listed copy is lost. Each is fetched and judged by the bytes that were sent for it, or else is
@@ -132,8 +136,8 @@ more than the tolerance over a pass, though such a pass is accepted.
 - Two fetched copies of a frame that are valid and differ are reported together, and neither is
   used.
 
-**Checked on every run:** the four kinds of wrong timing that are listed above, and that a station
-sent the range that was asked for.
+**Checked on every run:** the four kinds of wrong timing that are listed above, that a station sent
+the range that was asked for, and that what it sent matches its index.
 
 **Only tested:**
 - finding where messages begin, and so that every message whose frames survived is found;

@@ -29,6 +29,9 @@ pub spec fn Listing.is_entry(self, station: Station, record: Int, entry: Entry) 
     and @checksum == entry.checksum
 }
 
+// How many bytes frames.bin has to have.
+pub fn Index.recording_size(self) -> Int { @frames.size * @frame_size }
+
 pub fn Index.listings(self, station: Station) -> List<Listing> {
   claim result.size == @frames.size
   claim every record, listing in result { listing.is_entry(station, record, @frames[record]) }
@@ -60,14 +63,29 @@ pub spec fn Listing.accepts(self, bytes: [u8]) -> Bool {
     and bytes.be32(bytes.size - 4) == @checksum
 }
 
-// Returns none if the bytes are damaged, or aren't the frame that was listed.
+// A valid frame was sent in place of the one that's listed. Noise can't do that, so the index is
+// wrong about the recording.
+pub data WrongFrame { listing: Listing }
+
+pub WrongFrame is Shown {
+  fn text(self) -> LogLine {
+    reason: LogLine = "frames.bin has a frame at record {@listing.record} that isn't the one listed"
+    "station {@listing.station.name}: {reason}"
+  }
+}
+
+// Returns none if the bytes are damaged.
 pub fn Listing.verify(self, bytes: [u8]) -> Reception? {
-  claim (result is not none) == @accepts(bytes)
-  claim if result is some(reception) {
+  claim fails == (frame.is_valid(bytes) and not @accepts(bytes))
+  claim if succeeds { (result is not none) == @accepts(bytes) }
+  claim if succeeds and result is some(reception) {
     reception.listing == self and reception.frame.is_read_from(bytes)
   }
 
   received = try frame.parse(bytes)
-  if received.counter != @sighting.counter or received.checksum != @checksum { return none }
+  if received.counter != @sighting.counter or received.checksum != @checksum {
+    fail WrongFrame { listing: self }
+  }
+
   Reception { listing: self, frame: received }
 }

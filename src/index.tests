@@ -1,4 +1,4 @@
-import ./helpers { frame_bytes, valid_frame }
+import ./helpers { frame_bytes, garbled, valid_frame }
 
 const example = `
   {"frame_size": 12, "frame_period_us": 10000, "frames": [
@@ -30,6 +30,7 @@ test "a valid frame that isn't the one listed is refused" {
   sighting = Sighting { time: 0, counter: 7 }
   listing = Listing { station: :a, record: 0, sighting, quality: 90, checksum }
   expect listing.verify(frame_bytes(7, 0, "abcd")) is not none
-  expect listing.verify(frame_bytes(7, 0, "from another cycle")) is none
-  expect listing.verify(frame_bytes(8, 0, "abcd")) is none
+  expect listing.verify(frame_bytes(7, 0, "from another cycle")) fails WrongFrame { .. }
+  expect listing.verify(frame_bytes(8, 0, "abcd")) fails WrongFrame { .. }
+  expect listing.verify(garbled(frame_bytes(7, 0, "abcd"), each(0..12))) is none
 }

@@ -8,7 +8,7 @@ import settings
 import system
 import tasks
 import ./clocks { BadClock }
-import ./index { Index }
+import ./index { Index, WrongFrame }
 import ./pass { NoValidFrame, Pass }
 import ./recovery
 import ./report
@@ -73,8 +73,8 @@ fn fetch_pass(a: Server, b: Server, options: Options) -> Pass {
   (at_a, at_b) = (index_a.listings(:a), index_b.listings(:b))
   max_gap = options.max_gap.micros()
   recovery.recover(timing, max_gap, at_a, at_b, index_a.frame_size, span => match span.station {
-    :a => a.read(span.start, span.end)
-    :b => b.read(span.start, span.end)
+    :a => a.read(span.start, span.end, index_a.recording_size())
+    :b => b.read(span.start, span.end, index_b.recording_size())
   })
 }
 
@@ -114,6 +114,7 @@ fn run(options: Options) -> Pass {
       Failure(failure) => failure
       StationError(problem) =>
         Failure.bad_station("station {problem.station.name}: {problem.reason}")
+      WrongFrame(wrong) => Failure.bad_station("{wrong}")
       NoValidFrame(_) => Failure.cannot_merge("neither station has a valid frame")
       Contradiction(pair) => Failure.cannot_merge("{pair}; check the clocks, or raise --tolerance")
       BadClock(fault) => {

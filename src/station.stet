@@ -20,8 +20,9 @@ pub fn Server.index(self) -> Index {
   }
 }
 
-// Returns the recording's bytes from `start` up to but not including `end`.
-pub fn Server.read(self, start: Int, end: Int) -> List<u8> {
+// Returns the recording's bytes from `start` up to but not including `end`. `size` is how large
+// the index says that the recording is.
+pub fn Server.read(self, start: Int, end: Int, size: Int) -> List<u8> {
   claim if succeeds { result.size == end - start }
 
   range = "{start}-{end - 1}"
@@ -33,14 +34,23 @@ pub fn Server.read(self, start: Int, end: Int) -> List<u8> {
     fail StationError { station: @station, reason: "can't read frames.bin: {e}" }
   }
 
+  (sent, total) = (response.header("content-range") else "").cut('/')
   is_that_range = response.status == 206
-    and response.header("content-range") is some(sent)
-    and sent.starts_with("bytes {range}/")
+    and sent == "bytes {range}"
+    and total is not none
     and response.body.size == end - start
   if not is_that_range {
     fail StationError {
       station: @station,
       reason: "it didn't send bytes {start} to {end - 1} of frames.bin",
+    }
+  }
+
+  // A server that doesn't know the size sends "*".
+  if total?.to_int() is some(actual) and actual != size {
+    fail StationError {
+      station: @station,
+      reason: "frames.bin has {actual} bytes, but index.json accounts for {size}",
     }
   }
 

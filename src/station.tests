@@ -19,8 +19,8 @@ test "an index that's missing or isn't one is the station's failure" {
 }
 
 test "frames are asked for by a range of bytes" {
-  var http = web.FakeHttp { replies: [partial("bytes 4-7/100", "abcd")] }
-  with Http = edit http { expect server().read(4, 8) == "abcd".bytes }
+  var http = web.FakeHttp { replies: [partial(each("bytes 4-7/100", "bytes 4-7/*"), "abcd")] }
+  with Http = edit http { expect server().read(4, 8, size: 100) == "abcd".bytes }
   expect http.sent[0].header("range") == "bytes=4-7"
 }
 
@@ -31,10 +31,13 @@ test "any other bytes are refused" {
     web.reply(416),
     partial("bytes 0-3/100", "abcd"),
     partial("bytes 4-6/7", "abc"),
+    partial("bytes 4-7", "abcd"),
+    partial("bytes 4-7/99", "abcd"),
+    partial("bytes 4-7/101", "abcd"),
     partial("bytes 4-7/100", "abc"),
     partial("bytes 4-7/100", "abcdefgh"),
   )
   with Http = web.FakeHttp { replies: [reply] } {
-    expect server().read(4, 8) fails StationError { station: :b, .. }
+    expect server().read(4, 8, size: 100) fails StationError { station: :b, .. }
   }
 }
