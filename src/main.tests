@@ -18,11 +18,12 @@ data Recording {
   bytes: List<u8> = [],
 }
 
-// `served` has the station and the record of each frame that was sent.
+// `served` has the station and the record of each frame that was sent, in `ranges` responses.
 shared type Stations {
   a: Recording = Recording {},
   b: Recording = Recording {},
   served: List<(Text, Int)> = [],
+  ranges: Size = 0,
 }
 
 Stations is Peers {
@@ -40,6 +41,7 @@ Stations is Peers {
     headers: List<(Text, Text)> = [("content-range", "bytes {range}/{recording.bytes.size}")]
     size = recording.index.frame_size
     for record in first / size..=last / size { @served.push((request.peer, record)) }
+    @ranges += 1
     FakeResponse { status: 206, headers, binary_body: bytes }
   }
 }
@@ -54,6 +56,11 @@ fn record(station: Station, time: Int, bytes: [u8], quality: Quality = 50) {
   edit recording = if station == :a { Peers.a } else { Peers.b }
   recording.index.frames.push(Entry { time_us: time, counter, quality, checksum })
   recording.bytes.extend(bytes)
+}
+
+// Its one message is its number.
+fn numbered_frame(number: u16) -> List<u8> {
+  frame_bytes(number, 0, concat([[u8(0), 2], number.be_bytes()]))
 }
 
 fn with_stations(story: fn()) { scenarios.run(main, autostart: false, story) }
@@ -142,6 +149,22 @@ test "a garbled counter in mid-recording requests nothing, even if it fits the c
   with_stations(() => {
     expect run_command(arguments()).exit_code == 0
     expect lines_of("messages").size == 6 and lines_of("requests").is_empty()
+  })
+}
+
+test "a dropout that's filled with zeros isn't fetched a frame at a time" {
+  Peers.a.index.frame_period_us = 55
+  Peers.b.index.frame_period_us = 55
+  for i in 0..200 {
+    is_lost = 10 <= i < 190
+    bytes = if is_lost { List.filled(12, u8(0)) } else { numbered_frame(u16(i)) }
+    record(:a, recently + i * 55, bytes)
+  }
+
+  with_stations(() => {
+    expect run_command(arguments()).exit_code == 0
+    expect lines_of("messages").size == 20 and lines_of("requests").size == 1
+    expect Peers.ranges <= 3
   })
 }
 
@@ -387,10 +410,6 @@ test "if no frame is damaged, each is fetched once" (
 type Mishap = bit_flipped | bytes_added | bytes_lost | frame_added | frame_lost | frame_replaced
 type RecordNumber = Int where 0 <= it < 4
 type ByteCount = Int where 1 <= it < 12
-
-fn numbered_frame(number: u16) -> List<u8> {
-  frame_bytes(number, 0, concat([[u8(0), 2], number.be_bytes()]))
-}
 
 fn after_mishap(bytes: [u8], mishap: Mishap, at: Int, count: ByteCount) -> List<u8> {
   (before, rest) = (bytes[..at], bytes[at..])
