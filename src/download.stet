@@ -160,6 +160,9 @@ pub fn download<E>(
   // No copy is asked for until those ahead of it have turned out to be damaged.
   claim before read_span(span, _) { has_only_due(span, old choices, frame_size) }
 
+  // However many copies look the same, the stations are waited for just twice.
+  claim fetch.fetch.calls.size <= 2
+
   var downloaded = Downloaded {}, round = 0
   while not choices.is_empty() {
     invariant every choice in choices { (old choices).has(choice) }
