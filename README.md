@@ -109,8 +109,8 @@ first frame was heard.
   a damaged one, and both sides of a conflict are fetched if their checksums differ
   (src/recovery.stet).
 - Copies that the indexes show to be the same are grouped, and no two groups could be one
-  (src/plan.stet). A copy isn't asked for until all those ahead of it in its group have been read
-  and found damaged (src/download.stet).
+  (src/plan.stet). The rest of a group is asked for only if its first copy was read and found
+  damaged, and a download takes at most two rounds of requests (src/download.stet).
 - Each valid copy is placed as far from the one before it in time as their counters and times say.
   It begins a new boot only if no distance fits and there was time for a restart. Copies are merged
   only if they have the same counter and were heard within the tolerance of each other, which is

@@ -1,5 +1,5 @@
-// Fetches the first choice of every frame, and then other copies of those that were damaged.
-import ./fetch { Span, read_span, was_read }
+// Fetches the first choice of every frame, and then the other copies of those that were damaged.
+import ./fetch { Span, is_outcome, read_span, was_read }
 import ./frame { FrameSize }
 import ./index { Listing, Reception, Station }
 import ./plan { Choice, times_offered }
@@ -9,7 +9,7 @@ pub data Downloaded {
   damaged: List<Listing> = [],
   // These weren't fetched, since a valid copy of the same frame was.
   skipped: List<Listing> = [],
-  // How many of the valid copies took the place of a damaged one.
+  // How many of the damaged first choices had a valid copy to take their place.
   replaced: Size = 0,
 }
 
@@ -31,93 +31,105 @@ pub spec fn Downloaded.times_counted(self, listing: Listing) -> Int {
     + @skipped.count_of(listing)
 }
 
-spec fn times_untried(choices: [Choice], round: Int, listing: Listing) -> Int {
-  choices.sum(choice => choice.copies[round.clamp(0, choice.copies.size)..].count_of(listing))
-}
-
 // A copy counts as valid or damaged only by the bytes that its station sent for it.
 pub spec fn Downloaded.is_as_read(self, frame_size: FrameSize) -> Bool {
   (every reception in @valid { was_read(reception.listing, frame_size, reception) })
     and every listing in @damaged { was_read(listing, frame_size, none) }
 }
 
-// The choice's first `count` copies are damaged.
-pub spec fn Downloaded.has_damaged(self, choice: Choice, count: Int) -> Bool {
-  0 <= count <= choice.copies.size and every i in 0..count { @damaged.has(choice.copies[i]) }
+spec fn Downloaded.has_valid(self, listing: Listing) -> Bool {
+  any reception in @valid { reception.listing == listing }
 }
 
-// The copies were tried in order up to the first that was valid, and the rest were skipped.
+// The first copy is valid and the rest were skipped, or else it's damaged and all were fetched.
 pub spec fn Downloaded.has_settled(self, choice: Choice) -> Bool {
-  @has_damaged(choice, choice.copies.size) or any at in 0..choice.copies.size {
-    @has_damaged(choice, at)
-      and (any reception in @valid { reception.listing == choice.copies[at] })
-      and every i in at + 1..choice.copies.size { @skipped.has(choice.copies[i]) }
-  }
+  (@has_valid(choice.copies[0]) and every other in choice.copies[1..] { @skipped.has(other) })
+    or (@damaged.has(choice.copies[0])
+      and every other in choice.copies[1..] { @has_valid(other) or @damaged.has(other) })
 }
 
-// Takes in what came of each choice's copy for this round. Returns the choices to try again.
-fn Downloaded.add_round(
-  edit self,
-  choices: [Choice],
-  round: Size,
-  take results: List<Reception?>,
-) -> List<Choice> {
-  proved require results.size == choices.size
-  proved require every choice in choices {
-    round < choice.copies.size and @has_damaged(choice, round)
+// Takes in what came of fetching these copies.
+fn Downloaded.add(edit self, listings: [Listing], take results: List<Reception?>) {
+  proved require results.size == listings.size
+  proved require every i, listing in listings { is_outcome(listing, results[i]) }
+  claim every i, listing in listings {
+    if (old results)[i] is none { @damaged.has(listing) } else { @has_valid(listing) }
   }
 
-  proved require every i, choice in choices {
-    if results[i] is some(reception) { reception.listing == choice.copies[round] }
-  }
-
-  claim every choice in result {
-    round + 1 < choice.copies.size and @has_damaged(choice, round + 1)
-  }
-
-  claim every choice in choices { @has_settled(choice) or result.has(choice) }
-  claim every choice in result { choices.has(choice) }
   claim every reception in @valid { (old @valid).has(reception) or (old results).has(reception) }
   claim every listing in @damaged {
     (old @damaged).has(listing)
-      or any i, choice in choices { choice.copies[round] == listing and (old results)[i] is none }
+      or any i, each in listings { each == listing and (old results)[i] is none }
   }
 
   claim (old @valid).is_prefix_of(@valid)
     and (old @damaged).is_prefix_of(@damaged)
-    and (old @skipped).is_prefix_of(@skipped)
+    and @skipped == old @skipped
   claim every listing: Listing {
-    @times_counted(listing) + times_untried(result, round + 1, listing)
-      == (old self).times_counted(listing) + times_untried(choices, round, listing)
+    @times_counted(listing) == (old self).times_counted(listing) + listings.count_of(listing)
   }
 
-  var to_try_again = List<Choice>()
   for at, outcome in take results {
-    invariant (old @valid).is_prefix_of(@valid)
-      and (old @damaged).is_prefix_of(@damaged)
-      and (old @skipped).is_prefix_of(@skipped)
-
+    invariant (old @valid).is_prefix_of(@valid) and (old @damaged).is_prefix_of(@damaged)
     invariant every listing: Listing {
-      @times_counted(listing) + times_untried(to_try_again, round + 1, listing)
-        == (old self).times_counted(listing) + times_untried(choices[..at], round, listing)
+      @times_counted(listing)
+        == (old self).times_counted(listing) + listings[..at].count_of(listing)
     }
 
-    copies = choices[at].copies
     if take outcome is some(reception) {
       @valid.push(reception)
-      @skipped.extend(copies[round + 1..])
-      if round > 0 { @replaced += 1 }
     } else {
-      @damaged.push(copies[round])
-      if round + 1 < copies.size { to_try_again.push(choices[at]) }
+      @damaged.push(listings[at])
+    }
+  }
+}
+
+// Divides the choices' other copies into those to skip and those to fetch, given what came of the
+// first ones.
+fn split_others(choices: [Choice], results: [Reception?]) -> (List<Listing>, List<Listing>) {
+  proved require results.size == choices.size
+  claim every i, choice in choices {
+    every other in choice.copies[1..] {
+      if results[i] is none { result.1.has(other) } else { result.0.has(other) }
     }
   }
 
-  to_try_again
+  claim every spare in result.1 {
+    any i, choice in choices { results[i] is none and choice.copies.has(spare) }
+  }
+
+  claim every listing: Listing {
+    choices.map(choice => choice.copies[0]).count_of(listing)
+        + result.0.count_of(listing)
+        + result.1.count_of(listing)
+      == times_offered(choices, listing)
+  }
+
+  var skipped = List<Listing>(), spares = List<Listing>()
+  for at, choice in choices {
+    invariant every listing: Listing {
+      choices[..at].map(each => each.copies[0]).count_of(listing)
+          + skipped.count_of(listing)
+          + spares.count_of(listing)
+        == times_offered(choices[..at], listing)
+    }
+
+    others = choice.copies[1..]
+    if results[at] is none { spares.extend(others) } else { skipped.extend(others) }
+  }
+
+  (skipped, spares)
 }
 
-// That record is a choice's first copy, or else all the copies ahead of it were read and are
-// damaged.
+// Sorting by this brings together the copies that one request can fetch.
+fn position(listing: Listing) -> (Int, Int) { (Int(listing.station), listing.record) }
+
+fn count_replaced(choices: [Choice], spare_results: [Reception?]) -> Size {
+  valid = Set.of(spare_results.filter_map(outcome => outcome.map(each => position(each.listing))))
+  choices.count(choice => choice.copies[1..].any(other => valid.has(position(other))))
+}
+
+// That record is a choice's first copy, or else the first copy was read and is damaged.
 pub spec fn is_due(
   choices: [Choice],
   station: Station,
@@ -128,7 +140,8 @@ pub spec fn is_due(
     any at, listing in choice.copies {
       listing.station == station
         and listing.record == record
-        and every i, ahead in choice.copies { i >= at or was_read(ahead, frame_size, none) }
+        and (at == 0
+          or (choice.copies.first() is some(first) and was_read(first, frame_size, none)))
     }
   }
 }
@@ -157,44 +170,32 @@ pub fn download<E>(
 
   claim if succeeds { result.is_as_read(frame_size) }
 
-  // No copy is asked for until those ahead of it have turned out to be damaged.
+  // No other copy is asked for until the first has turned out to be damaged.
   claim before read_span(span, _) { has_only_due(span, old choices, frame_size) }
 
-  // However many copies look the same, the stations are waited for just twice.
+  // However many copies look the same, there are just two rounds of requests.
   claim fetch.fetch.calls.size <= 2
 
-  var downloaded = Downloaded {}, round = 0
-  while not choices.is_empty() {
-    invariant every choice in choices { (old choices).has(choice) }
-    invariant every choice in choices {
-      round < choice.copies.size and downloaded.has_damaged(choice, round)
-    }
-
-    invariant every choice in old choices { downloaded.has_settled(choice) or choices.has(choice) }
-    invariant every listing: Listing {
-      downloaded.times_counted(listing) + times_untried(choices, round, listing)
-        == times_offered(old choices, listing)
-    }
-
-    invariant downloaded.is_as_read(frame_size)
-
-    choices.sort_by(choice => (Int(choice.copies[round].station), choice.copies[round].record))
-
-    // A choice is only still here if all of its earlier copies were read and found damaged.
-    prove every choice in choices {
-      (old choices).has(choice)
-        and every i, ahead in choice.copies { i >= round or was_read(ahead, frame_size, none) }
-    }
-
-    listings = choices.map(choice => choice.copies[round])
-    prove every listing in listings {
-      is_due(old choices, listing.station, listing.record, frame_size)
-    }
-
-    results = fetch.fetch(listings, frame_size, read)
-    choices = downloaded.add_round(choices, round, results)
-    round += 1
+  choices.sort_by(choice => position(choice.copies[0]))
+  firsts = choices.map(choice => choice.copies[0])
+  prove every listing in firsts {
+    is_due(old choices, listing.station, listing.record, frame_size)
   }
 
+  first_results = fetch.fetch(firsts, frame_size, read)
+
+  // A receiver that fills a dropout with zeros lists thousands of copies that look the same, so
+  // the spares are fetched together, and not each in its turn.
+  var (skipped, spares) = split_others(choices, first_results)
+  spares.sort_by(listing => position(listing))
+  prove every listing in spares {
+    is_due(old choices, listing.station, listing.record, frame_size)
+  }
+
+  spare_results = fetch.fetch(spares, frame_size, read)
+
+  var downloaded = Downloaded { skipped, replaced: count_replaced(choices, spare_results) }
+  downloaded.add(firsts, first_results)
+  downloaded.add(spares, spare_results)
   downloaded
 }

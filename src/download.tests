@@ -14,7 +14,7 @@ fn Recordings.read(edit self, span: Span) -> List<u8> {
 
   var bytes = List<u8>()
   for record in first..end {
-    var recorded = frame_bytes(u16(record), 0, List.filled(@size - 8, u8(0)))
+    var recorded = frame_bytes(u16.wrap(record), 0, List.filled(@size - 8, u8(0)))
     if @damaged.has((span.station, record)) { recorded[4] = 1 }
     bytes.extend(recorded)
   }
@@ -50,6 +50,15 @@ test "a second copy is fetched for just the damaged frames"
   expect got.valid.map(reception => reception.frame.counter).sorted() == [0, 1, 2, 3, 5]
   expect got.damaged.size == 4 and got.replaced == 2
   expect got.skipped.map(listing => listing.record).sorted() == [0, 3, 5]
+}
+
+test "after a damaged copy all the others are fetched, and it counts as replaced once"
+    with Stations = Recordings { damaged: [(:a, 0)] } {
+  var choice = prefer_a(0)
+  choice.copies.push(Listing { ..choice.copies[1], record: 65_536 })
+  got = download([choice], 10, span => Stations.read(span))
+  expect Stations.spans_read() == ["a 0..1", "b 0..1", "b 65536..65537"]
+  expect got.valid.size == 2 and got.damaged.size == 1 and got.replaced == 1
 }
 
 test "a long run is fetched in pieces" with Stations = Recordings { size: 65_536 } {

@@ -120,7 +120,7 @@ fn rank(edit choices: List<Choice>) {
   }
 }
 
-// Returns what has to be fetched, with each choice's copies in the order in which to try them.
+// Returns what has to be fetched, with the copy to try first at the front of each choice.
 pub fn choose(timing: Timing, take listings: List<Listing>) -> List<Choice> {
   claim is_plan(timing, result, old listings)
 
