@@ -34,6 +34,12 @@ test "a message that the next frame contradicts is dropped, and the next one is 
   expect bodies(extracted) == ["z"] and extracted.malformed == 1
 }
 
+test "bytes that no message accounts for are malformed, even straight after a frame's end" {
+  first = each(sent(0, 0, [0, 2, 'a', 'b']), sent(0, 0, [0, 0, 0, 0]))
+  second = each(sent(1, 1, ['y', 0, 1, 'z']), sent(1, no_message, "lost"))
+  expect extract([first, second]).malformed == 1
+}
+
 test "the longest message is read from the smallest frames" {
   stream = List.filled(65_537, u8(0xff))
   frames =
