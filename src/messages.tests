@@ -49,11 +49,11 @@ test "the longest message is read from the smallest frames" {
 
 type DataSize = Int where 1 <= it <= 9
 
-test "a message comes out just if all its frames came in" (
-  texts: List<List<u8>>,
-  size: DataSize,
-  lost: List<u8>,
-) {
+// `starts` has where in the stream each message begins.
+data Framed { frames: List<Placed>, starts: List<Int> }
+
+// Packs the messages into frames, and then at least a frame of filler.
+fn framed(texts: [List<u8>], size: DataSize) -> Framed {
   var stream = List<u8>(), starts = List<Int>()
   for text in texts + List.filled(size, List<u8>()) {
     starts.push(stream.size)
@@ -61,22 +61,41 @@ test "a message comes out just if all its frames came in" (
     stream.extend(text)
   }
 
-  count = stream.size / size
-  missing = lost.map(number => Int(number) % count)
-  var frames = List<Placed>()
-  for number in 0..count {
-    if missing.has(number) { continue }
+  frames = List.filled_by(stream.size / size, number => {
     first = starts.first_where(start => start / size == number).map(start => u16(start % size))
-    frames.push(sent(number, first else no_message, stream[number * size..(number + 1) * size]))
-  }
+    sent(number, first else no_message, stream[number * size..(number + 1) * size])
+  })
 
+  Framed { frames, starts }
+}
+
+test "a message comes out just if all its frames came in" (
+  texts: List<List<u8>>,
+  size: DataSize,
+  lost: List<u8>,
+) {
+  Framed { frames, starts } = framed(texts, size)
+  missing = lost.map(number => Int(number) % frames.size)
   var expected = List<List<u8>>()
   for i, text in texts {
     is_whole = not missing.any(number => starts[i] / size <= number <= (starts[i + 1] - 1) / size)
     if is_whole and not text.is_empty() { expected.push(text) }
   }
 
-  extracted = extract(frames)
+  extracted = extract(frames.filter(each => not missing.has(each.place.number)))
   expect extracted.messages.map(message => copy message.body()) == expected
   expect extracted.malformed == 0
+}
+
+test "in an unbroken stream, a frame that's wrong about its first message is always noticed" (
+  texts: List<List<u8>>,
+  size: DataSize,
+  which: u8,
+  offset: u8?,
+) {
+  var frames = framed(texts, size).frames
+  at = 1 + Int(which) % (frames.size - 1)
+  true_frame = frames[at].reception.frame
+  frames[at] = sent(at, offset.map(each => u16(Int(each) % size)) else no_message, true_frame.data)
+  expect (extract(frames).malformed == 0) == (frames[at].reception.frame == true_frame)
 }
