@@ -36,6 +36,8 @@ SPEC.md is a brief, so these were decided here. The owner may want them otherwis
 - Two copies that agree don't outvote a third that differs. One station's copies can conflict too.
 - A message is malformed, and dropped, if a frame that it runs into disagrees about where the next
   message begins. Its frames are valid, so they aren't requested again.
+- If a message or filler ends with its frame, and the next frame doesn't begin with a message, the
+  stray bytes count as one malformed message. The message before them is kept.
 - "Cut short" counts only the messages whose start was recovered.
 - Nothing is requested from before the first frame that was heard, or after the last. A damaged
   frame counts as heard. It moves an end of the pass only if it lies outside all the sound frames of

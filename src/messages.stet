@@ -100,8 +100,9 @@ fn read_message(frames: [Placed], start: Cursor) -> Message {
 }
 
 // Returns where the first message at or after `from` begins, passing over filler that lies within
-// one frame. `from` is the end of a message, or else the start of a frame.
-fn find_start(frames: [Placed], from: Cursor) -> Cursor? {
+// one frame. `from` is the end of a message, or else the start of a frame. Adds to `malformed`
+// for each frame on the way that should begin with a message, and says that it doesn't.
+fn find_start(frames: [Placed], from: Cursor, edit malformed: Size) -> Cursor? {
   claim if result is some(start) {
     from <= start
       and start.frame < frames.size
@@ -114,6 +115,10 @@ fn find_start(frames: [Placed], from: Cursor) -> Cursor? {
     var offset = if is_after_message { from.offset } else { frame.first_message else continue }
     while frame.data.be16(offset) == 0 { offset += length_size }
     if offset < frame.data.size { return Cursor { frame: at, offset } }
+
+    // No message runs on from here, so `read_message` won't check the next frame.
+    next = next_frame(frames, at) catch _ { continue }
+    if frames[next].reception.frame.first_message != 0 { malformed += 1 }
   }
 
   none
@@ -128,7 +133,7 @@ pub fn extract(frames: [Placed]) -> Extracted {
   }
 
   var extracted = Extracted {}, cursor = Cursor { frame: 0, offset: 0 }
-  while find_start(frames, cursor) is some(start) {
+  while find_start(frames, cursor, edit extracted.malformed) is some(start) {
     invariant every message in extracted.messages {
       is_faithful(frames, message) and message.end <= cursor
     }
