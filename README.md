@@ -33,7 +33,8 @@ It prints:
 | 4 | The recordings can't be merged: their timing contradicts itself, or no frame is valid. |
 | 5 | OUT couldn't be saved. |
 
-A pass is held in memory. One of a million 256-byte frames took 2 s and 810 MB over loopback.
+A pass is held in memory. One of a million 256-byte frames took 2 s and 810 MB over loopback. An index
+has to be under 1 GiB, which is about 12 million frames.
 
 ## What it assumes
 A counter alone can't show a wrap or a restart, so the times in the indexes decide. That works if:

@@ -1,7 +1,9 @@
 // A ground station's web server, which has two files: index.json and frames.bin.
-import system
 import web
 import ./index { Index, Station }
+
+// The JSON reader takes no more than this, which is about 12 million frames.
+const max_index_bytes = (1 << 30) - 1
 
 pub type Server { station: Station, api: web.Client }
 
@@ -14,7 +16,7 @@ pub fn Server.at(station: Station, url: Url, timeout: Duration) -> Server {
 }
 
 pub fn Server.index(self) -> Index {
-  call = web.Request { max_body: system.no_limit, decompress: true }
+  call = web.Request { max_body: max_index_bytes, decompress: true }
   @api.request("/index.json", call).parse_json<Index>() catch e {
     fail StationError { station: @station, reason: "can't read index.json: {e}" }
   }
