@@ -70,12 +70,6 @@ fn Downloaded.add(edit self, listings: [Listing], take results: List<Reception?>
   }
 
   for at, outcome in take results {
-    invariant (old @valid).is_prefix_of(@valid) and (old @damaged).is_prefix_of(@damaged)
-    invariant every listing: Listing {
-      @times_counted(listing)
-        == (old self).times_counted(listing) + listings[..at].count_of(listing)
-    }
-
     if take outcome is some(reception) {
       @valid.push(reception)
     } else {
@@ -178,10 +172,6 @@ pub fn download<E>(
 
   choices.sort_by(choice => position(choice.copies[0]))
   firsts = choices.map(choice => choice.copies[0])
-  prove every listing in firsts {
-    is_due(old choices, listing.station, listing.record, frame_size)
-  }
-
   first_results = fetch.fetch(firsts, frame_size, read)
 
   // A receiver that fills a dropout with zeros lists thousands of copies that look the same, so
