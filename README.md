@@ -33,13 +33,13 @@ It prints:
 | 4 | The recordings can't be merged: their timing contradicts itself, or no frame is valid. |
 | 5 | OUT couldn't be saved. |
 
-A pass is held in memory. One of a million 256-byte frames took 2 s and 810 MB over loopback. An index
-has to be under 1 GiB, which is about 12 million frames.
+A pass is held in memory. One of a million 256-byte frames took 2 s and 810 MB over loopback.
+An index has to be under 1 GiB, which is about 12 million frames.
 
 ## What it assumes
 A counter alone can't show a wrap or a restart, so the times in the indexes decide. That works if:
 - the satellite sends frames at a steady rate, and counts from 0 again after a restart;
-- the stations' timestamps agree, with each other and with that rate, within `--tolerance`;
+- measured against `frame_period_us`, no two timestamps' errors differ by more than `--tolerance`;
 - a restart silences the satellite for more than twice `--tolerance`.
 
 The command can't check all of that. It refuses these, with exit code 4:
@@ -57,6 +57,12 @@ Any other wrong time is believed, and the run can exit with 0. For example:
 - A clock that's out by a whole number of cycles puts its frames in the wrong cycle, where they may
   be merged with others or conflict with them. At 55 µs a frame, a cycle is only 3.6 s.
 - A restart that's silent too briefly can look like no restart at all.
+- A clock that drifts, or a period that was rounded, does no harm while frames keep coming. But if
+  the error grows by more than `--tolerance` during one gap, that looks like a restart or is refused.
+
+Even with perfect clocks, a restart goes unseen if it leaves the counter where a wrap would have, or
+if only damaged frames were heard on one side of it. No frames are merged or joined across it, but
+its request has the right times and the wrong frame names.
 
 ## What a station serves
 Any web server that supports `Range` requests will do. Below the station's URL are two files.
@@ -102,7 +108,8 @@ first frame was heard.
 ## What's proved, and what's tested
 **Proved, whatever the stations send.** Except for the refusals, these are about runs that succeed.
 - A copy is accepted just if it's well formed, passes its CRC, and has the counter and checksum that
-  its index lists. A valid frame is never counted as damaged (src/index.stet, src/fetch.stet).
+  its index lists. One that's well formed and passes its CRC is never counted as damaged
+  (src/index.stet, src/fetch.stet).
 - Times that run backward, or that leave a gap of more than `--max-gap`, are always refused, and
   those two checks refuse nothing else (src/clocks.stet).
 - No listed copy is lost. Each is fetched and judged by the bytes that were sent for it, or else is
@@ -128,7 +135,8 @@ first frame was heard.
 
 **Proved, if the valid copies meet the three assumptions above.** These are about the frames that
 the satellite really sent (src/history.stet, src/pass.stet). They don't cover a clock that drifts by
-more than the tolerance over a pass, though such a pass is accepted.
+more than the tolerance over a pass, though such a pass may be accepted. Nor do they say that every
+restart is seen.
 - Their counters and times are never refused as a contradiction, and one boot is never split in two.
 - Frames from different cycles or boots are never merged.
 - The frames of a message were sent one straight after another.
@@ -141,10 +149,12 @@ more than the tolerance over a pass, though such a pass is accepted.
 the range that was asked for, and that what it sent matches its index.
 
 **Only tested:**
-- finding where messages begin, and so that every message whose frames survived is found;
+- finding where messages begin, and so that every message whose frames survived is found, and that
+  a malformed stream is noticed;
 - which station is preferred, and that no copy is asked for twice;
 - the exact frame at which a damaged copy ends the pass, and the time of each request;
-- reading the indexes, the HTTP calls, and that each goes to the right station;
+- reading the options and the indexes, and handing them to the proved code;
+- the HTTP calls, and that each goes to the right station;
 - the text of the output, the counts in the summary and the exit codes;
 - that OUT is saved whole or not at all.
 
