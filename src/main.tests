@@ -63,6 +63,19 @@ fn numbered_frame(number: u16) -> List<u8> {
   frame_bytes(number, 0, concat([[u8(0), 2], number.be_bytes()]))
 }
 
+// Records a 16-byte frame for each number, on a clock that's `ahead` by so many microseconds. The
+// frame's one message is its number, unless six other bytes are given.
+fn record_numbers(station: Station, first: Int, last: Int, ahead: Int = 0, message: Str? = none) {
+  edit index = if station == :a { Peers.a.index } else { Peers.b.index }
+  index.frame_size = 16
+  period = index.frame_period_us
+  for number in first..=last {
+    body = if message is some(text) { copy text.bytes } else { copy u64(number).be_bytes()[2..] }
+    bytes = frame_bytes(u16(number % 65_536), 0, concat([[u8(0), 6], body]))
+    record(station, recently + number * period + ahead, bytes)
+  }
+}
+
 fn with_stations(story: fn()) { scenarios.run(main, autostart: false, story) }
 
 fn arguments(out: Str = "out") -> Text { "{peer_address("a")} {peer_address("b")} {out}" }
@@ -193,6 +206,18 @@ test "nothing is saved if a station fails" {
   })
 }
 
+test "--timeout limits the calls to each station" {
+  record_short_pass()
+  with_stations(() => {
+    command = "{arguments()} --timeout 200ms"
+    silent = each("a", "b")
+    set_peer(silent, :stall)
+    started = Clock.monotonic()
+    expect_refusal(command, 3, "station {silent}: can't read index.json")
+    expect Clock.monotonic() - started < 10s
+  })
+}
+
 test "a recording that's shorter than its index is the station's failure" {
   record_short_pass()
   Peers.a.bytes.truncate(30)
@@ -217,6 +242,24 @@ test "recordings that can't be merged are refused" {
     expect_refusal(arguments(), 4, "neither station has a valid frame")
     Peers.b.index.frame_period_us = 20_000
     expect_refusal(arguments(), 4, "the stations disagree")
+  })
+}
+
+test "stations that disagree about the size of a frame are refused" {
+  (small, large) = each((Station.a, Station.b), (Station.b, Station.a))
+  record_numbers(small, 0, 9)
+  edit index = if large == :a { Peers.a.index } else { Peers.b.index }
+  index.frame_size = 32
+  record(large, recently + 100_000, frame_bytes(10, 0, List.filled(24, u8(0))))
+  with_stations(() => expect_refusal(arguments(), 4, "the stations disagree about the size"))
+}
+
+test "a silence may be as long as --max-gap, and no longer" {
+  record_numbers(:a, 0, 0)
+  record_numbers(:b, 1500, 1500)
+  with_stations(() => {
+    expect_refusal("{arguments()} --max-gap {each("14s", "14999ms")}", 4, "raise --max-gap")
+    expect run_command("{arguments()} --max-gap 15s").exit_code == 0
   })
 }
 
