@@ -1,8 +1,8 @@
 // These tests run the real main against two fake stations, on a simulated machine.
 import json { Json }
 import server/scenarios {
-  CommandResult, FakeResponse, PeerRequest, Peers, peer_address, read_file, run_command, set_peer,
-  write_file,
+  CommandResult, FakeResponse, PeerRequest, Peers, main_host, peer_address, read_file, run_command,
+  set_peer, write_file,
 }
 import ./helpers { frame_bytes, garbled }
 import ./index { Entry, Quality, Station }
@@ -79,6 +79,8 @@ fn record_numbers(station: Station, first: Int, last: Int, ahead: Int = 0, messa
 fn with_stations(story: fn()) { scenarios.run(main, autostart: false, story) }
 
 fn arguments(out: Str = "out") -> Text { "{peer_address("a")} {peer_address("b")} {out}" }
+
+fn has_folder(path: Str) -> Bool { main_host().edit_disk(disk => disk.folders.has(path)) }
 
 fn lines_of(name: Str) -> List<Text> {
   text = read_file("out/{name}.jsonl") else panic("{name} wasn't saved")
@@ -299,6 +301,24 @@ test "a station whose clock was never set is refused, until --max-gap allows for
   with_stations(() => {
     expect_refusal(arguments(), 4, "until 1800000000000000; check the clocks, or raise --max-gap")
     expect run_command("{arguments()} --max-gap 500000h").exit_code == 0
+  })
+}
+
+test "an OUT whose parent is missing or isn't a folder is refused before a station is called" {
+  with_stations(() => {
+    write_file("notes.txt", "not a folder\n")
+    out = each("missing/pass-1", "notes.txt/pass-1")
+    expect_refusal("http://127.0.0.1:1/a http://127.0.0.1:1/b {out}", 2, out)
+    expect read_file("notes.txt") == "not a folder\n" and not has_folder("missing")
+  })
+}
+
+test "a new name in a folder that exists gets as far as calling the stations" {
+  with_stations(() => {
+    write_file("passes/pass-1/requests.jsonl", "")
+    out = each("passes/pass-2", "pass-1")
+    expect_refusal("http://127.0.0.1:1/a http://127.0.0.1:1/b {out}", 3, "index.json")
+    expect has_folder("passes") and not has_folder(out)
   })
 }
 
