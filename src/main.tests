@@ -19,15 +19,18 @@ data Recording {
 }
 
 // `served` has the station and the record of each frame that was sent, in `ranges` responses.
+// `calls` counts the requests for the indexes too.
 shared type Stations {
   a: Recording = Recording {},
   b: Recording = Recording {},
   served: List<(Text, Int)> = [],
   ranges: Size = 0,
+  calls: Size = 0,
 }
 
 Stations is Peers {
   fn respond(edit self, request: PeerRequest) -> FakeResponse {
+    @calls += 1
     recording = if request.peer == "a" { @a } else { @b }
     if request.route == ["GET", "index.json"] {
       return FakeResponse { body: json.encode(recording.index) }
@@ -319,6 +322,21 @@ test "a new name in a folder that exists gets as far as calling the stations" {
     out = each("passes/pass-2", "pass-1")
     expect_refusal("http://127.0.0.1:1/a http://127.0.0.1:1/b {out}", 3, "index.json")
     expect has_folder("passes") and not has_folder(out)
+  })
+}
+
+test "however OUT is spelled, it's either saved or refused before a station is called" {
+  record_short_pass()
+  with_stations(() => {
+    write_file("folder/file", "keep")
+    parent = each("", "./", "folder/", "folder/../", "folder/file/", "missing/", "folder/missing/")
+    out = parent + each("new", "new/", "new/deeper", "file")
+    outcome = run_command(arguments(out))
+    if outcome.exit_code == 0 {
+      expect read_file("{out}/messages.jsonl") is not none
+    } else {
+      expect outcome.exit_code == 2 and outcome.stderr.contains(out) and Peers.calls == 0
+    }
   })
 }
 
