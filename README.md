@@ -7,7 +7,7 @@ and the ranges to request on the next pass.
 ## Running it
     bestcopy STATION_A STATION_B OUT [--tolerance 100ms] [--max-gap 24h] [--timeout 60s]
 
-The stations are URLs, and OUT is a folder that doesn't exist yet. To try it on two simulated
+The stations are URLs, and OUT is a new folder inside one that exists. To try it on two simulated
 stations, which stop by themselves after ten minutes:
 
     stet build
@@ -28,7 +28,7 @@ It prints:
 |-|-|
 | 0 | Saved. There may be frames to request. |
 | 1 | Saved, but there are conflicts or malformed messages. |
-| 2 | An argument is wrong, or OUT exists. |
+| 2 | An argument is wrong, OUT exists, or its parent is missing or isn't a folder. |
 | 3 | A station failed, sent something other than what was asked for, or its two files don't match. |
 | 4 | The recordings can't be merged: their timing contradicts itself, or no frame is valid. |
 | 5 | OUT couldn't be saved. |

@@ -7,6 +7,7 @@ import io
 import settings
 import system
 import tasks
+import unix { FileInfo }
 import ./clocks { BadClock }
 import ./index { Index, WrongFrame }
 import ./pass { NoValidFrame, Pass }
@@ -78,6 +79,17 @@ fn fetch_pass(a: Server, b: Server, options: Options) -> Pass {
   })
 }
 
+// Saving would refuse these too, but only after the whole download.
+fn check_out(out: Path) {
+  is_taken = io.exists(out) catch e { fail Failure.cannot_save("{e}") }
+  if is_taken { fail Failure.bad_argument("{out} already exists") }
+
+  // Unlike `io.stat` of the parent, this needs no more in the limits than OUT itself.
+  if FileInfo.open_parent(out, :read) is :failed(:missing | :not_folder) {
+    fail Failure.bad_argument("can't make {out}: its parent is missing or isn't a folder")
+  }
+}
+
 // The folder appears whole or not at all, so its files are always from one run.
 fn save(out: Path, merged: Pass) {
   options = system.TreeOptions { max_total_bytes: system.no_limit, mode: 0o666 }
@@ -103,11 +115,8 @@ fn run(options: Options) -> Pass {
   }
 
   (a, b) = connect(options)
-
-  // Saving would refuse this too, but only after the whole download.
   out = options.out.path()
-  is_taken = io.exists(out) catch e { fail Failure.cannot_save("{e}") }
-  if is_taken { fail Failure.bad_argument("{out} already exists") }
+  check_out(out)
 
   merged = fetch_pass(a, b, options) catch e {
     fail match e {

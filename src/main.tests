@@ -342,7 +342,10 @@ test "however OUT is spelled, it's either saved or refused before a station is c
 
 test "results that can't be saved are a failure" {
   record_short_pass()
-  with_stations(() => expect_refusal(arguments(out: "no/such"), 5, "can't save the results"))
+  with_stations(() => {
+    main_host().edit_disk(disk => disk.free_bytes = 0)
+    expect_refusal(arguments(), 5, "can't save the results")
+  })
 }
 
 // ## Faults
