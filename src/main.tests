@@ -124,6 +124,13 @@ fn expect_refusal(command: Str, exit_code: Int, message: Str) {
   expect read_file("out/messages.jsonl") is none
 }
 
+// Returns the summary.
+fn expect_merged(frames: Int) -> Text {
+  outcome = run_command(arguments())
+  expect outcome.exit_code == 0 and outcome.stdout.starts_with("frames:    {frames} recovered")
+  outcome.stdout
+}
+
 // ## Tests
 
 test "it merges a pass, and fetches a second copy of just the damaged frame" {
@@ -275,6 +282,47 @@ test "a clock that's far out is refused, until the tolerance allows for it" {
     expect_refusal(arguments(), 4, "counter 500 at time 2000000 doesn't fit with 500 at 0")
     expect run_command("{arguments()} --tolerance 2s").exit_code == 0
     expect lines_of("messages").size == 1
+  })
+}
+
+test "a wrong clock doesn't deliver the shared frames twice" {
+  ahead = each(3_600_000_000, 655_360_000, 18_000_000, -3_600_000_000)
+  record_numbers(:a, 0, 9)
+  record_numbers(:b, 5, 14, ahead)
+  with_stations(() => {
+    expect_refusal(arguments(), 4, "station b's clock seems {ahead} microseconds ahead of a's")
+    expect not has_folder("out")
+  })
+}
+
+test "a clock may be ahead by the whole tolerance" {
+  record_numbers(:a, 0, 9)
+  record_numbers(:b, 5, 14, ahead: 100_000)
+  with_stations(() => {
+    _ = expect_merged(frames: 15)
+    expect lines_of("messages").size == 15 and lines_of("requests").is_empty()
+  })
+}
+
+test "idle frames that repeat a cycle later aren't taken for a wrong clock" {
+  record_numbers(:a, 0, 9, message: "idle..")
+  record_numbers(:b, 65_536, 65_545, message: "idle..")
+  with_stations(() => {
+    _ = expect_merged(frames: 20)
+    expect lines_of("requests")
+      == [`{"from":"0/0/10","until":"0/1/0","frames":65526,"time_us":1800000000100000}`]
+  })
+}
+
+test "a real repeat of a distinctive frame is refused, unless another shows the clocks to agree" {
+  record_numbers(:a, 0, 9)
+  record_numbers(:b, 65_536, 65_536, message: "\0\0\0\0\0\0")
+  with_stations(() => {
+    expect_refusal(arguments(), 4, "seems 655360000 microseconds ahead")
+    Peers.b = Recording {}
+    record_numbers(:b, 9, 9)
+    record_numbers(:b, 65_536, 65_536, message: "\0\0\0\0\0\0")
+    _ = expect_merged(frames: 11)
   })
 }
 
