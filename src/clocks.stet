@@ -1,6 +1,7 @@
 // Refuses timestamps that can't be right. The counters alone don't show them, since a frame that is
 // stamped far from the others looks just like one from before or after a restart.
-import ./index { Listing }
+import ./frame { Frame }
+import ./index { Listing, Reception }
 import ./timing { Time, Tolerance }
 
 pub type BadClock =
@@ -66,4 +67,42 @@ pub fn check_gaps(times: [Time], max_gap: Int) {
 
     if sorted[i] - sorted[i - 1] > max_gap { fail BadClock.long_gap(sorted[i - 1], sorted[i]) }
   }
+}
+
+// Idle frames and constant fill aren't distinctive, since they come with other counters too.
+spec fn is_distinctive(frame: Frame, valid: [Reception]) -> Bool {
+  every other in valid {
+    if other.frame.data == frame.data { other.frame.counter == frame.counter }
+  }
+}
+
+spec fn lists_distinctive(listing: Listing, valid: [Reception]) -> Bool {
+  any each in valid {
+    each.frame.counter == listing.sighting.counter
+      and each.frame.checksum == listing.checksum
+      and is_distinctive(each.frame, valid)
+  }
+}
+
+// These are the two stations' listings of one distinctive frame.
+spec fn is_shared(at_a: Listing, at_b: Listing, valid: [Reception]) -> Bool {
+  at_a.station == :a
+    and at_b.station == :b
+    and at_a.sighting.counter == at_b.sighting.counter
+    and at_a.checksum == at_b.checksum
+    and lists_distinctive(at_a, valid)
+}
+
+// The stations share distinctive frames, and their clocks agree on none of them.
+pub spec fn clocks_disagree(listings: [Listing], valid: [Reception], tolerance: Tolerance) -> Bool {
+  (any at_a in listings {
+    any at_b in listings { is_shared(at_a, at_b, valid) }
+  })
+    and every at_a in listings {
+      every at_b in listings {
+        if is_shared(at_a, at_b, valid) {
+          (at_b.sighting.time - at_a.sighting.time).abs() > tolerance
+        }
+      }
+    }
 }

@@ -6,7 +6,7 @@ import server/scenarios {
 }
 import ./helpers { frame_bytes, garbled }
 import ./index { Entry, Quality, Station }
-import ./simulation { Gap, Heard, Link, Skew, Step, Truth, tolerance, widest_error }
+import ./simulation { Gap, Heard, Link, Skew, Step, Truth, is_wrong_clock, tolerance, widest_error }
 
 // ## The fake stations
 
@@ -515,6 +515,37 @@ test "the output matches what was sent" (link: Link, steps: List<Step>) {
     expect_conflicts(truth)
     expect_requests(truth, link.rate.period)
     expect_fetches(truth)
+  })
+}
+
+type ClockError = slight | whole_cycle | hour
+
+test "the clocks are refused just if they agree on no distinctive frame that the stations share" (
+  link: Link,
+  steps: List<Step>,
+  fast_station: Station,
+  error: ClockError,
+) {
+  truth = simulation.transmit(link, steps)
+  record_all(link, truth)
+  ahead = match error {
+    :slight => tolerance - link.skew.abs() + 1
+    :whole_cycle => 65_536 * link.rate.period
+    :hour => 3_600_000_000
+  }
+
+  edit index = if fast_station == :a { Peers.a.index } else { Peers.b.index }
+  for edit entry in index.frames { entry.time_us += ahead }
+  leads =
+    truth.clock_leads().map(lead => if fast_station == :b { lead + ahead } else { lead - ahead })
+  with_stations(() => {
+    outcome = run_command("{arguments()} --max-gap 10000h")
+    if is_wrong_clock(leads) {
+      expect outcome.exit_code == 4 and not has_folder("out")
+      expect leads.any(lead => outcome.stderr.contains("clock seems {lead} microseconds ahead"))
+    } else {
+      expect not outcome.stderr.contains("clock seems")
+    }
   })
 }
 

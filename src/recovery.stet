@@ -1,5 +1,5 @@
 // The whole way from the two indexes to the merged pass. Its claims join up those of the steps.
-import ./clocks { is_one_pass, runs_forward }
+import ./clocks { clocks_disagree, is_one_pass, runs_forward }
 import ./download { Downloaded }
 import ./fetch { Span }
 import ./frame { FrameSize }
@@ -75,6 +75,7 @@ pub fn recover<E>(
     any downloaded: Downloaded {
       downloaded.is_as_read(frame_size)
         and accounts_for(downloaded, timing, at_a + at_b)
+        and not clocks_disagree(at_a + at_b, downloaded.valid, timing.tolerance)
         and is_made_from(result, timing, downloaded)
     }
   }

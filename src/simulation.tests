@@ -141,6 +141,30 @@ pub fn transmit(link: Link, steps: [Step]) -> Truth {
   truth
 }
 
+// ## When the clocks should be refused
+
+fn Heard.data(self) -> [u8] { @bytes[4..@bytes.size - 4] }
+
+// How far b's clock seems ahead, by each pair of listings of a distinctive frame.
+pub fn Truth.clock_leads(self) -> List<Int> {
+  copies = @frames.flat_map(frame => frame.copies)
+  valid = copies.filter(each => each.is_intact())
+  distinctive = valid.filter(one => {
+    not valid.any(other => other.data() == one.data() and other.bytes[..2] != one.bytes[..2])
+  })
+
+  listed = copies.filter(each => distinctive.any(one => one.looks_like(each)))
+  listed.filter(each => each.station == :a).flat_map(at_a => {
+    listed
+      .filter(each => each.station == :b and each.looks_like(at_a))
+      .map(at_b => at_b.time - at_a.time)
+  })
+}
+
+pub fn is_wrong_clock(leads: [Int]) -> Bool {
+  not leads.is_empty() and leads.all(lead => lead.abs() > tolerance)
+}
+
 // ## What should be requested
 
 pub data Point { boot: Int, number: Int, time: Int }
