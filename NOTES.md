@@ -8,7 +8,7 @@ SPEC.md is a brief, so these were decided here. The owner may want them otherwis
 2. **How are cycles and restarts told apart?** A frame carries only its counter, so they are told
    apart by when it was heard. That assumes a steady frame rate, station clocks that agree within a
    tolerance, and a restart that is silent for more than twice that tolerance. If real frames
-   carry a boot count or an onboard time, that would be safer, and would settle 7 and 8 too.
+   carry a boot count or an onboard time, that would be safer, and would settle 8 too.
 3. **How is a conflict seen, if second copies are fetched only for damage?** An index lists each
    frame's checksum. Where the two differ, one copy is damaged or they conflict, so both are fetched.
    Two valid copies that differ and yet share a CRC-32 are missed. A longer hash in the index would
@@ -20,10 +20,6 @@ SPEC.md is a brief, so these were decided here. The owner may want them otherwis
    the station's other times are then in doubt. That's a time out of order in its recording, or one
    more than `--max-gap` from the rest. The default of a day is a guess. A shorter one would catch
    more wrong clocks.
-7. **Should frames that come out twice fail the run?** They don't. If one station's clock is an hour
-   ahead, the run sees a restart, writes the shared messages twice and exits with 0. That breaks
-   rule 3. A real restart can repeat a counter and its bytes too, so nothing is refused. The run
-   could exit with 1 on such repeats, or a `--max-gap` of minutes would catch this case.
 8. **What should be requested around a restart that isn't seen?** Frames are named as if the count
    had run on. If five damaged frames follow a restart of 3 s at 10 ms a frame, 305 frames of the
    old boot are requested, and not those five. That breaks rule 7, unless requests are served by
@@ -46,6 +42,10 @@ SPEC.md is a brief, so these were decided here. The owner may want them otherwis
 5. A frame that fails its checksum is never used.
 6. A second copy is fetched only where the first is missing or damaged, or the indexes disagree.
 7. The next pass is asked for every frame that I lack, and for none that I have.
+8. When the stations share distinctive frames and their clocks agree on none of them, nothing is
+   saved.
+9. A pass whose stations list a distinctive frame within the tolerance of each other is never
+   refused by rule 8.
 
 ## Other rules
 - A stretch is 64 frames, and the better station is the one with the higher total quality over it.
@@ -67,4 +67,9 @@ SPEC.md is a brief, so these were decided here. The owner may want them otherwis
 - A restart that happens to leave the counter where a wrap would have, within the tolerance, is
   named as a wrap with a gap. No frame is merged and no message is joined across it.
 - Each boot's cycle 0 is that of its earliest valid copy, so a frame just before can be in cycle -1.
+- Times that run backward or break `--max-gap` are refused first, from the indexes alone. Rule 8
+  comes after the download, and before counters and times that contradict each other. So a clock
+  that's out by days is reported as a gap, until `--max-gap` is raised.
+- Two frames have the same data whatever their first-message offsets are. An index lists a
+  distinctive frame even if that station's copy is damaged, so long as the counter and checksum match.
 - Each request is tried up to four times, and up to eight run at once. Redirects aren't followed.

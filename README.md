@@ -46,16 +46,26 @@ The command can't check all of that. It refuses these, with exit code 4:
 - a recording whose times run backward by more than `--tolerance`;
 - a stretch of more than `--max-gap` in which neither station heard anything, as when a frame is
   stamped in 1970;
+- two clocks that agree on none of the distinctive frames that both stations list (see below);
 - two valid frames, heard one after the other, that fit neither a steady count nor a restart;
 - two copies that the count makes one frame, but that were heard more than `--tolerance` apart.
 
+A valid frame is *distinctive* if no valid frame with another counter has the same data, so idle
+frames and constant fill aren't. If both indexes list such a frame, with the same counter and
+checksum, then at least one has to be listed by both within `--tolerance`. Otherwise the error says
+how far b's clock seems ahead of a's, in microseconds, which is negative if it's behind. That check
+has two limits:
+- It may refuse a real repeat, if the satellite sends the same counter and bytes in another cycle
+  or boot, each station hears one of them, and they share no other distinctive frame.
+- It can't see a wrong clock when the stations share no distinctive frame.
+
 Any other wrong time is believed, and the run can exit with 0. For example:
-- A clock that jumps ahead, a recording's first frame stamped early or its last stamped late, or one
-  recording that seems to begin after the other has ended, can each look like a restart. Frames may
+- A clock that jumps ahead in mid-pass, a recording's first frame stamped early or its last stamped
+  late, or a wrong clock that the check above can't see, can each look like a restart. Frames may
   then come out twice, and be requested though they were recovered. So check that `restarts` is what
   you expect.
-- A clock that's out by a whole number of cycles puts its frames in the wrong cycle, where they may
-  be merged with others or conflict with them. At 55 µs a frame, a cycle is only 3.6 s.
+- If such a clock is out by a whole number of cycles, its frames go in the wrong cycle, where they
+  may be merged with others or conflict with them. At 55 µs a frame, a cycle is only 3.6 s.
 - A restart that's silent too briefly can look like no restart at all.
 - A clock that drifts, or a period that was rounded, does no harm while frames keep coming. But if
   the error grows by more than `--tolerance` during one gap, that looks like a restart or is refused.
@@ -112,6 +122,9 @@ first frame was heard.
   (src/index.stet, src/fetch.stet).
 - Times that run backward, or that leave a gap of more than `--max-gap`, are always refused, and
   those two checks refuse nothing else (src/clocks.stet).
+- If both stations list distinctive frames and their clocks agree on none of them, the pass is
+  refused and isn't saved. That check refuses nothing else, and the two listings that it blames are
+  of one distinctive frame (src/clocks.stet, src/recovery.stet, src/main.stet).
 - No listed copy is lost. Each is fetched and judged by the bytes that were sent for it, or else is
   skipped for a valid copy with the same counter, cycle and checksum. So another copy is tried after
   a damaged one, and both sides of a conflict are fetched if their checksums differ
@@ -138,6 +151,7 @@ the satellite really sent (src/history.stet, src/pass.stet). They don't cover a 
 more than the tolerance over a pass, though such a pass may be accepted. Nor do they say that every
 restart is seen.
 - Their counters and times are never refused as a contradiction, and one boot is never split in two.
+  A real repeat may still be refused as a wrong clock.
 - Frames from different cycles or boots are never merged.
 - The frames of a message were sent one straight after another.
 - The recovered frames are in the order that they were sent, and none is there twice. Those of one
@@ -145,7 +159,7 @@ restart is seen.
 - Two fetched copies of a frame that are valid and differ are reported together, and neither is
   used.
 
-**Checked on every run:** the four kinds of wrong timing that are listed above, that a station sent
+**Checked on every run:** the five kinds of wrong timing that are listed above, that a station sent
 the range that was asked for, and that what it sent matches its index.
 
 **Only tested:**

@@ -1,12 +1,13 @@
 // Refuses timestamps that can't be right. The counters alone don't show them, since a frame that is
 // stamped far from the others looks just like one from before or after a restart.
 import ./frame { Frame }
-import ./index { Listing, Reception }
+import ./index { Listing, Reception, Station }
 import ./timing { Time, Tolerance }
 
 pub type BadClock =
   | runs_backward(earlier: Listing, later: Listing)
   | long_gap(from: Time, until: Time)
+  | disagree(at_a: Listing, at_b: Listing)
 
 pub BadClock is Shown {
   fn text(self) -> LogLine {
@@ -18,6 +19,11 @@ pub BadClock is Shown {
       }
 
       :long_gap(from, until) => "neither station heard anything from time {from} until {until}"
+
+      :disagree(at_a, at_b) => {
+        lead = at_b.sighting.time - at_a.sighting.time
+        "station b's clock seems {lead} microseconds ahead of a's"
+      }
     }
   }
 }
@@ -105,4 +111,113 @@ pub spec fn clocks_disagree(listings: [Listing], valid: [Reception], tolerance: 
         }
       }
     }
+}
+
+// Returns the counter and the checksum of each distinctive frame.
+fn distinctive_frames(valid: [Reception]) -> Set<(u16, u32)> {
+  claim every listing: Listing {
+    result.has((listing.sighting.counter, listing.checksum)) == lists_distinctive(listing, valid)
+  }
+
+  var counters = Map<[u8], u16>(), repeated = Set<[u8]>()
+  for at, each in valid {
+    invariant every data, counter in counters {
+      any seen in valid { seen.frame.data == data and seen.frame.counter == counter }
+    }
+
+    invariant every seen in valid[..at] {
+      counters.get(seen.frame.data) is some(counter)
+        and (counter == seen.frame.counter or repeated.has(seen.frame.data))
+    }
+
+    invariant every seen in valid {
+      if repeated.has(seen.frame.data) { not is_distinctive(seen.frame, valid) }
+    }
+
+    if counters.get_or_insert(each.frame.data, each.frame.counter) != each.frame.counter {
+      repeated.add(each.frame.data)
+    }
+  }
+
+  var found = Set<(u16, u32)>()
+  prove every each in valid {
+    repeated.has(each.frame.data) != is_distinctive(each.frame, valid)
+  }
+
+  for at, each in valid {
+    invariant every key: (u16, u32) {
+      found.has(key) == any seen in valid[..at] {
+        (seen.frame.counter, seen.frame.checksum) == key and not repeated.has(seen.frame.data)
+      }
+    }
+
+    if not repeated.has(each.frame.data) { found.add((each.frame.counter, each.frame.checksum)) }
+  }
+
+  found
+}
+
+// A clock that's far out looks like a restart or another cycle, and the frames that both stations
+// heard would come out twice.
+pub fn check_agreement(take listings: List<Listing>, valid: [Reception], tolerance: Tolerance) {
+  claim fails == clocks_disagree(old listings, valid, tolerance)
+  claim if fails BadClock.disagree(at_a, at_b) {
+    (old listings).has(at_a) and (old listings).has(at_b) and is_shared(at_a, at_b, valid)
+  }
+
+  distinctive = distinctive_frames(valid)
+  listings.sort_by_int(listing => listing.sighting.time)
+  prove every listing: Listing { listings.has(listing) == (old listings).has(listing) }
+
+  // A frame may be listed many times, and the other station's latest listing is the nearest.
+  var latest = Map<(Station, u16, u32), Listing>(), fault: BadClock? = none
+  for at, listing in listings {
+    invariant every key, seen in latest {
+      listings[..at].has(seen) and key == (seen.station, seen.sighting.counter, seen.checksum)
+    }
+
+    invariant every seen in listings[..at] {
+      if distinctive.has((seen.sighting.counter, seen.checksum)) {
+        latest.get((seen.station, seen.sighting.counter, seen.checksum)) is some(last)
+          and seen.sighting.time <= last.sighting.time
+      }
+    }
+
+    invariant every at_a in listings[..at] {
+      every at_b in listings[..at] {
+        if is_shared(at_a, at_b, valid) {
+          fault is not none and (at_b.sighting.time - at_a.sighting.time).abs() > tolerance
+        }
+      }
+    }
+
+    invariant if fault is some(found) {
+      found is :disagree(at_a, at_b)
+        and listings.has(at_a)
+        and listings.has(at_b)
+        and is_shared(at_a, at_b, valid)
+    }
+
+    (counter, checksum) = (listing.sighting.counter, listing.checksum)
+    if not distinctive.has((counter, checksum)) { continue }
+
+    other: Station = if listing.station == :a { :b } else { :a }
+    if latest.get((other, counter, checksum)) is some(earlier) {
+      if listing.sighting.time - earlier.sighting.time <= tolerance {
+        prove is_shared(earlier, listing, valid) or is_shared(listing, earlier, valid)
+        prove (old listings).has(earlier) and (old listings).has(listing)
+        prove not clocks_disagree(old listings, valid, tolerance)
+        return
+      }
+
+      fault = if other == :a { :disagree(earlier, listing) } else { :disagree(listing, earlier) }
+    }
+
+    latest[(listing.station, counter, checksum)] = listing
+  }
+
+  if fault is some(found) { fail found }
+  prove every at_a in old listings {
+    every at_b in old listings { not is_shared(at_a, at_b, valid) }
+  }
 }

@@ -279,9 +279,18 @@ test "a clock that's far out is refused, until the tolerance allows for it" {
   record(:a, 0, frame_bytes(500, 0, [0, 2, 'o', 'k']))
   record(:b, 2_000_000, frame_bytes(500, 0, [0, 2, 'o', 'k']))
   with_stations(() => {
-    expect_refusal(arguments(), 4, "counter 500 at time 2000000 doesn't fit with 500 at 0")
+    expect_refusal(arguments(), 4, "station b's clock seems 2000000 microseconds ahead of a's")
     expect run_command("{arguments()} --tolerance 2s").exit_code == 0
     expect lines_of("messages").size == 1
+  })
+}
+
+test "counters and times that contradict each other are refused, though no frame is distinctive" {
+  record(:a, 0, frame_bytes(500, 0, [0, 2, 'o', 'k']))
+  record(:b, 2_000_000, frame_bytes(500, 0, [0, 2, 'o', 'k']))
+  record(:b, 2_010_000, frame_bytes(501, 0, [0, 2, 'o', 'k']))
+  with_stations(() => {
+    expect_refusal(arguments(), 4, "counter 500 at time 2000000 doesn't fit with 500 at 0")
   })
 }
 
@@ -326,6 +335,22 @@ test "a real repeat of a distinctive frame is refused, unless another shows the 
   })
 }
 
+test "a frame is shared if both indexes list it, even if one copy is damaged" {
+  record_numbers(:a, 5, 5)
+  record_numbers(:b, 5, 5, ahead: 3_600_000_000)
+  edit recording = if each(Station.all) == :a { Peers.a } else { Peers.b }
+  recording.bytes[8] ^= 1
+  with_stations(() => expect_refusal(arguments(), 4, "seems 3600000000 microseconds ahead"))
+}
+
+test "idle frames that line up don't vouch for a clock that's a cycle out" {
+  record_numbers(:a, 0, 0)
+  record_numbers(:a, 65_537, 65_538, message: "idle..")
+  record_numbers(:b, 0, 0, ahead: 655_360_000)
+  record_numbers(:b, 1, 2, ahead: 655_360_000, message: "idle..")
+  with_stations(() => expect_refusal(arguments(), 4, "seems 655360000 microseconds ahead"))
+}
+
 // Five frames in a row, of which one has the wrong time.
 fn record_with_wrong_time(station: Station, wrong: Int, time: Int) {
   for i in 0..5 {
@@ -348,10 +373,16 @@ test "a time that's out of order in its recording is refused, even if it's a who
 
 test "a station whose clock was never set is refused, until --max-gap allows for it" {
   record(:a, 0, frame_bytes(500, 0, [0, 2, 'o', 'k']))
-  record(:b, recently, frame_bytes(500, 0, [0, 2, 'o', 'k']))
+  is_shared = each(false, true)
+  record(:b, recently, frame_bytes(if is_shared { 500 } else { 501 }, 0, [0, 2, 'o', 'k']))
   with_stations(() => {
     expect_refusal(arguments(), 4, "until 1800000000000000; check the clocks, or raise --max-gap")
-    expect run_command("{arguments()} --max-gap 500000h").exit_code == 0
+    command = "{arguments()} --max-gap 500000h"
+    if is_shared {
+      return expect_refusal(command, 4, "seems 1800000000000000 microseconds ahead")
+    }
+
+    expect run_command(command).exit_code == 0
   })
 }
 
@@ -506,6 +537,9 @@ test "the output matches what was sent" (link: Link, steps: List<Step>) {
   with_stations(() => {
     command = "{arguments()} --max-gap 10000h"  // A few slow cycles take more than a day.
     if recoverable + conflicts == 0 { return expect_refusal(command, 4, "has a valid frame") }
+
+    // The clocks are right, but a real repeat can look just like a wrong one.
+    if is_wrong_clock(truth.clock_leads()) { return expect_refusal(command, 4, "clock seems") }
 
     outcome = run_command(command)
     expect outcome.exit_code == if conflicts > 0 { 1 } else { 0 }

@@ -1,5 +1,5 @@
 // The whole way from the two indexes to the merged pass. Its claims join up those of the steps.
-import ./clocks { clocks_disagree, is_one_pass, runs_forward }
+import ./clocks { BadClock, clocks_disagree, is_one_pass, runs_forward }
 import ./download { Downloaded }
 import ./fetch { Span }
 import ./frame { FrameSize }
@@ -80,6 +80,15 @@ pub fn recover<E>(
     }
   }
 
+  // One distinctive frame on which the clocks agree is enough to rule this refusal out.
+  claim if fails BadClock.disagree(_, _) {
+    any downloaded: Downloaded {
+      downloaded.is_as_read(frame_size)
+        and accounts_for(downloaded, timing, at_a + at_b)
+        and clocks_disagree(at_a + at_b, downloaded.valid, timing.tolerance)
+    }
+  }
+
   clocks.check_order(at_a, timing.tolerance)
   clocks.check_order(at_b, timing.tolerance)
   listings = at_a + at_b
@@ -88,5 +97,6 @@ pub fn recover<E>(
   spec planned = choices
   downloaded = download.download(choices, frame_size, read)
   proof nothing_is_passed_over(downloaded, timing, planned, at_a + at_b)
+  clocks.check_agreement(at_a + at_b, downloaded.valid, timing.tolerance)
   pass.reconstruct(timing, downloaded)
 }
