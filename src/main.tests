@@ -13,8 +13,10 @@ import ./simulation { Gap, Heard, Link, Skew, Step, Truth, is_wrong_clock, toler
 // A time in January 2027.
 const recently = 1_800_000_000_000_000
 
+data ServedIndex is Json { frame_size: Int, frame_period_us: F64, frames: List<Entry> }
+
 data Recording {
-  index: Index = Index { frame_size: 12, frame_period_us: 10_000, frames: [] },
+  index: ServedIndex = ServedIndex { frame_size: 12, frame_period_us: 10_000.0, frames: [] },
   bytes: List<u8> = [],
 }
 
@@ -75,7 +77,8 @@ fn record_numbers(station: Station, first: Int, last: Int, ahead: Int = 0, messa
   for number in first..=last {
     body = if message is some(text) { copy text.bytes } else { copy u64(number).be_bytes()[2..] }
     bytes = frame_bytes(u16(number % 65_536), 0, concat([[u8(0), 6], body]))
-    record(station, recently + number * period + ahead, bytes)
+    elapsed = (F64(number) * period).round().to_int() else panic("the time is in range")
+    record(station, recently + elapsed + ahead, bytes)
   }
 }
 
@@ -162,8 +165,8 @@ test "a conflict is saved, and the exit code says so" {
 }
 
 test "a garbled counter in mid-recording requests nothing, even if it fits the clocks" {
-  Peers.a.index.frame_period_us = 55
-  Peers.b.index.frame_period_us = 55
+  Peers.a.index.frame_period_us = 55.0
+  Peers.b.index.frame_period_us = 55.0
   quality_at_b = each(10, 90)  // At 90, none of station a's intact copies is fetched.
   for i in 0..6 {
     bytes = frame_bytes(u16(256 + i), 0, [0, 2, 'o', 'k'])
@@ -177,9 +180,33 @@ test "a garbled counter in mid-recording requests nothing, even if it fits the c
   })
 }
 
+// At 55.4 us a frame, nobody hears the 22 s in the middle.
+fn record_with_fractional_period() {
+  Peers.a.index.frame_period_us = 55.4
+  Peers.b.index.frame_period_us = 55.4
+  record_numbers(:a, 0, 9)
+  record_numbers(:b, 400_000, 400_009)
+}
+
+test "a period with a fraction doesn't turn a long gap into a restart" {
+  record_with_fractional_period()
+  Peers.b.index.frame_period_us = each(55.4, 55.40000001, 55.3996, 55.4004)
+  with_stations(() => {
+    expect expect_merged(frames: 20).contains("restarts:  0")
+    expect lines_of("requests")
+      == [`{"from":"0/0/10","until":"0/6/6784","frames":399990,"time_us":1800000000000554}`]
+  })
+}
+
+test "periods that differ by a nanosecond once they're rounded are refused" {
+  record_with_fractional_period()
+  Peers.b.index.frame_period_us = each(55.401, 55.4006, 55.3994)
+  with_stations(() => expect_refusal(arguments(), 4, "the stations disagree"))
+}
+
 test "a dropout that's filled with zeros isn't fetched a frame at a time" {
-  Peers.a.index.frame_period_us = 55
-  Peers.b.index.frame_period_us = 55
+  Peers.a.index.frame_period_us = 55.0
+  Peers.b.index.frame_period_us = 55.0
   for i in 0..200 {
     is_lost = 10 <= i < 190
     bytes = if is_lost { List.filled(12, u8(0)) } else { numbered_frame(u16(i)) }
@@ -252,7 +279,7 @@ test "a recording that was replaced after its index was made is the station's fa
 test "recordings that can't be merged are refused" {
   with_stations(() => {
     expect_refusal(arguments(), 4, "neither station has a valid frame")
-    Peers.b.index.frame_period_us = 20_000
+    Peers.b.index.frame_period_us = 20_000.0
     expect_refusal(arguments(), 4, "the stations disagree")
   })
 }
@@ -456,7 +483,12 @@ test "of two runs into one folder, one saves its result and the other fails" {
 // ## Generated passes, compared with what the satellite really sent
 
 fn record_all(link: Link, truth: Truth) {
-  index = Index { frame_size: link.data_size + 8, frame_period_us: link.rate.period, frames: [] }
+  index = ServedIndex {
+    frame_size: link.data_size + 8,
+    frame_period_us: F64(link.rate.period),
+    frames: [],
+  }
+
   Peers.a.index = index
   Peers.b.index = index
   for frame in truth.frames {
