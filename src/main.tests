@@ -6,7 +6,9 @@ import server/scenarios {
 }
 import ./helpers { frame_bytes, garbled }
 import ./index { Entry, Quality, Station }
-import ./simulation { Gap, Heard, Link, Skew, Step, Truth, is_wrong_clock, tolerance, widest_error }
+import ./simulation {
+  Gap, Heard, Link, Skew, Step, Truth, is_wrong_clock, tolerance, tolerance_ns, widest_error,
+}
 
 // ## The fake stations
 
@@ -485,7 +487,7 @@ test "of two runs into one folder, one saves its result and the other fails" {
 fn record_all(link: Link, truth: Truth) {
   index = ServedIndex {
     frame_size: link.data_size + 8,
-    frame_period_us: F64(link.rate.period),
+    frame_period_us: F64(link.rate.period_ns) / 1000.0,
     frames: [],
   }
 
@@ -536,9 +538,10 @@ fn expect_fetches(truth: Truth) {
 }
 
 // An end that can't be known exactly is compared by its time.
-fn is_request_for(saved: SavedRequest, gap: Gap, period: Int) -> Bool {
-  slack = if gap.is_from_known { tolerance } else { widest_error(period) }
-  if (saved.time_us - gap.from.time).abs() > slack { return false }
+fn is_request_for(saved: SavedRequest, gap: Gap, period_ns: Int) -> Bool {
+  rounding = if period_ns % 1000 == 0 { 0 } else { 500 }
+  slack = if gap.is_from_known { tolerance_ns } else { widest_error(period_ns) }
+  if (1000 * saved.time_us - gap.from.time_ns).abs() > slack + rounding { return false }
   if gap.is_from_known and not names(saved.from, gap.from.number) { return false }
   if gap.is_until_known and not names(saved.until, gap.until.number) { return false }
 
@@ -549,15 +552,15 @@ fn is_request_for(saved: SavedRequest, gap: Gap, period: Int) -> Bool {
   }
 
   restarts = gap.until.boot - gap.from.boot
-  error = saved.time_us + frames * period - gap.until.time
-  error.abs() <= widest_error(period) + restarts * 2 * tolerance
+  error = 1000 * saved.time_us + frames * period_ns - gap.until.time_ns
+  error.abs() <= widest_error(period_ns) + restarts * 2 * tolerance_ns + rounding
 }
 
-fn expect_requests(truth: Truth, period: Int) {
+fn expect_requests(truth: Truth, period_ns: Int) {
   saved = lines_of("requests").map(line => json.decode<SavedRequest>(line))
-  expect truth.right_requests(period).any(gaps => {
+  expect truth.right_requests(period_ns).any(gaps => {
     gaps.size == saved.size
-      and List.filled_by(gaps.size, i => is_request_for(saved[i], gaps[i], period)).all(ok => ok)
+      and List.filled_by(gaps.size, i => is_request_for(saved[i], gaps[i], period_ns)).all(ok => ok)
   })
 }
 
@@ -579,7 +582,7 @@ test "the output matches what was sent" (link: Link, steps: List<Step>) {
     expect lines_of("messages").map(line => copy json.parse(line).at("hex").text())
       == truth.messages
     expect_conflicts(truth)
-    expect_requests(truth, link.rate.period)
+    expect_requests(truth, link.rate.period_ns)
     expect_fetches(truth)
   })
 }
@@ -596,7 +599,7 @@ test "the clocks are refused just if they agree on no distinctive frame that the
   record_all(link, truth)
   ahead = match error {
     :slight => tolerance - link.skew.abs() + 1
-    :whole_cycle => 65_536 * link.rate.period
+    :whole_cycle => 65_536 * link.rate.period_ns / 1000
     :hour => 3_600_000_000
   }
 

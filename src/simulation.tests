@@ -5,13 +5,17 @@ import ./helpers { frame_bytes, garbled }
 import ./index { Quality, Station }
 
 pub const tolerance = 100_000
+pub const tolerance_ns = 1000 * tolerance
 
 // At the fastest, a cycle is only just longer than twice the tolerance.
-pub table Rate | period: Int {
-  usual        | 10_000
-  fast         | 55
-  fastest      | 4
-  slow         | 150_000
+pub table Rate       | period_ns: Int {
+  usual              | 10_000_000
+  fast               | 55_000
+  fastest            | 4_000
+  slow               | 150_000_000
+  fractional         | 55_400
+  fastest_fractional | 3_052
+  slow_fractional    | 33_333_333
 }
 
 type DataSize = Int where 3 <= it <= 300
@@ -55,7 +59,7 @@ pub fn Heard.looks_like(self, other: Heard) -> Bool {
   @bytes[..2] == other.bytes[..2] and @bytes.last_items(4) == other.bytes.last_items(4)
 }
 
-pub data SentFrame { boot: Int, number: Int, time: Int, copies: List<Heard> = [] }
+pub data SentFrame { boot: Int, number: Int, time_ns: Int, copies: List<Heard> = [] }
 
 pub fn SentFrame.has_valid_copy(self) -> Bool { @copies.any(each => each.is_intact()) }
 
@@ -90,14 +94,18 @@ fn Truth.hear(
   }
 
   jitter = if link.has_jitter { (tolerance - link.skew.abs()) * hearing.jitter / 100 } else { 0 }
-  time = frame.time + jitter + if station == :b { link.skew } else { 0 }
+  error = jitter + if station == :b { link.skew } else { 0 }
+
+  // A stamp is in whole microseconds. It's rounded up, unless that would go beyond the tolerance.
+  latest = frame.time_ns / 1000 + min(link.skew, 0) + tolerance
+  time = min(frame.time_ns.ceil_div(1000) + error, latest)
   edit record = @records[Int(station)]
   frame.copies.push(Heard { station, record, time, bytes, quality, fate: hearing.fate })
   record += 1
 }
 
 pub fn transmit(link: Link, steps: [Step]) -> Truth {
-  var truth = Truth {}, boot = 0, number = 65_531, time = 1_000_000
+  var truth = Truth {}, boot = 0, number = 65_531, time_ns = 1_000_000_000
   size = link.data_size
   for serial, step in steps {
     unheard = match step.interlude {
@@ -108,11 +116,11 @@ pub fn transmit(link: Link, steps: [Step]) -> Truth {
     }
 
     number += unheard
-    time += unheard * link.rate.period
+    time_ns += unheard * link.rate.period_ns
     if step.interlude == :restart {
       boot += 1
       number = 0
-      time += 2 * tolerance + 1
+      time_ns += 2 * tolerance_ns + 1000
     }
 
     // Half of the frames have the same bytes in every cycle.
@@ -126,13 +134,13 @@ pub fn transmit(link: Link, steps: [Step]) -> Truth {
       differs = step.b_differs and half == 0 and step.at_a[0].fate == :good
       at_b = if differs { frame_bytes(counter, 0, garbled(data, 2, bit: 7)) } else { sent }
 
-      var frame = SentFrame { boot, number, time }
+      var frame = SentFrame { boot, number, time_ns }
       truth.hear(edit frame, link, :a, step.at_a[half], sent, 50)
       truth.hear(edit frame, link, :b, step.at_b[half], at_b, step.quality_at_b)
       is_whole = is_whole and frame.is_recoverable()
       if not frame.copies.is_empty() { truth.frames.push(frame) }
       number += 1
-      time += link.rate.period
+      time_ns += link.rate.period_ns
     }
 
     if is_whole { truth.messages.push(codec.hex(body)) }
@@ -167,12 +175,12 @@ pub fn is_wrong_clock(leads: [Int]) -> Bool {
 
 // ## What should be requested
 
-pub data Point { boot: Int, number: Int, time: Int }
+pub data Point { boot: Int, number: Int, time_ns: Int }
 
-fn SentFrame.start(self) -> Point { Point { boot: @boot, number: @number, time: @time } }
+fn SentFrame.start(self) -> Point { Point { boot: @boot, number: @number, time_ns: @time_ns } }
 
-fn SentFrame.end(self, period: Int) -> Point {
-  Point { boot: @boot, number: @number + 1, time: @time + period }
+fn SentFrame.end(self, period_ns: Int) -> Point {
+  Point { boot: @boot, number: @number + 1, time_ns: @time_ns + period_ns }
 }
 
 // The frames from `from` up to but not including `until`.
@@ -180,7 +188,7 @@ pub data Gap { from: Point, until: Point, is_from_known: Bool = true, is_until_k
 
 // How far out an unknown end may be. It's measured between two stamps that may disagree by the
 // tolerance, and those may be as far again from the true time.
-pub fn widest_error(period: Int) -> Int { 2 * tolerance + period }
+pub fn widest_error(period_ns: Int) -> Int { 2 * tolerance_ns + period_ns }
 
 // Whether an end of the pass can be known exactly, given its frames from that end inward. It can't
 // if a restart hides its distance from a valid copy, or if a recording ends in a garbled counter.
@@ -197,27 +205,27 @@ fn is_known(frames: [SentFrame]) -> Bool {
 }
 
 // A gap at an unknown end may be left out, if it's so short that it may not be there.
-fn Truth.may_leave_out(self, gap: Gap, period: Int) -> Bool {
+fn Truth.may_leave_out(self, gap: Gap, period_ns: Int) -> Bool {
   not (gap.is_from_known and gap.is_until_known)
-    and gap.until.time - gap.from.time <= widest_error(period)
+    and gap.until.time_ns - gap.from.time_ns <= widest_error(period_ns)
     and not @frames.any(
-      frame => frame.is_conflict() and gap.from.time <= frame.time < gap.until.time
+      frame => frame.is_conflict() and gap.from.time_ns <= frame.time_ns < gap.until.time_ns
     )
 }
 
 // Returns each list of requests that would be right. There's only one if both ends are known.
-pub fn Truth.right_requests(self, period: Int) -> List<List<Gap>> {
+pub fn Truth.right_requests(self, period_ns: Int) -> List<List<Gap>> {
   var gaps = List<Gap>()
   var rest = Gap {
     from: @frames[0].start(),
-    until: @frames[@frames.size - 1].end(period),
+    until: @frames[@frames.size - 1].end(period_ns),
     is_from_known: is_known(@frames),
     is_until_known: is_known(@frames.reversed()),
   }
 
   for frame in @frames.filter(each => each.is_recoverable()) {
     gaps.push(Gap { ..rest, until: frame.start(), is_until_known: true })
-    rest = Gap { ..rest, from: frame.end(period), is_from_known: true }
+    rest = Gap { ..rest, from: frame.end(period_ns), is_from_known: true }
   }
 
   gaps.push(rest)
@@ -226,7 +234,7 @@ pub fn Truth.right_requests(self, period: Int) -> List<List<Gap>> {
   var lists: List<List<Gap>> = [[]]
   for gap in gaps {
     with_it = lists.map(list => list + [gap])
-    lists = if @may_leave_out(gap, period) { with_it + lists } else { with_it }
+    lists = if @may_leave_out(gap, period_ns) { with_it + lists } else { with_it }
   }
 
   lists
