@@ -25,8 +25,6 @@ SPEC.md is a brief, so these were decided here. The owner may want them otherwis
    old boot are requested, and not those five. That breaks rule 7, unless requests are served by
    their times. Damaged counters that agree with each other could be believed instead. A restart
    that looks like a wrap is also unseen, which at 55 µs a frame is about one in 18.
-9. **Is a whole number of microseconds exact enough for the period?** If 55.4 µs is given as 55, a
-   gap of 14 s is enough to look like a restart. The index could give nanoseconds instead.
 10. **Should a damaged counter at the edge of a recording be believed?** It is, if it fits the
     clocks. At 55 µs a frame, one flipped bit can request 1,024 frames from after the pass. Going by
     time alone would avoid that, but with jitter it could leave out a frame that was heard.
@@ -46,6 +44,7 @@ SPEC.md is a brief, so these were decided here. The owner may want them otherwis
    saved.
 9. A pass whose stations list a distinctive frame within the tolerance of each other is never
    refused by rule 8.
+10. What's proved of a whole period holds of a fractional one too.
 
 ## Other rules
 - A stretch is 64 frames, and the better station is the one with the higher total quality over it.

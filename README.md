@@ -39,7 +39,8 @@ An index has to be under 1 GiB, which is about 12 million frames.
 ## What it assumes
 A counter alone can't show a wrap or a restart, so the times in the indexes decide. That works if:
 - the satellite sends frames at a steady rate, and counts from 0 again after a restart;
-- measured against `frame_period_us`, no two timestamps' errors differ by more than `--tolerance`;
+- measured against `frame_period_us`, no two timestamps' errors differ by more than `--tolerance`,
+  counting their rounding to whole microseconds;
 - a restart silences the satellite for more than twice `--tolerance`.
 
 The command can't check all of that. It refuses these, with exit code 4:
@@ -69,6 +70,7 @@ Any other wrong time is believed, and the run can exit with 0. For example:
 - A restart that's silent too briefly can look like no restart at all.
 - A clock that drifts, or a period that was rounded, does no harm while frames keep coming. But if
   the error grows by more than `--tolerance` during one gap, that looks like a restart or is refused.
+  Near 55 µs a frame, rounding the period to a nanosecond can add up to 100 ms in three hours.
 
 Even with perfect clocks, a restart goes unseen if it leaves the counter where a wrap would have, or
 if only damaged frames were heard on one side of it. No frames are merged or joined across it, but
@@ -92,6 +94,9 @@ frame's first two and last four bytes, garbled or not.
 
     {"frame_size": 256, "frame_period_us": 10000, "frames": [
       {"time_us": 1800000000001278, "counter": 65000, "quality": 22, "checksum": 305419896}]}
+
+`frame_period_us` may have a fraction, as in 55.4, and is rounded to the nearest nanosecond. It then
+has to be at least 1, and the same at both stations. Times in the output are whole microseconds.
 
 The run fails if frames.bin isn't the size that the index accounts for, or if a valid frame that's
 fetched isn't the one listed, so wait until a station has finished recording. The size isn't seen
@@ -117,6 +122,7 @@ first frame was heard.
 
 ## What's proved, and what's tested
 **Proved, whatever the stations send.** Except for the refusals, these are about runs that succeed.
+They hold whether the period is whole or has a fraction, and so do those in the next list.
 - A copy is accepted just if it's well formed, passes its CRC, and has the counter and checksum that
   its index lists. One that's well formed and passes its CRC is never counted as damaged
   (src/index.stet, src/fetch.stet).
@@ -167,11 +173,12 @@ the range that was asked for, and that what it sent matches its index.
   a malformed stream is noticed;
 - which station is preferred, and that no copy is asked for twice;
 - the exact frame at which a damaged copy ends the pass, and the time of each request;
-- reading the options and the indexes, and handing them to the proved code;
+- reading the options and the indexes, rounding the period, and handing them to the proved code;
 - the HTTP calls, and that each goes to the right station;
 - the text of the output, the counts in the summary and the exit codes;
 - that OUT is saved whole or not at all.
 
 The tests compare the messages, conflicts, requests and fetches with what a simulated satellite
-sent, for many frame sizes, four frame rates, and clocks with skew and jitter. They also run the
-command under network faults, kills and power cuts, and on a pass of 300,000 frames.
+sent, for many frame sizes, seven frame rates (three with a fraction), and clocks with skew and
+jitter. They also run the command with one clock wrong, under network faults, kills and power cuts,
+and on a pass of 300,000 frames.

@@ -2,7 +2,7 @@
 // frame was sent, but its counter may be garbled, and at a high frame rate a garbled counter can
 // still fit the clocks. So each is judged by the sound copies in its own station's recording.
 import ./index { Listing, Station }
-import ./timing { Period, Sighting, Timing }
+import ./timing { Period, Sighting, Timing, ns, to_ns }
 
 pub type End = start | finish
 
@@ -43,15 +43,15 @@ fn End.outermost(self, station: Station, sound: [Listing]) -> Listing? {
   found
 }
 
-fn steps_by_clock(period: Period, from: Sighting, to: Sighting) -> Int {
-  claim -period <= 2 * (to.time - from.time - result * period) <= period
+fn steps_by_clock(period_ns: Period, from: Sighting, to: Sighting) -> Int {
+  claim -period_ns <= 2 * (ns(to.time - from.time) - result * period_ns) <= period_ns
 
-  (to.time - from.time + period / 2).floor_div(period)
+  Int((to_ns(to.time - from.time) + period_ns / 2).floor_div(period_ns))
 }
 
 // That many steps agree with the two times, as nearly as the clocks and a frame's length allow.
 pub spec fn is_about(timing: Timing, steps: Int, elapsed: Int) -> Bool {
-  (elapsed - steps * timing.period).abs() <= timing.tolerance + timing.period
+  (ns(elapsed) - steps * timing.period_ns).abs() <= ns(timing.tolerance) + timing.period_ns
 }
 
 // Returns how many frames after `valid` the damaged copy was sent. `inner` is the sound copy next
@@ -61,11 +61,11 @@ fn End.locate(self, timing: Timing, valid: Sighting, damaged: Sighting, inner: S
   claim is_about(timing, result, damaged.time - valid.time)
 
   by_counter = timing.steps_between(valid, damaged)
-  neighbor = inner else return by_counter else steps_by_clock(timing.period, valid, damaged)
+  neighbor = inner else return by_counter else steps_by_clock(timing.period_ns, valid, damaged)
   to_neighbor =
-    timing.steps_between(valid, neighbor) else steps_by_clock(timing.period, valid, neighbor)
+    timing.steps_between(valid, neighbor) else steps_by_clock(timing.period_ns, valid, neighbor)
   if by_counter is some(steps) and @outward(steps - to_neighbor) > 0 { return steps }
-  to_neighbor + steps_by_clock(timing.period, neighbor, damaged)
+  to_neighbor + steps_by_clock(timing.period_ns, neighbor, damaged)
 }
 
 // The pass goes on for `frames` beyond `valid`. That's about as far as the outermost damaged copy
@@ -84,8 +84,8 @@ pub spec fn End.is_reach(
   }
 
   is_far_enough = every listing in damaged {
-    left_out = @beyond(valid.time, listing.sighting.time) - frames * timing.period
-    if @is_open_to(listing, sound) { left_out <= timing.tolerance + timing.period }
+    left_out_ns = ns(@beyond(valid.time, listing.sighting.time)) - frames * timing.period_ns
+    if @is_open_to(listing, sound) { left_out_ns <= ns(timing.tolerance) + timing.period_ns }
   }
 
   frames >= 0 and (frames == 0 or is_heard) and is_far_enough

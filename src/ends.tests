@@ -1,5 +1,5 @@
 // At 55 us a frame, the usual tolerance is over 1,800 frames wide.
-const fast = Timing { period: 55, tolerance: 100_000 }
+const fast = Timing { period_ns: 55_000, tolerance: 100_000 }
 
 // Station a's record of a frame in a recording that has every frame from 1,000 on.
 fn at_a(number: Int, flips: u16 = 0) -> Listing {

@@ -5,7 +5,7 @@ import ./index { Listing, Reception, Station }
 import ./timing { Sighting, Timing }
 
 // A hundred frames a second, and clocks that agree within a tenth of a second.
-pub const usual = Timing { period: 10_000, tolerance: 100_000 }
+pub const usual = Timing { period_ns: 10_000_000, tolerance: 100_000 }
 
 pub fn heard(counter: u16, milliseconds: Int) -> Sighting {
   Sighting { time: milliseconds * 1000, counter }

@@ -9,7 +9,17 @@ pub type Quality = Int where 0 <= it <= 100
 // The counter and the checksum are as the station heard them, so either may be garbled.
 pub data Entry is Json { time_us: Time, counter: u16, quality: Quality, checksum: u32 }
 
-pub data Index is Json { frame_size: FrameSize, frame_period_us: Period, frames: List<Entry> }
+// Rounds to the nearest nanosecond. Returns none if that's out of range.
+fn to_period(micros: F64) -> Period? { Period.of(try (1000.0 * micros).round().to_int()) }
+
+pub type PeriodMicros = F64
+  where to_period(it) is not none, "must be at least 1 and under 4294967296"
+
+pub data Index is Json { frame_size: FrameSize, frame_period_us: PeriodMicros, frames: List<Entry> }
+
+pub fn Index.period_ns(self) -> Period {
+  to_period(@frame_period_us) else panic("the period was checked when it was read")
+}
 
 // A copy that a station offers. `record` is its position in the recording, counting frames from 0.
 pub data Listing {

@@ -13,10 +13,34 @@ test "an index lists its records in order" {
   expect listings[1] == Listing { station: :b, record: 1, sighting, quality: 0, checksum: 1 }
 }
 
+test "the period is rounded to the nearest nanosecond" {
+  (written, period_ns) = each(
+    ("55.4", 55_400),
+    ("5.54e1", 55_400),
+    ("55.40049", 55_400),
+    ("55.40051", 55_401),
+    ("33333.333333333333333333", 33_333_333),
+    ("0.9996", 1000),
+    ("4294967295.999", 4_294_967_295_999),
+  )
+  expect json.decode<Index>(example.replace("10000", written)).period_ns() == period_ns
+}
+
+test "a whole period is read exactly" (micros: u32) {
+  if micros == 0 { return }
+  expect json.decode<Index>(example.replace("10000", "{micros}")).period_ns() == 1000 * Int(micros)
+}
+
 test "a number out of range is refused" {
   (good, bad) = each(
     (": 12,", ": 8,"),
     (": 10000,", ": 0,"),
+    (": 10000,", ": 0.9994,"),
+    (": 10000,", ": -55.4,"),
+    (": 10000,", ": 4294967296,"),
+    (": 10000,", ": 1e300,"),
+    (": 10000,", `: "NaN",`),
+    (": 10000,", `: "55.4",`),
     (": 500,", ": -1,"),
     (": 7,", ": 65536,"),
     (": 90,", ": 101,"),

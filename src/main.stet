@@ -56,12 +56,12 @@ fn connect(options: Options) -> (Server, Server) {
 }
 
 fn shared_timing(a: Index, b: Index, tolerance: Duration) -> Timing {
-  if a.frame_size != b.frame_size or a.frame_period_us != b.frame_period_us {
+  if a.frame_size != b.frame_size or a.period_ns() != b.period_ns() {
     fail Failure.cannot_merge("the stations disagree about the size or the period of a frame")
   }
 
   if Tolerance.of(tolerance.micros()) is some(micros)
-      and Timing.of(a.frame_period_us, micros) is some(timing) {
+      and Timing.of(a.period_ns(), micros) is some(timing) {
     return timing
   }
 

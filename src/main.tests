@@ -15,10 +15,8 @@ import ./simulation {
 // A time in January 2027.
 const recently = 1_800_000_000_000_000
 
-data ServedIndex is Json { frame_size: Int, frame_period_us: F64, frames: List<Entry> }
-
 data Recording {
-  index: ServedIndex = ServedIndex { frame_size: 12, frame_period_us: 10_000.0, frames: [] },
+  index: Index = Index { frame_size: 12, frame_period_us: 10_000.0, frames: [] },
   bytes: List<u8> = [],
 }
 
@@ -485,7 +483,7 @@ test "of two runs into one folder, one saves its result and the other fails" {
 // ## Generated passes, compared with what the satellite really sent
 
 fn record_all(link: Link, truth: Truth) {
-  index = ServedIndex {
+  index = Index {
     frame_size: link.data_size + 8,
     frame_period_us: F64(link.rate.period_ns) / 1000.0,
     frames: [],

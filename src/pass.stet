@@ -174,7 +174,7 @@ pub fn reconstruct(timing: Timing, take downloaded: Downloaded) -> Pass {
   }
 
   extracted = messages.extract(merged.recovered)
-  ranges = requests.missing(extent, merged.recovered, timing.period)
+  ranges = requests.missing(extent, merged.recovered, timing.period_ns)
   pass = Pass {
     recovered: take merged.recovered,
     conflicts: take merged.conflicts,

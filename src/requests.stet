@@ -4,7 +4,7 @@ import ./index { Listing }
 import ./merge { is_in_order }
 import ./place { Place }
 import ./timeline { Placed, Slot, is_ascending }
-import ./timing { Period, Timing }
+import ./timing { Period, Timing, time_for }
 
 // The frames from `from` up to but not including `until`. `time` is about when the first was sent.
 pub data Range { from: Place, until: Place, time: Int }
@@ -51,12 +51,12 @@ pub fn extent(timing: Timing, slots: [Slot], sound: [Listing], damaged: [Listing
   Range {
     from: first.place.plus(-before),
     until: last.place.plus(after + 1),
-    time: first.sighting().time - before * timing.period,
+    time: first.sighting().time - time_for(before, timing.period_ns),
   }
 }
 
 // Returns the parts of the pass that weren't recovered.
-pub fn missing(pass: Range, recovered: [Placed], period: Period) -> List<Range> {
+pub fn missing(pass: Range, recovered: [Placed], period_ns: Period) -> List<Range> {
   proved require is_in_order(recovered), every frame in recovered { pass.covers(frame.place) }
   claim every place: Place {
     (any range in result { range.covers(place) })
@@ -82,7 +82,7 @@ pub fn missing(pass: Range, recovered: [Placed], period: Period) -> List<Range> 
 
     if rest.from < frame.place { ranges.push(Range { ..rest, until: frame.place }) }
     rest.from = frame.place.plus(1)
-    rest.time = frame.sighting().time + period
+    rest.time = frame.sighting().time + time_for(1, period_ns)
   }
 
   if rest.from < rest.until { ranges.push(rest) }

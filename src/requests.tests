@@ -9,7 +9,7 @@ fn requested(valid: [Sighting], damaged: [Sighting] = []) -> List<Text> {
   slots = timeline.arrange(usual, valid.map(sighting => received(:a, sighting)))
   sound = valid.map(sighting => offered(:a, sighting))
   pass = extent(usual, slots, sound, damaged.map(sighting => offered(:b, sighting)))
-  missing(pass, merge.settle(slots).recovered, usual.period).map(range => {
+  missing(pass, merge.settle(slots).recovered, usual.period_ns).map(range => {
     "{range.from.label()} to {range.until.label()} at {range.time / 1000}"
   })
 }

@@ -238,6 +238,12 @@ pub fn arrange(timing: Timing, take receptions: List<Reception>) -> List<Slot> {
     timeline_is_true(timing, history, unwrapped)
   }
 
+  prove every history: History {
+    if history.is_sound(timing, old receptions) { has_one_frame_at_each_place(timing, unwrapped) }
+  } by {
+    one_place_fits(timing, history, unwrapped)
+  }
+
   unwrapped.sort_by(placed => placed.place)
   gather(timing, unwrapped)
 }

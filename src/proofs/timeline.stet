@@ -76,6 +76,32 @@ proof fn every_step_is_possible(timing: Timing, history: History, by_time: [Rece
   }
 }
 
+spec fn has_one_frame_at_each_place(timing: Timing, copies: [Placed]) -> Bool {
+  every one in copies {
+    every other in copies {
+      if one.place == other.place { timing.allows(one.sighting(), other.sighting(), 0) }
+    }
+  }
+}
+
+// Copies that are given one place are of one frame, so their times agree.
+proof fn one_place_fits(timing: Timing, history: History, copies: [Placed]) {
+  require history.is_sound(timing, copies.map(each => each.reception)),
+    has_true_places(history, copies)
+  claim has_one_frame_at_each_place(timing, copies)
+
+  prove every one in copies {
+    every other in copies {
+      if one.place == other.place { timing.allows(one.sighting(), other.sighting(), 0) }
+    }
+  } by {
+    if one.place == other.place {
+      prove history.are_one_frame(one.reception, other.reception)
+      one_boot_fits(timing, history, one.reception, other.reception)
+    }
+  }
+}
+
 pub proof fn contents_are_the_copies(slots: [Slot]) {
   claim every slot in slots {
     every reception in slot.copies { contents(slots).has(Placed { place: slot.place, reception }) }
