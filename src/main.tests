@@ -263,6 +263,22 @@ test "a recording that's shorter than its index is the station's failure" {
   with_stations(() => expect_refusal(arguments(), 3, "station a: can't read frames.bin"))
 }
 
+test "a recorder that stopped in mid-frame costs nothing" {
+  record_numbers(:a, 0, 9)
+  record_numbers(:b, 5, 14)
+  Peers.b.bytes.grow_by(each(1, 15), 0)
+  with_stations(() => {
+    expect expect_merged(frames: 15).contains("damaged:   0 fetched")
+  })
+}
+
+test "a whole frame too many, or a byte too few, is the station's failure" {
+  record_numbers(:a, 0, 9)
+  record_numbers(:b, 5, 14)
+  if each(true, false) { Peers.b.bytes.grow_by(16, 0) } else { _ = Peers.b.bytes.pop() }
+  with_stations(() => expect_refusal(arguments(), 3, "station b:"))
+}
+
 test "a recording with frames that its index leaves out is the station's failure" {
   record_short_pass()
   _ = Peers.b.index.frames.remove(each(0..3))
