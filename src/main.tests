@@ -651,6 +651,29 @@ test "if no frame is damaged, each is fetched once" (
   })
 }
 
+// All that a user or a station can see of a run.
+fn observe(out: Str) -> (CommandResult, List<Text?>, List<(Text, Int)>) {
+  Peers.served.clear()
+  outcome = run_command("{arguments(out)} --max-gap 10000h")
+  files = ["messages", "requests", "conflicts"].map(name => read_file("{out}/{name}.jsonl"))
+  (outcome, files, Peers.served.sorted())
+}
+
+test "part of a frame at the end of a recording changes nothing" (
+  link: Link,
+  steps: List<Step>,
+  after_a: List<u8>,
+  after_b: List<u8>,
+) {
+  record_all(link, simulation.transmit(link, steps))
+  with_stations(() => {
+    without = observe("first")
+    Peers.a.bytes.extend(after_a.first_items(Peers.a.index.frame_size - 1))
+    Peers.b.bytes.extend(after_b.first_items(Peers.b.index.frame_size - 1))
+    expect observe("second") == without
+  })
+}
+
 // ## Generated mishaps to a recording, after it was indexed
 
 type Mishap = bit_flipped | bytes_added | bytes_lost | frame_added | frame_lost | frame_replaced
@@ -684,5 +707,15 @@ test "a run that succeeds has used every valid frame in the recording" (
     expect outcome.exit_code == 0
     expect lines_of("messages").map(line => copy json.parse(line).at("hex").text())
       == on_the_ground.map(number => number.hex(4))
+  })
+}
+
+test "part of a frame at the end isn't held against a frame that was damaged after it was indexed" {
+  for number in 0..4 { record(:a, number * 10_000, numbered_frame(u16(number))) }
+  (start, end) = each((36, 37), (40, 41), (47, 48), (36, 48))
+  for at in start..end { Peers.a.bytes[at] ^= 0xff }
+  Peers.a.bytes.extend(numbered_frame(4)[..each(1, 11)])
+  with_stations(() => {
+    expect expect_merged(frames: 3).contains("damaged:   1 fetched")
   })
 }
