@@ -98,9 +98,13 @@ frame's first two and last four bytes, garbled or not.
 `frame_period_us` may have a fraction, as in 55.4, and is rounded to the nearest nanosecond. It then
 has to be at least 1, and the same at both stations. Times in the output are whole microseconds.
 
-The run fails if frames.bin isn't the size that the index accounts for, or if a valid frame that's
-fetched isn't the one listed, so wait until a station has finished recording. The size isn't seen
-if the server doesn't give it, or if nothing is fetched from that station.
+Bytes after the last listed frame are ignored if they are fewer than a frame, as when a recorder
+stops in mid-frame. The run fails if frames.bin has a whole frame too many or any byte too few, or
+if a valid frame that's fetched isn't the one listed, so wait until a station has finished
+recording. It also fails if a valid frame is found pushed out of place by all the extra bytes, since
+they are then in mid-recording. Frames that are out of place by some other distance pass for
+damaged. The size isn't seen if the server doesn't give it, or if nothing is fetched from that
+station.
 
 ## What it writes
 OUT has three files, with a JSON object on each line. A frame is named `boot/cycle/counter`, where
@@ -137,7 +141,7 @@ They hold whether the period is whole or has a fraction, and so do those in the 
   (src/recovery.stet).
 - Copies that the indexes show to be the same are grouped, and no two groups could be one
   (src/plan.stet). The rest of a group is asked for only if its first copy was read and found
-  damaged, and a download takes at most two rounds of requests (src/download.stet).
+  damaged, and a download asks for copies in at most two rounds (src/download.stet).
 - Each valid copy is placed as far from the one before it in time as their counters and times say.
   It begins a new boot only if no distance fits and there was time for a restart. Copies are merged
   only if they have the same counter and were heard within the tolerance of each other, which is

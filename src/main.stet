@@ -74,8 +74,8 @@ fn fetch_pass(a: Server, b: Server, options: Options) -> Pass {
   (at_a, at_b) = (index_a.listings(:a), index_b.listings(:b))
   max_gap = options.max_gap.micros()
   recovery.recover(timing, max_gap, at_a, at_b, index_a.frame_size, span => match span.station {
-    :a => a.read(span.start, span.end, index_a.recording_size())
-    :b => b.read(span.start, span.end, index_b.recording_size())
+    :a => a.read(span.start, span.end, index_a)
+    :b => b.read(span.start, span.end, index_b)
   })
 }
 

@@ -279,6 +279,15 @@ test "a whole frame too many, or a byte too few, is the station's failure" {
   with_stations(() => expect_refusal(arguments(), 3, "station b:"))
 }
 
+test "stray bytes before a listed frame are the station's failure" {
+  record_numbers(:a, 0, 3)
+  record_numbers(:b, 4, 5)
+  at = 16 * each(0..4)
+  bytes = Peers.a.bytes
+  Peers.a.bytes = concat([bytes[..at], List.filled(each(1, 15), u8(0)), bytes[at..]])
+  with_stations(() => expect_refusal(arguments(), 3, "the rest aren't at its end"))
+}
+
 test "a recording with frames that its index leaves out is the station's failure" {
   record_short_pass()
   _ = Peers.b.index.frames.remove(each(0..3))

@@ -1,5 +1,6 @@
 // A ground station's web server, which has two files: index.json and frames.bin.
 import web
+import ./frame
 import ./index { Index, Station }
 
 // The JSON reader takes no more than this, which is about 12 million frames.
@@ -22,10 +23,10 @@ pub fn Server.index(self) -> Index {
   }
 }
 
-// Returns the recording's bytes from `start` up to but not including `end`. `size` is how large
-// the index says that the recording is.
-pub fn Server.read(self, start: Int, end: Int, size: Int) -> List<u8> {
-  claim if succeeds { result.size == end - start }
+// Returns the recording's bytes from `start` up to but not including `end`, and its size if the
+// server gives that.
+fn Server.read_range(self, start: Int, end: Int) -> (List<u8>, Int?) {
+  claim if succeeds { result.0.size == end - start }
 
   range = "{start}-{end - 1}"
   headers: [(Str, Str)] = [("range", "bytes={range}")]
@@ -49,12 +50,33 @@ pub fn Server.read(self, start: Int, end: Int, size: Int) -> List<u8> {
   }
 
   // A server that doesn't know the size sends "*".
-  if total?.to_int() is some(actual) and actual != size {
-    fail StationError {
-      station: @station,
-      reason: "frames.bin has {actual} bytes, but index.json accounts for {size}",
+  (response.body, total?.to_int())
+}
+
+// Returns the frames from byte `start` up to but not including byte `end`. The recording has to be
+// as large as its index says, but it may end in part of one more frame.
+pub fn Server.read(self, start: Int, end: Int, index: Index) -> List<u8> {
+  claim if succeeds { result.size == end - start }
+
+  (bytes, total) = @read_range(start, end)
+  actual = total else return bytes
+  size = index.recording_size()
+  mismatch: LogLine = "frames.bin has {actual} bytes, but index.json accounts for {size}"
+  if not size <= actual < size + index.frame_size {
+    fail StationError { station: @station, reason: mismatch }
+  }
+
+  // If the extra bytes aren't at the end, they push the frames after them out of place. Those would
+  // pass for damaged, and be requested though they're on the ground.
+  extra = actual - size
+  last = index.frames[(end - 1) / index.frame_size]
+  if extra > 0 and bytes.be32(bytes.size - 4) != last.checksum {
+    (beyond, _) = @read_range(end, end + extra)
+    shifted = concat([bytes[extra..], beyond])
+    if shifted.chunks(index.frame_size).any(each => frame.parse(each) is not none) {
+      fail StationError { station: @station, reason: "{mismatch}, and the rest aren't at its end" }
     }
   }
 
-  response.body
+  bytes
 }

@@ -1,4 +1,11 @@
+import ./index { Entry }
+
 fn server() -> Server { Server.at(:b, "https://station.example/passes/17", 10s) }
+
+fn hundred_bytes() -> Index {
+  entry = Entry { time_us: 0, counter: 0, quality: 50, checksum: 0x6162_6364 }  // "abcd"
+  Index { frame_size: 10, frame_period_us: 10_000.0, frames: List.filled(10, entry) }
+}
 
 fn partial(range: Str, body: Str) -> web.SendResult {
   web.reply(206, body, [("content-range", range)])
@@ -20,8 +27,17 @@ test "an index that's missing or isn't one is the station's failure" {
 
 test "frames are asked for by a range of bytes" {
   var http = web.FakeHttp { replies: [partial(each("bytes 4-7/100", "bytes 4-7/*"), "abcd")] }
-  with Http = edit http { expect server().read(4, 8, size: 100) == "abcd".bytes }
+  with Http = edit http { expect server().read(4, 8, hundred_bytes()) == "abcd".bytes }
   expect http.sent[0].header("range") == "bytes=4-7"
+}
+
+test "less than a frame too many is ignored, with no further request" {
+  var http = web.FakeHttp { replies: [partial("bytes 10-19/{each(101, 109)}", "012345abcd")] }
+  with Http = edit http {
+    expect server().read(10, 20, hundred_bytes()) == "012345abcd".bytes
+  }
+
+  expect http.sent.size == 1
 }
 
 test "any other bytes are refused" {
@@ -33,11 +49,11 @@ test "any other bytes are refused" {
     partial("bytes 4-6/7", "abc"),
     partial("bytes 4-7", "abcd"),
     partial("bytes 4-7/99", "abcd"),
-    partial("bytes 4-7/101", "abcd"),
+    partial("bytes 4-7/110", "abcd"),
     partial("bytes 4-7/100", "abc"),
     partial("bytes 4-7/100", "abcdefgh"),
   )
   with Http = web.FakeHttp { replies: [reply] } {
-    expect server().read(4, 8, size: 100) fails StationError { station: :b, .. }
+    expect server().read(4, 8, hundred_bytes()) fails StationError { station: :b, .. }
   }
 }
