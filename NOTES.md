@@ -1,37 +1,5 @@
 # Notes
 
-## Open questions
-SPEC.md is a brief, so these were decided here. The owner may want them otherwise.
-
-1. **What do real stations serve?** SPEC.md names no formats. The frame, the message and the index
-   are this project's own, modeled on CCSDS telemetry, and README.md defines them.
-2. **How are cycles and restarts told apart?** A frame carries only its counter, so they are told
-   apart by when it was heard. That assumes a steady frame rate, station clocks that agree within a
-   tolerance, and a restart that is silent for more than twice that tolerance. If real frames
-   carry a boot count or an onboard time, that would be safer, and would settle 8 too.
-3. **How is a conflict seen, if second copies are fetched only for damage?** An index lists each
-   frame's checksum. Where the two differ, one copy is damaged or they conflict, so both are fetched.
-   Two valid copies that differ and yet share a CRC-32 are missed. A longer hash in the index would
-   catch those.
-4. **Which side of a conflict wins?** Neither. Both are reported, and the frame is requested again.
-5. **Should one station be enough when the other is down?** It isn't. The run fails, since it would
-   miss conflicts, and would ask the satellite for frames that are already on the ground.
-6. **Should one impossible timestamp fail the whole run?** It does, even on a damaged frame, since
-   the station's other times are then in doubt. That's a time out of order in its recording, or one
-   more than `--max-gap` from the rest. The default of a day is a guess. A shorter one would catch
-   more wrong clocks.
-8. **What should be requested around a restart that isn't seen?** Frames are named as if the count
-   had run on. If five damaged frames follow a restart of 3 s at 10 ms a frame, 305 frames of the
-   old boot are requested, and not those five. That breaks rule 7, unless requests are served by
-   their times. Damaged counters that agree with each other could be believed instead. A restart
-   that looks like a wrap is also unseen, which at 55 µs a frame is about one in 18.
-10. **Should a damaged counter at the edge of a recording be believed?** It is, if it fits the
-    clocks. At 55 µs a frame, one flipped bit can request 1,024 frames from after the pass. Going by
-    time alone would avoid that, but with jitter it could leave out a frame that was heard.
-11. **May frames be fetched needlessly, to save requests?** They aren't, so each hole in the better
-    station's recording takes a request. With 10% lost at each station, 60,000 frames take about
-    4,300. Fetching a whole stretch from the other station would take fewer.
-
 ## Rules that must always hold
 1. Frames with the same counter from different cycles are never merged.
 2. No message is assembled across a missing frame.
@@ -49,6 +17,8 @@ SPEC.md is a brief, so these were decided here. The owner may want them otherwis
 ## Other rules
 - A stretch is 64 frames, and the better station is the one with the higher total quality over it.
   A tie goes to STATION_A.
+- No frame is fetched just to save requests, so each hole in the better station's recording takes
+  one. With 10% lost at each station, 60,000 frames take about 4,300.
 - A frame that passes its CRC counts as damaged if its first-message offset is outside its data.
 - Two copies that agree don't outvote a third that differs. One station's copies can conflict too.
 - A message is malformed, and dropped, if a frame that it runs into disagrees about where the next
@@ -61,7 +31,8 @@ SPEC.md is a brief, so these were decided here. The owner may want them otherwis
 - Nothing is requested from before the first frame that was heard, or after the last. A damaged
   frame counts as heard. It moves an end of the pass only if it lies outside all the sound frames of
   its own recording. It's located by its counter if that agrees and fits the clocks, and otherwise
-  by its time. So if that counter is garbled, the end may be out by about the tolerance.
+  by its time. So if that counter is garbled, the end may be out by about the tolerance. At 55 µs a
+  frame, one flipped bit can request 1,024 frames from after the pass.
 - A restart that's seen always gives a request, since frames may have been lost just before it.
 - A restart that happens to leave the counter where a wrap would have, within the tolerance, is
   named as a wrap with a gap. No frame is merged and no message is joined across it.

@@ -33,6 +33,9 @@ It prints:
 | 4 | The recordings can't be merged: their timing contradicts itself, or no frame is valid. |
 | 5 | OUT couldn't be saved. |
 
+Both stations are needed. If one is down the run fails, since it would miss conflicts, and would
+request frames that are already on the ground.
+
 A pass is held in memory. One of a million 256-byte frames took 2 s and 810 MB over loopback.
 An index has to be under 1 GiB, which is about 12 million frames.
 
@@ -50,6 +53,9 @@ The command can't check all of that. It refuses these, with exit code 4:
 - two clocks that agree on none of the distinctive frames that both stations list (see below);
 - two valid frames, heard one after the other, that fit neither a steady count nor a restart;
 - two copies that the count makes one frame, but that were heard more than `--tolerance` apart.
+
+One time that runs backward or breaks `--max-gap` fails the run, even on a damaged frame, since that
+station's other times are then in doubt. A shorter `--max-gap` catches more wrong clocks.
 
 A valid frame is *distinctive* if no valid frame with another counter has the same data, so idle
 frames and constant fill aren't. If both indexes list such a frame, with the same counter and
@@ -74,10 +80,13 @@ Any other wrong time is believed, and the run can exit with 0. For example:
 
 Even with perfect clocks, a restart goes unseen if it leaves the counter where a wrap would have, or
 if only damaged frames were heard on one side of it. No frames are merged or joined across it, but
-its request has the right times and the wrong frame names.
+its request has the right times and the wrong frame names, as if the count had run on. So if five
+damaged frames follow a restart of 3 s at 10 ms a frame, 305 frames of the old boot are requested,
+and not those five. At 55 µs a frame, about one restart in 18 looks like a wrap.
 
 ## What a station serves
-Any web server that supports `Range` requests will do. Below the station's URL are two files.
+Any web server that supports `Range` requests will do. Below the station's URL are two files, whose
+formats are this project's own, modeled on CCSDS telemetry.
 
 **frames.bin** is the frames as they were heard, one after another. Numbers are big-endian.
 
@@ -123,6 +132,8 @@ first frame was heard.
 
 **conflicts.jsonl** has each `frame` whose valid `copies` differ. Each copy has its `station`, its
 `record` number in frames.bin, its `time_us`, its `first_message` if it has one, and its data in `hex`.
+Neither copy is used, and the frame is requested again. A conflict is found from the checksums in
+the indexes, so two valid copies that differ and yet share a CRC-32 are missed.
 
 ## What's proved, and what's tested
 **Proved, whatever the stations send.** Except for the refusals, these are about runs that succeed.
