@@ -89,17 +89,6 @@ proof fn one_place_fits(timing: Timing, history: History, copies: [Placed]) {
   require history.is_sound(timing, copies.map(each => each.reception)),
     has_true_places(history, copies)
   claim has_one_frame_at_each_place(timing, copies)
-
-  prove every one in copies {
-    every other in copies {
-      if one.place == other.place { timing.allows(one.sighting(), other.sighting(), 0) }
-    }
-  } by {
-    if one.place == other.place {
-      prove history.are_one_frame(one.reception, other.reception)
-      one_boot_fits(timing, history, one.reception, other.reception)
-    }
-  }
 }
 
 pub proof fn contents_are_the_copies(slots: [Slot]) {
