@@ -41,7 +41,7 @@
   comes after the download, and before counters and times that contradict each other. So a clock
   that's out by days is reported as a gap, until `--max-gap` is raised.
 - Two frames have the same data whatever their first-message offsets are. An index lists a
-  distinctive frame even if that station's copy is damaged, so long as the counter and checksum match.
+  distinctive frame even where that station's copy is damaged, if the counter and checksum match.
 - If frames.bin has extra bytes and a fetched range doesn't end in its listed checksum, that many
   more bytes are fetched, to see whether the range's frames were pushed out of place.
 - Each request is tried up to four times, and up to eight run at once. Redirects aren't followed.

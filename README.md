@@ -36,7 +36,7 @@ It prints:
 Both stations are needed. If one is down the run fails, since it would miss conflicts, and would
 request frames that are already on the ground.
 
-A pass is held in memory. One of a million 256-byte frames took 2 s and 810 MB over loopback.
+A pass is held in memory. One of a million 256-byte frames took under 3 s and 810 MB over loopback.
 An index has to be under 1 GiB, which is about 12 million frames.
 
 ## What it assumes
@@ -145,7 +145,8 @@ They hold whether the period is whole or has a fraction, and so do those in the 
   those two checks refuse nothing else (src/clocks.stet).
 - If both stations list distinctive frames and their clocks agree on none of them, the pass is
   refused and isn't saved. That check refuses nothing else, and the two listings that it blames are
-  of one distinctive frame (src/clocks.stet, src/recovery.stet, src/main.stet).
+  of one distinctive frame. Frames are judged distinctive by the valid copies that were fetched
+  (src/clocks.stet, src/recovery.stet, src/main.stet).
 - No listed copy is lost. Each is fetched and judged by the bytes that were sent for it, or else is
   skipped for a valid copy with the same counter, cycle and checksum. So another copy is tried after
   a damaged one, and both sides of a conflict are fetched if their checksums differ
@@ -189,9 +190,9 @@ the range that was asked for, and that what it sent matches its index.
 - which station is preferred, and that no copy is asked for twice;
 - the exact frame at which a damaged copy ends the pass, and the time of each request;
 - reading the options and the indexes, rounding the period, and handing them to the proved code;
-- the HTTP calls, and that each goes to the right station;
+- the HTTP calls, that each goes to the right station, and which extra bytes are ignored;
 - the text of the output, the counts in the summary and the exit codes;
-- that OUT is saved whole or not at all.
+- that OUT is checked before a station is called, and is saved whole or not at all.
 
 The tests compare the messages, conflicts, requests and fetches with what a simulated satellite
 sent, for many frame sizes, seven frame rates (three with a fraction), and clocks with skew and
