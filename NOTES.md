@@ -13,6 +13,10 @@
 9. A pass whose stations list a distinctive frame within the tolerance of each other is never
    refused by rule 8.
 10. What's proved of a whole period holds of a fractional one too.
+11. A replayed frame is never put where it only might belong.
+12. A fill never loses or changes a frame or a message that EARLIER had, and never changes EARLIER.
+13. After a fill, no message crosses a missing frame, and the requests are exactly what's still
+    missing.
 
 ## Other rules
 - A stretch is 64 frames, and the better station is the one with the higher total quality over it.
@@ -45,3 +49,19 @@
 - If frames.bin has extra bytes and a fetched range doesn't end in its listed checksum, that many
   more bytes are fetched, to see whether the range's frames were pushed out of place.
 - Each request is tried up to four times, and up to eight run at once. Redirects aren't followed.
+
+## Other rules of a fill
+- An OUT inside EARLIER is refused with exit code 2, since saving it would change EARLIER.
+- A fill reads only EARLIER's frames.bin and pass.bin. Editing requests.jsonl doesn't change what
+  the satellite is taken to have replayed.
+- The replay's period plays no part in placing frames, but its two indexes have to agree on it.
+  `--tolerance` has to be under half a cycle at the longer of that period and the first pass's.
+- Whether a frame is distinctive is judged from the replay's copies alone.
+- A damaged copy at either end of a replay doesn't move an end of the pass.
+- A filled frame counts as from the station whose copy was fetched, or the one heard first if
+  several were.
+- A conflict's line gains each valid copy that was fetched for that frame, in the order heard, with
+  its record and time in the replay. A fill that settles a conflict adds none, and a settled line
+  stays through later fills.
+- `"new":true` is only about the last fill, so the next fill drops it.
+- What's left of a request is timed as any other is, one period after the frame before it.
