@@ -116,7 +116,7 @@ damaged. The size isn't seen if the server doesn't give it, or if nothing is fet
 station.
 
 ## What it writes
-OUT has three files, with a JSON object on each line. A frame is named `boot/cycle/counter`, where
+Three of OUT's files have a JSON object on each line. A frame is named `boot/cycle/counter`, where
 boots and cycles are counted from what was heard in this pass.
 
 **messages.jsonl** has the messages in the order that they were sent, each with the time that its
@@ -134,6 +134,8 @@ first frame was heard.
 `record` number in frames.bin, its `time_us`, its `first_message` if it has one, and its data in `hex`.
 Neither copy is used, and the frame is requested again. A conflict is found from the checksums in
 the indexes, so two valid copies that differ and yet share a CRC-32 are missed.
+
+**frames.bin** has the recovered frames in order, exactly as they were sent.
 
 ## What's proved, and what's tested
 **Proved, whatever the stations send.** Except for the refusals, these are about runs that succeed.

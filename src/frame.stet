@@ -54,3 +54,14 @@ pub fn parse(bytes: [u8]) -> Frame? {
   first_message: Size? = if offset == no_message { none } else { offset }
   Frame { counter: try bytes.be16(0), first_message, data, checksum }
 }
+
+// Returns the frame exactly as it was sent.
+pub fn Frame.to_bytes(self) -> List<u8> {
+  var bytes = List<u8>()
+  bytes.reserve(header_size + @data.size + checksum_size)
+  bytes.put_be16(@counter)
+  bytes.put_be16(u16(@first_message else no_message))
+  bytes.extend(@data)
+  bytes.put_be32(@checksum)
+  bytes
+}

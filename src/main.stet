@@ -105,6 +105,10 @@ fn save(out: Path, merged: Pass) {
     tree.add_file("conflicts.jsonl", add => {
       for slot in merged.conflicts { add(report.conflict_line(slot)) }
     })
+
+    tree.add_file("frames.bin", add => {
+      for frame in merged.recovered { add(frame.reception.frame.to_bytes()) }
+    })
   })
 }
 

@@ -1,8 +1,8 @@
 // These tests run the real main against two fake stations, on a simulated machine.
 import json { Json }
 import server/scenarios {
-  CommandResult, FakeResponse, PeerRequest, Peers, main_host, peer_address, read_file, run_command,
-  set_peer, write_file,
+  CommandResult, FakeResponse, PeerRequest, Peers, main_host, peer_address, read_file,
+  read_file_bytes, run_command, set_peer, write_file,
 }
 import ./helpers { frame_bytes, garbled }
 import ./index { Entry, Quality, Station }
@@ -93,14 +93,18 @@ fn lines_of(name: Str) -> List<Text> {
   text.lines().map(line => copy line)
 }
 
-// "hello" spans a wrap, and neither station has all of it intact. Nobody heard frame 2.
-fn record_short_pass() {
-  frames = [
+fn short_pass() -> List<List<u8>> {
+  [
     frame_bytes(65_535, 0, [0, 5, 'h', 'e']),
     frame_bytes(0, 3, ['l', 'l', 'o', 0]),
     frame_bytes(1, 2, [1, '!', 0, 4]),
     frame_bytes(3, 0, [0, 2, 'o', 'k']),
   ]
+}
+
+// "hello" spans a wrap, and neither station has all of it intact. Nobody heard frame 2.
+fn record_short_pass() {
+  frames = short_pass()
   record(:a, 0, frames[0], quality: 90)
   record(:a, 10_000, garbled(frames[1], 5), quality: 90)
   record(:a, 20_000, frames[2], quality: 90)
@@ -117,6 +121,7 @@ fn expect_short_pass_saved() {
   ]
   expect lines_of("requests") == [`{"from":"0/1/2","until":"0/1/3","frames":1,"time_us":30000}`]
   expect lines_of("conflicts").is_empty()
+  expect read_file_bytes("out/frames.bin") == short_pass().flat_map(bytes => bytes)
 }
 
 fn expect_refusal(command: Str, exit_code: Int, message: Str) {
@@ -604,6 +609,7 @@ test "the output matches what was sent" (link: Link, steps: List<Step>) {
     expect outcome.stdout.starts_with("frames:    {recoverable} recovered")
     expect lines_of("messages").map(line => copy json.parse(line).at("hex").text())
       == truth.messages
+    expect read_file_bytes("out/frames.bin") == truth.recoverable_bytes()
     expect_conflicts(truth)
     expect_requests(truth, link.rate.period_ns)
     expect_fetches(truth)

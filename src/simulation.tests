@@ -76,6 +76,13 @@ pub data Truth {
   records: [Int; 2] = [0, 0],
 }
 
+// The frames that can be recovered, as they were sent.
+pub fn Truth.recoverable_bytes(self) -> List<u8> {
+  @frames
+    .filter(frame => frame.is_recoverable())
+    .flat_map(frame => frame.copies.filter(each => each.is_intact())[0].bytes)
+}
+
 fn Truth.hear(
   edit self,
   edit frame: SentFrame,
