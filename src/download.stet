@@ -189,3 +189,17 @@ pub fn download<E>(
   downloaded.add(spares, spare_results)
   downloaded
 }
+
+// Fetches some of the skipped copies after all.
+pub fn Downloaded.fetch_skipped<E>(
+  edit self,
+  is_wanted: fn(Listing) -> Bool,
+  frame_size: FrameSize,
+  read: concurrent fn(Span) -> List<u8> fails E,
+) {
+  var wanted = @skipped.filter(listing => is_wanted(listing))
+  wanted.sort_by(listing => position(listing))
+  results = fetch.fetch(wanted, frame_size, read)
+  @skipped.retain(listing => not is_wanted(listing))
+  @add(wanted, results)
+}

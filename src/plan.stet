@@ -52,7 +52,8 @@ fn is_repeat(timing: Timing, first: Listing, later: Listing) -> Bool {
     and 0 <= later.sighting.time - first.sighting.time <= timing.tolerance
 }
 
-fn sort_key(listing: Listing) -> (u16, u32, Int) {
+// Sorting by this brings together the copies that look the same.
+pub fn sort_key(listing: Listing) -> (u16, u32, Int) {
   (listing.sighting.counter, listing.checksum, listing.sighting.time)
 }
 
