@@ -1,7 +1,17 @@
 // Settles on one copy of each frame, or on none if its valid copies differ.
-import ./timeline { Placed, Slot, is_ascending }
+import ./index { Reception }
+import ./place { Place }
+import ./timeline { Slot, is_ascending }
 
-pub data Merged { recovered: List<Placed>, conflicts: List<Slot> }
+// `time` is when the frame was heard, or for a replayed one, when it would have been in its pass.
+pub data Recovered { place: Place, reception: Reception, time: Int }
+
+pub data Merged { recovered: List<Recovered>, conflicts: List<Slot> }
+
+// The frame that a slot gives if its copies agree.
+pub spec fn frame_of(slot: Slot) -> Recovered {
+  Recovered { place: slot.place, reception: slot.copies[0], time: slot.sighting().time }
+}
 
 pub spec fn has_two_that_differ(slot: Slot) -> Bool {
   any one in slot.copies {
@@ -16,7 +26,7 @@ fn is_conflict(slot: Slot) -> Bool {
 }
 
 // The frames are in true order, and none is there twice.
-pub spec fn is_in_order(frames: [Placed]) -> Bool {
+pub spec fn is_in_order(frames: [Recovered]) -> Bool {
   every i in 0..frames.size {
     every j in i + 1..frames.size { frames[i].place < frames[j].place }
   }
@@ -27,22 +37,18 @@ pub fn settle(take slots: List<Slot>) -> Merged {
   claim identical(result.conflicts, (old slots).filter(slot => has_two_that_differ(slot)))
   claim identical(
     result.recovered,
-    (old slots)
-      .filter(slot => not has_two_that_differ(slot))
-      .map(slot => Placed { place: slot.place, reception: slot.copies[0] }),
+    (old slots).filter(slot => not has_two_that_differ(slot)).map(slot => frame_of(slot)),
   )
   claim is_in_order(result.recovered)
   claim every slot in result.conflicts {
     every frame in result.recovered { frame.place != slot.place }
   }
 
-  var recovered = List<Placed>(), conflicts = List<Slot>()
+  var recovered = List<Recovered>(), conflicts = List<Slot>()
   for at, slot in take slots {
     invariant identical(
       recovered,
-      (old slots)[..at]
-        .filter(each => not has_two_that_differ(each))
-        .map(each => Placed { place: each.place, reception: each.copies[0] }),
+      (old slots)[..at].filter(each => not has_two_that_differ(each)).map(each => frame_of(each)),
     )
     invariant every each in recovered { at > 0 and each.place <= (old slots)[at - 1].place }
 
@@ -51,8 +57,9 @@ pub fn settle(take slots: List<Slot>) -> Merged {
     if is_conflict(slot) {
       conflicts.push(slot)
     } else {
+      time = slot.sighting().time
       var copies = take slot.copies
-      recovered.push(Placed { place: slot.place, reception: copies.swap_remove(0) })
+      recovered.push(Recovered { place: slot.place, reception: copies.swap_remove(0), time })
     }
   }
 

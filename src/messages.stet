@@ -1,6 +1,6 @@
 // The frames' data is one stream of messages. Each is a 2-byte length and then that many bytes, and
 // an empty one is filler.
-import ./timeline { Placed }
+import ./merge { Recovered }
 
 const length_size = 2
 
@@ -20,7 +20,7 @@ pub type Loss = cut_short | malformed
 
 pub data Extracted { messages: List<Message> = [], cut_short: Size = 0, malformed: Size = 0 }
 
-spec fn stream_between(frames: [Placed], start: Cursor, last: Int, end: Int) -> [u8] {
+spec fn stream_between(frames: [Recovered], start: Cursor, last: Int, end: Int) -> [u8] {
   require start.frame <= last < frames.size
   require 0 <= end <= frames[last].reception.frame.data.size
   require start.offset
@@ -32,7 +32,7 @@ spec fn stream_between(frames: [Placed], start: Cursor, last: Int, end: Int) -> 
   stream_between(frames, start, last - 1, frames[last - 1].reception.frame.data.size) + data[..end]
 }
 
-spec fn has_no_gap(frames: [Placed], first: Int, last: Int) -> Bool {
+spec fn has_no_gap(frames: [Recovered], first: Int, last: Int) -> Bool {
   every i in first..last {
     frames[i + 1].place.boot == frames[i].place.boot
       and frames[i + 1].place.number == frames[i].place.number + 1
@@ -40,7 +40,7 @@ spec fn has_no_gap(frames: [Placed], first: Int, last: Int) -> Bool {
 }
 
 // The message is whole, and is cut from frames that were sent one straight after another.
-pub spec fn is_faithful(frames: [Placed], message: Message) -> Bool {
+pub spec fn is_faithful(frames: [Recovered], message: Message) -> Bool {
   message.start < message.end
     and message.end.frame < frames.size
     and message.start.offset < frames[message.start.frame].reception.frame.data.size
@@ -53,7 +53,7 @@ pub spec fn is_faithful(frames: [Placed], message: Message) -> Bool {
 }
 
 // Returns the index of the frame that was sent straight after this one.
-fn next_frame(frames: [Placed], at: Size) -> Size {
+fn next_frame(frames: [Recovered], at: Size) -> Size {
   if at + 1 >= frames.size or not frames[at].place.is_just_before(frames[at + 1].place) {
     fail Loss.cut_short
   }
@@ -61,13 +61,13 @@ fn next_frame(frames: [Placed], at: Size) -> Size {
   at + 1
 }
 
-fn read_length(frames: [Placed], start: Cursor) -> Size {
+fn read_length(frames: [Recovered], start: Cursor) -> Size {
   data = frames[start.frame].reception.frame.data
   if data.be16(start.offset) is some(length) { return length }
   Int(data[start.offset]) * 256 + frames[next_frame(frames, start.frame)].reception.frame.data[0]
 }
 
-fn read_message(frames: [Placed], start: Cursor) -> Message {
+fn read_message(frames: [Recovered], start: Cursor) -> Message {
   require start.frame < frames.size and start.offset < frames[start.frame].reception.frame.data.size
   claim if succeeds { result.start == start and is_faithful(frames, result) }
 
@@ -102,7 +102,7 @@ fn read_message(frames: [Placed], start: Cursor) -> Message {
 // Returns where the first message at or after `from` begins, passing over filler that lies within
 // one frame. `from` is the end of a message, or else the start of a frame. Adds to `malformed`
 // for each frame on the way that should begin with a message, and says that it doesn't.
-fn find_start(frames: [Placed], from: Cursor, edit malformed: Size) -> Cursor? {
+fn find_start(frames: [Recovered], from: Cursor, edit malformed: Size) -> Cursor? {
   claim if result is some(start) {
     from <= start
       and start.frame < frames.size
@@ -124,7 +124,7 @@ fn find_start(frames: [Placed], from: Cursor, edit malformed: Size) -> Cursor? {
   none
 }
 
-pub fn extract(frames: [Placed]) -> Extracted {
+pub fn extract(frames: [Recovered]) -> Extracted {
   claim every message in result.messages { is_faithful(frames, message) }
 
   // No byte is in two messages.

@@ -2,10 +2,11 @@ import ./frame { no_message }
 import ./helpers { heard, received }
 import ./place { Place }
 
-fn sent(number: Int, first_message: u16, data: [u8], boot: Int = 0) -> Placed {
-  Placed {
+fn sent(number: Int, first_message: u16, data: [u8], boot: Int = 0) -> Recovered {
+  Recovered {
     place: Place { boot, number },
     reception: received(:a, heard(0, 0), data, first_message),
+    time: 0,
   }
 }
 
@@ -50,7 +51,7 @@ test "the longest message is read from the smallest frames" {
 type DataSize = Int where 1 <= it <= 9
 
 // `starts` has where in the stream each message begins.
-data Framed { frames: List<Placed>, starts: List<Int> }
+data Framed { frames: List<Recovered>, starts: List<Int> }
 
 // Packs the messages into frames, and then at least a frame of filler.
 fn framed(texts: [List<u8>], size: DataSize) -> Framed {

@@ -4,15 +4,15 @@ part proofs/pass
 import ./download { Downloaded }
 import ./history { History, are_placed_truly }
 import ./index { Listing, Reception, Station }
-import ./merge { has_two_that_differ, is_in_order }
+import ./merge { Recovered, frame_of, has_two_that_differ, is_in_order }
 import ./messages { Extracted, is_faithful }
 import ./place { Place }
 import ./requests { Range, is_extent }
-import ./timeline { Placed, Slot, are_one_frame, has_true_places }
+import ./timeline { Slot, are_one_frame, has_true_places }
 import ./timing { Timing }
 
 pub data Pass {
-  recovered: List<Placed>,
+  recovered: List<Recovered>,
   conflicts: List<Slot>,
   extracted: Extracted,
   // From the first frame that was heard to the last.
@@ -30,7 +30,7 @@ pub data NoValidFrame {}
 pub spec fn Pass.has_kept(self, timing: Timing, reception: Reception) -> Bool {
   (any slot in @conflicts { slot.copies.has(reception) }) or any frame in @recovered {
     frame.reception.frame == reception.frame
-      and timing.allows(frame.sighting(), reception.listing.sighting, 0)
+      and timing.allows(frame.reception.listing.sighting, reception.listing.sighting, 0)
   }
 }
 
@@ -63,7 +63,7 @@ pub spec fn Pass.requests_what_it_lacks(self) -> Bool {
 }
 
 spec fn Pass.has_slot(self, slot: Slot) -> Bool {
-  @conflicts.has(slot) or @recovered.has(Placed { place: slot.place, reception: slot.copies[0] })
+  @conflicts.has(slot) or @recovered.has(frame_of(slot))
 }
 
 // The extent has every frame, and goes beyond them only as far as damaged copies were heard.
@@ -77,6 +77,19 @@ pub spec fn Pass.has_extent_of(self, timing: Timing, sound: [Listing], damaged: 
           and is_extent(@extent, timing, first, last, sound, damaged)
       }
     }
+}
+
+spec fn Pass.has_true_places(self, history: History) -> Bool {
+  every one in @recovered {
+    every other in @recovered {
+      are_placed_truly(
+        history.of(one.reception),
+        one.place,
+        history.of(other.reception),
+        other.place,
+      )
+    }
+  }
 }
 
 // Rule 1: a copy only ever counts toward the frame that it's really of.
@@ -124,7 +137,7 @@ spec fn Pass.reports_conflicts(self, history: History, valid: [Reception]) -> Bo
 
 // NOTES.md's rules, stated of the frames that were sent and not of the places that they were given.
 pub spec fn Pass.is_true_to(self, history: History, valid: [Reception]) -> Bool {
-  has_true_places(history, @recovered)
+  @has_true_places(history)
     and @merges_only_one_frame(history, valid)
     and @joins_only_neighbors(history)
     and @has_each_frame_once(history)
@@ -169,7 +182,7 @@ pub fn reconstruct(timing: Timing, take downloaded: Downloaded) -> Pass {
     if has_two_that_differ(slot) {
       merged.conflicts.has(slot)
     } else {
-      merged.recovered.has(Placed { place: slot.place, reception: slot.copies[0] })
+      merged.recovered.has(frame_of(slot))
     }
   }
 

@@ -26,7 +26,7 @@ pub fn message_line(pass: Pass, message: Message) -> Text {
   line(MessageLine {
     first_frame: first.place.label(),
     last_frame: pass.recovered[message.end.frame].place.label(),
-    time_us: first.sighting().time,
+    time_us: first.time,
     hex: codec.hex(message.body()),
   })
 }

@@ -1,9 +1,9 @@
 // Works out which ranges of frames to ask for on the next pass.
 import ./ends { End }
 import ./index { Listing }
-import ./merge { is_in_order }
+import ./merge { Recovered, is_in_order }
 import ./place { Place }
-import ./timeline { Placed, Slot, is_ascending }
+import ./timeline { Slot, is_ascending }
 import ./timing { Period, Timing, time_for }
 
 // The frames from `from` up to but not including `until`. `time` is about when the first was sent.
@@ -56,7 +56,7 @@ pub fn extent(timing: Timing, slots: [Slot], sound: [Listing], damaged: [Listing
 }
 
 // Returns the parts of the pass that weren't recovered.
-pub fn missing(pass: Range, recovered: [Placed], period_ns: Period) -> List<Range> {
+pub fn missing(pass: Range, recovered: [Recovered], period_ns: Period) -> List<Range> {
   proved require is_in_order(recovered), every frame in recovered { pass.covers(frame.place) }
   claim every place: Place {
     (any range in result { range.covers(place) })
@@ -82,7 +82,7 @@ pub fn missing(pass: Range, recovered: [Placed], period_ns: Period) -> List<Rang
 
     if rest.from < frame.place { ranges.push(Range { ..rest, until: frame.place }) }
     rest.from = frame.place.plus(1)
-    rest.time = frame.sighting().time + time_for(1, period_ns)
+    rest.time = frame.time + time_for(1, period_ns)
   }
 
   if rest.from < rest.until { ranges.push(rest) }

@@ -3,11 +3,7 @@ part of pass
 
 spec fn Pass.is_settled_from(self, slots: [Slot]) -> Bool {
   (every slot in slots {
-    if has_two_that_differ(slot) {
-      @conflicts.has(slot)
-    } else {
-      @recovered.has(Placed { place: slot.place, reception: slot.copies[0] })
-    }
+    if has_two_that_differ(slot) { @conflicts.has(slot) } else { @recovered.has(frame_of(slot)) }
   })
     and (every slot in @conflicts { slots.has(slot) and has_two_that_differ(slot) })
     and every frame in @recovered {
@@ -86,6 +82,6 @@ proof fn pass_is_true(
     }
   }
 
-  prove has_true_places(history, pass.recovered)
+  prove pass.has_true_places(history)
   prove pass.reports_conflicts(history, valid)
 }
