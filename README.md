@@ -137,6 +137,8 @@ the indexes, so two valid copies that differ and yet share a CRC-32 are missed.
 
 **frames.bin** has the recovered frames in order, exactly as they were sent.
 
+**pass.bin** has what else a fill needs, in a format that's only for this program.
+
 ## What's proved, and what's tested
 **Proved, whatever the stations send.** Except for the refusals, these are about runs that succeed.
 They hold whether the period is whole or has a fraction, and so do those in the next list.

@@ -9,6 +9,7 @@ import system
 import tasks
 import unix { FileInfo }
 import ./clocks { BadClock }
+import ./earlier
 import ./index { Index, WrongFrame }
 import ./pass { NoValidFrame, Pass }
 import ./recovery
@@ -109,6 +110,8 @@ fn save(out: Path, merged: Pass) {
     tree.add_file("frames.bin", add => {
       for frame in merged.recovered { add(frame.reception.frame.to_bytes()) }
     })
+
+    tree.add_file("pass.bin", add => add(earlier.encode(merged)))
   })
 }
 

@@ -2,6 +2,7 @@
 part proofs/pass
 
 import ./download { Downloaded }
+import ./frame { FrameSize }
 import ./history { History, are_placed_truly }
 import ./index { Listing, Reception, Station }
 import ./merge { Recovered, frame_of, has_two_that_differ, is_in_order }
@@ -9,9 +10,11 @@ import ./messages { Extracted, is_faithful }
 import ./place { Place }
 import ./requests { Range, is_extent }
 import ./timeline { Slot, are_one_frame, has_true_places }
-import ./timing { Timing }
+import ./timing { Period, Timing }
 
 pub data Pass {
+  frame_size: FrameSize,
+  period_ns: Period,
   recovered: List<Recovered>,
   conflicts: List<Slot>,
   extracted: Extracted,
@@ -144,7 +147,7 @@ pub spec fn Pass.is_true_to(self, history: History, valid: [Reception]) -> Bool 
     and @reports_conflicts(history, valid)
 }
 
-pub fn reconstruct(timing: Timing, take downloaded: Downloaded) -> Pass {
+pub fn reconstruct(timing: Timing, frame_size: FrameSize, take downloaded: Downloaded) -> Pass {
   claim if succeeds { is_in_order(result.recovered) }
   claim if succeeds {
     every frame in result.recovered {
@@ -189,6 +192,8 @@ pub fn reconstruct(timing: Timing, take downloaded: Downloaded) -> Pass {
   extracted = messages.extract(merged.recovered)
   ranges = requests.missing(extent, merged.recovered, timing.period_ns)
   pass = Pass {
+    frame_size,
+    period_ns: timing.period_ns,
     recovered: take merged.recovered,
     conflicts: take merged.conflicts,
     extracted,

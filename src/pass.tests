@@ -1,7 +1,7 @@
 import ./helpers { heard, offered, received, usual }
 
 test "a conflict cuts the message that needs it, and is requested again" {
-  pass = reconstruct(usual, Downloaded {
+  pass = reconstruct(usual, 12, Downloaded {
     valid: [
       received(:a, heard(1, 10), [0, 4, 'a', 'b']),
       received(:a, heard(2, 20), ['c', 'd', 0, 0], first_message: 2),
@@ -17,14 +17,14 @@ test "a conflict cuts the message that needs it, and is requested again" {
 
 test "gaps and restarts need no attention, but a malformed message does" {
   start = received(:a, heard(1, 10), [0, 4, 'a', 'b'])
-  restarted = reconstruct(usual, Downloaded { valid: [start, received(:a, heard(2, 9000))] })
+  restarted = reconstruct(usual, 12, Downloaded { valid: [start, received(:a, heard(2, 9000))] })
   expect restarted.restarts == 1 and not restarted.needs_attention()
-  expect reconstruct(usual, Downloaded { valid: [start, received(:a, heard(2, 20))] })
+  expect reconstruct(usual, 12, Downloaded { valid: [start, received(:a, heard(2, 20))] })
     .needs_attention()
 }
 
 test "a pass of only damaged frames isn't taken for a complete one" {
-  expect reconstruct(usual, Downloaded {
+  expect reconstruct(usual, 12, Downloaded {
     damaged: [offered(:a, heard(1, 10))],
   }) fails NoValidFrame {}
 }

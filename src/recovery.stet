@@ -98,5 +98,5 @@ pub fn recover<E>(
   downloaded = download.download(choices, frame_size, read)
   proof nothing_is_passed_over(downloaded, timing, planned, at_a + at_b)
   clocks.check_agreement(at_a + at_b, downloaded.valid, timing.tolerance)
-  pass.reconstruct(timing, downloaded)
+  pass.reconstruct(timing, frame_size, downloaded)
 }

@@ -12,7 +12,7 @@ fn example() -> Pass {
     received(:a, heard(2, 40), [0, 0, 0, 0]),
     received(:a, heard(5, 9000), [0, 0, 0, 0]),
   ]
-  reconstruct(usual, Downloaded { valid, damaged: [offered(:a, heard(0, 20))], replaced: 1 })
+  reconstruct(usual, 12, Downloaded { valid, damaged: [offered(:a, heard(0, 20))], replaced: 1 })
 }
 
 test "a message names its frames, and leaves out its length" {

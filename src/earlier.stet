@@ -1,0 +1,97 @@
+// Keeps a pass for a later fill. frames.bin has the recovered frames, and pass.bin has the rest,
+// followed by its CRC-32. pass.bin lists each frame's checksum, so damage to either file shows.
+import bytes { Bytes }
+import crc
+import ./frame { FrameSize }
+import ./index { Listing, Reception }
+import ./merge { Recovered }
+import ./pass { Pass }
+import ./place { Place }
+import ./requests { Range }
+import ./timeline { Slot }
+import ./timing { Period }
+
+// The pass that a fill adds to.
+pub data Earlier {
+  frame_size: FrameSize,
+  period_ns: Period,
+  extent: Range,
+  recovered: List<Recovered>,
+  conflicts: List<Slot>,
+}
+
+pub table Damage | message: LogLine {
+  in_pass        | "its pass.bin is incomplete or damaged"
+  in_frames      | "its frames.bin is incomplete or damaged"
+}
+
+data SavedFrame { place: Place, listing: Listing, time: Int }
+data SavedCopy { listing: Listing, frame: List<u8> }
+data SavedConflict { place: Place, copies: List<SavedCopy> } where copies.size > 0
+
+data SavedPass {
+  frame_size: FrameSize,
+  period_ns: Period,
+  extent: Range,
+  frames: List<SavedFrame>,
+  conflicts: List<SavedConflict>,
+}
+
+SavedPass is Bytes { is_saved = true }
+
+fn saved_conflict(slot: Slot) -> SavedConflict {
+  copies =
+    slot.copies.map(each => SavedCopy { listing: each.listing, frame: each.frame.to_bytes() })
+  SavedConflict { place: slot.place, copies }
+}
+
+// Returns the contents of pass.bin.
+pub fn encode(pass: Pass) -> List<u8> {
+  var contents = bytes.encode(SavedPass {
+    frame_size: pass.frame_size,
+    period_ns: pass.period_ns,
+    extent: pass.extent,
+    frames: pass.recovered.map(frame => {
+      SavedFrame { place: frame.place, listing: frame.reception.listing, time: frame.time }
+    }),
+    conflicts: pass.conflicts.map(slot => saved_conflict(slot)),
+  })
+
+  contents.put_be32(crc.crc32(0, contents))
+  contents
+}
+
+fn decode_pass(contents: [u8]) -> SavedPass? {
+  end = contents.size - 4
+  if try contents.be32(end) != crc.crc32(0, contents[..end]) { return none }
+  bytes.try_decode<SavedPass>(contents[..end])
+}
+
+fn restore(listing: Listing, frame: [u8], damage: Damage) -> Reception {
+  (listing.verify(frame) catch _ { none }) else fail damage
+}
+
+pub fn decode(pass_file: [u8], frames_file: [u8]) -> Earlier {
+  saved = decode_pass(pass_file) else fail Damage.in_pass
+  size = saved.frame_size
+  if frames_file.size != saved.frames.size * size { fail Damage.in_frames }
+
+  recovered = List.filled_by(saved.frames.size, i => {
+    frame = saved.frames[i]
+    reception = restore(frame.listing, frames_file[i * size..(i + 1) * size], :in_frames)
+    Recovered { place: frame.place, reception, time: frame.time }
+  })
+
+  conflicts = saved.conflicts.map(conflict => {
+    copies = conflict.copies.map(each => restore(each.listing, each.frame, :in_pass))
+    Slot { place: conflict.place, copies }
+  })
+
+  Earlier {
+    frame_size: size,
+    period_ns: saved.period_ns,
+    extent: saved.extent,
+    recovered,
+    conflicts,
+  }
+}
