@@ -20,6 +20,8 @@ pub data Earlier {
   conflicts: List<Slot>,
 }
 
+pub fn Earlier.requests(self) -> List<Range> { requests.missing(@extent, @recovered, @period_ns) }
+
 pub table Damage | message: LogLine {
   in_pass        | "its pass.bin is incomplete or damaged"
   in_frames      | "its frames.bin is incomplete or damaged"

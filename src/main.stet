@@ -104,7 +104,7 @@ fn save(out: Path, merged: Pass) {
     })
 
     tree.add_file("conflicts.jsonl", add => {
-      for slot in merged.conflicts { add(report.conflict_line(slot)) }
+      for slot in merged.conflicts { add(report.conflict_line(merged, slot)) }
     })
 
     tree.add_file("frames.bin", add => {

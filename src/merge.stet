@@ -19,7 +19,7 @@ pub spec fn has_two_that_differ(slot: Slot) -> Bool {
   }
 }
 
-fn is_conflict(slot: Slot) -> Bool {
+pub fn is_conflict(slot: Slot) -> Bool {
   claim result == has_two_that_differ(slot)
 
   slot.copies.any(other => other.frame != slot.copies[0].frame)

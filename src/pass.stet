@@ -6,16 +6,20 @@ import ./frame { FrameSize }
 import ./history { History, are_placed_truly }
 import ./index { Listing, Reception, Station }
 import ./merge { Recovered, frame_of, has_two_that_differ, is_in_order }
-import ./messages { Extracted, is_faithful }
+import ./messages { Extracted, Message, is_faithful }
 import ./place { Place }
 import ./requests { Range, is_extent }
 import ./timeline { Slot, are_one_frame, has_true_places }
 import ./timing { Period, Timing }
 
+// `filled` has the frames that a fill added, in true order, out of so many `replayable` ones.
+pub data Fill { filled: List<Place>, replayable: Int }
+
 pub data Pass {
   frame_size: FrameSize,
   period_ns: Period,
   recovered: List<Recovered>,
+  // These include any that a fill has settled.
   conflicts: List<Slot>,
   extracted: Extracted,
   // From the first frame that was heard to the last.
@@ -24,6 +28,7 @@ pub data Pass {
   restarts: Int,
   damaged_copies: Size,
   replaced_copies: Size,
+  fill: Fill? = none,
 }
 
 // With no frame to count from, the request list would be empty, as if nothing were missing.
@@ -220,5 +225,20 @@ pub fn Pass.frames_from(self, station: Station) -> Size {
   @recovered.count(frame => frame.reception.listing.station == station)
 }
 
+// A frame that's in conflict is only ever recovered by a fill that settles it.
+pub fn Pass.is_settled(self, conflict: Slot) -> Bool {
+  at = @recovered.partition_point(frame => frame.place < conflict.place)
+  @recovered.get(at)?.place == conflict.place
+}
+
+pub fn Pass.open_conflicts(self) -> Size { @conflicts.count(slot => not @is_settled(slot)) }
+
+// A message depends on no frames but its own, so the earlier pass lacked it just if one was filled.
+pub fn Pass.is_new(self, message: Message) -> Bool {
+  some(Fill { filled, .. }) = @fill else return false
+  (first, last) = (@recovered[message.start.frame].place, @recovered[message.end.frame].place)
+  filled.get(filled.partition_point(place => place < first)) is some(place) and place <= last
+}
+
 // Gaps are normal, and the next pass mends them. These mean that something is at fault.
-pub fn Pass.needs_attention(self) -> Bool { not @conflicts.is_empty() or @extracted.malformed > 0 }
+pub fn Pass.needs_attention(self) -> Bool { @open_conflicts() > 0 or @extracted.malformed > 0 }

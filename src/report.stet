@@ -7,9 +7,16 @@ import ./pass { Pass }
 import ./requests { Range }
 import ./timeline { Slot }
 
-data MessageLine is Json { first_frame: Text, last_frame: Text, time_us: Int, hex: Text }
+data MessageLine is Json {
+  first_frame: Text,
+  last_frame: Text,
+  time_us: Int,
+  hex: Text,
+  new: Bool?,
+}
+
 data RequestLine is Json { from: Text, until: Text, frames: Int?, time_us: Int }
-data ConflictLine is Json { frame: Text, copies: List<ConflictCopy> }
+data ConflictLine is Json { frame: Text, copies: List<ConflictCopy>, settled: Bool? }
 
 data ConflictCopy is Json {
   station: Station,
@@ -21,6 +28,11 @@ data ConflictCopy is Json {
 
 fn line<T: Json>(value: T) -> Text { json.encode(value) + "\n" }
 
+// A mark is left out of its line unless it's true.
+fn mark(is_set: Bool) -> Bool? {
+  if is_set { true } else { none }
+}
+
 pub fn message_line(pass: Pass, message: Message) -> Text {
   first = pass.recovered[message.start.frame]
   line(MessageLine {
@@ -28,6 +40,7 @@ pub fn message_line(pass: Pass, message: Message) -> Text {
     last_frame: pass.recovered[message.end.frame].place.label(),
     time_us: first.time,
     hex: codec.hex(message.body()),
+    new: mark(pass.is_new(message)),
   })
 }
 
@@ -40,7 +53,7 @@ pub fn request_line(range: Range) -> Text {
   })
 }
 
-pub fn conflict_line(slot: Slot) -> Text {
+pub fn conflict_line(pass: Pass, slot: Slot) -> Text {
   copies = slot.copies.map(reception => ConflictCopy {
     station: reception.listing.station,
     record: reception.listing.record,
@@ -49,18 +62,20 @@ pub fn conflict_line(slot: Slot) -> Text {
     hex: codec.hex(reception.frame.data),
   })
 
-  line(ConflictLine { frame: slot.place.label(), copies })
+  line(ConflictLine { frame: slot.place.label(), copies, settled: mark(pass.is_settled(slot)) })
 }
 
 pub fn summary(pass: Pass) -> Text {
   sources = "{pass.frames_from(:a)} from a and {pass.frames_from(:b)} from b"
   losses = "{pass.extracted.cut_short} cut short, {pass.extracted.malformed} malformed"
-  """
+  lines = """
     frames:    {pass.recovered.size} recovered, {sources}
     damaged:   {pass.damaged_copies} fetched, {pass.replaced_copies} replaced by another copy
-    conflicts: {pass.conflicts.size}
+    conflicts: {pass.open_conflicts()}
     restarts:  {pass.restarts}
     messages:  {pass.extracted.messages.size} recovered, {losses}
     requests:  {pass.requests.size}
     """
+  fill = pass.fill else return lines
+  "{lines}\nfilled:    {fill.filled.size} of {fill.replayable}"
 }

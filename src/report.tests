@@ -29,7 +29,7 @@ test "a request has a count of frames, unless it crosses a restart" {
 }
 
 test "a conflict shows each copy" {
-  expect conflict_line(example().conflicts[0])
+  expect conflict_line(example(), example().conflicts[0])
     == `{"frame":"0/1/1","copies":[`
       + `{"station":"a","record":0,"time_us":30000,"hex":"01010101"},`
       + `{"station":"b","record":0,"time_us":31000,"first_message":3,"hex":"02020202"}]}`
