@@ -1,6 +1,7 @@
-// bestcopy STATION_A STATION_B OUT
+// bestcopy STATION_A STATION_B OUT [--fill EARLIER]
 //
 // Merges two ground stations' recordings of a pass, and saves the result in the new folder OUT.
+// With --fill, the recordings are of a replay, and it fills the gaps of the pass in EARLIER.
 import cli
 import file_trees
 import io
@@ -9,27 +10,30 @@ import system
 import tasks
 import unix { FileInfo }
 import ./clocks { BadClock }
-import ./earlier
+import ./earlier { Earlier }
+import ./fetch { Span }
 import ./index { Index, WrongFrame }
 import ./pass { NoValidFrame, Pass }
+import ./reading { NoReading }
 import ./recovery
 import ./report
 import ./station { Server, StationError }
 import ./timeline { Contradiction }
-import ./timing { Timing, Tolerance }
+import ./timing { Period, Timing, Tolerance }
 
 // Merges two ground stations' recordings of a satellite's pass.
 data Options {
   station_a: cli.Setting,       // the URL of the folder with index.json and frames.bin
   station_b: cli.Setting,       // the same for the other station
   out: cli.File,                // a new folder for the results
+  fill: cli.File?,              // an earlier OUT, whose requests the stations heard replayed
   tolerance: Duration = 100ms,  // how far the stations' timestamps may disagree
   max_gap: Duration = 24h,      // the longest that a pass may go unheard by both stations
   timeout: Duration = 60s,      // the time limit for each request
 } where timeout > 0s, "--timeout has to be above 0", max_gap > 0s, "--max-gap has to be above 0"
 
 Options is cli.Cli {
-  station_a as "STATION_A", station_b as "STATION_B", out as "OUT"
+  station_a as "STATION_A", station_b as "STATION_B", out as "OUT", fill as "--fill EARLIER"
 }
 
 // The ways that a run can fail. Each one holds the message for the user.
@@ -56,27 +60,50 @@ fn connect(options: Options) -> (Server, Server) {
   }
 }
 
-fn shared_timing(a: Index, b: Index, tolerance: Duration) -> Timing {
+fn shared_timing(a: Index, b: Index, tolerance: Duration, to_fill: Earlier?) -> Timing {
   if a.frame_size != b.frame_size or a.period_ns() != b.period_ns() {
     fail Failure.cannot_merge("the stations disagree about the size or the period of a frame")
   }
 
+  var period_ns = a.period_ns()
+  if to_fill is some(pass) {
+    if a.frame_size != pass.frame_size {
+      sizes: LogLine = "{a.frame_size} bytes, but the earlier pass's have {pass.frame_size}"
+      fail Failure.cannot_merge("the replay's frames have {sizes}")
+    }
+
+    // A replay's cycles aren't told apart by time, so a fast one needs no narrower tolerance.
+    period_ns = max(period_ns, pass.period_ns)
+  }
+
   if Tolerance.of(tolerance.micros()) is some(micros)
-      and Timing.of(a.period_ns(), micros) is some(timing) {
+      and Timing.of(period_ns, micros) is some(timing) {
     return timing
   }
 
   fail Failure.bad_argument("--tolerance has to be less than half of the counter's cycle")
 }
 
-fn fetch_pass(a: Server, b: Server, options: Options) -> Pass {
-  (index_a, index_b) = tasks.all(() => a.index(), () => b.index())
-  timing = shared_timing(index_a, index_b, options.tolerance)
-  (at_a, at_b) = (index_a.listings(:a), index_b.listings(:b))
-  max_gap = options.max_gap.micros()
-  recovery.recover(timing, max_gap, at_a, at_b, index_a.frame_size, span => match span.station {
+fn read_span(span: Span, a: Server, index_a: Index, b: Server, index_b: Index) -> List<u8> {
+  match span.station {
     :a => a.read(span.start, span.end, index_a)
     :b => b.read(span.start, span.end, index_b)
+  }
+}
+
+fn fetch_pass(a: Server, b: Server, options: Options, take to_fill: Earlier?) -> Pass {
+  (index_a, index_b) = tasks.all(() => a.index(), () => b.index())
+  timing = shared_timing(index_a, index_b, options.tolerance, to_fill)
+  (at_a, at_b) = (index_a.listings(:a), index_b.listings(:b))
+  max_gap = options.max_gap.micros()
+  if take to_fill is some(pass) {
+    return recovery.recover_replay(pass, timing, max_gap, at_a, at_b, span => {
+      read_span(span, a, index_a, b, index_b)
+    })
+  }
+
+  recovery.recover(timing, max_gap, at_a, at_b, index_a.frame_size, span => {
+    read_span(span, a, index_a, b, index_b)
   })
 }
 
@@ -88,6 +115,22 @@ fn check_out(out: Path) {
   // Unlike `io.stat` of the parent, this needs no more in the limits than OUT itself.
   if FileInfo.open_parent(out, :read) is :failed(:missing | :not_folder) {
     fail Failure.bad_argument("can't make {out}: its parent is missing or isn't a folder")
+  }
+}
+
+fn read_earlier(folder: Path, out: Path) -> Earlier {
+  {
+    if io.is_within(out, folder) {
+      fail Failure.bad_argument("{out} is inside {folder}, which a fill mustn't change")
+    }
+
+    earlier.decode(io.read("{folder}/pass.bin"), io.read("{folder}/frames.bin"))
+  } catch e {
+    fail match e {
+      Failure(failure) => failure
+      io.Error(reason) => Failure.bad_argument("can't fill {folder}: {reason}")
+      earlier.Damage(damage) => Failure.bad_argument("can't fill {folder}: {damage.message}")
+    }
   }
 }
 
@@ -116,22 +159,27 @@ fn save(out: Path, merged: Pass) {
 }
 
 fn run(options: Options) -> Pass {
-  // What's saved is just what was recovered, so the claims on `recover` are true of it.
+  // What's saved is just what was recovered, so the claims on `recover` or `recover_replay` hold of
+  // it.
   claim before save(_, saved) {
-    any recovery.recover returned recovered { identical(saved, recovered) }
+    (any recovery.recover returned recovered { identical(saved, recovered) })
+      or any recovery.recover_replay returned filled { identical(saved, filled) }
   }
 
   (a, b) = connect(options)
   out = options.out.path()
   check_out(out)
+  to_fill = options.fill.map(folder => read_earlier(folder.path(), out))
 
-  merged = fetch_pass(a, b, options) catch e {
+  merged = fetch_pass(a, b, options, to_fill) catch e {
     fail match e {
       Failure(failure) => failure
       StationError(problem) =>
         Failure.bad_station("station {problem.station.name}: {problem.reason}")
       WrongFrame(wrong) => Failure.bad_station("{wrong}")
       NoValidFrame(_) => Failure.cannot_merge("neither station has a valid frame")
+      NoReading(_) =>
+        Failure.cannot_merge("the replay doesn't fit what the earlier pass requested, in its order")
       Contradiction(pair) => Failure.cannot_merge("{pair}; check the clocks, or raise --tolerance")
       BadClock(fault) => {
         limit: LogLine = if fault is :long_gap(_, _) { "--max-gap" } else { "--tolerance" }

@@ -88,8 +88,8 @@ fn arguments(out: Str = "out") -> Text { "{peer_address("a")} {peer_address("b")
 
 fn has_folder(path: Str) -> Bool { main_host().edit_disk(disk => disk.folders.has(path)) }
 
-fn lines_of(name: Str) -> List<Text> {
-  text = read_file("out/{name}.jsonl") else panic("{name} wasn't saved")
+fn lines_of(name: Str, folder: Str = "out") -> List<Text> {
+  text = read_file("{folder}/{name}.jsonl") else panic("{name} wasn't saved")
   text.lines().map(line => copy line)
 }
 
@@ -732,5 +732,182 @@ test "part of a frame at the end isn't held against a frame that was damaged aft
   Peers.a.bytes.extend(numbered_frame(4)[..each(1, 11)])
   with_stations(() => {
     expect expect_merged(frames: 3).contains("damaged:   1 fetched")
+  })
+}
+
+// ## Fills
+
+const replay_start = 1_800_005_400_000_000
+
+// A 16-byte frame whose one message is `value` as six bytes.
+fn holding(counter: Int, value: Int) -> List<u8> {
+  frame_bytes(u16(counter % 65_536), 0, concat([[u8(0), 6], u64(value).be_bytes()[2..]]))
+}
+
+fn sent(number: Int) -> List<u8> { holding(number, number) }
+
+fn spelling(counter: u16, letters: Str) -> List<u8> {
+  frame_bytes(counter, 0, concat([[u8(0), 6], letters]))
+}
+
+fn clear_stations(frame_size: Int = 16, period_us: F64 = 10_000.0) {
+  empty = Recording { index: Index { frame_size, frame_period_us: period_us, frames: [] } }
+  Peers.a = empty
+  Peers.b = empty
+  Peers.served.clear()
+  Peers.calls = 0
+}
+
+fn record_at_both(time: Int, bytes: [u8]) {
+  for station in Station.all { record(station, time, bytes) }
+}
+
+// Both stations hear frames 0 to `last`, except those that are `lost`.
+fn record_first_pass(last: Int, lost: [Int], frame: fn(Int) -> List<u8>) {
+  clear_stations()
+  for number in 0..=last {
+    if not lost.has(number) { record_at_both(recently + 10_000 * number, frame(number)) }
+  }
+}
+
+// Station b's entries are `delay` later than a's.
+fn record_replay(at_a: [List<u8>], at_b: [List<u8>] = [], delay: Int = 0) {
+  clear_stations()
+  for i, bytes in at_a { record(:a, replay_start + 10_000 * i, bytes) }
+  for i, bytes in at_b { record(:b, replay_start + delay + 10_000 * i, bytes) }
+}
+
+fn filling(earlier: Str = "first", out: Str = "out") -> Text { "{arguments(out)} --fill {earlier}" }
+
+// Returns the summary.
+fn expect_filled(command: Str, count: Str, exit_code: Int = 0) -> Text {
+  outcome = run_command(command)
+  expect outcome.exit_code == exit_code and outcome.stdout.ends_with("filled:    {count}\n")
+  outcome.stdout
+}
+
+fn requested(folder: Str = "out") -> List<Text> {
+  lines_of("requests", folder).map(line => {
+    request = json.decode<SavedRequest>(line)
+    "{request.from} until {request.until}"
+  })
+}
+
+data SavedMessage is Json { first_frame: Text, time_us: Int, hex: Text, new: Bool? }
+
+fn new_messages(folder: Str = "out") -> List<(Text, Int)> {
+  lines_of("messages", folder)
+    .map(line => json.decode<SavedMessage>(line))
+    .filter(message => message.new == true)
+    .map(message => (message.first_frame, message.time_us))
+}
+
+// Each message is 14 bytes, and fills two frames.
+fn half_message(number: Int) -> List<u8> {
+  stream = concat([[u8(0), 14], List.filled(14, u8(number / 2))])
+  frame_bytes(u16(number), if number % 2 == 0 { 0 } else { 0xffff }, stream[number % 2 * 8..][..8])
+}
+
+test "a replay fills a pass, and a second replay fills that" {
+  record_first_pass(9, [3, 4, 7], half_message)
+  with_stations(() => {
+    expect run_command(arguments("first")).stdout.contains("messages:  2 recovered")
+    record_replay([half_message(3), garbled(half_message(4), 8)], [half_message(4)])
+    expect expect_filled(filling(), "2 of 3") == """
+      frames:    9 recovered, 8 from a and 1 from b
+      damaged:   1 fetched, 1 replaced by another copy
+      conflicts: 0
+      restarts:  0
+      messages:  4 recovered, 1 cut short, 0 malformed
+      requests:  1
+      filled:    2 of 3
+
+      """
+    expect requested() == ["0/0/7 until 0/0/8"]
+    expect new_messages() == [("0/0/2", recently + 20_000), ("0/0/4", recently + 40_000)]
+
+    again = run_command(filling("out", "again"))
+    expect again.exit_code == 4 and again.stderr.contains("doesn't fit") and not has_folder("again")
+
+    record_replay([half_message(7)])
+    expect expect_filled(filling("out", "whole"), "1 of 1").contains("damaged:   0 fetched")
+    expect requested("whole").is_empty() and lines_of("messages", "whole").size == 5
+    expect new_messages("whole") == [("0/0/6", recently + 60_000)]
+    expect read_file_bytes("whole/frames.bin")
+      == List.filled_by(10, half_message).flat_map(bytes => bytes)
+  })
+}
+
+test "only order tells apart two frames that were requested with one counter" {
+  set_time_limit(120s)
+  record_first_pass(65_550, [5, 9, 65_541], sent)
+  with_stations(() => {
+    expect run_command(arguments("first")).exit_code == 0
+    record_replay([sent(65_541)])
+    _ = expect_filled(filling(out: "alone"), "0 of 3")
+    expect lines_of("requests", "alone") == lines_of("requests", "first")
+
+    record_replay([sent(9), sent(65_541)])
+    _ = expect_filled(filling(out: "after"), "2 of 3")
+    expect requested("after") == ["0/0/5 until 0/0/6"]
+
+    record_replay([sent(5), sent(5), sent(9)])
+    _ = expect_filled(filling(out: "before"), "2 of 3")
+    expect requested("before") == ["0/1/5 until 0/1/6"]
+
+    record_replay([sent(9)], [sent(65_541)], delay: 100_000)
+    _ = expect_filled(filling(out: "near"), "1 of 3")
+    record_replay([sent(9)], [sent(65_541)], delay: 100_001)
+    _ = expect_filled(filling(out: "apart"), "2 of 3")
+
+    record_replay([sent(9), sent(65_541), sent(9)])
+    expect_refusal(filling(), 4, "doesn't fit")
+    record_replay([sent(9)], [sent(9)], delay: 18_000_000)
+    expect_refusal(filling(), 4, "18000000")
+  })
+}
+
+test "a conflict is settled only by a replay that agrees with itself and with an earlier copy" {
+  (x, y, z) = (spelling(5, "xxxxxx"), spelling(5, "yyyyyy"), spelling(5, "zzzzzz"))
+  clear_stations()
+  for number in 0..=9 {
+    record(:a, recently + 10_000 * number, if number == 5 { x } else { sent(number) })
+    record(:b, recently + 10_000 * number, if number == 5 { y } else { sent(number) })
+  }
+
+  with_stations(() => {
+    expect run_command(arguments("first")).exit_code == 1
+    record_replay([y])
+    expect expect_filled(filling(), "1 of 1").contains("conflicts: 0")
+    expect lines_of("messages").size == 10
+    expect lines_of("conflicts")
+      == lines_of("conflicts", "first").map(line => line.replace("]}", `],"settled":true}`))
+
+    record_replay([z])
+    _ = expect_filled(filling(out: "third"), "0 of 1", exit_code: 1)
+    expect json.decode<SavedConflict>(lines_of("conflicts", "third")[0]).copies.size == 3
+
+    record_replay([x], [y])
+    _ = expect_filled(filling(out: "both"), "0 of 1", exit_code: 1)
+  })
+}
+
+// Frame 4 is missing, and so are the new boot's 0, 1 and 6.
+fn save_restarted_pass() {
+  record_first_pass(9, [4], sent)
+  for n in [2, 3, 4, 5, 7, 8, 9] {
+    record_at_both(recently + 3_100_000 + 10_000 * n, holding(n, 100 + n))
+  }
+
+  expect run_command(arguments("first")).exit_code == 0
+  record_replay([sent(4), holding(6, 106)])
+}
+
+test "a range across a restart stays requested" {
+  with_stations(() => {
+    save_restarted_pass()
+    summary = expect_filled(filling(), "2 of 2")
+    expect summary.starts_with("frames:    18 recovered") and summary.contains("restarts:  1")
+    expect requested() == ["0/0/10 until 1/0/2"]
   })
 }

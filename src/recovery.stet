@@ -1,13 +1,16 @@
 // The whole way from the two indexes to the merged pass. Its claims join up those of the steps.
 import ./clocks { BadClock, clocks_disagree, is_one_pass, runs_forward }
 import ./download { Downloaded }
+import ./earlier { Earlier }
 import ./fetch { Span }
+import ./fill
 import ./frame { FrameSize }
 import ./history { History }
 import ./index { Listing }
 import ./merge { is_in_order }
 import ./pass { Pass }
 import ./plan { Choice, is_plan, times_offered }
+import ./replay
 import ./timing { Timing }
 
 // Each copy is counted once. It's only passed over for a valid one with the same counter, from the
@@ -45,6 +48,29 @@ proof fn nothing_is_passed_over(
   }
 
   claim accounts_for(downloaded, timing, listings)
+}
+
+// Fetches the copies, and refuses clocks that can't be right.
+fn download_checked<E>(
+  timing: Timing,
+  max_gap: Int,
+  at_a: [Listing],
+  at_b: [Listing],
+  frame_size: FrameSize,
+  read: concurrent fn(Span) -> List<u8> fails E,
+) -> Downloaded {
+  require max_gap >= 0
+
+  clocks.check_order(at_a, timing.tolerance)
+  clocks.check_order(at_b, timing.tolerance)
+  listings = at_a + at_b
+  clocks.check_gaps(listings.map(listing => listing.sighting.time), max_gap)
+  choices = plan.choose(timing, listings)
+  spec planned = choices
+  downloaded = download.download(choices, frame_size, read)
+  proof nothing_is_passed_over(downloaded, timing, planned, at_a + at_b)
+  clocks.check_agreement(at_a + at_b, downloaded.valid, timing.tolerance)
+  downloaded
 }
 
 // `read` has to return all of a span's bytes, or fail.
@@ -89,14 +115,24 @@ pub fn recover<E>(
     }
   }
 
-  clocks.check_order(at_a, timing.tolerance)
-  clocks.check_order(at_b, timing.tolerance)
-  listings = at_a + at_b
-  clocks.check_gaps(listings.map(listing => listing.sighting.time), max_gap)
-  choices = plan.choose(timing, listings)
-  spec planned = choices
-  downloaded = download.download(choices, frame_size, read)
-  proof nothing_is_passed_over(downloaded, timing, planned, at_a + at_b)
-  clocks.check_agreement(at_a + at_b, downloaded.valid, timing.tolerance)
+  downloaded = download_checked(timing, max_gap, at_a, at_b, frame_size, read)
   pass.reconstruct(timing, frame_size, downloaded)
+}
+
+// The same for a replay of what the earlier pass requested.
+pub fn recover_replay<E>(
+  take earlier: Earlier,
+  timing: Timing,
+  max_gap: Int,
+  at_a: [Listing],
+  at_b: [Listing],
+  read: concurrent fn(Span) -> List<u8> fails E,
+) -> Pass {
+  require max_gap >= 0
+
+  var downloaded = download_checked(timing, max_gap, at_a, at_b, earlier.frame_size, read)
+  replay.fetch_twins(edit downloaded, timing.tolerance, earlier.frame_size, read)
+  (damaged, replaced) = (downloaded.damaged.size, downloaded.replaced)
+  slots = replay.arrange(earlier.requests(), timing.tolerance, downloaded)
+  fill.fill(earlier, slots, damaged, replaced)
 }
