@@ -2,7 +2,7 @@
 import json { Json }
 import server/scenarios {
   CommandResult, FakeResponse, PeerRequest, Peers, main_host, peer_address, read_file,
-  read_file_bytes, run_command, set_peer, write_file,
+  read_file_bytes, remove_file, run_command, set_peer, write_file,
 }
 import ./helpers { frame_bytes, garbled }
 import ./index { Entry, Quality, Station }
@@ -909,5 +909,135 @@ test "a range across a restart stays requested" {
     summary = expect_filled(filling(), "2 of 2")
     expect summary.starts_with("frames:    18 recovered") and summary.contains("restarts:  1")
     expect requested() == ["0/0/10 until 1/0/2"]
+  })
+}
+
+// ## Fills that are refused
+
+const out_files: List<Text> = [
+  "messages.jsonl", "requests.jsonl", "conflicts.jsonl", "frames.bin", "pass.bin",
+]
+
+fn files_of(folder: Str) -> List<List<u8>?> {
+  out_files.map(name => read_file_bytes("{folder}/{name}"))
+}
+
+test "an EARLIER that's missing, old or not a pass is refused before a station is called" {
+  with_stations(() => {
+    write_file(
+      "old-pass/messages.jsonl",
+      """
+        \{"first_frame":"0/0/0","last_frame":"0/0/0","time_us":1800000000000000,"hex":"000000000000"}
+        \{"first_frame":"0/0/2","last_frame":"0/0/2","time_us":1800000000020000,"hex":"000000000002"}
+
+        """,
+    )
+    request = `{"from":"0/0/1","until":"0/0/2","frames":1,"time_us":1800000000010000}`
+    write_file("old-pass/requests.jsonl", "{request}\n")
+    write_file("old-pass/conflicts.jsonl", "")
+    write_file("notes.txt", "not a folder\n")
+    write_file("cut-pass/frames.bin", "cut short")
+    for name in out_files[..3] { write_file("cut-pass/{name}", "") }
+
+    name = each("no-such-pass", "old-pass", "notes.txt", "cut-pass")
+    rest = "http://127.0.0.1:1/a http://127.0.0.1:1/b pass-1-filled"
+    expect_refusal(each("{rest} --fill {name}", "--fill {name} {rest}"), 2, name)
+    expect not has_folder("pass-1-filled")
+  })
+}
+
+type Spoiling = bit_flipped | end_cut_off | emptied | removed
+
+test "an EARLIER that's incomplete or damaged is refused before a station is called" {
+  with_stations(() => {
+    save_restarted_pass()
+    path = "first/{each("frames.bin", "pass.bin")}"
+    contents = read_file_bytes(path) else panic("the first pass was saved")
+    match each(Spoiling.all) {
+      :bit_flipped => write_file(path, garbled(contents, 40))
+      :end_cut_off => write_file(path, contents[..contents.size - 16])
+      :emptied => write_file(path, "")
+      :removed => remove_file(path)
+    }
+
+    expect_refusal(filling(), 2, "can't fill first")
+    expect Peers.calls == 0 and not has_folder("out")
+  })
+}
+
+test "an OUT that is EARLIER, or is inside it, is refused" {
+  with_stations(() => {
+    save_restarted_pass()
+    before = files_of("first")
+    expect_refusal(filling(out: each("first", "first/filled", "./first/filled/")), 2, "first")
+    expect Peers.calls == 0 and files_of("first") == before and not has_folder("first/filled")
+  })
+}
+
+test "a replay is refused if its frames have another size, or none is valid" {
+  with_stations(() => {
+    save_restarted_pass()
+    clear_stations(frame_size: 32)
+    record(:a, replay_start, frame_bytes(4, 0, List.filled(24, u8(0))))
+    expect_refusal(filling(), 4, "the replay's frames have 32 bytes")
+    record_replay([])
+    expect_refusal(filling(), 4, "neither station has a valid frame")
+    record_replay([garbled(sent(4), 8)])
+    expect_refusal(filling(), 4, "neither station has a valid frame")
+  })
+}
+
+test "a replay is refused for wrong times and failing stations, as a pass is" {
+  with_stations(() => {
+    save_restarted_pass()
+    command = filling()
+    expect_refusal("{command} --max-gap 9ms", 4, "raise --max-gap")
+    expect_refusal("{command} --tolerance 6m", 2, "half of the counter's cycle")
+    Peers.a.index.frames[0].time_us += 110_001
+    expect_refusal(command, 4, "station a lists record 0")
+    record_replay([sent(4)])
+    Peers.b.index.frame_period_us = 20_000.0
+    expect_refusal(command, 4, "the stations disagree")
+    record_replay([sent(4)])
+    Peers.a.bytes = sent(6)
+    expect_refusal(command, 3, "isn't the one listed")
+    set_peer("b", :down)
+    expect_refusal(command, 3, "station b: can't read index.json")
+  })
+}
+
+test "a replay may have any pace and period" {
+  with_stations(() => {
+    save_restarted_pass()
+    clear_stations(period_us: each(1.0, 55.4, 4_000_000_000.0))
+    record(:a, replay_start, sent(4))
+    record(:a, replay_start + each(0, 1, 3_600_000_000), holding(6, 106))
+    _ = expect_filled(filling(), "2 of 2")
+    expect new_messages() == [("0/0/4", recently + 40_000), ("1/0/6", recently + 3_160_000)]
+  })
+}
+
+test "whatever fails, a fill saves the whole result or nothing, and leaves EARLIER alone" {
+  with_stations(() => {
+    save_restarted_pass()
+    before = files_of("first")
+    _ = expect_filled(filling(out: "undisturbed"), "2 of 2")
+    command = filling()
+    first = simulate(() => run_command(command))
+    if files_of("out").all(file => file is none) {
+      expect first.exit_code != 0
+      expect run_command(command).exit_code == 0
+    }
+
+    expect files_of("out") == files_of("undisturbed") and files_of("first") == before
+  })
+}
+
+test "two fills of one pass can run at once" {
+  with_stations(() => {
+    save_restarted_pass()
+    commands = [filling(out: "one"), filling(out: "other")]
+    runs = simulate(only: [], () => tasks.map_index(2, i => run_command(commands[i])))
+    expect runs.all(each => each.exit_code == 0) and files_of("one") == files_of("other")
   })
 }
