@@ -1,11 +1,14 @@
 // These tests run the real main against two fake stations, on a simulated machine.
+import codec
 import json { Json }
 import server/scenarios {
   CommandResult, FakeResponse, PeerRequest, Peers, main_host, peer_address, read_file,
   read_file_bytes, remove_file, run_command, set_peer, write_file,
 }
+import ./fill_model { Model, Replayed, Version, bytes_of, first_place, last_place, place_at }
 import ./helpers { frame_bytes, garbled }
 import ./index { Entry, Quality, Station }
+import ./place { Place }
 import ./simulation {
   Gap, Heard, Link, Skew, Step, Truth, is_wrong_clock, tolerance, tolerance_ns, widest_error,
 }
@@ -530,7 +533,7 @@ fn record_all(link: Link, truth: Truth) {
 
 data SavedRequest is Json { from: Text, until: Text, frames: Int?, time_us: Int }
 data SavedCopy is Json { station: Station, record: Int }
-data SavedConflict is Json { frame: Text, copies: List<SavedCopy> }
+data SavedConflict is Json { frame: Text, copies: List<SavedCopy>, settled: Bool? }
 
 // Only counters are compared, since boots and cycles are numbered from what was heard.
 fn names(label: Str, number: Int) -> Bool { label.ends_with("/{number % 65_536}") }
@@ -1039,5 +1042,81 @@ test "two fills of one pass can run at once" {
     commands = [filling(out: "one"), filling(out: "other")]
     runs = simulate(only: [], () => tasks.map_index(2, i => run_command(commands[i])))
     expect runs.all(each => each.exit_code == 0) and files_of("one") == files_of("other")
+  })
+}
+
+// ## Generated fills, compared with a model that tries every reading
+
+type FirstFate = lost | also_lost | heard | in_conflict
+
+fn record_modeled_pass(fates: [FirstFate; 9]) -> Model {
+  clear_stations()
+  var model = Model {}, places: List<(Place, FirstFate)> = [(first_place, :heard)]
+  for spot, fate in fates { places.push((place_at(spot), fate)) }
+  places.push((last_place, :heard))
+  for (place, fate) in places {
+    time = recently + 700_000_000 * place.boot + 10_000 * place.number
+    (usual, altered) = (bytes_of(place, :usual), bytes_of(place, :altered))
+    match fate {
+      :lost | :also_lost => {}
+      :heard => {
+        record_at_both(time, usual)
+        model.frames[place] = usual
+      }
+
+      :in_conflict => {
+        record(:a, time, usual)
+        record(:b, time, altered)
+        model.conflicts[place] = [usual, altered]
+      }
+    }
+  }
+
+  model
+}
+
+fn expect_modeled(folder: Str, model: Model, filled: [Place]) {
+  frames = model.places().map(place => model.frames[place])
+  expect read_file_bytes("{folder}/frames.bin") == frames.flat_map(bytes => bytes)
+  expect lines_of("messages", folder).map(line => json.decode<SavedMessage>(line).hex)
+    == frames.map(bytes => codec.hex(bytes[6..12]))
+  expect new_messages(folder).map(message => message.0) == filled.map(place => place.label())
+  expect requested(folder)
+    == model.requests().map(((from, until)) => "{from.label()} until {until.label()}")
+
+  conflicts = lines_of("conflicts", folder).map(line => json.decode<SavedConflict>(line))
+  expect conflicts.map(line => (line.frame, line.settled == true))
+    == model.conflicts.keys().sorted().map(place => (place.label(), model.frames.has(place)))
+}
+
+test "each fill does what the model does" (
+  fates: [FirstFate; 9],
+  replays: [(List<Replayed>, Bool); 3],
+) {
+  var model = record_modeled_pass(fates)
+  with_stations(() => {
+    var earlier = "first"
+    expect run_command(arguments(earlier)).exit_code
+      == if model.conflicts.is_empty() { 0 } else { 1 }
+    for round, (replayed, is_faithful) in replays {
+      clear_stations()
+      copies = model.hear(replayed.first_items(7), is_faithful or round == 0)
+      for each in copies {
+        record(each.station, replay_start + each.time, each.bytes, each.quality)
+      }
+
+      out = "fill-{round}"
+      replayable = model.replayable_count()
+      filled = model.fill(copies) else {
+        expect run_command(filling(earlier, out)).exit_code == 4 and not has_folder(out)
+        continue
+      }
+
+      exit_code = if model.conflicts.any((place, _) => not model.frames.has(place)) { 1 } else { 0 }
+      _ = expect_filled(filling(earlier, out), "{filled.size} of {replayable}", exit_code)
+      expect_modeled(out, model, filled)
+      expect Set.of(Peers.served).size == Peers.served.size
+      earlier = out
+    }
   })
 }

@@ -1,0 +1,132 @@
+// A small pass, and what the rules of a fill make of its replays. Nothing here uses the code that
+// fills a pass.
+import ./helpers { frame_bytes, garbled }
+import ./index { Quality, Station }
+import ./place { Place }
+import ./reading_model { Counted, placed_by_every_reading }
+import ./simulation { Fate, Heard, SentFrame, Truth, is_wrong_clock, tolerance }
+
+// Counters 1 to 3 come in two cycles, and again after a restart. The stations always hear the
+// frames at the two ends, which have other counters.
+pub type Spot = Int where 0 <= it < 9
+
+pub const first_place = Place { boot: 0, number: 0 }
+pub const last_place = Place { boot: 1, number: 4 }
+
+pub fn place_at(spot: Spot) -> Place {
+  Place { boot: spot / 6, number: spot % 6 / 3 * 65_536 + spot % 3 + 1 }
+}
+
+// An idle frame has the same bytes in every cycle.
+pub type Version = usual | altered | idle
+
+// A 16-byte frame with one message.
+pub fn bytes_of(place: Place, version: Version) -> List<u8> {
+  name = if version == :idle { 0 } else { 1 + Int(version) + 2 * place.boot + 4 * place.number }
+  frame_bytes(u16(place.number % 65_536), 0, concat([[u8(0), 6], u64(name).be_bytes()[2..]]))
+}
+
+// In steps of half the tolerance, so that copies are often just at its edge.
+type Pause = Int where 0 <= it <= 3
+type Lateness = Int where 0 <= it <= 2
+
+// A copy that a station records during a replay.
+pub data Replayed {
+  spot: Spot,
+  version: Version,
+  station: Station,
+  is_damaged: Bool,
+  quality: Quality,
+  pause: Pause,
+  lateness: Lateness,
+}
+
+// `conflicts` has the earlier copies of each frame that's ever been in conflict.
+pub data Model {
+  frames: Map<Place, List<u8>> = Map(),
+  conflicts: Map<Place, List<List<u8>>> = Map(),
+}
+
+pub fn Model.places(self) -> List<Place> { @frames.keys().sorted() }
+
+// The gaps between the frames, as their two ends.
+pub fn Model.requests(self) -> List<(Place, Place)> {
+  places = @places()
+  List
+    .filled_by(places.size - 1, i => {
+      (Place { ..places[i], number: places[i].number + 1 }, places[i + 1])
+    })
+    .filter(((from, until)) => from != until)
+}
+
+pub fn Model.replayable_count(self) -> Int {
+  @requests()
+    .sum(((from, until)) => if from.boot == until.boot { until.number - from.number } else { 0 })
+}
+
+fn Model.replayable(self) -> List<Place> {
+  List.filled_by(9, spot => place_at(spot)).filter(place => {
+    @requests().any(((from, until)) => from.boot == until.boot and from <= place < until)
+  })
+}
+
+// A faithful replay has requested frames, in order. Any other seldom has a reading.
+pub fn Model.hear(self, replayed: [Replayed], is_faithful: Bool) -> List<Heard> {
+  replayable = @replayable()
+  var places = replayed.map(each => place_at(each.spot))
+  if is_faithful and not replayable.is_empty() {
+    places = replayed.map(each => replayable[each.spot % replayable.size]).sorted()
+  }
+
+  var copies = List<Heard>(), time = 0
+  for i, each in replayed {
+    time += each.pause * tolerance / 2
+    bytes = bytes_of(places[i], each.version)
+    copies.push(Heard {
+      station: each.station,
+      record: copies.count(other => other.station == each.station),
+      time: time + each.lateness * tolerance / 2,
+      bytes: if each.is_damaged { garbled(bytes, 8) } else { bytes },
+      quality: each.quality,
+      fate: if each.is_damaged { Fate.bad_data } else { Fate.good },
+    })
+  }
+
+  copies
+}
+
+// Returns the frames that are filled, or none if the replay is refused.
+pub fn Model.fill(edit self, copies: [Heard]) -> List<Place>? {
+  truth = Truth { frames: [SentFrame { boot: 0, number: 0, time_ns: 0, copies }] }
+  if is_wrong_clock(truth.clock_leads()) or not copies.any(each => each.is_intact()) { return none }
+
+  counted = copies.filter_map(entry => {
+    valid = try copies.first_where(other => {
+      other.is_intact() and other.looks_like(entry) and (other.time - entry.time).abs() <= tolerance
+    })
+
+    Heard { ..entry, bytes: valid.bytes }
+  })
+
+  entries = counted.map(each => {
+    Counted { station: each.station, time: each.time, counter: Int(each.bytes[1]) }
+  })
+
+  places = try placed_by_every_reading(@replayable(), entries, tolerance)
+  var filled = List<Place>()
+  for place in @replayable() {
+    var versions = List<List<u8>>()
+    for i, each in counted {
+      if places[i] == place { versions.push_unique(each.bytes) }
+    }
+
+    if versions.size == 1 and (@conflicts.get(place)?.has(versions[0]) else true) {
+      @frames[place] = versions[0]
+      filled.push(place)
+    } else if not versions.is_empty() {
+      @conflicts.get_or_insert(place, []).extend(versions)
+    }
+  }
+
+  filled
+}
