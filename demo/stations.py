@@ -2,7 +2,8 @@
 
     python3 demo/stations.py [PORT]
 
-The stations are at /a and /b. The server stops by itself after ten minutes.
+The stations are at /a and /b, and their recordings of the replay of what that pass lacks are at
+/replay/a and /replay/b. The server stops by itself after ten minutes.
 """
 import collections
 import http.server
@@ -85,6 +86,23 @@ def simulate(frame_count):
     return frames, messages, recordings
 
 
+def replay(frames, recovered):
+    """Returns the recordings of a replay of the gaps between these frames, except at a restart.
+
+    As in the first pass, `intact` has indexes of `frames`."""
+    rng = random.Random(2)
+    kept = sorted(recovered)
+    gaps = [(i, j) for i, j in zip(kept, kept[1:]) if frames[i].boot == frames[j].boot]
+    requested = [k for i, j in gaps for k in range(i + 1, j)]
+    start_us = frames[-1].time_us + 5_400_000_000
+    sent = [frames[k]._replace(time_us=start_us + i * PERIOD_US) for i, k in enumerate(requested)]
+    recordings = {"a": record(sent, 0, 0.7, 0, rng), "b": record(sent, 0.3, 1, 35_000, rng)}
+    return {
+        f"replay/{station}": each._replace(intact={requested[i] for i in each.intact})
+        for station, each in recordings.items()
+    }
+
+
 def serve(recordings, port):
     """Serves in the background, and returns a list that gets each (station, start, end) sent."""
     served = []
@@ -94,7 +112,7 @@ def serve(recordings, port):
         disable_nagle_algorithm = True
 
         def do_GET(self):
-            station, _, name = self.path[1:].partition("/")
+            station, _, name = self.path[1:].rpartition("/")
             if station in recordings and name == "index.json":
                 self.reply(200, recordings[station].index)
             elif station in recordings and name == "frames.bin" and "Range" in self.headers:
@@ -130,6 +148,8 @@ def serve(recordings, port):
 
 if __name__ == "__main__":
     port = int(sys.argv[1]) if len(sys.argv) > 1 else 8017
-    serve(simulate(6000)[2], port)
+    frames, _, recordings = simulate(6000)
+    recordings |= replay(frames, recordings["a"].intact | recordings["b"].intact)
+    serve(recordings, port)
     print(f"The stations are http://127.0.0.1:{port}/a and http://127.0.0.1:{port}/b", flush=True)
     time.sleep(600)
