@@ -22,9 +22,13 @@ pub data Earlier {
 
 pub fn Earlier.requests(self) -> List<Range> { requests.missing(@extent, @recovered, @period_ns) }
 
-pub table Damage | message: LogLine {
-  in_pass        | "its pass.bin is incomplete or damaged"
-  in_frames      | "its frames.bin is incomplete or damaged"
+pub type Damage = in_pass | in_frames
+
+pub Damage is Shown {
+  fn text(self) -> LogLine {
+    name: LogLine = if self == :in_pass { "pass.bin" } else { "frames.bin" }
+    "its {name} is incomplete or damaged"
+  }
 }
 
 data SavedFrame { place: Place, listing: Listing, time: Int }

@@ -119,19 +119,16 @@ fn check_out(out: Path) {
 }
 
 fn read_earlier(folder: Path, out: Path) -> Earlier {
-  {
-    if io.is_within(out, folder) {
-      fail Failure.bad_argument("{out} is inside {folder}, which a fill mustn't change")
-    }
-
-    earlier.decode(io.read("{folder}/pass.bin"), io.read("{folder}/frames.bin"))
-  } catch e {
-    fail match e {
-      Failure(failure) => failure
-      io.Error(reason) => Failure.bad_argument("can't fill {folder}: {reason}")
-      earlier.Damage(damage) => Failure.bad_argument("can't fill {folder}: {damage.message}")
-    }
+  pass = earlier.decode(io.read("{folder}/pass.bin"), io.read("{folder}/frames.bin")) catch e {
+    fail Failure.bad_argument("can't fill {folder}: {e}")
   }
+
+  is_inside = io.is_within(out, folder) catch e { fail Failure.cannot_save("{e}") }
+  if is_inside {
+    fail Failure.bad_argument("{out} is inside {folder}, which a fill mustn't change")
+  }
+
+  pass
 }
 
 // The folder appears whole or not at all, so its files are always from one run.
