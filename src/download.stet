@@ -190,6 +190,16 @@ pub fn download<E>(
   downloaded
 }
 
+// Like `is_as_read`, for just the copies that have been judged since `before`.
+pub spec fn Downloaded.has_grown_as_read(self, before: Downloaded, frame_size: FrameSize) -> Bool {
+  (every reception in @valid {
+    before.valid.has(reception) or was_read(reception.listing, frame_size, reception)
+  })
+    and every listing in @damaged {
+      before.damaged.has(listing) or was_read(listing, frame_size, none)
+    }
+}
+
 // Fetches some of the skipped copies after all.
 pub fn Downloaded.fetch_skipped<E>(
   edit self,
@@ -197,9 +207,22 @@ pub fn Downloaded.fetch_skipped<E>(
   frame_size: FrameSize,
   read: concurrent fn(Span) -> List<u8> fails E,
 ) {
-  var wanted = @skipped.filter(listing => is_wanted(listing))
+  claim if succeeds { @has_grown_as_read(old self, frame_size) }
+  claim if succeeds {
+    every listing: Listing { @times_counted(listing) == (old self).times_counted(listing) }
+  }
+
+  var wanted = List<Listing>(), unwanted = List<Listing>()
+  for at, listing in @skipped {
+    invariant every each: Listing {
+      wanted.count_of(each) + unwanted.count_of(each) == @skipped[..at].count_of(each)
+    }
+
+    if is_wanted(listing) { wanted.push(listing) } else { unwanted.push(listing) }
+  }
+
   wanted.sort_by(listing => position(listing))
   results = fetch.fetch(wanted, frame_size, read)
-  @skipped.retain(listing => not is_wanted(listing))
+  @skipped = unwanted
   @add(wanted, results)
 }

@@ -4,11 +4,11 @@ import bytes { Bytes }
 import crc
 import ./frame { FrameSize }
 import ./index { Listing, Reception }
-import ./merge { Recovered }
+import ./merge { Recovered, is_in_order }
 import ./pass { Pass }
 import ./place { Place }
-import ./requests { Range }
-import ./timeline { Slot }
+import ./requests { Range, are_in_order }
+import ./timeline { Slot, is_ascending }
 import ./timing { Period }
 
 // The pass that a fill adds to.
@@ -20,7 +20,28 @@ pub data Earlier {
   conflicts: List<Slot>,
 }
 
-pub fn Earlier.requests(self) -> List<Range> { requests.missing(@extent, @recovered, @period_ns) }
+pub spec fn Earlier.is_ordered(self) -> Bool {
+  is_in_order(@recovered)
+    and is_ascending(@conflicts)
+    and every frame in @recovered { @extent.covers(frame.place) }
+}
+
+pub spec fn Earlier.lacks(self, place: Place) -> Bool {
+  @extent.covers(place) and not any frame in @recovered { frame.place == place }
+}
+
+pub spec fn Earlier.has_requests(self, ranges: [Range]) -> Bool {
+  are_in_order(ranges) and every place: Place {
+    (any range in ranges { range.covers(place) }) == @lacks(place)
+  }
+}
+
+pub fn Earlier.requests(self) -> List<Range> {
+  proved require @is_ordered()
+  claim @has_requests(result)
+
+  requests.missing(@extent, @recovered, @period_ns)
+}
 
 pub type Damage = in_pass | in_frames
 
@@ -77,7 +98,18 @@ fn restore(listing: Listing, frame: [u8], damage: Damage) -> Reception {
   (listing.verify(frame) catch _ { none }) else fail damage
 }
 
+fn Earlier.check_order(self) {
+  claim if succeeds { @is_ordered() }
+
+  is_ordered = (every i in 1..@recovered.size { @recovered[i - 1].place < @recovered[i].place })
+    and (every i in 1..@conflicts.size { @conflicts[i - 1].place < @conflicts[i].place })
+    and @recovered.all(frame => @extent.from <= frame.place and frame.place < @extent.until)
+  if not is_ordered { fail Damage.in_pass }
+}
+
 pub fn decode(pass_file: [u8], frames_file: [u8]) -> Earlier {
+  claim if succeeds { result.is_ordered() }
+
   saved = decode_pass(pass_file) else fail Damage.in_pass
   size = saved.frame_size
   if frames_file.size != saved.frames.size * size { fail Damage.in_frames }
@@ -93,11 +125,14 @@ pub fn decode(pass_file: [u8], frames_file: [u8]) -> Earlier {
     Slot { place: conflict.place, copies }
   })
 
-  Earlier {
+  earlier = Earlier {
     frame_size: size,
     period_ns: saved.period_ns,
     extent: saved.extent,
     recovered,
     conflicts,
   }
+
+  earlier.check_order()
+  earlier
 }

@@ -1,21 +1,38 @@
 // Adds a replay's frames to an earlier pass.
 import ./earlier { Earlier }
-import ./merge { Recovered }
+import ./merge { Recovered, has_two_that_differ, is_in_order }
 import ./messages
 import ./pass { Fill, Pass }
 import ./place { Place }
 import ./requests { Range }
-import ./timeline { Slot }
+import ./timeline { Slot, is_ascending }
 import ./timing { Period, time_for }
 
-// The slots have to be in true order.
 fn find_slot(slots: [Slot], place: Place) -> Size? {
+  proved require is_ascending(slots)
+  claim if result is some(at) {
+    at < slots.size and slots[at].place == place
+  } else {
+    every slot in slots { slot.place != place }
+  }
+
   at = slots.partition_point(slot => slot.place < place)
   if slots.get(at)?.place == place { at } else { none }
 }
 
 // The replayed copies have to agree, and a frame that's in conflict needs an earlier copy to match.
+spec fn is_decisive(slot: Slot, conflicts: [Slot]) -> Bool {
+  not has_two_that_differ(slot) and every conflict in conflicts {
+    if conflict.place == slot.place {
+      any each in conflict.copies { each.frame == slot.copies[0].frame }
+    }
+  }
+}
+
 fn fills_frame(slot: Slot, conflicts: [Slot]) -> Bool {
+  proved require is_ascending(conflicts)
+  claim result == is_decisive(slot, conflicts)
+
   if merge.is_conflict(slot) { return false }
   at = find_slot(conflicts, slot.place) else return true
   conflicts[at].copies.any(each => each.frame == slot.copies[0].frame)
@@ -27,10 +44,30 @@ fn filled_time(requested: [Range], period_ns: Period, place: Place) -> Int {
   request.time + time_for(place.number - request.from.number, period_ns)
 }
 
+// A conflict at the slot's frame has all of the slot's copies.
+spec fn is_reported(slot: Slot, conflicts: [Slot]) -> Bool {
+  any conflict in conflicts {
+    conflict.place == slot.place and every each in slot.copies { conflict.copies.has(each) }
+  }
+}
+
 // Each disputed slot joins its frame's conflict, or else is a new one.
 fn join_conflicts(take conflicts: List<Slot>, take disputed: List<Slot>) -> List<Slot> {
+  proved require is_ascending(conflicts)
+  claim every slot in old conflicts { is_reported(slot, result) }
+  claim every slot in old disputed { is_reported(slot, result) }
+
   var fresh = List<Slot>()
-  for slot in take disputed {
+  for done, slot in take disputed {
+    invariant conflicts.size == (old conflicts).size and every i, conflict in old conflicts {
+      conflicts[i].place == conflict.place
+        and every each in conflict.copies { conflicts[i].copies.has(each) }
+    }
+
+    invariant every each in (old disputed)[..done] {
+      is_reported(each, conflicts) or fresh.has(each)
+    }
+
     if find_slot(conflicts, slot.place) is some(at) {
       conflicts[at].copies.extend(slot.copies)
     } else {
@@ -43,6 +80,31 @@ fn join_conflicts(take conflicts: List<Slot>, take disputed: List<Slot>) -> List
   conflicts
 }
 
+// The pass has the earlier frames as they were, and a frame for each slot that's decisive.
+pub spec fn has_frames_of(pass: Pass, earlier: Earlier, replayed: [Slot]) -> Bool {
+  (every frame in earlier.recovered { pass.recovered.has(frame) })
+    and (every slot in replayed {
+      if is_decisive(slot, earlier.conflicts) {
+        any frame in pass.recovered { frame.place == slot.place }
+      }
+    })
+    and every frame in pass.recovered {
+      earlier.recovered.has(frame) or any slot in replayed {
+        is_decisive(slot, earlier.conflicts)
+          and frame.place == slot.place
+          and frame.reception == slot.copies[0]
+      }
+    }
+}
+
+// No earlier conflict is forgotten, and each slot that isn't decisive is reported.
+pub spec fn has_conflicts_of(pass: Pass, earlier: Earlier, replayed: [Slot]) -> Bool {
+  (every slot in earlier.conflicts { is_reported(slot, pass.conflicts) })
+    and every slot in replayed {
+      is_decisive(slot, earlier.conflicts) or is_reported(slot, pass.conflicts)
+    }
+}
+
 // `replayed` has a slot for each frame at which entries are placed, in true order.
 pub fn fill(
   take earlier: Earlier,
@@ -50,9 +112,37 @@ pub fn fill(
   damaged_copies: Size,
   replaced_copies: Size,
 ) -> Pass {
+  proved require earlier.is_ordered(), is_ascending(replayed)
+  proved require every slot in replayed { earlier.lacks(slot.place) }
+  claim has_frames_of(result, old earlier, old replayed)
+  claim has_conflicts_of(result, old earlier, old replayed)
+  claim is_in_order(result.recovered) and result.has_faithful_messages()
+  claim result.extent == old earlier.extent and result.requests_what_it_lacks()
+
   requested = earlier.requests()
   var recovered = take earlier.recovered, filled = List<Place>(), disputed = List<Slot>()
-  for slot in take replayed {
+  for at, slot in take replayed {
+    invariant every frame in (old earlier).recovered { recovered.has(frame) }
+    invariant every each in (old replayed)[..at] {
+      if is_decisive(each, (old earlier).conflicts) {
+        any frame in recovered { frame.place == each.place }
+      } else {
+        disputed.has(each)
+      }
+    }
+
+    invariant every frame in recovered {
+      (old earlier).recovered.has(frame) or any each in (old replayed)[..at] {
+        is_decisive(each, (old earlier).conflicts)
+          and frame.place == each.place
+          and frame.reception == each.copies[0]
+      }
+    }
+
+    invariant every j in 0..recovered.size {
+      every i in 0..j { recovered[i].place != recovered[j].place }
+    }
+
     if fills_frame(slot, earlier.conflicts) {
       time = filled_time(requested, earlier.period_ns, slot.place)
       var copies = take slot.copies

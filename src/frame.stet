@@ -57,6 +57,8 @@ pub fn parse(bytes: [u8]) -> Frame? {
 
 // Returns the frame exactly as it was sent.
 pub fn Frame.to_bytes(self) -> List<u8> {
+  claim @is_read_from(result)
+
   var bytes = List<u8>()
   bytes.reserve(header_size + @data.size + checksum_size)
   bytes.put_be16(@counter)

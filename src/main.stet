@@ -92,6 +92,8 @@ fn read_span(span: Span, a: Server, index_a: Index, b: Server, index_b: Index) -
 }
 
 fn fetch_pass(a: Server, b: Server, options: Options, take to_fill: Earlier?) -> Pass {
+  proved require if to_fill is some(pass) { pass.is_ordered() }
+
   (index_a, index_b) = tasks.all(() => a.index(), () => b.index())
   timing = shared_timing(index_a, index_b, options.tolerance, to_fill)
   (at_a, at_b) = (index_a.listings(:a), index_b.listings(:b))

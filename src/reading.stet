@@ -4,8 +4,10 @@
 //
 // There may be very many readings, but one of them gives every entry its earliest frame, and
 // another its latest. So they all agree on an entry just if those two do.
+part proofs/reading
+
 import ./place { Place }
-import ./requests { Range }
+import ./requests { Range, are_in_order }
 import ./timing { Sighting, Time, Tolerance, cycle_length }
 
 // Each station's entries that count, in the order of its index.
@@ -20,10 +22,66 @@ pub data Placement { a: List<Place?>, b: List<Place?> }
 // The entries can't be a replay of these requests.
 pub data NoReading {}
 
+// The satellite skips a range across a restart.
+pub spec fn is_replayable(requests: [Range], place: Place) -> Bool {
+  any range in requests { range.from.boot == range.until.boot and range.covers(place) }
+}
+
+// Each entry has a replayable frame with its counter, and none is before an earlier entry's.
+spec fn fits_index(requests: [Range], entries: [Sighting], places: [Place]) -> Bool {
+  places.size == entries.size
+    and (every i, place in places {
+      is_replayable(requests, place) and place.number.floor_mod(65_536) == entries[i].counter
+    })
+    and every j in 0..places.size {
+      every i in 0..j { places[i] <= places[j] }
+    }
+}
+
+// Neither station's entry has an earlier frame than one that the other heard clearly before it.
+spec fn fits_clocks(tolerance: Tolerance, entries: Entries, reading: Reading) -> Bool {
+  reading.a.size <= entries.a.size
+    and reading.b.size <= entries.b.size
+    and every i in 0..reading.a.size {
+      every j in 0..reading.b.size {
+        (if entries.a[i].time + tolerance < entries.b[j].time { reading.a[i] <= reading.b[j] })
+          and if entries.b[j].time + tolerance < entries.a[i].time { reading.b[j] <= reading.a[i] }
+      }
+    }
+}
+
+pub spec fn Reading.fits(self, requests: [Range], tolerance: Tolerance, entries: Entries) -> Bool {
+  fits_index(requests, entries.a, @a)
+    and fits_index(requests, entries.b, @b)
+    and fits_clocks(tolerance, entries, self)
+}
+
+// None of the frames is after the other list's frame for the same entry.
+spec fn are_no_later(places: [Place], others: [Place]) -> Bool {
+  places.size <= others.size and every i, place in places { place <= others[i] }
+}
+
+spec fn Reading.is_no_later_than(self, other: Reading) -> Bool {
+  are_no_later(@a, other.a) and are_no_later(@b, other.b)
+}
+
 const before_all = Place { boot: Int.min_value(), number: Int.min_value() }
 
 // Returns the first replayable frame that has this counter and isn't before `bound`.
 fn first_frame(requests: [Range], counter: u16, bound: Place) -> Place? {
+  proved require are_in_order(requests)
+  claim if result is some(place) {
+    is_replayable(requests, place) and place.number.floor_mod(65_536) == counter and bound <= place
+  }
+
+  claim every other: Place {
+    if is_replayable(requests, other)
+        and other.number.floor_mod(65_536) == counter
+        and bound <= other {
+      result is some(place) and place <= other
+    }
+  }
+
   passed = requests.partition_point(range => range.until <= bound)
   for range in requests[passed..] {
     if range.frame_count() is none { continue }
@@ -36,27 +94,77 @@ fn first_frame(requests: [Range], counter: u16, bound: Place) -> Place? {
   none
 }
 
+spec fn are_followed(
+  own: [Sighting],
+  other: [Sighting],
+  tolerance: Tolerance,
+  counts: [Size],
+) -> Bool {
+  counts.size == own.size and every i, count in counts {
+    count <= other.size
+      and (count == 0 or other[count - 1].time + tolerance < own[i].time)
+      and every j in count..other.size { other[j].time + tolerance >= own[i].time }
+  }
+}
+
 // Returns, for each of one station's entries, how many of the other's it has to follow. That's up
 // to the last one that was heard more than the tolerance before it.
 fn count_followed(own: [Sighting], other: [Sighting], tolerance: Tolerance) -> List<Size> {
+  claim are_followed(own, other, tolerance, result)
+
   // A station's times may fall a little, so this searches the earliest time from each entry on.
   var earliest = other.map(entry => entry.time)
-  for i in reverse 1..earliest.size { earliest[i - 1] = min(earliest[i - 1], earliest[i]) }
+  for i in reverse 1..earliest.size {
+    invariant earliest.size == other.size
+    invariant every k in 0..other.size {
+      if k < i - 1 or k == other.size - 1 {
+        earliest[k] == other[k].time
+      } else {
+        earliest[k] == min(other[k].time, earliest[k + 1])
+      }
+    }
+
+    earliest[i - 1] = min(earliest[i - 1], earliest[i])
+  }
+
+  prove every j in 0..other.size {
+    every i in 0..=j { earliest[i] <= earliest[j] }
+  }
+
   own.map(entry => earliest.partition_point(time => time + tolerance < entry.time))
 }
 
 // Returns the earliest frame for a station's next entry, given the frames of those that it follows.
 fn next_frame(requests: [Range], counter: u16, own: [Place], other: [Place]) -> Place {
+  proved require are_in_order(requests)
+
   (after_own, after_other) = (own.last() else before_all, other.last() else before_all)
   bound = if after_own < after_other { after_other } else { after_own }
   first_frame(requests, counter, bound) else fail NoReading {}
 }
 
 fn earliest_reading(requests: [Range], tolerance: Tolerance, entries: Entries) -> Reading {
+  proved require are_in_order(requests)
+  claim if succeeds { result.fits(requests, tolerance, entries) }
+  claim every other: Reading {
+    if other.fits(requests, tolerance, entries) { succeeds and result.is_no_later_than(other) }
+  }
+
   a_follows = count_followed(entries.a, entries.b, tolerance)
   b_follows = count_followed(entries.b, entries.a, tolerance)
   var a = List<Place>(), b = List<Place>()
   while a.size < entries.a.size or b.size < entries.b.size {
+    invariant a.size <= entries.a.size and fits_index(requests, entries.a[..a.size], a)
+    invariant b.size <= entries.b.size and fits_index(requests, entries.b[..b.size], b)
+    invariant (every i in 0..a.size { a_follows[i] <= b.size })
+      and every j in 0..b.size { b_follows[j] <= a.size }
+    invariant fits_clocks(tolerance, entries, Reading { a, b })
+    invariant every other: Reading {
+      if other.fits(requests, tolerance, entries) {
+        are_no_later(a, other.a) and are_no_later(b, other.b)
+      }
+    }
+
     // Neither station's times fall by more than the tolerance, so they can't both be waiting.
     if a.size < entries.a.size and a_follows[a.size] <= b.size {
       a.push(next_frame(requests, entries.a[a.size].counter, a, b[..a_follows[a.size]]))
@@ -85,22 +193,87 @@ fn mirror_entry(entry: Sighting) -> Sighting {
   Sighting { time: (1 << 53) - 1 - entry.time, counter: 65_535 - entry.counter }
 }
 
-fn mirror<T, R>(items: [T], mirror_item: fn(T) -> R) -> List<R> {
-  List.filled_by(items.size, i => mirror_item(items[items.size - 1 - i]))
+fn Entries.mirrored(self) -> Entries {
+  Entries { a: @a.reversed().map(mirror_entry), b: @b.reversed().map(mirror_entry) }
+}
+
+fn Reading.mirrored(self) -> Reading {
+  Reading { a: @a.reversed().map(mirror_place), b: @b.reversed().map(mirror_place) }
 }
 
 fn latest_reading(requests: [Range], tolerance: Tolerance, entries: Entries) -> Reading {
-  mirrored = Entries { a: mirror(entries.a, mirror_entry), b: mirror(entries.b, mirror_entry) }
-  reading = earliest_reading(mirror(requests, mirror_range), tolerance, mirrored)
-  Reading { a: mirror(reading.a, mirror_place), b: mirror(reading.b, mirror_place) }
+  proved require are_in_order(requests)
+  claim if succeeds { result.fits(requests, tolerance, entries) }
+  claim every other: Reading {
+    if other.fits(requests, tolerance, entries) { succeeds and other.is_no_later_than(result) }
+  }
+
+  mirrored = requests.reversed().map(mirror_range)
+  prove are_mirrored_ranges(requests, mirrored)
+  proof mirror_keeps_requests(requests, mirrored)
+  prove every other: Reading {
+    other.mirrored().fits(mirrored, tolerance, entries.mirrored())
+      == other.fits(requests, tolerance, entries)
+  } by {
+    mirror_keeps_readings(requests, mirrored, tolerance, entries, other)
+  }
+
+  earliest = earliest_reading(mirrored, tolerance, entries.mirrored())
+  proof mirror_undoes_itself(earliest)
+  proof mirror_keeps_readings(requests, mirrored, tolerance, entries, earliest.mirrored())
+  prove every other: Reading {
+    if other.fits(requests, tolerance, entries) { other.is_no_later_than(earliest.mirrored()) }
+  } by {
+    mirror_turns_order(earliest, other)
+  }
+
+  earliest.mirrored()
 }
 
 fn where_agreed(earliest: [Place], latest: [Place]) -> List<Place?> {
   List.filled_by(earliest.size, i => if earliest[i] == latest[i] { earliest[i] } else { none })
 }
 
-// The requests have to be in order, and each station's times have to run forward.
+// The reading gives each entry that's placed the frame where it's placed.
+pub spec fn Reading.agrees_with(self, placement: Placement) -> Bool {
+  placement.a.size == @a.size
+    and placement.b.size == @b.size
+    and (every i, place in placement.a { place is none or place == @a[i] })
+    and every j, place in placement.b { place is none or place == @b[j] }
+}
+
+// There's a reading, and an entry is placed just if every reading gives it the same frame.
+pub spec fn Placement.is_right(
+  self,
+  requests: [Range],
+  tolerance: Tolerance,
+  entries: Entries,
+) -> Bool {
+  (every reading: Reading {
+    if reading.fits(requests, tolerance, entries) { reading.agrees_with(self) }
+  })
+    and any one: Reading {
+      any other: Reading {
+        one.fits(requests, tolerance, entries)
+          and other.fits(requests, tolerance, entries)
+          and (every i, place in one.a {
+            @a.get(i) is some(placed) and (placed is none) == (place != other.a[i])
+          })
+          and every j, place in one.b {
+            @b.get(j) is some(placed) and (placed is none) == (place != other.b[j])
+          }
+      }
+    }
+}
+
+// Each station's times have to run forward.
 pub fn place_entries(requests: [Range], tolerance: Tolerance, entries: Entries) -> Placement {
+  proved require are_in_order(requests)
+  claim if succeeds { result.is_right(requests, tolerance, entries) }
+  claim if fails {
+    every reading: Reading { not reading.fits(requests, tolerance, entries) }
+  }
+
   earliest = earliest_reading(requests, tolerance, entries)
   latest = latest_reading(requests, tolerance, entries)
   Placement { a: where_agreed(earliest.a, latest.a), b: where_agreed(earliest.b, latest.b) }

@@ -11,6 +11,8 @@ import ./merge { is_in_order }
 import ./pass { Pass }
 import ./plan { Choice, is_plan, times_offered }
 import ./replay
+import ./requests { Range }
+import ./timeline { Slot }
 import ./timing { Timing }
 
 // Each copy is counted once. It's only passed over for a valid one with the same counter, from the
@@ -50,6 +52,12 @@ proof fn nothing_is_passed_over(
   claim accounts_for(downloaded, timing, listings)
 }
 
+spec fn are_times_in_order(at_a: [Listing], at_b: [Listing], timing: Timing, max_gap: Int) -> Bool {
+  runs_forward(at_a, timing.tolerance)
+    and runs_forward(at_b, timing.tolerance)
+    and is_one_pass((at_a + at_b).map(listing => listing.sighting.time), max_gap)
+}
+
 // Fetches the copies, and refuses clocks that can't be right.
 fn download_checked<E>(
   timing: Timing,
@@ -60,6 +68,20 @@ fn download_checked<E>(
   read: concurrent fn(Span) -> List<u8> fails E,
 ) -> Downloaded {
   require max_gap >= 0
+  claim if succeeds { are_times_in_order(at_a, at_b, timing, max_gap) }
+  claim if succeeds {
+    result.is_as_read(frame_size)
+      and accounts_for(result, timing, at_a + at_b)
+      and not clocks_disagree(at_a + at_b, result.valid, timing.tolerance)
+  }
+
+  claim if fails BadClock.disagree(_, _) {
+    any downloaded: Downloaded {
+      downloaded.is_as_read(frame_size)
+        and accounts_for(downloaded, timing, at_a + at_b)
+        and clocks_disagree(at_a + at_b, downloaded.valid, timing.tolerance)
+    }
+  }
 
   clocks.check_order(at_a, timing.tolerance)
   clocks.check_order(at_b, timing.tolerance)
@@ -119,6 +141,38 @@ pub fn recover<E>(
   pass.reconstruct(timing, frame_size, downloaded)
 }
 
+// The slots are the replay's answer to the earlier pass's requests, and are all that it has gained.
+spec fn is_filled_from(
+  filled: Pass,
+  earlier: Earlier,
+  timing: Timing,
+  downloaded: Downloaded,
+) -> Bool {
+  any requested: List<Range> {
+    any slots: List<Slot> {
+      earlier.has_requests(requested)
+        and replay.are_slots_of(slots, requested, timing.tolerance, downloaded)
+        and fill.has_frames_of(filled, earlier, slots)
+        and fill.has_conflicts_of(filled, earlier, slots)
+    }
+  }
+}
+
+fn fill_from(take earlier: Earlier, timing: Timing, take downloaded: Downloaded) -> Pass {
+  proved require earlier.is_ordered()
+  claim if succeeds { is_filled_from(result, old earlier, timing, old downloaded) }
+  claim if succeeds {
+    is_in_order(result.recovered)
+      and result.has_faithful_messages()
+      and result.extent == old earlier.extent
+      and result.requests_what_it_lacks()
+  }
+
+  (damaged, replaced) = (downloaded.damaged.size, downloaded.replaced)
+  slots = replay.arrange(earlier.requests(), timing.tolerance, downloaded)
+  fill.fill(earlier, slots, damaged, replaced)
+}
+
 // The same for a replay of what the earlier pass requested.
 pub fn recover_replay<E>(
   take earlier: Earlier,
@@ -129,10 +183,42 @@ pub fn recover_replay<E>(
   read: concurrent fn(Span) -> List<u8> fails E,
 ) -> Pass {
   require max_gap >= 0
+  proved require earlier.is_ordered()
+  claim if succeeds { are_times_in_order(at_a, at_b, timing, max_gap) }
+  claim if succeeds {
+    any downloaded: Downloaded {
+      downloaded.is_as_read(old earlier.frame_size)
+        and accounts_for(downloaded, timing, at_a + at_b)
+        and not clocks_disagree(at_a + at_b, downloaded.valid, timing.tolerance)
+    }
+  }
+
+  claim if succeeds {
+    is_in_order(result.recovered)
+      and result.has_faithful_messages()
+      and result.extent == old earlier.extent
+      and result.requests_what_it_lacks()
+  }
+
+  claim if succeeds {
+    any downloaded: Downloaded {
+      downloaded.is_as_read(old earlier.frame_size)
+        and (every listing: Listing {
+          downloaded.times_counted(listing) == (at_a + at_b).count_of(listing)
+        })
+        and is_filled_from(result, old earlier, timing, downloaded)
+    }
+  }
 
   var downloaded = download_checked(timing, max_gap, at_a, at_b, earlier.frame_size, read)
   replay.fetch_twins(edit downloaded, timing.tolerance, earlier.frame_size, read)
-  (damaged, replaced) = (downloaded.damaged.size, downloaded.replaced)
-  slots = replay.arrange(earlier.requests(), timing.tolerance, downloaded)
-  fill.fill(earlier, slots, damaged, replaced)
+  spec fetched = downloaded
+  prove fetched.is_as_read(old earlier.frame_size)
+  prove every listing: Listing {
+    fetched.times_counted(listing) == (at_a + at_b).count_of(listing)
+  }
+
+  filled = fill_from(earlier, timing, downloaded)
+  prove is_filled_from(filled, old earlier, timing, fetched)
+  filled
 }

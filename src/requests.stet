@@ -11,6 +11,13 @@ pub data Range { from: Place, until: Place, time: Int }
 
 pub spec fn Range.covers(self, place: Place) -> Bool { @from <= place and place < @until }
 
+// No range is empty, and each ends before the next begins.
+pub spec fn are_in_order(ranges: [Range]) -> Bool {
+  every j, range in ranges {
+    range.from < range.until and every i in 0..j { ranges[i].until < range.from }
+  }
+}
+
 // Returns none for a range across a restart, since nobody knows when the counting stopped.
 pub fn Range.frame_count(self) -> Int? {
   if @from.boot == @until.boot { @until.number - @from.number } else { none }
