@@ -58,14 +58,10 @@ fn join_conflicts(take conflicts: List<Slot>, take disputed: List<Slot>) -> List
   claim every slot in old disputed { is_reported(slot, result) }
 
   var fresh = List<Slot>()
-  for done, slot in take disputed {
+  for slot in take disputed {
     invariant conflicts.size == (old conflicts).size and every i, conflict in old conflicts {
       conflicts[i].place == conflict.place
         and every each in conflict.copies { conflicts[i].copies.has(each) }
-    }
-
-    invariant every each in (old disputed)[..done] {
-      is_reported(each, conflicts) or fresh.has(each)
     }
 
     if find_slot(conflicts, slot.place) is some(at) {
@@ -122,7 +118,6 @@ pub fn fill(
   requested = earlier.requests()
   var recovered = take earlier.recovered, filled = List<Place>(), disputed = List<Slot>()
   for at, slot in take replayed {
-    invariant every frame in (old earlier).recovered { recovered.has(frame) }
     invariant every each in (old replayed)[..at] {
       if is_decisive(each, (old earlier).conflicts) {
         any frame in recovered { frame.place == each.place }

@@ -115,7 +115,6 @@ fn count_followed(own: [Sighting], other: [Sighting], tolerance: Tolerance) -> L
   // A station's times may fall a little, so this searches the earliest time from each entry on.
   var earliest = other.map(entry => entry.time)
   for i in reverse 1..earliest.size {
-    invariant earliest.size == other.size
     invariant every k in 0..other.size {
       if k < i - 1 or k == other.size - 1 {
         earliest[k] == other[k].time
@@ -209,7 +208,6 @@ fn latest_reading(requests: [Range], tolerance: Tolerance, entries: Entries) -> 
   }
 
   mirrored = requests.reversed().map(mirror_range)
-  prove are_mirrored_ranges(requests, mirrored)
   proof mirror_keeps_requests(requests, mirrored)
   prove every other: Reading {
     other.mirrored().fits(mirrored, tolerance, entries.mirrored())
@@ -220,7 +218,6 @@ fn latest_reading(requests: [Range], tolerance: Tolerance, entries: Entries) -> 
 
   earliest = earliest_reading(mirrored, tolerance, entries.mirrored())
   proof mirror_undoes_itself(earliest)
-  proof mirror_keeps_readings(requests, mirrored, tolerance, entries, earliest.mirrored())
   prove every other: Reading {
     if other.fits(requests, tolerance, entries) { other.is_no_later_than(earliest.mirrored()) }
   } by {

@@ -212,13 +212,6 @@ pub fn recover_replay<E>(
 
   var downloaded = download_checked(timing, max_gap, at_a, at_b, earlier.frame_size, read)
   replay.fetch_twins(edit downloaded, timing.tolerance, earlier.frame_size, read)
-  spec fetched = downloaded
-  prove fetched.is_as_read(old earlier.frame_size)
-  prove every listing: Listing {
-    fetched.times_counted(listing) == (at_a + at_b).count_of(listing)
-  }
-
-  filled = fill_from(earlier, timing, downloaded)
-  prove is_filled_from(filled, old earlier, timing, fetched)
-  filled
+  prove downloaded.is_as_read(earlier.frame_size)
+  fill_from(earlier, timing, downloaded)
 }

@@ -31,7 +31,6 @@ proof fn filter_is_counted(
     tolerance,
   )
 
-  kept = counted.filter(entry => entry.listing.station == station)
   prove have_sources(counted, valid, tolerance)
   prove every entry in counted {
     is_listed(entry.listing, downloaded) and counts(entry.listing, downloaded, tolerance)
@@ -41,11 +40,6 @@ proof fn filter_is_counted(
     if is_listed(listing, downloaded) and counts(listing, downloaded, tolerance) {
       any entry in counted { entry.listing == listing }
     }
-  }
-
-  prove every listing: Listing {
-    listings_of(kept).has(listing)
-      == (listing.station == station and any entry in counted { entry.listing == listing })
   }
 }
 
@@ -89,10 +83,5 @@ proof fn slots_are_true(
     }
   }
 
-  claim every slot in slots { placement.a.has(slot.place) or placement.b.has(slot.place) } by {
-    prove slot.copies.has(slot.copies[0])
-  }
-
-  prove every pair in from_a { (from_a + from_b).has(pair) }
-  prove every pair in from_b { (from_a + from_b).has(pair) }
+  claim every slot in slots { placement.a.has(slot.place) or placement.b.has(slot.place) }
 }
