@@ -870,6 +870,21 @@ test "only order tells apart two frames that were requested with one counter" {
   })
 }
 
+test "a damaged entry counts even if its only valid twin would otherwise be skipped" {
+  clear_stations()
+  for n in [4, 6, 7, 8, 10, 65_540, 65_542] { record_at_both(recently + 10_000 * n, sent(n)) }
+  with_stations(() => {
+    expect run_command(arguments("first")).exit_code == 0
+    clear_stations()
+    record(:a, replay_start, sent(9))
+    record(:a, replay_start + 90_000, sent(9))
+    record(:b, replay_start + 150_000, garbled(sent(9), 8))
+    record(:b, replay_start + 100_000, sent(65_541))
+    _ = expect_filled(filling(), "2 of 65532")
+    expect new_messages().map(message => message.0) == ["0/0/9", "0/1/5"]
+  })
+}
+
 test "a conflict is settled only by a replay that agrees with itself and with an earlier copy" {
   (x, y, z) = (spelling(5, "xxxxxx"), spelling(5, "yyyyyy"), spelling(5, "zzzzzz"))
   clear_stations()
