@@ -1,5 +1,11 @@
 # Notes
 
+## Open question
+- A fast replay can bring two cycles' frames with one counter within `--tolerance` of each other. If
+  their checksums match too, only one copy is fetched, as the ticket says, and its bytes fill both.
+  That's right for idle frames, but would break rule 1 for two frames that differ and share a
+  CRC-32. Should the second be fetched when the two are placed in different cycles?
+
 ## Rules that must always hold
 1. Frames with the same counter from different cycles are never merged.
 2. No message is assembled across a missing frame.
@@ -57,6 +63,8 @@
 - The replay's period plays no part in placing frames, but its two indexes have to agree on it.
   `--tolerance` has to be under half a cycle at the longer of that period and the first pass's.
 - Whether a frame is distinctive is judged from the replay's copies alone.
+- A copy that was skipped for a valid one is fetched after all if a damaged entry could count only
+  through it.
 - A damaged copy at either end of a replay doesn't move an end of the pass.
 - A filled frame counts as from the station whose copy was fetched, or the one heard first if
   several were.

@@ -2,10 +2,12 @@
 `bestcopy` merges two ground stations' recordings of a satellite's pass. It reads both quality
 indexes, fetches each stretch from the better station, and fetches second copies where frames are
 missing or damaged. It undoes counter wraps and onboard restarts, and writes the recovered messages
-and the ranges to request on the next pass.
+and the ranges to request on the next pass. When the satellite has replayed those, `--fill` puts
+them into the gaps.
 
 ## Running it
-    bestcopy STATION_A STATION_B OUT [--tolerance 100ms] [--max-gap 24h] [--timeout 60s]
+    bestcopy STATION_A STATION_B OUT [--fill EARLIER]
+             [--tolerance 100ms] [--max-gap 24h] [--timeout 60s]
 
 The stations are URLs, and OUT is a new folder inside one that exists. To try it on two simulated
 stations, which stop by themselves after ten minutes:
@@ -27,17 +29,65 @@ It prints:
 | Exit code | Meaning |
 |-|-|
 | 0 | Saved. There may be frames to request. |
-| 1 | Saved, but there are conflicts or malformed messages. |
-| 2 | An argument is wrong, OUT exists, or its parent is missing or isn't a folder. |
+| 1 | Saved, but there are unsettled conflicts or malformed messages. |
+| 2 | An argument is wrong, OUT exists, its parent is missing or isn't a folder, or EARLIER can't be used. |
 | 3 | A station failed, sent something other than what was asked for, or its two files don't match. |
-| 4 | The recordings can't be merged: their timing contradicts itself, or no frame is valid. |
+| 4 | The recordings can't be merged: their timing contradicts itself, no frame is valid, or a replay doesn't fit EARLIER. |
 | 5 | OUT couldn't be saved. |
 
 Both stations are needed. If one is down the run fails, since it would miss conflicts, and would
 request frames that are already on the ground.
 
-A pass is held in memory. One of a million 256-byte frames took under 3 s and 810 MB over loopback.
-An index has to be under 1 GiB, which is about 12 million frames.
+A pass is held in memory. One of a million 256-byte frames took about 5 s and 870 MB over loopback,
+and so did a replay of that size. An index has to be under 1 GiB, which is about 12 million frames.
+
+## Filling the gaps
+With `--fill EARLIER`, the stations serve their recordings of a replay. EARLIER is the OUT whose
+requests were replayed, and may itself be a fill. It's only read, and the first recordings aren't
+needed. OUT gets the whole pass. The demo's stations also serve the replay for the run above:
+
+    tmp/main http://127.0.0.1:8017/replay/a http://127.0.0.1:8017/replay/b tmp/pass-1-filled \
+      --fill tmp/pass-1
+
+It prints:
+
+    frames:    5999 recovered, 3034 from a and 2965 from b
+    damaged:   0 fetched, 0 replaced by another copy
+    conflicts: 0
+    restarts:  1
+    messages:  4452 recovered, 3 cut short, 0 malformed
+    requests:  2
+    filled:    53 of 54
+
+`damaged` counts this run only. `filled` is out of the replayable frames that EARLIER requested.
+
+The satellite replays the requests in order, with their original bytes, at any pace and period. One
+counter may be requested in several cycles or boots, so order decides where a frame goes:
+1. An index's entry *counts* if its copy is valid, or if a valid copy with the same counter and
+   checksum was heard within `--tolerance` of it.
+2. A *reading* gives each entry that counts a replayable requested frame with its counter. No entry
+   gets an earlier frame than one that's before it in the same index, or that the other station
+   heard more than `--tolerance` before it. They may get the same frame.
+3. An entry is *placed* if every reading gives it the same frame. Otherwise it isn't used.
+4. A frame is filled if entries are placed there, all with the same bytes. If they differ, it's a
+   conflict, and stays requested.
+5. A frame that's already in conflict is filled only if those bytes also match one of its earlier
+   copies, which settles it. Otherwise the new copies join its line.
+
+A fill exits with 2, before it calls a station, if EARLIER's frames.bin or pass.bin is missing,
+incomplete or damaged. A pass that was saved before there were fills has neither. It exits with 4 if
+the frame size isn't EARLIER's, no replayed copy is valid, or there's no reading. Wrong clocks and
+failing stations are refused as in any run, but a replay's counters needn't fit its times.
+
+A fill has these limits:
+- A range across a restart isn't replayed, so it stays requested.
+- Frames that order can't tell apart stay requested, however often they're replayed. If counter 5 is
+  requested in two cycles with nothing requested between them, neither may ever be placed, since two
+  entries with that counter could be one frame that was heard twice.
+- The wrong replay goes unseen if it happens to fit. A frame doesn't say which pass it's from, so
+  another pass's frames are used if their counters and order have a reading.
+- Entries with the same counter and CRC-32 that are heard within `--tolerance` of each other are
+  taken to have the same bytes, even if they're placed in different cycles.
 
 ## What it assumes
 A counter alone can't show a wrap or a restart, so the times in the indexes decide. That works if:
@@ -97,9 +147,9 @@ formats are this project's own, modeled on CCSDS telemetry.
 | 1 or more | Data. Across frames it's a stream of messages, each a 2-byte length and that many bytes. An empty message is filler. |
 | 4 | The CRC-32, as in zlib, of all that's before it. |
 
-**index.json** has an entry for each frame in frames.bin, in the same order. `time_us` is when it was
-heard, in microseconds since 1970, and `quality` is from 0 to 100. `counter` and `checksum` are the
-frame's first two and last four bytes, garbled or not.
+**index.json** has an entry for each frame in frames.bin, in the same order. `time_us` is when it
+was heard, in microseconds since 1970, and `quality` is from 0 to 100. `counter` and `checksum` are
+the frame's first two and last four bytes, garbled or not.
 
     {"frame_size": 256, "frame_period_us": 10000, "frames": [
       {"time_us": 1800000000001278, "counter": 65000, "quality": 22, "checksum": 305419896}]}
@@ -120,7 +170,8 @@ Three of OUT's files have a JSON object on each line. A frame is named `boot/cyc
 boots and cycles are counted from what was heard in this pass.
 
 **messages.jsonl** has the messages in the order that they were sent, each with the time that its
-first frame was heard.
+first frame was heard. A filled frame's time is its request's, plus the first pass's period for each
+frame before it there. After a fill, each message that EARLIER lacked has `"new":true`.
 
     {"first_frame":"0/0/65535","last_frame":"0/1/0","time_us":1800000005350000,"hex":"68656c6c6f"}
 
@@ -131,17 +182,20 @@ first frame was heard.
     {"from":"0/1/2464","until":"1/0/0","time_us":1800000030000246}
 
 **conflicts.jsonl** has each `frame` whose valid `copies` differ. Each copy has its `station`, its
-`record` number in frames.bin, its `time_us`, its `first_message` if it has one, and its data in `hex`.
-Neither copy is used, and the frame is requested again. A conflict is found from the checksums in
-the indexes, so two valid copies that differ and yet share a CRC-32 are missed.
+`record` number in frames.bin, its `time_us`, its `first_message` if it has one, and its data in
+`hex`. Neither copy is used, and the frame is requested again. A conflict is found from the
+checksums in the indexes, so two valid copies that differ and yet share a CRC-32 are missed. A
+conflict that a fill has settled keeps its line, with `"settled":true`, and doesn't count in the
+summary or the exit code.
 
 **frames.bin** has the recovered frames in order, exactly as they were sent.
 
 **pass.bin** has what else a fill needs, in a format that's only for this program.
 
 ## What's proved, and what's tested
-**Proved, whatever the stations send.** Except for the refusals, these are about runs that succeed.
-They hold whether the period is whole or has a fraction, and so do those in the next list.
+**Proved of a first pass, whatever the stations send.** Except for the refusals, these are about
+runs that succeed. They hold whether the period is whole or has a fraction, and so do those in the
+next list.
 - A copy is accepted just if it's well formed, passes its CRC, and has the counter and checksum that
   its index lists. One that's well formed and passes its CRC is never counted as damaged
   (src/index.stet, src/fetch.stet).
@@ -185,8 +239,25 @@ restart is seen.
 - Two fetched copies of a frame that are valid and differ are reported together, and neither is
   used.
 
-**Checked on every run:** the five kinds of wrong timing that are listed above, that a station sent
-the range that was asked for, and that what it sent matches its index.
+**Proved of a fill that succeeds, whatever the stations send.** These take EARLIER as it was read.
+- Its times pass the same three checks of the clocks as a first pass's, and each listed copy is
+  either skipped or judged by the bytes that were sent for it (src/recovery.stet).
+- An entry counts just if a valid copy that was fetched has its counter and checksum, and was heard
+  within the tolerance of it (src/replay.stet).
+- An entry is placed just if every reading gives it the same frame, so never where it only might
+  belong. A replay is refused for having no reading only if it has none (src/reading.stet).
+- The copies that are compared for a frame are valid, and each has the counter and checksum of an
+  entry that's placed there. Each placed entry has such a copy (src/replay.stet).
+- A frame is filled just if those copies agree, and match an earlier copy if it was in conflict.
+  Otherwise they're all kept in a conflict. No earlier conflict loses a copy (src/fill.stet).
+- Each of EARLIER's frames keeps its name, its bytes and its time, and no place is recovered twice.
+  No message crosses a missing frame. The pass keeps its two ends, and the requests cover exactly
+  what's still missing between them, in as few ranges as possible (src/fill.stet).
+- The pass that's handed over to be saved is the one that all this is proved of (src/main.stet).
+
+**Checked on every run:** the five kinds of wrong timing that are listed above (the first three, in
+a fill), that a station sent the range that was asked for, and that what it sent matches its index.
+A fill checks pass.bin's CRC-32, and each of EARLIER's frames against the checksum listed there.
 
 **Only tested:**
 - finding where messages begin, and so that every message whose frames survived is found, and that
@@ -196,9 +267,15 @@ the range that was asked for, and that what it sent matches its index.
 - reading the options and the indexes, rounding the period, and handing them to the proved code;
 - the HTTP calls, that each goes to the right station, and which extra bytes are ignored;
 - the text of the output, the counts in the summary and the exit codes;
-- that OUT is checked before a station is called, and is saved whole or not at all.
+- that OUT is checked before a station is called, and is saved whole or not at all;
+- that frames.bin and pass.bin read back as they were saved, and that a fill leaves EARLIER alone;
+- that a fill keeps each of EARLIER's messages, which messages are new, which conflicts are marked
+  settled, and the time of a filled frame;
+- that a fill fetches a skipped copy, in a third round, if a damaged entry counts only through it,
+  and that a valid entry is compared by its own copy.
 
 The tests compare the messages, conflicts, requests and fetches with what a simulated satellite
 sent, for many frame sizes, seven frame rates (three with a fraction), and clocks with skew and
 jitter. They also run the command with one clock wrong, under network faults, kills and power cuts,
-and on a pass of 300,000 frames.
+and on a pass of 300,000 frames. Chains of fills are compared with a model that tries every reading,
+and a fill is run under the same faults, and on a replay of that size.

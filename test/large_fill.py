@@ -27,8 +27,9 @@ stations.serve(recordings, port)
 url = f"http://127.0.0.1:{port}"
 program = os.environ["PROGRAM"]
 subprocess.run([program, f"{url}/a", f"{url}/b", "first"], check=True)
+command = [program, f"{url}/replay/a", f"{url}/replay/b", "out", "--fill", "first"]
 started = time.monotonic()
-subprocess.run([program, f"{url}/replay/a", f"{url}/replay/b", "out", "--fill", "first"], check=True)
+subprocess.run(command, check=True)
 print(f"replaying {len(frames)} frames took {time.monotonic() - started:.1f} s")
 
 
