@@ -4,6 +4,7 @@
 import http.server
 import os
 import subprocess
+import sys
 import threading
 
 
@@ -18,8 +19,16 @@ class Handler(http.server.BaseHTTPRequestHandler):
         pass
 
 
+class Server(http.server.ThreadingHTTPServer):
+    def handle_error(self, request, address):
+        # The client hangs up on one station when the other has failed. Python aborts if a thread is
+        # still reporting that as it exits.
+        if not isinstance(sys.exc_info()[1], ConnectionError):
+            super().handle_error(request, address)
+
+
 port = int(os.environ["PORT"])
-server = http.server.ThreadingHTTPServer(("127.0.0.1", port), Handler)
+server = Server(("127.0.0.1", port), Handler)
 threading.Thread(target=server.serve_forever, daemon=True).start()
 
 url = f"http://127.0.0.1:{port}"
