@@ -1,10 +1,12 @@
 # Notes
 
-## Open question
-- A fast replay can bring two cycles' frames with one counter within `--tolerance` of each other. If
-  their checksums match too, only one copy is fetched, as the ticket says, and its bytes fill both.
-  That's right for idle frames, but would break rule 1 for two frames that differ and share a
-  CRC-32. Should the second be fetched when the two are placed in different cycles?
+## Open questions
+Both are about a fill whose EARLIER was saved with `--max-requests`, so that the replay has extra
+frames. The ticket doesn't say what becomes of those.
+- Should `filled: 6 of 17` be `6 of 6`, if 11 of the 17 are extra? The total is still the replayable
+  frames that EARLIER requested, so it counts the extra ones, though they can't be filled.
+- What if an extra frame comes back valid, but differs from EARLIER's? By rules 4 and 12, it's
+  reported as a conflict, and EARLIER's frame and messages are kept. Should the fill be refused?
 
 ## Rules that must always hold
 1. Frames with the same counter from different cycles are never merged.
@@ -13,7 +15,8 @@
 4. Two valid copies that differ are reported as a conflict.
 5. A frame that fails its checksum is never used.
 6. A second copy is fetched only where the first is missing or damaged, or the indexes disagree.
-7. The next pass is asked for every frame that I lack, and for none that I have.
+7. The next pass is asked for every frame that I lack, and for nothing outside the pass. Only
+   `--max-requests` asks for frames that I have.
 8. When the stations share distinctive frames and their clocks agree on none of them, nothing is
    saved.
 9. A pass whose stations list a distinctive frame within the tolerance of each other is never
@@ -22,7 +25,10 @@
 11. A replayed frame is never put where it only might belong.
 12. A fill never loses or changes a frame or a message that EARLIER had, and never changes EARLIER.
 13. After a fill, no message crosses a missing frame, and the requests are exactly what's still
-    missing.
+    missing, apart from the extra frames of that run's `--max-requests`.
+14. `--max-requests` never joins a range across a restart. No list that keeps to that and to rule 7,
+    and has as few lines, asks for fewer extra frames.
+15. A run's messages, conflicts and frames.bin are the same with `--max-requests` as without it.
 
 ## Other rules
 - A stretch is 64 frames, and the better station is the one with the higher total quality over it.
@@ -44,6 +50,7 @@
   by its time. So if that counter is garbled, the end may be out by about the tolerance. At 55 µs a
   frame, one flipped bit can request 1,024 frames from after the pass.
 - A restart that's seen always gives a request, since frames may have been lost just before it.
+- `--max-requests` is written in digits alone, with no sign, and has no upper limit.
 - A restart that happens to leave the counter where a wrap would have, within the tolerance, is
   named as a wrap with a gap. No frame is merged and no message is joined across it.
 - Each boot's cycle 0 is that of its earliest valid copy, so a frame just before can be in cycle -1.
@@ -73,3 +80,6 @@
   stays through later fills.
 - `"new":true` is only about the last fill, so the next fill drops it.
 - What's left of a request is timed as any other is, one period after the frame before it.
+- An extra frame whose copies all match EARLIER's changes nothing, except to settle its conflict.
+  If one differs, the conflict is open, even if it had been settled. Its line gains the replay's
+  copies, after EARLIER's own if it has none with those bytes.
