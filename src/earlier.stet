@@ -18,6 +18,7 @@ pub data Earlier {
   extent: Range,
   recovered: List<Recovered>,
   conflicts: List<Slot>,
+  contested: Set<Place>,
 }
 
 pub spec fn Earlier.is_ordered(self) -> Bool {
@@ -62,6 +63,7 @@ data SavedPass {
   extent: Range,
   frames: List<SavedFrame>,
   conflicts: List<SavedConflict>,
+  contested: Set<Place> = Set(),
 }
 
 SavedPass is Bytes { is_saved = true }
@@ -82,6 +84,7 @@ pub fn encode(pass: Pass) -> List<u8> {
       SavedFrame { place: frame.place, listing: frame.reception.listing, time: frame.time }
     }),
     conflicts: pass.conflicts.map(slot => saved_conflict(slot)),
+    contested: pass.contested,
   })
 
   contents.put_be32(crc.crc32(0, contents))
@@ -131,6 +134,7 @@ pub fn decode(pass_file: [u8], frames_file: [u8]) -> Earlier {
     extent: saved.extent,
     recovered,
     conflicts,
+    contested: saved.contested,
   }
 
   earlier.check_order()

@@ -1,3 +1,4 @@
+import codec
 import ./download { Downloaded }
 import ./helpers { frame_bytes, garbled, heard, offered, received, usual }
 import ./pass { reconstruct }
@@ -26,7 +27,21 @@ test "a pass reads back as it was saved" {
     extent: pass.extent,
     recovered: pass.recovered,
     conflicts: pass.conflicts,
+    contested: pass.contested,
   }
+}
+
+test "a pass.bin from before there was --max-requests still reads" {
+  hex = "8586433e494ac3fbeb64fa0ca30358bdd8c62afa85fc01725dc48287abf3ca00828f42d8c619ffff191027c0"
+    + "20cd1bed000f34183219102782766b417119ffff0085fc01725dc48287abf3ca00828f42d8c60019204ec0e9ca"
+    + "1b9080d2c0183219204e82766b41711a0000010085fc01725dc48287abf3ca00828f42d8c6051a405489c020cd"
+    + "1b1681b35018321a40548982766b41710501a10224702afaa202aca358bd4c00010000746869731cff89e685fc"
+    + "01725dc48287abf3ca00828f42d8c601193075c020cd1be689ff1c18324c00010003746861740de2ec9d85fc01"
+    + "725dc48287abf3ca00828f42d8c601191879c0e9ca1b9dece20d183282766b41711a010001001a80969883b815"
+    + "fa9bd8c682766b417119faff0082766b41710601393f9ca76a06d8"
+  pass_file = codec.from_hex(hex) else panic("the test's hex is invalid")
+  frames_file = frames_of(example())
+  expect decode(pass_file, frames_file) == decode(encode(example()), frames_file)
 }
 
 test "a flipped bit, a cut or an added byte is noticed anywhere in either file" {

@@ -1,5 +1,6 @@
 // Adds a replay's frames to an earlier pass.
 import ./earlier { Earlier }
+import ./index { Reception }
 import ./merge { Recovered, has_two_that_differ, is_in_order }
 import ./messages
 import ./pass { Fill, Pass }
@@ -18,6 +19,28 @@ fn find_slot(slots: [Slot], place: Place) -> Size? {
 
   at = slots.partition_point(slot => slot.place < place)
   if slots.get(at)?.place == place { at } else { none }
+}
+
+fn find_frame(frames: [Recovered], place: Place) -> Size? {
+  proved require is_in_order(frames)
+  claim if result is some(at) {
+    at < frames.size and frames[at].place == place
+  } else {
+    every frame in frames { frame.place != place }
+  }
+
+  at = frames.partition_point(frame => frame.place < place)
+  if frames.get(at)?.place == place { at } else { none }
+}
+
+// A conflict shows both sides, so the copy that's kept leads the slot unless it's already shown.
+fn with_kept_copy(take slot: Slot, kept: Reception, conflicts: [Slot]) -> Slot {
+  proved require is_ascending(conflicts)
+
+  is_shown = find_slot(conflicts, slot.place) is some(at)
+    and conflicts[at].copies.any(each => each.frame == kept.frame)
+  if not is_shown { slot.copies.insert(0, kept) }
+  slot
 }
 
 // The replayed copies have to agree, and a frame that's in conflict needs an earlier copy to match.
@@ -76,7 +99,7 @@ fn join_conflicts(take conflicts: List<Slot>, take disputed: List<Slot>) -> List
   conflicts
 }
 
-// The pass has the earlier frames as they were, and a frame for each slot that's decisive.
+// The pass has the earlier frames as they were, and each that it lacked whose slot is decisive.
 pub spec fn has_frames_of(pass: Pass, earlier: Earlier, replayed: [Slot]) -> Bool {
   (every frame in earlier.recovered { pass.recovered.has(frame) })
     and (every slot in replayed {
@@ -86,22 +109,43 @@ pub spec fn has_frames_of(pass: Pass, earlier: Earlier, replayed: [Slot]) -> Boo
     })
     and every frame in pass.recovered {
       earlier.recovered.has(frame) or any slot in replayed {
-        is_decisive(slot, earlier.conflicts)
+        earlier.lacks(slot.place)
+          and is_decisive(slot, earlier.conflicts)
           and frame.place == slot.place
           and frame.reception == slot.copies[0]
       }
     }
 }
 
-// No earlier conflict is forgotten, and each slot that isn't decisive is reported.
+// The frame is contested just if a replayed copy differs from it, and then both sides are reported.
+spec fn is_compared(slot: Slot, kept: Reception, conflicts: [Slot], contested: Set<Place>) -> Bool {
+  if any each in slot.copies { each.frame != kept.frame } {
+    contested.has(slot.place) and is_reported(slot, conflicts) and any conflict in conflicts {
+      conflict.place == slot.place and any each in conflict.copies { each.frame == kept.frame }
+    }
+  } else {
+    not contested.has(slot.place)
+  }
+}
+
+// No earlier conflict is forgotten. A slot for a frame that was lacking is reported unless it's
+// decisive, and any other is compared with the frame that's kept.
 pub spec fn has_conflicts_of(pass: Pass, earlier: Earlier, replayed: [Slot]) -> Bool {
   (every slot in earlier.conflicts { is_reported(slot, pass.conflicts) })
     and every slot in replayed {
-      is_decisive(slot, earlier.conflicts) or is_reported(slot, pass.conflicts)
+      (if earlier.lacks(slot.place) {
+        is_decisive(slot, earlier.conflicts) or is_reported(slot, pass.conflicts)
+      })
+        and every frame in earlier.recovered {
+          if frame.place == slot.place {
+            is_compared(slot, frame.reception, pass.conflicts, pass.contested)
+          }
+        }
     }
 }
 
-// `replayed` has a slot for each frame at which entries are placed, in true order.
+// `replayed` has a slot for each frame at which entries are placed, in true order. Some may be for
+// extra frames, which the pass already has.
 pub fn fill(
   take earlier: Earlier,
   take replayed: List<Slot>,
@@ -109,14 +153,16 @@ pub fn fill(
   replaced_copies: Size,
 ) -> Pass {
   proved require earlier.is_ordered(), is_ascending(replayed)
-  proved require every slot in replayed { earlier.lacks(slot.place) }
+  proved require every slot in replayed { earlier.extent.covers(slot.place) }
   claim has_frames_of(result, old earlier, old replayed)
   claim has_conflicts_of(result, old earlier, old replayed)
   claim is_in_order(result.recovered) and result.has_faithful_messages()
   claim result.extent == old earlier.extent and result.requests_what_it_lacks()
 
   requested = earlier.requests()
+  had = earlier.recovered.size
   var recovered = take earlier.recovered, filled = List<Place>(), disputed = List<Slot>()
+  var contested = take earlier.contested
   for at, slot in take replayed {
     invariant every each in (old replayed)[..at] {
       if is_decisive(each, (old earlier).conflicts) {
@@ -138,7 +184,15 @@ pub fn fill(
       every i in 0..j { recovered[i].place != recovered[j].place }
     }
 
-    if fills_frame(slot, earlier.conflicts) {
+    if find_frame(recovered[..had], slot.place) is some(found) {
+      kept = recovered[found].reception
+      if slot.copies.all(each => each.frame == kept.frame) {
+        contested.swap_remove(slot.place)
+      } else {
+        contested.add(slot.place)
+        disputed.push(with_kept_copy(slot, kept, earlier.conflicts))
+      }
+    } else if fills_frame(slot, earlier.conflicts) {
       time = filled_time(requested, earlier.period_ns, slot.place)
       var copies = take slot.copies
       recovered.push(Recovered { place: slot.place, reception: copies.swap_remove(0), time })
@@ -156,6 +210,7 @@ pub fn fill(
     period_ns: earlier.period_ns,
     recovered,
     conflicts: join_conflicts(take earlier.conflicts, disputed),
+    contested,
     extracted,
     extent: earlier.extent,
     requests: ranges,

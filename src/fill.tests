@@ -60,6 +60,27 @@ test "any other replay of a conflict joins it, and a later one may match that" {
   expect conflicts_of(refill(pass, [slot_of(3, ["zz"])])) == ["3: xx yy zz, settled"]
 }
 
+test "a frame that the pass already has isn't used again" {
+  pass = refill(first_pass(), [slot_of(0, ["aa", "aa"]), slot_of(1, ["bb"]), slot_of(4, ["ee"])])
+  expect pass == refill(first_pass(), [slot_of(1, ["bb"])])
+}
+
+test "a frame that's replayed with other bytes is kept, and is in conflict until a replay matches" {
+  pass = refill(first_pass(), [slot_of(3, ["yy"]), slot_of(4, ["ee", "EE"])])
+  expect pass.recovered.last() == first_pass().recovered.last() and pass.needs_attention()
+  expect conflicts_of(pass) == ["3: xx yy, settled", "4: ee ee EE"]
+  expect conflicts_of(refill(pass, [slot_of(1, ["bb"])])) == conflicts_of(pass)
+  expect conflicts_of(refill(pass, [slot_of(4, ["EE"])]))[1] == "4: ee ee EE EE"
+  expect conflicts_of(refill(pass, [slot_of(4, ["ee"])]))[1] == "4: ee ee EE, settled"
+}
+
+test "a settled conflict opens again if its frame is replayed with other bytes" {
+  settled = refill(first_pass(), [slot_of(3, ["yy"])])
+  expect conflicts_of(refill(settled, [slot_of(3, ["yy"])])) == ["3: xx yy, settled"]
+  pass = refill(settled, [slot_of(3, ["xx"])])
+  expect conflicts_of(pass) == ["3: xx yy xx"] and pass.recovered == settled.recovered
+}
+
 test "only the messages that this fill added are new" {
   pass = refill(refill(first_pass(), [slot_of(1, ["bb"])]), [slot_of(2, ["cc"])])
   expect pass.extracted.messages.map(message => copy report.message_line(pass, message).trim_end())

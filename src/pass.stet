@@ -21,6 +21,8 @@ pub data Pass {
   recovered: List<Recovered>,
   // These include any that a fill has settled.
   conflicts: List<Slot>,
+  // The recovered frames whose latest replay had other bytes. Their conflicts are open.
+  contested: Set<Place> = Set(),
   extracted: Extracted,
   // From the first frame that was heard to the last.
   extent: Range,
@@ -225,10 +227,10 @@ pub fn Pass.frames_from(self, station: Station) -> Size {
   @recovered.count(frame => frame.reception.listing.station == station)
 }
 
-// A frame that's in conflict is only ever recovered by a fill that settles it.
+// Unless it's contested, a frame that's both recovered and in conflict was settled by a fill.
 pub fn Pass.is_settled(self, conflict: Slot) -> Bool {
   at = @recovered.partition_point(frame => frame.place < conflict.place)
-  @recovered.get(at)?.place == conflict.place
+  @recovered.get(at)?.place == conflict.place and not @contested.has(conflict.place)
 }
 
 pub fn Pass.open_conflicts(self) -> Size { @conflicts.count(slot => not @is_settled(slot)) }
