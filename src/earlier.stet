@@ -10,6 +10,7 @@ import ./place { Place }
 import ./requests { Range, are_in_order }
 import ./timeline { Slot, is_ascending }
 import ./timing { Period }
+import ./uplink { MaxRequests }
 
 // The pass that a fill adds to.
 pub data Earlier {
@@ -19,6 +20,7 @@ pub data Earlier {
   recovered: List<Recovered>,
   conflicts: List<Slot>,
   contested: Set<Place>,
+  max_requests: MaxRequests?,
 }
 
 pub spec fn Earlier.is_ordered(self) -> Bool {
@@ -37,11 +39,12 @@ pub spec fn Earlier.has_requests(self, ranges: [Range]) -> Bool {
   }
 }
 
+// Returns the ranges that were sent to the satellite, extra frames and all.
 pub fn Earlier.requests(self) -> List<Range> {
   proved require @is_ordered()
   claim @has_requests(result)
 
-  requests.missing(@extent, @recovered, @period_ns)
+  uplink.fit(requests.missing(@extent, @recovered, @period_ns), @max_requests).ranges
 }
 
 pub type Damage = in_pass | in_frames
@@ -64,6 +67,9 @@ data SavedPass {
   frames: List<SavedFrame>,
   conflicts: List<SavedConflict>,
   contested: Set<Place> = Set(),
+  // A fill works the request list out again from this, so the way that ranges are joined can't
+  // change without a new version.
+  max_requests: MaxRequests? = none,
 }
 
 SavedPass is Bytes { is_saved = true }
@@ -75,7 +81,7 @@ fn saved_conflict(slot: Slot) -> SavedConflict {
 }
 
 // Returns the contents of pass.bin.
-pub fn encode(pass: Pass) -> List<u8> {
+pub fn encode(pass: Pass, max_requests: MaxRequests? = none) -> List<u8> {
   var contents = bytes.encode(SavedPass {
     frame_size: pass.frame_size,
     period_ns: pass.period_ns,
@@ -85,6 +91,7 @@ pub fn encode(pass: Pass) -> List<u8> {
     }),
     conflicts: pass.conflicts.map(slot => saved_conflict(slot)),
     contested: pass.contested,
+    max_requests,
   })
 
   contents.put_be32(crc.crc32(0, contents))
@@ -135,6 +142,7 @@ pub fn decode(pass_file: [u8], frames_file: [u8]) -> Earlier {
     recovered,
     conflicts,
     contested: saved.contested,
+    max_requests: saved.max_requests,
   }
 
   earlier.check_order()

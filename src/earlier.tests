@@ -20,14 +20,17 @@ fn frames_of(pass: Pass) -> List<u8> {
 }
 
 test "a pass reads back as it was saved" {
-  pass = example()
-  expect decode(encode(pass), frames_of(pass)) == Earlier {
+  var pass = example()
+  if each(false, true) { pass.contested.add(pass.recovered[1].place) }
+  max_requests: MaxRequests? = each(none, 2)
+  expect decode(encode(pass, max_requests), frames_of(pass)) == Earlier {
     frame_size: 12,
     period_ns: usual.period_ns,
     extent: pass.extent,
     recovered: pass.recovered,
     conflicts: pass.conflicts,
     contested: pass.contested,
+    max_requests,
   }
 }
 
@@ -42,6 +45,14 @@ test "a pass.bin from before there was --max-requests still reads" {
   pass_file = codec.from_hex(hex) else panic("the test's hex is invalid")
   frames_file = frames_of(example())
   expect decode(pass_file, frames_file) == decode(encode(example()), frames_file)
+}
+
+test "a pass that's read back has the requests that were saved with it" {
+  valid = [u16(0), 2, 4].map(counter => received(:a, heard(counter, 10 * Int(counter))))
+  pass = reconstruct(usual, 12, Downloaded { valid })
+  expect decode(encode(pass), frames_of(pass)).requests() == pass.requests
+  expect decode(encode(pass, max_requests: 1), frames_of(pass)).requests()
+    == [Range { ..pass.requests[0], until: Place { boot: 0, number: 4 } }]
 }
 
 test "a flipped bit, a cut or an added byte is noticed anywhere in either file" {

@@ -26,6 +26,7 @@ pub data Pass {
   extracted: Extracted,
   // From the first frame that was heard to the last.
   extent: Range,
+  // Just what's missing. --max-requests may join some of these before they're saved.
   requests: List<Range>,
   restarts: Int,
   damaged_copies: Size,
