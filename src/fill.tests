@@ -4,6 +4,7 @@ import ./index { Reception }
 import ./pass { reconstruct }
 import ./report
 import ./timing { Sighting, Timing }
+import ./uplink
 
 fn reopened(pass: Pass) -> Earlier {
   frames_file = pass.recovered.flat_map(frame => frame.reception.frame.to_bytes())
@@ -30,6 +31,8 @@ fn first_pass() -> Pass {
   reconstruct(usual, 12, Downloaded { valid })
 }
 
+fn summary_of(pass: Pass) -> Text { report.summary(pass, uplink.fit(pass.requests, none)) }
+
 fn conflicts_of(pass: Pass) -> List<Text> {
   pass.conflicts.map(slot => {
     versions = slot.copies.map(each => each.frame.data[2..].utf8_lossy()).join(" ")
@@ -42,14 +45,14 @@ test "a frame is filled if its copies agree, and is a conflict if they don't" {
   expect pass.recovered.map(frame => frame.place.number) == [0, 2, 4]
   expect pass.requests.map(range => (range.from.number, range.until.number)) == [(1, 2), (3, 4)]
   expect conflicts_of(pass) == ["1: bb bb BB", "3: xx yy"]
-  expect report.summary(pass).ends_with("requests:  2\nfilled:    1 of 3")
+  expect summary_of(pass).ends_with("requests:  2\nfilled:    1 of 3")
 }
 
 test "a conflict is settled by a replay that matches one of its copies, and stays on record" {
   pass = refill(first_pass(), [slot_of(3, ["yy"])])
   expect conflicts_of(pass) == ["3: xx yy, settled"] and not pass.needs_attention()
   expect report.conflict_line(pass, pass.conflicts[0]).ends_with(`],"settled":true}` + "\n")
-  expect report.summary(pass).contains("conflicts: 0")
+  expect summary_of(pass).contains("conflicts: 0")
   expect conflicts_of(refill(pass, [slot_of(1, ["bb"])])) == ["3: xx yy, settled"]
 }
 

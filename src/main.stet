@@ -1,4 +1,4 @@
-// bestcopy STATION_A STATION_B OUT [--fill EARLIER]
+// bestcopy STATION_A STATION_B OUT [--fill EARLIER] [--max-requests N]
 //
 // Merges two ground stations' recordings of a pass, and saves the result in the new folder OUT.
 // With --fill, the recordings are of a replay, and it fills the gaps of the pass in EARLIER.
@@ -20,6 +20,22 @@ import ./report
 import ./station { Server, StationError }
 import ./timeline { Contradiction }
 import ./timing { Period, Timing, Tolerance }
+import ./uplink { MaxRequests, RequestList }
+
+// Unlike an Int, this can be read from a number of any size. No list is long enough to tell the
+// largest ones apart.
+data RequestLimit { lines: MaxRequests }
+
+RequestLimit is Shown {
+  fn text(self) -> Text { "{@lines}" }
+}
+
+RequestLimit is FromText {
+  misfit = "must be a whole number, at least 1"
+  fn read(text: Str) -> RequestLimit? {
+    RequestLimit { lines: try MaxRequests.of(try text.parse_size_clamped()) }
+  }
+}
 
 // Merges two ground stations' recordings of a satellite's pass.
 data Options {
@@ -27,13 +43,18 @@ data Options {
   station_b: cli.Setting,       // the same for the other station
   out: cli.File,                // a new folder for the results
   fill: cli.File?,              // an earlier OUT, whose requests the stations heard replayed
+  max_requests: RequestLimit?,  // join the nearest requests until there are only N
   tolerance: Duration = 100ms,  // how far the stations' timestamps may disagree
   max_gap: Duration = 24h,      // the longest that a pass may go unheard by both stations
   timeout: Duration = 60s,      // the time limit for each request
 } where timeout > 0s, "--timeout has to be above 0", max_gap > 0s, "--max-gap has to be above 0"
 
 Options is cli.Cli {
-  station_a as "STATION_A", station_b as "STATION_B", out as "OUT", fill as "--fill EARLIER"
+  station_a as "STATION_A",
+  station_b as "STATION_B",
+  out as "OUT",
+  fill as "--fill EARLIER",
+  max_requests as "--max-requests N"
 }
 
 // The ways that a run can fail. Each one holds the message for the user.
@@ -134,7 +155,7 @@ fn read_earlier(folder: Path, out: Path) -> Earlier {
 }
 
 // The folder appears whole or not at all, so its files are always from one run.
-fn save(out: Path, merged: Pass) {
+fn save(out: Path, merged: Pass, list: RequestList) {
   options = system.TreeOptions { max_total_bytes: system.no_limit, mode: 0o666 }
   file_trees.save_tree_with(out, options, tree => {
     tree.add_file("messages.jsonl", add => {
@@ -142,7 +163,7 @@ fn save(out: Path, merged: Pass) {
     })
 
     tree.add_file("requests.jsonl", add => {
-      for range in merged.requests { add(report.request_line(range)) }
+      for range in list.ranges { add(report.request_line(range)) }
     })
 
     tree.add_file("conflicts.jsonl", add => {
@@ -153,14 +174,14 @@ fn save(out: Path, merged: Pass) {
       for frame in merged.recovered { add(frame.reception.frame.to_bytes()) }
     })
 
-    tree.add_file("pass.bin", add => add(earlier.encode(merged)))
+    tree.add_file("pass.bin", add => add(earlier.encode(merged, list.max_requests)))
   })
 }
 
-fn run(options: Options) -> Pass {
+fn run(options: Options) -> (Pass, RequestList) {
   // What's saved is just what was recovered, so the claims on `recover` or `recover_replay` hold of
   // it.
-  claim before save(_, saved) {
+  claim before save(_, saved, _) {
     (any recovery.recover returned recovered { identical(saved, recovered) })
       or any recovery.recover_replay returned filled { identical(saved, filled) }
   }
@@ -187,13 +208,14 @@ fn run(options: Options) -> Pass {
     }
   }
 
-  save(out, merged) catch e { fail Failure.cannot_save("can't save the results: {e}") }
-  merged
+  list = uplink.fit(merged.requests, options.max_requests?.lines)
+  save(out, merged, list) catch e { fail Failure.cannot_save("can't save the results: {e}") }
+  (merged, list)
 }
 
 fn main() -> u8 {
   options = cli.read<Options>("bestcopy") catch e { return cli.report(e) }
-  merged = run(options) catch failure {
+  (merged, list) = run(options) catch failure {
     message = match failure {
       :bad_argument(line) | :bad_station(line) | :cannot_merge(line) | :cannot_save(line) => line
     }
@@ -201,6 +223,11 @@ fn main() -> u8 {
     return io.report(exit_code(failure), "bestcopy: {message}")
   }
 
-  Console.print(report.summary(merged))
+  Console.print(report.summary(merged, list))
+  if list.is_too_long() {
+    shortest: LogLine = "the shortest list, which was saved, has {list.ranges.size} lines"
+    return io.report(1, "bestcopy: --max-requests couldn't be met, because of restarts: {shortest}")
+  }
+
   if merged.needs_attention() { 1 } else { 0 }
 }

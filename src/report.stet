@@ -6,6 +6,7 @@ import ./messages { Message }
 import ./pass { Pass }
 import ./requests { Range }
 import ./timeline { Slot }
+import ./uplink { RequestList }
 
 data MessageLine is Json {
   first_frame: Text,
@@ -65,16 +66,17 @@ pub fn conflict_line(pass: Pass, slot: Slot) -> Text {
   line(ConflictLine { frame: slot.place.label(), copies, settled: mark(pass.is_settled(slot)) })
 }
 
-pub fn summary(pass: Pass) -> Text {
+pub fn summary(pass: Pass, list: RequestList) -> Text {
   sources = "{pass.frames_from(:a)} from a and {pass.frames_from(:b)} from b"
   losses = "{pass.extracted.cut_short} cut short, {pass.extracted.malformed} malformed"
+  extra = if list.max_requests is none { "" } else { ", extra frames: {list.extra_frames}" }
   lines = """
     frames:    {pass.recovered.size} recovered, {sources}
     damaged:   {pass.damaged_copies} fetched, {pass.replaced_copies} replaced by another copy
     conflicts: {pass.open_conflicts()}
     restarts:  {pass.restarts}
     messages:  {pass.extracted.messages.size} recovered, {losses}
-    requests:  {pass.requests.size}
+    requests:  {list.ranges.size}{extra}
     """
   fill = pass.fill else return lines
   "{lines}\nfilled:    {fill.filled.size} of {fill.replayable}"

@@ -37,7 +37,7 @@ test "a conflict shows each copy" {
 }
 
 test "the summary counts everything" {
-  expect summary(example()) == """
+  expect summary(example(), uplink.fit(example().requests, none)) == """
     frames:    4 recovered, 3 from a and 1 from b
     damaged:   1 fetched, 1 replaced by another copy
     conflicts: 1
