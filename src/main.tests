@@ -1172,6 +1172,56 @@ test "a fill may have --max-requests" {
   })
 }
 
+// Frames 2 to 18 are requested, and eleven of them are extra.
+fn save_joined_pass() {
+  record_first_pass(19, six_lost, sent)
+  expect run_command(limited(1, "first")).exit_code == 0
+}
+
+test "a replay of a joined range fills just its gaps, and the next list isn't joined" {
+  with_stations(() => {
+    save_joined_pass()
+    record_replay([2, 3, 5, 6, 7, 8, 9, 10, 12, 14, 18].map(sent))
+    expect expect_filled(filling(), "4 of 17").contains("requests:  2\n")
+    expect requested() == ["0/0/4 until 0/0/5", "0/0/13 until 0/0/14"]
+    expect new_messages() == [2, 8, 9, 18].map(n => ("0/0/{n}", recently + 10_000 * n))
+    expect lines_of("conflicts").is_empty()
+
+    record_replay([sent(4), sent(5)])
+    expect run_command(filling("out", "unasked")).exit_code == 4
+    record_replay([sent(4), sent(13)])
+    _ = expect_filled(filling("out", "whole"), "2 of 2")
+    expect read_file_bytes("whole/frames.bin") == List.filled_by(20, sent).flat_map(bytes => bytes)
+  })
+}
+
+test "an extra frame never fills a gap that has its counter in another cycle" {
+  clear_stations()
+  for n in [3, 5, 7, 65_540, 65_542] { record_at_both(recently + 10_000 * n, sent(n)) }
+  with_stations(() => {
+    expect run_command(limited(3, "first")).exit_code == 0
+    expect requested("first") == ["0/0/4 until 0/0/7", "0/0/8 until 0/1/4", "0/1/5 until 0/1/6"]
+    record_replay([sent(4), sent(5)])
+    _ = expect_filled(filling(), "1 of 65536")
+    expect requested().last() == "0/1/5 until 0/1/6"
+  })
+}
+
+test "an extra frame that comes back with other bytes is a conflict, and EARLIER's is kept" {
+  with_stations(() => {
+    save_joined_pass()
+    record_replay([sent(2), spelling(3, "zzzzzz"), sent(4)])
+    expect expect_filled(filling(), "2 of 17", exit_code: 1).contains("conflicts: 1")
+    expect lines_of("messages", "first").all(line => lines_of("messages").has(line))
+    expect requested()[0] == "0/0/8 until 0/0/10"
+    expect lines_of("conflicts") == [
+      `{"frame":"0/0/3","copies":[{"station":"a","record":2,"time_us":1800000000030000,`
+        + `"first_message":0,"hex":"0006000000000003"},{"station":"a","record":1,`
+        + `"time_us":1800005400010000,"first_message":0,"hex":"00067a7a7a7a7a7a"}]}`,
+    ]
+  })
+}
+
 // ## Generated fills, compared with a model that tries every reading
 
 type FirstFate = lost | also_lost | heard | in_conflict
