@@ -41,22 +41,54 @@ pub data Replayed {
   lateness: Lateness,
 }
 
-// `conflicts` has the earlier copies of each frame that's ever been in conflict.
+pub type Limit = Int where 1 <= it <= 4
+
+// `conflicts` has the earlier copies of each frame that's ever been in conflict, and `contested`
+// has the frames whose latest replay had other bytes. `limit` is the last run's --max-requests.
 pub data Model {
   frames: Map<Place, List<u8>> = Map(),
   conflicts: Map<Place, List<List<u8>>> = Map(),
+  contested: Set<Place> = Set(),
+  limit: Limit? = none,
 }
 
 pub fn Model.places(self) -> List<Place> { @frames.keys().sorted() }
 
+pub fn Model.is_settled(self, place: Place) -> Bool {
+  @frames.has(place) and not @contested.has(place)
+}
+
 // The gaps between the frames, as their two ends.
-pub fn Model.requests(self) -> List<(Place, Place)> {
+fn Model.gaps(self) -> List<(Place, Place)> {
   places = @places()
   List
     .filled_by(places.size - 1, i => {
       (Place { ..places[i], number: places[i].number + 1 }, places[i + 1])
     })
     .filter(((from, until)) => from != until)
+}
+
+pub fn Model.requests(self) -> List<(Place, Place)> {
+  var ranges = @gaps()
+  while @limit is some(limit) and ranges.size > limit {
+    pairs = List
+      .filled_by(ranges.size - 1, i => i)
+      .filter(i => ranges[i..i + 2].all(((from, until)) => from.boot == until.boot))
+    (_, at) = pairs.map(i => (ranges[i + 1].0.number - ranges[i].1.number, i)).min() else break
+    (_, until) = ranges.remove(at + 1)
+    ranges[at].1 = until
+  }
+
+  ranges
+}
+
+pub fn Model.extra_frames(self) -> Int {
+  @places().count(place => @requests().any(((from, until)) => from <= place < until))
+}
+
+pub fn Model.exit_code(self) -> Int {
+  is_too_long = @limit is some(limit) and @requests().size > limit
+  if is_too_long or @conflicts.any((place, _) => not @is_settled(place)) { 1 } else { 0 }
 }
 
 pub fn Model.replayable_count(self) -> Int {
@@ -120,7 +152,14 @@ pub fn Model.fill(edit self, copies: [Heard]) -> List<Place>? {
       if places[i] == place { versions.push_unique(each.bytes) }
     }
 
-    if versions.size == 1 and (@conflicts.get(place)?.has(versions[0]) else true) {
+    if @frames.get(place) is some(kept) {
+      if versions == [kept] {
+        @contested.swap_remove(place)
+      } else if not versions.is_empty() {
+        @contested.add(place)
+        @conflicts.get_or_insert(place, []).extend(versions)
+      }
+    } else if versions.size == 1 and (@conflicts.get(place)?.has(versions[0]) else true) {
       @frames[place] = versions[0]
       filled.push(place)
     } else if not versions.is_empty() {

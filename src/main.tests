@@ -5,7 +5,7 @@ import server/scenarios {
   CommandResult, FakeResponse, PeerRequest, Peers, main_host, peer_address, read_file,
   read_file_bytes, remove_file, run_command, set_peer, write_file,
 }
-import ./fill_model { Model, Replayed, Version, bytes_of, first_place, last_place, place_at }
+import ./fill_model { Limit, Model, Replayed, Version, bytes_of, first_place, last_place, place_at }
 import ./helpers { frame_bytes, garbled }
 import ./index { Entry, Quality, Station }
 import ./place { Place }
@@ -1263,18 +1263,24 @@ fn expect_modeled(folder: Str, model: Model, filled: [Place]) {
 
   conflicts = lines_of("conflicts", folder).map(line => json.decode<SavedConflict>(line))
   expect conflicts.map(line => (line.frame, line.settled == true))
-    == model.conflicts.keys().sorted().map(place => (place.label(), model.frames.has(place)))
+    == model.conflicts.keys().sorted().map(place => (place.label(), model.is_settled(place)))
 }
 
-test "each fill does what the model does" (
+fn with_limit(command: Str, limit: Limit?) -> Text {
+  if limit is some(lines) { "{command} --max-requests {lines}" } else { command }
+}
+
+// `limits` has the --max-requests of the first pass, and then of each fill.
+fn expect_fills_modeled(
   fates: [FirstFate; 9],
   replays: [(List<Replayed>, Bool); 3],
+  limits: [Limit?; 4],
 ) {
-  var model = record_modeled_pass(fates)
+  var model = Model { ..record_modeled_pass(fates), limit: limits[0] }
   with_stations(() => {
     var earlier = "first"
-    expect run_command(arguments(earlier)).exit_code
-      == if model.conflicts.is_empty() { 0 } else { 1 }
+    expect run_command(with_limit(arguments(earlier), model.limit)).exit_code == model.exit_code()
+    expect_modeled(earlier, model, [])
     for round, (replayed, is_faithful) in replays {
       clear_stations()
       copies = model.hear(replayed.first_items(7), is_faithful or round == 0)
@@ -1283,17 +1289,35 @@ test "each fill does what the model does" (
       }
 
       out = "fill-{round}"
+      command = with_limit(filling(earlier, out), limits[round + 1])
       replayable = model.replayable_count()
       filled = model.fill(copies) else {
-        expect run_command(filling(earlier, out)).exit_code == 4 and not has_folder(out)
+        expect run_command(command).exit_code == 4 and not has_folder(out)
         continue
       }
 
-      exit_code = if model.conflicts.any((place, _) => not model.frames.has(place)) { 1 } else { 0 }
-      _ = expect_filled(filling(earlier, out), "{filled.size} of {replayable}", exit_code)
+      model.limit = limits[round + 1]
+      summary = expect_filled(command, "{filled.size} of {replayable}", model.exit_code())
+      extra = if model.limit is none { "" } else { ", extra frames: {model.extra_frames()}" }
+      expect summary.contains("requests:  {model.requests().size}{extra}\n")
       expect_modeled(out, model, filled)
       expect Set.of(Peers.served).size == Peers.served.size
       earlier = out
     }
   })
+}
+
+test "each fill does what the model does" (
+  fates: [FirstFate; 9],
+  replays: [(List<Replayed>, Bool); 3],
+) {
+  expect_fills_modeled(fates, replays, [none; 4])
+}
+
+test "each fill does what the model does, whichever runs have --max-requests" (
+  fates: [FirstFate; 9],
+  replays: [(List<Replayed>, Bool); 3],
+  limits: [Limit?; 4],
+) {
+  expect_fills_modeled(fates, replays, limits)
 }
