@@ -33,18 +33,31 @@ pub spec fn Earlier.lacks(self, place: Place) -> Bool {
   @extent.covers(place) and not any frame in @recovered { frame.place == place }
 }
 
-pub spec fn Earlier.has_requests(self, ranges: [Range]) -> Bool {
+spec fn Earlier.has_gaps(self, ranges: [Range]) -> Bool {
   are_in_order(ranges) and every place: Place {
     (any range in ranges { range.covers(place) }) == @lacks(place)
+  }
+}
+
+pub spec fn Earlier.has_requests(self, ranges: [Range]) -> Bool {
+  any gaps: List<Range> {
+    @has_gaps(gaps) and uplink.is_best_list(ranges, gaps, @max_requests)
   }
 }
 
 // Returns the ranges that were sent to the satellite, extra frames and all.
 pub fn Earlier.requests(self) -> List<Range> {
   proved require @is_ordered()
-  claim @has_requests(result)
+  claim @has_requests(result) and are_in_order(result)
+  claim every place: Place {
+    if any range in result { range.covers(place) } { @extent.covers(place) }
+  }
 
-  uplink.fit(requests.missing(@extent, @recovered, @period_ns), @max_requests).ranges
+  gaps = requests.missing(@extent, @recovered, @period_ns)
+  prove @has_gaps(gaps)
+  list = uplink.fit(gaps, @max_requests)
+  proof uplink.joins_do_no_harm(list.ranges, gaps, @max_requests, @extent)
+  list.ranges
 }
 
 pub type Damage = in_pass | in_frames

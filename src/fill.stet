@@ -33,9 +33,17 @@ fn find_frame(frames: [Recovered], place: Place) -> Size? {
   if frames.get(at)?.place == place { at } else { none }
 }
 
+spec fn shows(conflicts: [Slot], place: Place, kept: Reception) -> Bool {
+  any conflict in conflicts {
+    conflict.place == place and any each in conflict.copies { each.frame == kept.frame }
+  }
+}
+
 // A conflict shows both sides, so the copy that's kept leads the slot unless it's already shown.
 fn with_kept_copy(take slot: Slot, kept: Reception, conflicts: [Slot]) -> Slot {
   proved require is_ascending(conflicts)
+  claim result.place == old slot.place and every each in old slot.copies { result.copies.has(each) }
+  claim result.copies.has(kept) or shows(conflicts, result.place, kept)
 
   is_shown = find_slot(conflicts, slot.place) is some(at)
     and conflicts[at].copies.any(each => each.frame == kept.frame)
@@ -99,6 +107,19 @@ fn join_conflicts(take conflicts: List<Slot>, take disputed: List<Slot>) -> List
   conflicts
 }
 
+proof fn reports_carry_over(before: [Slot], after: [Slot]) {
+  require every slot in before { is_reported(slot, after) }
+  claim every slot: Slot {
+    if is_reported(slot, before) { is_reported(slot, after) }
+  }
+
+  claim every place: Place {
+    every kept: Reception {
+      if shows(before, place, kept) { shows(after, place, kept) }
+    }
+  }
+}
+
 // The pass has the earlier frames as they were, and each that it lacked whose slot is decisive.
 pub spec fn has_frames_of(pass: Pass, earlier: Earlier, replayed: [Slot]) -> Bool {
   (every frame in earlier.recovered { pass.recovered.has(frame) })
@@ -120,9 +141,9 @@ pub spec fn has_frames_of(pass: Pass, earlier: Earlier, replayed: [Slot]) -> Boo
 // The frame is contested just if a replayed copy differs from it, and then both sides are reported.
 spec fn is_compared(slot: Slot, kept: Reception, conflicts: [Slot], contested: Set<Place>) -> Bool {
   if any each in slot.copies { each.frame != kept.frame } {
-    contested.has(slot.place) and is_reported(slot, conflicts) and any conflict in conflicts {
-      conflict.place == slot.place and any each in conflict.copies { each.frame == kept.frame }
-    }
+    contested.has(slot.place)
+      and is_reported(slot, conflicts)
+      and shows(conflicts, slot.place, kept)
   } else {
     not contested.has(slot.place)
   }
@@ -132,6 +153,10 @@ spec fn is_compared(slot: Slot, kept: Reception, conflicts: [Slot], contested: S
 // decisive, and any other is compared with the frame that's kept.
 pub spec fn has_conflicts_of(pass: Pass, earlier: Earlier, replayed: [Slot]) -> Bool {
   (every slot in earlier.conflicts { is_reported(slot, pass.conflicts) })
+    and (every place: Place {
+      pass.contested.has(place) == earlier.contested.has(place)
+        or any slot in replayed { slot.place == place }
+    })
     and every slot in replayed {
       (if earlier.lacks(slot.place) {
         is_decisive(slot, earlier.conflicts) or is_reported(slot, pass.conflicts)
@@ -167,14 +192,30 @@ pub fn fill(
     invariant every each in (old replayed)[..at] {
       if is_decisive(each, (old earlier).conflicts) {
         any frame in recovered { frame.place == each.place }
-      } else {
+      } else if (old earlier).lacks(each.place) {
         disputed.has(each)
       }
     }
 
+    invariant recovered.size >= had and recovered[..had] == (old earlier).recovered
+    invariant every frame in recovered[had..] { (old earlier).lacks(frame.place) }
+    invariant every each in (old replayed)[..at] {
+      every frame in (old earlier).recovered {
+        if frame.place == each.place {
+          is_compared(each, frame.reception, (old earlier).conflicts + disputed, contested)
+        }
+      }
+    }
+
+    invariant every place: Place {
+      contested.has(place) == (old earlier).contested.has(place)
+        or any each in (old replayed)[..at] { each.place == place }
+    }
+
     invariant every frame in recovered {
       (old earlier).recovered.has(frame) or any each in (old replayed)[..at] {
-        is_decisive(each, (old earlier).conflicts)
+        (old earlier).lacks(each.place)
+          and is_decisive(each, (old earlier).conflicts)
           and frame.place == each.place
           and frame.reception == each.copies[0]
       }
@@ -205,11 +246,14 @@ pub fn fill(
   recovered.sort_by(frame => frame.place)
   extracted = messages.extract(recovered)
   ranges = requests.missing(earlier.extent, recovered, earlier.period_ns)
+  spec unjoined = (old earlier).conflicts + disputed
+  conflicts = join_conflicts(take earlier.conflicts, disputed)
+  proof reports_carry_over(unjoined, conflicts)
   Pass {
     frame_size: earlier.frame_size,
     period_ns: earlier.period_ns,
     recovered,
-    conflicts: join_conflicts(take earlier.conflicts, disputed),
+    conflicts,
     contested,
     extracted,
     extent: earlier.extent,

@@ -14,6 +14,7 @@ import ./earlier { Earlier }
 import ./fetch { Span }
 import ./index { Index, WrongFrame }
 import ./pass { NoValidFrame, Pass }
+import ./place { Place }
 import ./reading { NoReading }
 import ./recovery
 import ./report
@@ -186,6 +187,22 @@ fn run(options: Options) -> (Pass, RequestList) {
       or any recovery.recover_replay returned filled { identical(saved, filled) }
   }
 
+  claim before save(_, saved, list) {
+    list.max_requests == options.max_requests?.lines
+      and uplink.is_best_list(list.ranges, saved.requests, list.max_requests)
+  }
+
+  // Every missing frame is requested, and nothing outside the pass is.
+  claim before save(_, saved, list) {
+    every place: Place {
+      if any range in list.ranges { range.covers(place) } {
+        saved.extent.covers(place)
+      } else {
+        not saved.extent.covers(place) or any frame in saved.recovered { frame.place == place }
+      }
+    }
+  }
+
   (a, b) = connect(options)
   out = options.out.path()
   check_out(out)
@@ -209,6 +226,7 @@ fn run(options: Options) -> (Pass, RequestList) {
   }
 
   list = uplink.fit(merged.requests, options.max_requests?.lines)
+  proof uplink.joins_do_no_harm(list.ranges, merged.requests, list.max_requests, merged.extent)
   save(out, merged, list) catch e { fail Failure.cannot_save("can't save the results: {e}") }
   (merged, list)
 }
