@@ -54,7 +54,6 @@ pub fn Earlier.requests(self) -> List<Range> {
   }
 
   gaps = requests.missing(@extent, @recovered, @period_ns)
-  prove @has_gaps(gaps)
   list = uplink.fit(gaps, @max_requests)
   proof uplink.joins_do_no_harm(list.ranges, gaps, @max_requests, @extent)
   list.ranges

@@ -74,33 +74,18 @@ proof fn no_list_is_cheaper(
     <= total_length(other) + price * other.size
   decreases count + other.size
 
-  if other.size == 0 {
-    prove count == 0 by {
-      if count > 0 { prove missing[..count].has(missing[0]) }
-    }
-
-    return
-  }
+  if other.size == 0 { return }
 
   (rest, last) = (other[..other.size - 1], other[other.size - 1])
-  prove total_length(other) == total_length(rest) + length_of(last) and length_of(last) >= 0
   if count == 0 or not contains(last, missing[count - 1]) {
     no_list_is_cheaper(missing, is_joined, price, count, rest)
     return
   }
 
-  gap = missing[count - 1]
-  prove total_length(missing[..count]) == total_length(missing[..count - 1]) + length_of(gap)
-  prove lines_of(is_joined[..count])
-    == lines_of(is_joined[..count - 1]) + Int(not is_joined[count - 1])
   if count > 1 and contains(last, missing[count - 2]) {
-    prove last.from.boot == last.until.boot and can_join(missing, count - 1)
     shorter = Range { ..last, until: missing[count - 2].until }
-    prove length_of(last) >= length_of(shorter) + cost_of(missing, count - 1) + length_of(gap)
-    prove total_length(rest + [shorter]) == total_length(rest) + length_of(shorter)
     no_list_is_cheaper(missing, is_joined, price, count - 1, rest + [shorter])
   } else {
-    prove length_of(last) >= length_of(gap)
     no_list_is_cheaper(missing, is_joined, price, count - 1, rest)
   }
 }
