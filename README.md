@@ -6,7 +6,7 @@ and the ranges to request on the next pass. When the satellite has replayed thos
 them into the gaps.
 
 ## Running it
-    bestcopy STATION_A STATION_B OUT [--fill EARLIER]
+    bestcopy STATION_A STATION_B OUT [--fill EARLIER] [--max-requests N]
              [--tolerance 100ms] [--max-gap 24h] [--timeout 60s]
 
 The stations are URLs, and OUT is a new folder inside one that exists. To try it on two simulated
@@ -29,7 +29,7 @@ It prints:
 | Exit code | Meaning |
 |-|-|
 | 0 | Saved. There may be frames to request. |
-| 1 | Saved, but there are unsettled conflicts or malformed messages. |
+| 1 | Saved, but there are unsettled conflicts or malformed messages, or `--max-requests` couldn't be met. |
 | 2 | An argument is wrong, OUT exists, its parent is missing or isn't a folder, or EARLIER can't be used. |
 | 3 | A station failed, sent something other than what was asked for, or its two files don't match. |
 | 4 | The recordings can't be merged: their timing contradicts itself, no frame is valid, or a replay doesn't fit EARLIER. |
@@ -40,6 +40,24 @@ request frames that are already on the ground.
 
 A pass is held in memory. One of a million 256-byte frames took about 5 s and 870 MB over loopback,
 and so did a replay of that size. An index has to be under 1 GiB, which is about 12 million frames.
+
+## Fitting the requests to the uplink
+With `--max-requests N`, ranges are joined until requests.jsonl has only N lines. N is a whole
+number, at least 1, and any run may have it, including a fill. On the demo's stations:
+
+    tmp/main http://127.0.0.1:8017/a http://127.0.0.1:8017/b tmp/pass-1-short --max-requests 20
+
+The summary then gives the lines written, and how many recovered frames they ask for:
+
+    requests:  20, extra frames: 846
+
+The two neighboring ranges with the fewest frames between them are joined first, and a tie goes to
+the earliest pair. The joined range has the first's `from` and `time_us` and the second's `until`,
+and `frames` counts every frame in it. The messages, conflicts and frames.bin are the same as
+without the option.
+
+A range across a restart counts as a line, but is never joined to another. If that leaves more than
+N lines, the shortest list is saved, standard error says so, and the exit code is 1.
 
 ## Filling the gaps
 With `--fill EARLIER`, the stations serve their recordings of a replay. EARLIER is the OUT whose
@@ -59,7 +77,8 @@ It prints:
     requests:  2
     filled:    53 of 54
 
-`damaged` counts this run only. `filled` is out of the replayable frames that EARLIER requested.
+`damaged` counts this run only. `filled` is out of the replayable frames that EARLIER requested,
+including any extra ones.
 
 The satellite replays the requests in order, with their original bytes, at any pace and period. One
 counter may be requested in several cycles or boots, so order decides where a frame goes:
@@ -74,6 +93,11 @@ counter may be requested in several cycles or boots, so order decides where a fr
 5. A frame that's already in conflict is filled only if those bytes also match one of its earlier
    copies, which settles it. Otherwise the new copies join its line.
 
+If EARLIER was saved with `--max-requests`, the replay is read against its joined ranges, whether or
+not the fill has the option. An extra frame is placed as any other is, but EARLIER's copy is always
+the one that's kept. If a valid copy differs from it, that's a conflict, though the frame isn't
+missing. A later replay settles it if the frame is extra again, and comes back as EARLIER has it.
+
 A fill exits with 2, before it calls a station, if EARLIER's frames.bin or pass.bin is missing,
 incomplete or damaged. A pass that was saved before there were fills has neither. It exits with 4 if
 the frame size isn't EARLIER's, no replayed copy is valid, or there's no reading. Wrong clocks and
@@ -83,7 +107,9 @@ A fill has these limits:
 - A range across a restart isn't replayed, so it stays requested.
 - Frames that order can't tell apart stay requested, however often they're replayed. If counter 5 is
   requested in two cycles with nothing requested between them, neither may ever be placed, since two
-  entries with that counter could be one frame that was heard twice.
+  entries with that counter could be one frame that was heard twice. Extra frames count in this, so
+  if a joined range is longer than a cycle and only part of its replay is heard, none of that may be
+  placed.
 - The wrong replay goes unseen if it happens to fit. A frame doesn't say which pass it's from, so
   another pass's frames are used if their counters and order have a reading.
 - Entries with the same counter and CRC-32 that are heard within `--tolerance` of each other are
@@ -175,18 +201,19 @@ frame before it there. After a fill, each message that EARLIER lacked has `"new"
 
     {"first_frame":"0/0/65535","last_frame":"0/1/0","time_us":1800000005350000,"hex":"68656c6c6f"}
 
-**requests.jsonl** has the ranges that are missing. `until` is the first frame after the range, and
-`time_us` is about when the range began. A range across a restart has no count of frames.
+**requests.jsonl** has the ranges that are missing, as joined by any `--max-requests`. `until` is
+the first frame after the range, and `time_us` is about when the range began. A range across a
+restart has no count of frames.
 
     {"from":"0/0/65024","until":"0/0/65026","frames":2,"time_us":1800000000241310}
     {"from":"0/1/2464","until":"1/0/0","time_us":1800000030000246}
 
 **conflicts.jsonl** has each `frame` whose valid `copies` differ. Each copy has its `station`, its
 `record` number in frames.bin, its `time_us`, its `first_message` if it has one, and its data in
-`hex`. Neither copy is used, and the frame is requested again. A conflict is found from the
-checksums in the indexes, so two valid copies that differ and yet share a CRC-32 are missed. A
-conflict that a fill has settled keeps its line, with `"settled":true`, and doesn't count in the
-summary or the exit code.
+`hex`. Neither copy is used, and the frame is requested again, unless it's an extra frame that
+EARLIER already had. A conflict is found from the checksums in the indexes, so two valid copies that
+differ and yet share a CRC-32 are missed. A conflict that a fill has settled keeps its line, with
+`"settled":true`, and doesn't count in the summary or the exit code.
 
 **frames.bin** has the recovered frames in order, exactly as they were sent.
 
@@ -221,7 +248,8 @@ next list.
 - Each message has as many bytes as its length says, and is cut from frames that were placed one
   straight after another in one boot. No byte is in two messages (src/messages.stet, src/pass.stet).
 - Between the two ends of the pass, the requests cover exactly the places that weren't recovered,
-  including conflicts, in as few ranges as possible (src/requests.stet, src/pass.stet).
+  including conflicts, in as few ranges as possible. That's before `--max-requests` joins any
+  (src/requests.stet, src/pass.stet).
 - An end lies beyond the outermost valid frame only for a damaged copy at the edge of its recording.
   It agrees with that copy's time, to within the tolerance and one frame (src/ends.stet).
 - The pass that's handed over to be saved is the one that all this is proved of (src/main.stet).
@@ -248,12 +276,25 @@ restart is seen.
   belong. A replay is refused for having no reading only if it has none (src/reading.stet).
 - The copies that are compared for a frame are valid, and each has the counter and checksum of an
   entry that's placed there. Each placed entry has such a copy (src/replay.stet).
-- A frame is filled just if those copies agree, and match an earlier copy if it was in conflict.
-  Otherwise they're all kept in a conflict. No earlier conflict loses a copy (src/fill.stet).
+- A missing frame is filled just if those copies agree, and match an earlier copy if it was in
+  conflict. Otherwise they're all kept in a conflict. No earlier conflict loses a copy
+  (src/fill.stet).
+- If one of an extra frame's copies differs from EARLIER's, they're all kept in a conflict that has
+  EARLIER's bytes too (src/fill.stet).
 - Each of EARLIER's frames keeps its name, its bytes and its time, and no place is recovered twice.
   No message crosses a missing frame. The pass keeps its two ends, and the requests cover exactly
-  what's still missing between them, in as few ranges as possible (src/fill.stet).
+  what's still missing between them, in as few ranges as possible, before `--max-requests` joins any
+  (src/fill.stet).
 - The pass that's handed over to be saved is the one that all this is proved of (src/main.stet).
+
+**Proved of the request list that's handed over to be saved,** in a first pass or a fill
+(src/uplink.stet, src/main.stet).
+- Every missing frame is requested, and nothing outside the pass is. Without `--max-requests`,
+  nothing is joined.
+- A range across a restart is never joined to another.
+- The list has at most N lines if any list that keeps those rules does, and is otherwise the
+  shortest. Joining never takes it below N lines.
+- No list that keeps those rules and has as few lines asks for fewer frames.
 
 **Checked on every run:** the five kinds of wrong timing that are listed above (the first three, in
 a fill), that a station sent the range that was asked for, and that what it sent matches its index.
@@ -264,11 +305,14 @@ A fill checks pass.bin's CRC-32, and each of EARLIER's frames against the checks
   a malformed stream is noticed;
 - which station is preferred, and that no copy is asked for twice;
 - the exact frame at which a damaged copy ends the pass, and the time of each request;
+- that `--max-requests` gives a tie to the earliest pair;
 - reading the options and the indexes, rounding the period, and handing them to the proved code;
 - the HTTP calls, that each goes to the right station, and which extra bytes are ignored;
 - the text of the output, the counts in the summary and the exit codes;
 - that OUT is checked before a station is called, and is saved whole or not at all;
-- that frames.bin and pass.bin read back as they were saved, and that a fill leaves EARLIER alone;
+- that frames.bin and pass.bin read back as they were saved, and so that a fill has the same
+  joined ranges as EARLIER's requests.jsonl;
+- that a fill leaves EARLIER alone;
 - that a fill keeps each of EARLIER's messages, which messages are new, which conflicts are marked
   settled, and the time of a filled frame;
 - that a fill fetches a skipped copy, in a third round, if a damaged entry counts only through it,
@@ -278,4 +322,5 @@ The tests compare the messages, conflicts, requests and fetches with what a simu
 sent, for many frame sizes, seven frame rates (three with a fraction), and clocks with skew and
 jitter. They also run the command with one clock wrong, under network faults, kills and power cuts,
 and on a pass of 300,000 frames. Chains of fills are compared with a model that tries every reading,
-and a fill is run under the same faults, and on a replay of that size.
+and a fill is run under the same faults, and on a replay of that size. `--max-requests` is compared
+with joining one pair at a time, and is run in those chains and on a pass of that size.
