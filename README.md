@@ -150,9 +150,11 @@ Any other wrong time is believed, and the run can exit with 0. For example:
 - If such a clock is out by a whole number of cycles, its frames go in the wrong cycle, where they
   may be merged with others or conflict with them. At 55 µs a frame, a cycle is only 3.6 s.
 - A restart that's silent too briefly can look like no restart at all.
-- A clock that drifts, or a period that was rounded, does no harm while frames keep coming. But if
-  the error grows by more than `--tolerance` during one gap, that looks like a restart or is refused.
-  Near 55 µs a frame, rounding the period to a nanosecond can add up to 100 ms in three hours.
+- A clock that drifts, or a period that was rounded, misplaces nothing while frames keep coming. But
+  if the error grows by more than `--tolerance` during one gap, that looks like a restart or is
+  refused. Near 55 µs a frame, rounding the period to a nanosecond can add up to 100 ms in three
+  hours. A filled frame's time is out by all the error since its request began, which may be long
+  ago if ranges were joined.
 
 Even with perfect clocks, a restart goes unseen if it leaves the counter where a wrap would have, or
 if only damaged frames were heard on one side of it. No frames are merged or joined across it, but
@@ -220,14 +222,20 @@ differ and yet share a CRC-32 are missed. A conflict that a fill has settled kee
 **pass.bin** has what else a fill needs, in a format that's only for this program.
 
 ## What's proved, and what's tested
-**Proved of a first pass, whatever the stations send.** Except for the refusals, these are about
-runs that succeed. They hold whether the period is whole or has a fraction, and so do those in the
-next list.
+Except for the refusals, the proofs are about runs that succeed. They hold whether the period is
+whole or has a fraction. They share two limits:
+- **"The pass" runs from the first frame that was heard to the last, damaged or not.** Nothing
+  beyond those two ends counts as missing. Noise or a garbled counter at the edge of a recording can
+  move an end outward, and then frames from outside the real pass are requested.
+- **A restart can go unseen,** as "What it assumes" says. Its range then counts as an ordinary one,
+  so it has the wrong frame names, and `--max-requests` may join it to others.
+
+**Proved of a first pass, whatever the stations send.**
 - A copy is accepted just if it's well formed, passes its CRC, and has the counter and checksum that
   its index lists. One that's well formed and passes its CRC is never counted as damaged
   (src/index.stet, src/fetch.stet).
-- Times that run backward, or that leave a gap of more than `--max-gap`, are always refused, and
-  those two checks refuse nothing else (src/clocks.stet).
+- Times that run backward by more than the tolerance, or that leave a gap of more than `--max-gap`,
+  are always refused, and those two checks refuse nothing else (src/clocks.stet).
 - If both stations list distinctive frames and their clocks agree on none of them, the pass is
   refused and isn't saved. That check refuses nothing else, and the two listings that it blames are
   of one distinctive frame. Frames are judged distinctive by the valid copies that were fetched
@@ -236,13 +244,14 @@ next list.
   skipped for a valid copy with the same counter, cycle and checksum. So another copy is tried after
   a damaged one, and both sides of a conflict are fetched if their checksums differ
   (src/recovery.stet).
-- Copies that the indexes show to be the same are grouped, and no two groups could be one
-  (src/plan.stet). The rest of a group is asked for only if its first copy was read and found
-  damaged, and a download asks for copies in at most two rounds (src/download.stet).
-- Each valid copy is placed as far from the one before it in time as their counters and times say.
-  It begins a new boot only if no distance fits and there was time for a restart. Copies are merged
-  only if they have the same counter and were heard within the tolerance of each other, which is
-  under half a cycle (src/timeline.stet).
+- Copies that the indexes show to be the same are grouped, and no two groups could be one. One copy
+  from each group is fetched, and the rest only if it's damaged, in at most two rounds of fetching
+  (src/plan.stet, src/download.stet).
+- Each valid copy is numbered from the one that was heard before it, by a count that fits both their
+  counters and their times. It begins a new boot only if no count fits and there was time for a
+  restart (src/timeline.stet).
+- Copies are merged only if they have the same counter and were heard within the tolerance of each
+  other, which is under half a cycle (src/timeline.stet).
 - Each valid copy that was fetched is in a conflict, or has the bytes of a recovered frame from its
   cycle. Each conflict has two copies that differ. No place is recovered twice (src/pass.stet).
 - Each message has as many bytes as its length says, and is cut from frames that were placed one
@@ -254,10 +263,9 @@ next list.
   It agrees with that copy's time, to within the tolerance and one frame (src/ends.stet).
 - The pass that's handed over to be saved is the one that all this is proved of (src/main.stet).
 
-**Proved, if the valid copies meet the three assumptions above.** These are about the frames that
-the satellite really sent (src/history.stet, src/pass.stet). They don't cover a clock that drifts by
-more than the tolerance over a pass, though such a pass may be accepted. Nor do they say that every
-restart is seen.
+**Proved of a first pass, if the valid copies meet the three assumptions above.** These are about
+the frames that the satellite really sent (src/history.stet, src/pass.stet). They don't cover a
+clock that drifts by more than the tolerance over a pass, though such a pass may be accepted.
 - Their counters and times are never refused as a contradiction, and one boot is never split in two.
   A real repeat may still be refused as a wrong clock.
 - Frames from different cycles or boots are never merged.
@@ -267,13 +275,14 @@ restart is seen.
 - Two fetched copies of a frame that are valid and differ are reported together, and neither is
   used.
 
-**Proved of a fill that succeeds, whatever the stations send.** These take EARLIER as it was read.
+**Proved of a fill, whatever the stations send.** These take EARLIER as it was read. They don't say
+that a filled frame is the one that the satellite first sent, since the wrong replay may fit.
 - Its times pass the same three checks of the clocks as a first pass's, and each listed copy is
   either skipped or judged by the bytes that were sent for it (src/recovery.stet).
 - An entry counts just if a valid copy that was fetched has its counter and checksum, and was heard
   within the tolerance of it (src/replay.stet).
-- An entry is placed just if every reading gives it the same frame, so never where it only might
-  belong. A replay is refused for having no reading only if it has none (src/reading.stet).
+- An entry is placed just if every reading gives it the same frame, so never where order leaves a
+  doubt. A replay is refused for having no reading only if it has none (src/reading.stet).
 - The copies that are compared for a frame are valid, and each has the counter and checksum of an
   entry that's placed there. Each placed entry has such a copy (src/replay.stet).
 - A missing frame is filled just if those copies agree, and match an earlier copy if it was in
@@ -291,14 +300,15 @@ restart is seen.
 (src/uplink.stet, src/main.stet).
 - Every missing frame is requested, and nothing outside the pass is. Without `--max-requests`,
   nothing is joined.
-- A range across a restart is never joined to another.
+- A range across a restart that was seen is never joined to another.
 - The list has at most N lines if any list that keeps those rules does, and is otherwise the
   shortest. Joining never takes it below N lines.
 - No list that keeps those rules and has as few lines asks for fewer frames.
 
 **Checked on every run:** the five kinds of wrong timing that are listed above (the first three, in
-a fill), that a station sent the range that was asked for, and that what it sent matches its index.
-A fill checks pass.bin's CRC-32, and each of EARLIER's frames against the checksum listed there.
+a fill), that a station sent the range that was asked for, and that each valid frame that it sent is
+the one that its index lists. A fill checks pass.bin's CRC-32, and each of EARLIER's frames against
+the checksum listed there.
 
 **Only tested:**
 - finding where messages begin, and so that every message whose frames survived is found, and that
@@ -315,6 +325,8 @@ A fill checks pass.bin's CRC-32, and each of EARLIER's frames against the checks
 - that a fill leaves EARLIER alone;
 - that a fill keeps each of EARLIER's messages, which messages are new, which conflicts are marked
   settled, and the time of a filled frame;
+- that a fill passes on every valid copy that it fetched to be placed, and reports no conflict
+  without cause;
 - that a fill fetches a skipped copy, in a third round, if a damaged entry counts only through it,
   and that a valid entry is compared by its own copy.
 
