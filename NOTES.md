@@ -1,10 +1,6 @@
 # Notes
 
 ## Open questions
-Both are about a fill whose EARLIER was saved with `--max-requests`, so that the replay has extra
-frames. The ticket doesn't say what becomes of those.
-- Should `filled: 6 of 17` be `6 of 6`, if 11 of the 17 are extra? The total is still the replayable
-  frames that EARLIER requested, so it counts the extra ones, though they can't be filled.
 - What if an extra frame comes back valid, but differs from EARLIER's? By rules 4 and 12, it's
   reported as a conflict, and EARLIER's frame and messages are kept. Should the fill be refused?
 

@@ -77,8 +77,8 @@ It prints:
     requests:  2
     filled:    53 of 54
 
-`damaged` counts this run only. `filled` is out of the replayable frames that EARLIER requested,
-including any extra ones.
+`damaged` counts this run only. `filled` is out of the replayable frames that EARLIER lacked, so
+it leaves out any extra ones.
 
 The satellite replays the requests in order, with their original bytes, at any pace and period. One
 counter may be requested in several cycles or boots, so order decides where a frame goes:

@@ -45,6 +45,13 @@ pub spec fn Earlier.has_requests(self, ranges: [Range]) -> Bool {
   }
 }
 
+pub fn Earlier.gaps(self) -> List<Range> {
+  proved require @is_ordered()
+  claim @has_gaps(result)
+
+  requests.missing(@extent, @recovered, @period_ns)
+}
+
 // Returns the ranges that were sent to the satellite, extra frames and all.
 pub fn Earlier.requests(self) -> List<Range> {
   proved require @is_ordered()
@@ -53,7 +60,7 @@ pub fn Earlier.requests(self) -> List<Range> {
     if any range in result { range.covers(place) } { @extent.covers(place) }
   }
 
-  gaps = requests.missing(@extent, @recovered, @period_ns)
+  gaps = @gaps()
   list = uplink.fit(gaps, @max_requests)
   proof uplink.joins_do_no_harm(list.ranges, gaps, @max_requests, @extent)
   list.ranges

@@ -185,6 +185,7 @@ pub fn fill(
   claim result.extent == old earlier.extent and result.requests_what_it_lacks()
 
   requested = earlier.requests()
+  replayable = earlier.gaps().sum(range => range.frame_count() else 0)
   had = earlier.recovered.size
   var recovered = take earlier.recovered, filled = List<Place>(), disputed = List<Slot>()
   var contested = take earlier.contested
@@ -261,6 +262,6 @@ pub fn fill(
     restarts: earlier.extent.until.boot - earlier.extent.from.boot,
     damaged_copies,
     replaced_copies,
-    fill: Fill { filled, replayable: requested.sum(range => range.frame_count() else 0) },
+    fill: Fill { filled, replayable },
   }
 }

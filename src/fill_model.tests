@@ -92,7 +92,7 @@ pub fn Model.exit_code(self) -> Int {
 }
 
 pub fn Model.replayable_count(self) -> Int {
-  @requests()
+  @gaps()
     .sum(((from, until)) => if from.boot == until.boot { until.number - from.number } else { 0 })
 }
 

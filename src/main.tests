@@ -1182,7 +1182,7 @@ test "a replay of a joined range fills just its gaps, and the next list isn't jo
   with_stations(() => {
     save_joined_pass()
     record_replay([2, 3, 5, 6, 7, 8, 9, 10, 12, 14, 18].map(sent))
-    expect expect_filled(filling(), "4 of 17").contains("requests:  2\n")
+    expect expect_filled(filling(), "4 of 6").contains("requests:  2\n")
     expect requested() == ["0/0/4 until 0/0/5", "0/0/13 until 0/0/14"]
     expect new_messages() == [2, 8, 9, 18].map(n => ("0/0/{n}", recently + 10_000 * n))
     expect lines_of("conflicts").is_empty()
@@ -1202,7 +1202,7 @@ test "an extra frame never fills a gap that has its counter in another cycle" {
     expect run_command(limited(3, "first")).exit_code == 0
     expect requested("first") == ["0/0/4 until 0/0/7", "0/0/8 until 0/1/4", "0/1/5 until 0/1/6"]
     record_replay([sent(4), sent(5)])
-    _ = expect_filled(filling(), "1 of 65536")
+    _ = expect_filled(filling(), "1 of 65535")
     expect requested().last() == "0/1/5 until 0/1/6"
   })
 }
@@ -1211,7 +1211,7 @@ test "an extra frame that comes back with other bytes is a conflict, and EARLIER
   with_stations(() => {
     save_joined_pass()
     record_replay([sent(2), spelling(3, "zzzzzz"), sent(4)])
-    expect expect_filled(filling(), "2 of 17", exit_code: 1).contains("conflicts: 1")
+    expect expect_filled(filling(), "2 of 6", exit_code: 1).contains("conflicts: 1")
     expect lines_of("messages", "first").all(line => lines_of("messages").has(line))
     expect requested()[0] == "0/0/8 until 0/0/10"
     expect lines_of("conflicts") == [

@@ -12,7 +12,8 @@ import ./requests { Range, is_extent }
 import ./timeline { Slot, are_one_frame, has_true_places }
 import ./timing { Period, Timing }
 
-// `filled` has the frames that a fill added, in true order, out of so many `replayable` ones.
+// `filled` has the frames that a fill added, in true order. The earlier pass lacked so many
+// `replayable` ones.
 pub data Fill { filled: List<Place>, replayable: Int }
 
 pub data Pass {
