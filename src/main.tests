@@ -1222,6 +1222,54 @@ test "an extra frame that comes back with other bytes is a conflict, and EARLIER
   })
 }
 
+// ## Another pass's replay
+
+fn foreign(number: Int) -> List<u8> { holding(number, 500 + number) }
+
+fn idle(number: Int) -> List<u8> { frame_bytes(u16(number), 0, List.filled(8, u8(0))) }
+
+// Station a hears frames 2 to `last`.
+fn record_replay_to(last: Int, frame: fn(Int) -> List<u8>) {
+  record_replay(List.filled_by(last - 1, i => frame(i + 2)))
+}
+
+fn expect_another_pass(command: Str) {
+  expect_refusal(command, 4, "another pass")
+  expect not has_folder("out")
+}
+
+test "another pass's replay of a joined range is refused" {
+  with_stations(() => {
+    save_joined_pass()
+    record_replay_to(18, foreign)
+    expect_another_pass(filling())
+    record_replay_to(18, sent)
+    _ = expect_filled(filling(), "6 of 6")
+  })
+}
+
+test "it takes two extra frames that differ, and more than match, to refuse a replay" {
+  with_stations(() => {
+    save_joined_pass()
+    last = each(4, 6, 7)
+    record_replay_to(last, n => if n == 3 or n == 5 { foreign(n) } else { sent(n) })
+    if last == 6 { return expect_another_pass(filling()) }
+
+    summary = expect_filled(filling(), "2 of 6", exit_code: 1)
+    expect summary.contains(if last == 4 { "conflicts: 1\n" } else { "conflicts: 2\n" })
+  })
+}
+
+test "idle frames that match don't vouch for another pass's replay" {
+  idle_frames = [10, 11, 12, 14, 15, 16, 17]
+  record_first_pass(19, six_lost, n => if idle_frames.has(n) { idle(n) } else { sent(n) })
+  with_stations(() => {
+    expect run_command(limited(1, "first")).exit_code == 0
+    record_replay_to(18, n => if idle_frames.has(n) { idle(n) } else { foreign(n) })
+    expect_another_pass(filling())
+  })
+}
+
 // ## Generated fills, compared with a model that tries every reading
 
 type FirstFate = lost | also_lost | heard | in_conflict
