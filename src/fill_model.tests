@@ -4,7 +4,7 @@ import ./helpers { frame_bytes, garbled }
 import ./index { Quality, Station }
 import ./place { Place }
 import ./reading_model { Counted, placed_by_every_reading }
-import ./simulation { Fate, Heard, SentFrame, Truth, is_wrong_clock, tolerance }
+import ./simulation { Fate, Heard, SentFrame, Truth, distinctive_copies, is_wrong_clock, tolerance }
 
 // Counters 1 to 3 come in two cycles, and again after a restart. The stations always hear the
 // frames at the two ends, which have other counters.
@@ -145,24 +145,35 @@ pub fn Model.fill(edit self, copies: [Heard]) -> List<Place>? {
   })
 
   places = try placed_by_every_reading(@replayable(), entries, tolerance)
+  var placed = Map<Place, List<List<u8>>>()
+  for i, each in counted {
+    if places[i] is some(place) { placed.get_or_insert(place, []).push_unique(each.bytes) }
+  }
+
+  differing =
+    placed.count((place, versions) => @frames.get(place) is some(kept) and versions != [kept])
+  matching = placed.count((place, versions) => {
+    @frames.get(place) is some(kept)
+      and versions == [kept]
+      and distinctive_copies(copies).any(each => each.bytes == kept)
+  })
+
+  if differing >= 2 and differing > matching { return none }
+
   var filled = List<Place>()
   for place in @replayable() {
-    var versions = List<List<u8>>()
-    for i, each in counted {
-      if places[i] == place { versions.push_unique(each.bytes) }
-    }
-
+    versions = placed.get(place) else continue
     if @frames.get(place) is some(kept) {
       if versions == [kept] {
         @contested.swap_remove(place)
-      } else if not versions.is_empty() {
+      } else {
         @contested.add(place)
         @conflicts.get_or_insert(place, []).extend(versions)
       }
     } else if versions.size == 1 and (@conflicts.get(place)?.has(versions[0]) else true) {
       @frames[place] = versions[0]
       filled.push(place)
-    } else if not versions.is_empty() {
+    } else {
       @conflicts.get_or_insert(place, []).extend(versions)
     }
   }

@@ -1270,6 +1270,47 @@ test "idle frames that match don't vouch for another pass's replay" {
   })
 }
 
+type Echo = unheard | as_sent | foreign | damaged
+
+// A frame in a joined range, and what each station hears of it in the replay.
+data Joined { is_extra: Bool, is_idle: Bool, at_a: Echo, at_b: Echo }
+
+fn Joined.has(self, echo: Echo) -> Bool { @at_a == echo or @at_b == echo }
+
+test "a replay is refused just if its extra frames tell against it" (drawn: [Joined; 8]) {
+  frames =
+    List.filled_by(12, n => if drawn.get(n - 2)?.is_idle == true { idle(n) } else { sent(n) })
+  lost = List.filled_by(10, i => i + 1).filter(n => drawn.get(n - 2)?.is_extra != true)
+  record_first_pass(11, lost, n => frames[n])
+
+  idle_heard = drawn.count(each => each.is_idle and each.has(:as_sent))
+  differing = drawn.count(each => each.is_extra and each.has(:foreign))
+  matching = drawn.count(each => {
+    is_distinctive = not each.is_idle or idle_heard == 1
+    each.is_extra and each.has(:as_sent) and not each.has(:foreign) and is_distinctive
+  })
+
+  with_stations(() => {
+    expect run_command(limited(1, "first")).exit_code == 0
+    record_replay([sent(1)])
+    for i, each in drawn {
+      for (station, echo) in [(Station.a, each.at_a), (Station.b, each.at_b)] {
+        record(station, replay_start + 10_000 * (i + 1), match echo {
+          :unheard => continue
+          :as_sent => frames[i + 2]
+          :foreign => foreign(i + 2)
+          :damaged => garbled(foreign(i + 2), 15)
+        })
+      }
+    }
+
+    if differing >= 2 and differing > matching { return expect_another_pass(filling()) }
+
+    disputed = drawn.count(each => each.has(:foreign) and (each.is_extra or each.has(:as_sent)))
+    expect run_command(filling()).stdout.contains("conflicts: {disputed}\n")
+  })
+}
+
 // ## Generated fills, compared with a model that tries every reading
 
 type FirstFate = lost | also_lost | heard | in_conflict

@@ -160,14 +160,17 @@ pub fn transmit(link: Link, steps: [Step]) -> Truth {
 
 fn Heard.data(self) -> [u8] { @bytes[4..@bytes.size - 4] }
 
+pub fn distinctive_copies(copies: [Heard]) -> List<Heard> {
+  valid = copies.filter(each => each.is_intact())
+  valid.filter(one => {
+    not valid.any(other => other.data() == one.data() and other.bytes[..2] != one.bytes[..2])
+  })
+}
+
 // How far b's clock seems ahead, by each pair of listings of a distinctive frame.
 pub fn Truth.clock_leads(self) -> List<Int> {
   copies = @frames.flat_map(frame => frame.copies)
-  valid = copies.filter(each => each.is_intact())
-  distinctive = valid.filter(one => {
-    not valid.any(other => other.data() == one.data() and other.bytes[..2] != one.bytes[..2])
-  })
-
+  distinctive = distinctive_copies(copies)
   listed = copies.filter(each => distinctive.any(one => one.looks_like(each)))
   listed.filter(each => each.station == :a).flat_map(at_a => {
     listed
