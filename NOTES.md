@@ -1,9 +1,5 @@
 # Notes
 
-## Open questions
-- What if an extra frame comes back valid, but differs from EARLIER's? By rules 4 and 12, it's
-  reported as a conflict, and EARLIER's frame and messages are kept. Should the fill be refused?
-
 ## Rules that must always hold
 1. Frames with the same counter from different cycles are never merged.
 2. No message is assembled across a missing frame.
@@ -25,6 +21,8 @@
 14. `--max-requests` never joins a range across a restart. No list that keeps to that and to rule 7,
     and has as few lines, asks for fewer extra frames.
 15. A run's messages, conflicts and frames.bin are the same with `--max-requests` as without it.
+16. A replay isn't saved if at least two extra frames differ from EARLIER's, and they outnumber the
+    distinctive ones that match.
 
 ## Other rules
 - A stretch is 64 frames, and the better station is the one with the higher total quality over it.
@@ -65,7 +63,8 @@
   the satellite is taken to have replayed.
 - The replay's period plays no part in placing frames, but its two indexes have to agree on it.
   `--tolerance` has to be under half a cycle at the longer of that period and the first pass's.
-- Whether a frame is distinctive is judged from the replay's copies alone.
+- Whether a frame is distinctive is judged from the replay's copies alone. So an idle frame is
+  distinctive if the replay has no other, however many EARLIER has.
 - A copy that was skipped for a valid one is fetched after all if a damaged entry could count only
   through it.
 - A damaged copy at either end of a replay doesn't move an end of the pass.

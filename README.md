@@ -98,6 +98,9 @@ not the fill has the option. An extra frame is placed as any other is, but EARLI
 the one that's kept. If a valid copy differs from it, that's a conflict, though the frame isn't
 missing. A later replay settles it if the frame is extra again, and comes back as EARLIER has it.
 
+If at least two extra frames differ, and they outnumber the distinctive ones that match (see "What
+it assumes"), the replay may be from another pass. The fill says so, saves nothing and exits with 4.
+
 A fill exits with 2, before it calls a station, if EARLIER's frames.bin or pass.bin is missing,
 incomplete or damaged. A pass that was saved before there were fills has neither. It exits with 4 if
 the frame size isn't EARLIER's, no replayed copy is valid, or there's no reading. Wrong clocks and
@@ -110,8 +113,11 @@ A fill has these limits:
   entries with that counter could be one frame that was heard twice. Extra frames count in this, so
   if a joined range is longer than a cycle and only part of its replay is heard, none of that may be
   placed.
-- The wrong replay goes unseen if it happens to fit. A frame doesn't say which pass it's from, so
-  another pass's frames are used if their counters and order have a reading.
+- A frame doesn't say which pass it's from, so only extra frames can show that a replay is wrong.
+  Another pass's frames are used if their counters and order have a reading, and fewer than two
+  extra frames differ, or as many distinctive ones match. That's always so if EARLIER's ranges
+  weren't joined, or none of its extra frames is placed. The right replay is refused too, if two of
+  its extra frames differ and too few distinctive ones are placed to make up for them.
 - Entries with the same counter and CRC-32 that are heard within `--tolerance` of each other are
   taken to have the same bytes, even if they're placed in different cycles.
 

@@ -113,6 +113,17 @@ pub spec fn clocks_disagree(listings: [Listing], valid: [Reception], tolerance: 
     }
 }
 
+// `frames` has the counter and the checksum of each distinctive frame.
+pub data Distinctive { frames: Set<(u16, u32)> }
+
+pub fn Distinctive.has(self, listing: Listing) -> Bool {
+  @frames.has((listing.sighting.counter, listing.checksum))
+}
+
+pub spec fn Distinctive.is_of(self, valid: [Reception]) -> Bool {
+  every listing: Listing { @has(listing) == lists_distinctive(listing, valid) }
+}
+
 // Returns the counter and the checksum of each distinctive frame.
 fn distinctive_frames(valid: [Reception]) -> Set<(u16, u32)> {
   claim every listing: Listing {
@@ -158,9 +169,14 @@ fn distinctive_frames(valid: [Reception]) -> Set<(u16, u32)> {
 }
 
 // A clock that's far out looks like a restart or another cycle, and the frames that both stations
-// heard would come out twice.
-pub fn check_agreement(take listings: List<Listing>, valid: [Reception], tolerance: Tolerance) {
+// heard would come out twice. Returns the frames that the clocks were judged by.
+pub fn check_agreement(
+  take listings: List<Listing>,
+  valid: [Reception],
+  tolerance: Tolerance,
+) -> Distinctive {
   claim fails == clocks_disagree(old listings, valid, tolerance)
+  claim if succeeds { result.is_of(valid) }
   claim if fails BadClock.disagree(at_a, at_b) {
     (old listings).has(at_a) and (old listings).has(at_b) and is_shared(at_a, at_b, valid)
   }
@@ -207,7 +223,7 @@ pub fn check_agreement(take listings: List<Listing>, valid: [Reception], toleran
         prove is_shared(earlier, listing, valid) or is_shared(listing, earlier, valid)
         prove (old listings).has(earlier) and (old listings).has(listing)
         prove not clocks_disagree(old listings, valid, tolerance)
-        return
+        return Distinctive { frames: distinctive }
       }
 
       fault = if other == :a { :disagree(earlier, listing) } else { :disagree(listing, earlier) }
@@ -220,4 +236,6 @@ pub fn check_agreement(take listings: List<Listing>, valid: [Reception], toleran
   prove every at_a in old listings {
     every at_b in old listings { not is_shared(at_a, at_b, valid) }
   }
+
+  Distinctive { frames: distinctive }
 }

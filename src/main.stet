@@ -12,6 +12,7 @@ import unix { FileInfo }
 import ./clocks { BadClock }
 import ./earlier { Earlier }
 import ./fetch { Span }
+import ./fill { AnotherPass }
 import ./index { Index, WrongFrame }
 import ./pass { NoValidFrame, Pass }
 import ./place { Place }
@@ -217,6 +218,7 @@ fn run(options: Options) -> (Pass, RequestList) {
       NoValidFrame(_) => Failure.cannot_merge("neither station has a valid frame")
       NoReading(_) =>
         Failure.cannot_merge("the replay doesn't fit what the earlier pass requested, in its order")
+      AnotherPass(counts) => Failure.cannot_merge("{counts}")
       Contradiction(pair) => Failure.cannot_merge("{pair}; check the clocks, or raise --tolerance")
       BadClock(fault) => {
         limit: LogLine = if fault is :long_gap(_, _) { "--max-gap" } else { "--tolerance" }

@@ -1,5 +1,5 @@
 // The whole way from the two indexes to the merged pass. Its claims join up those of the steps.
-import ./clocks { BadClock, clocks_disagree, is_one_pass, runs_forward }
+import ./clocks { BadClock, Distinctive, clocks_disagree, is_one_pass, runs_forward }
 import ./download { Downloaded }
 import ./earlier { Earlier }
 import ./fetch { Span }
@@ -66,13 +66,14 @@ fn download_checked<E>(
   at_b: [Listing],
   frame_size: FrameSize,
   read: concurrent fn(Span) -> List<u8> fails E,
-) -> Downloaded {
+) -> (Downloaded, Distinctive) {
   require max_gap >= 0
   claim if succeeds { are_times_in_order(at_a, at_b, timing, max_gap) }
   claim if succeeds {
-    result.is_as_read(frame_size)
-      and accounts_for(result, timing, at_a + at_b)
-      and not clocks_disagree(at_a + at_b, result.valid, timing.tolerance)
+    result.0.is_as_read(frame_size)
+      and accounts_for(result.0, timing, at_a + at_b)
+      and not clocks_disagree(at_a + at_b, result.0.valid, timing.tolerance)
+      and result.1.is_of(result.0.valid)
   }
 
   claim if fails BadClock.disagree(_, _) {
@@ -91,8 +92,8 @@ fn download_checked<E>(
   spec planned = choices
   downloaded = download.download(choices, frame_size, read)
   proof nothing_is_passed_over(downloaded, timing, planned, at_a + at_b)
-  clocks.check_agreement(at_a + at_b, downloaded.valid, timing.tolerance)
-  downloaded
+  distinctive = clocks.check_agreement(at_a + at_b, downloaded.valid, timing.tolerance)
+  (downloaded, distinctive)
 }
 
 // `read` has to return all of a span's bytes, or fail.
@@ -137,7 +138,7 @@ pub fn recover<E>(
     }
   }
 
-  downloaded = download_checked(timing, max_gap, at_a, at_b, frame_size, read)
+  (downloaded, _) = download_checked(timing, max_gap, at_a, at_b, frame_size, read)
   pass.reconstruct(timing, frame_size, downloaded)
 }
 
@@ -147,20 +148,30 @@ spec fn is_filled_from(
   earlier: Earlier,
   timing: Timing,
   downloaded: Downloaded,
+  distinctive: Distinctive,
 ) -> Bool {
   any requested: List<Range> {
     any slots: List<Slot> {
       earlier.has_requests(requested)
         and replay.are_slots_of(slots, requested, timing.tolerance, downloaded)
+        and not fill.is_another_pass(slots, earlier, distinctive)
         and fill.has_frames_of(filled, earlier, slots)
         and fill.has_conflicts_of(filled, earlier, slots)
     }
   }
 }
 
-fn fill_from(take earlier: Earlier, timing: Timing, take downloaded: Downloaded) -> Pass {
+fn fill_from(
+  take earlier: Earlier,
+  timing: Timing,
+  take downloaded: Downloaded,
+  distinctive: Distinctive,
+) -> Pass {
   proved require earlier.is_ordered()
-  claim if succeeds { is_filled_from(result, old earlier, timing, old downloaded) }
+  claim if succeeds {
+    is_filled_from(result, old earlier, timing, old downloaded, distinctive)
+  }
+
   claim if succeeds {
     is_in_order(result.recovered)
       and result.has_faithful_messages()
@@ -170,6 +181,7 @@ fn fill_from(take earlier: Earlier, timing: Timing, take downloaded: Downloaded)
 
   (damaged, replaced) = (downloaded.damaged.size, downloaded.replaced)
   slots = replay.arrange(earlier.requests(), timing.tolerance, downloaded)
+  fill.check_same_pass(slots, earlier, distinctive)
   fill.fill(earlier, slots, damaged, replaced)
 }
 
@@ -186,32 +198,34 @@ pub fn recover_replay<E>(
   proved require earlier.is_ordered()
   claim if succeeds { are_times_in_order(at_a, at_b, timing, max_gap) }
   claim if succeeds {
-    any downloaded: Downloaded {
-      downloaded.is_as_read(old earlier.frame_size)
-        and accounts_for(downloaded, timing, at_a + at_b)
-        and not clocks_disagree(at_a + at_b, downloaded.valid, timing.tolerance)
-    }
-  }
-
-  claim if succeeds {
     is_in_order(result.recovered)
       and result.has_faithful_messages()
       and result.extent == old earlier.extent
       and result.requests_what_it_lacks()
   }
 
+  // `checked` is the download before any twins were added to it.
   claim if succeeds {
-    any downloaded: Downloaded {
-      downloaded.is_as_read(old earlier.frame_size)
-        and (every listing: Listing {
-          downloaded.times_counted(listing) == (at_a + at_b).count_of(listing)
-        })
-        and is_filled_from(result, old earlier, timing, downloaded)
+    any checked: Downloaded {
+      any distinctive: Distinctive {
+        checked.is_as_read(old earlier.frame_size)
+          and accounts_for(checked, timing, at_a + at_b)
+          and not clocks_disagree(at_a + at_b, checked.valid, timing.tolerance)
+          and distinctive.is_of(checked.valid)
+          and any downloaded: Downloaded {
+            downloaded.is_as_read(old earlier.frame_size)
+              and (every listing: Listing {
+                downloaded.times_counted(listing) == (at_a + at_b).count_of(listing)
+              })
+              and is_filled_from(result, old earlier, timing, downloaded, distinctive)
+          }
+      }
     }
   }
 
-  var downloaded = download_checked(timing, max_gap, at_a, at_b, earlier.frame_size, read)
+  var (downloaded, distinctive) =
+    download_checked(timing, max_gap, at_a, at_b, earlier.frame_size, read)
   replay.fetch_twins(edit downloaded, timing.tolerance, earlier.frame_size, read)
   prove downloaded.is_as_read(earlier.frame_size)
-  fill_from(earlier, timing, downloaded)
+  fill_from(earlier, timing, downloaded, distinctive)
 }
