@@ -1311,6 +1311,46 @@ test "a replay is refused just if its extra frames tell against it" (drawn: [Joi
   })
 }
 
+// ## A replay whose clocks can't be compared
+
+test "a clock that no shared frame has checked doesn't place the other station's entries" {
+  set_time_limit(120s)
+  record_first_pass(65_550, [5, 9, 65_541], sent)
+  with_stations(() => {
+    expect run_command(arguments("first")).exit_code == 0
+    for (out, delay) in [("behind", -190_000), ("ahead", 100_001)] {
+      record_replay([sent(9)], [sent(65_541)], delay)
+      _ = expect_filled(filling(out: out), "1 of 3")
+      expect requested(out) == ["0/0/5 until 0/0/6", "0/1/5 until 0/1/6"]
+    }
+
+    record_replay([sent(9)], [sent(9), sent(65_541)])
+    _ = expect_filled(filling(), "2 of 3")
+    expect requested() == ["0/0/5 until 0/0/6"]
+  })
+}
+
+test "one shared frame lets a clock place the other's entries, and it can refuse them with none" {
+  set_time_limit(120s)
+  record_first_pass(65_550, [3, 5, 9, 65_541], sent)
+  with_stations(() => {
+    expect run_command(arguments("first")).exit_code == 0
+    for (out, at_b, count) in [
+      ("shared", [3].map(sent), "3 of 4"),
+      ("unshared", List(), "2 of 4"),
+    ] {
+      record_replay([sent(3)], at_b)
+      record(:a, replay_start + 2_000_000, sent(9))
+      record(:b, replay_start + 3_000_000, sent(65_541))
+      _ = expect_filled(filling(out: out), count)
+    }
+
+    expect requested("shared") == ["0/0/5 until 0/0/6"]
+    record_replay([sent(9)], [sent(3)], delay: 1_000_000)
+    expect_refusal(filling(), 4, "doesn't fit")
+  })
+}
+
 // ## Generated fills, compared with a model that tries every reading
 
 type FirstFate = lost | also_lost | heard | in_conflict
