@@ -144,7 +144,10 @@ pub fn Model.fill(edit self, copies: [Heard]) -> List<Place>? {
     Counted { station: each.station, time: each.time, counter: Int(each.bytes[1]) }
   })
 
-  places = try placed_by_every_reading(@replayable(), entries, tolerance)
+  // The clocks can always refuse a replay, but they only place it if they share a frame.
+  by_clocks = try placed_by_every_reading(@replayable(), entries, tolerance)
+  by_order = try placed_by_every_reading(@replayable(), entries, none)
+  places = if truth.clock_leads().is_empty() { by_order } else { by_clocks }
   var placed = Map<Place, List<List<u8>>>()
   for i, each in counted {
     if places[i] is some(place) { placed.get_or_insert(place, []).push_unique(each.bytes) }

@@ -1450,3 +1450,36 @@ test "each fill does what the model does, whichever runs have --max-requests" (
 ) {
   expect_fills_modeled(fates, replays, limits)
 }
+
+// In steps of half the tolerance.
+type ClockSteps = Int where -24 <= it <= 24
+
+test "if the stations share no frame, no clock puts a replayed frame in the wrong place" (
+  fates: [FirstFate; 9],
+  replayed: [Replayed; 4],
+  b_ahead: ClockSteps,
+  limit: Limit?,
+) {
+  model = Model { ..record_modeled_pass(fates), limit }
+  unshared = replayed.map(each => {
+    Replayed { ..each, version: if each.station == :a { :usual } else { :altered } }
+  })
+
+  with_stations(() => {
+    expect run_command(with_limit(arguments("first"), limit)).exit_code == model.exit_code()
+    clear_stations()
+    for each in model.hear(unshared, is_faithful: true) {
+      error = if each.station == :b { b_ahead * tolerance / 2 } else { 0 }
+      record(each.station, replay_start + each.time + error, each.bytes)
+    }
+
+    if run_command(filling()).exit_code == 4 { return }
+
+    places = List.filled_by(9, spot => place_at(spot)) + [first_place, last_place]
+    for message in lines_of("messages").map(line => json.decode<SavedMessage>(line)) {
+      place = places.first_where(each => each.label() == message.first_frame)
+        else panic("no frame was sent there")
+      expect Version.all.any(version => codec.hex(bytes_of(place, version)[6..12]) == message.hex)
+    }
+  })
+}

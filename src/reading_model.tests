@@ -7,12 +7,12 @@ import ./place { Place }
 pub data Counted { station: Station, time: Int, counter: Int }
 
 // Whether entry `i` may not get an earlier frame than entry `j`.
-fn follows(entries: [Counted], i: Int, j: Int, tolerance: Int) -> Bool {
+fn follows(entries: [Counted], i: Int, j: Int, tolerance: Int?) -> Bool {
   if entries[i].station == entries[j].station { return j < i }
-  entries[i].time - entries[j].time > tolerance
+  tolerance is some(micros) and entries[i].time - entries[j].time > micros
 }
 
-fn all_readings(frames: [Place], entries: [Counted], tolerance: Int) -> List<List<Place>> {
+fn all_readings(frames: [Place], entries: [Counted], tolerance: Int?) -> List<List<Place>> {
   var readings: List<List<Place>> = [[]]
   for i, entry in entries {
     var longer = List<List<Place>>()
@@ -35,11 +35,11 @@ fn all_readings(frames: [Place], entries: [Counted], tolerance: Int) -> List<Lis
 }
 
 // Returns where each entry is placed, or none if there's no reading. `frames` has to have each
-// replayable frame that has an entry's counter.
+// replayable frame that has an entry's counter. With no `tolerance`, the times play no part.
 pub fn placed_by_every_reading(
   frames: [Place],
   entries: [Counted],
-  tolerance: Int,
+  tolerance: Int?,
 ) -> List<Place?>? {
   readings = all_readings(frames, entries, tolerance)
   first = try readings.first()
