@@ -23,6 +23,8 @@
 15. A run's messages, conflicts and frames.bin are the same with `--max-requests` as without it.
 16. A replay isn't saved if at least two extra frames differ from EARLIER's, and they outnumber the
     distinctive ones that match.
+17. Where the stations share no distinctive frame, a wrong clock never puts a replayed frame in the
+    wrong place.
 
 ## Other rules
 - A stretch is 64 frames, and the better station is the one with the higher total quality over it.
@@ -65,6 +67,8 @@
   `--tolerance` has to be under half a cycle at the longer of that period and the first pass's.
 - Whether a frame is distinctive is judged from the replay's copies alone. So an idle frame is
   distinctive if the replay has no other, however many EARLIER has.
+- An entry counts through the other station's valid copy even if the stations share no distinctive
+  frame, as with an idle one. It has those bytes whatever the clocks say.
 - A copy that was skipped for a valid one is fetched after all if a damaged entry could count only
   through it.
 - A damaged copy at either end of a replay doesn't move an end of the pass.

@@ -87,7 +87,9 @@ counter may be requested in several cycles or boots, so order decides where a fr
 2. A *reading* gives each entry that counts a replayable requested frame with its counter. No entry
    gets an earlier frame than one that's before it in the same index, or that the other station
    heard more than `--tolerance` before it. They may get the same frame.
-3. An entry is *placed* if every reading gives it the same frame. Otherwise it isn't used.
+3. An entry is *placed* if every reading gives it the same frame. Otherwise it isn't used. The
+   clocks are only believed here if both indexes list a distinctive frame within `--tolerance` of
+   each other. If not, each station's own order has to leave the entry just one frame.
 4. A frame is filled if entries are placed there, all with the same bytes. If they differ, it's a
    conflict, and stays requested.
 5. A frame that's already in conflict is filled only if those bytes also match one of its earlier
@@ -113,6 +115,10 @@ A fill has these limits:
   entries with that counter could be one frame that was heard twice. Extra frames count in this, so
   if a joined range is longer than a cycle and only part of its replay is heard, none of that may be
   placed.
+- If the stations share no distinctive frame, an entry that only the other station's times could
+  place stays unused, even if the clocks are right. A wrong clock can still leave the replay with no
+  reading, and so have it refused. One shared frame vouches for the clocks over the whole replay, so
+  a clock that jumps before or after it is believed, and can put a frame in the wrong cycle.
 - A frame doesn't say which pass it's from, so only extra frames can show that a replay is wrong.
   Another pass's frames are used if their counters and order have a reading, and fewer than two
   extra frames differ, or as many distinctive ones match. That's always so if EARLIER's ranges

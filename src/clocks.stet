@@ -113,15 +113,27 @@ pub spec fn clocks_disagree(listings: [Listing], valid: [Reception], tolerance: 
     }
 }
 
-// `frames` has the counter and the checksum of each distinctive frame.
-pub data Distinctive { frames: Set<(u16, u32)> }
+// `frames` has the counter and the checksum of each distinctive frame. If `is_any_shared`, both
+// indexes list one of them within the tolerance, which shows that the clocks agree.
+pub data Distinctive { frames: Set<(u16, u32)>, is_any_shared: Bool }
 
 pub fn Distinctive.has(self, listing: Listing) -> Bool {
   @frames.has((listing.sighting.counter, listing.checksum))
 }
 
-pub spec fn Distinctive.is_of(self, valid: [Reception]) -> Bool {
-  every listing: Listing { @has(listing) == lists_distinctive(listing, valid) }
+pub spec fn Distinctive.is_of(
+  self,
+  listings: [Listing],
+  valid: [Reception],
+  tolerance: Tolerance,
+) -> Bool {
+  (every listing: Listing { @has(listing) == lists_distinctive(listing, valid) })
+    and @is_any_shared == any at_a in listings {
+      any at_b in listings {
+        is_shared(at_a, at_b, valid)
+          and (at_b.sighting.time - at_a.sighting.time).abs() <= tolerance
+      }
+    }
 }
 
 // Returns the counter and the checksum of each distinctive frame.
@@ -176,7 +188,7 @@ pub fn check_agreement(
   tolerance: Tolerance,
 ) -> Distinctive {
   claim fails == clocks_disagree(old listings, valid, tolerance)
-  claim if succeeds { result.is_of(valid) }
+  claim if succeeds { result.is_of(old listings, valid, tolerance) }
   claim if fails BadClock.disagree(at_a, at_b) {
     (old listings).has(at_a) and (old listings).has(at_b) and is_shared(at_a, at_b, valid)
   }
@@ -223,7 +235,7 @@ pub fn check_agreement(
         prove is_shared(earlier, listing, valid) or is_shared(listing, earlier, valid)
         prove (old listings).has(earlier) and (old listings).has(listing)
         prove not clocks_disagree(old listings, valid, tolerance)
-        return Distinctive { frames: distinctive }
+        return Distinctive { frames: distinctive, is_any_shared: true }
       }
 
       fault = if other == :a { :disagree(earlier, listing) } else { :disagree(listing, earlier) }
@@ -237,5 +249,5 @@ pub fn check_agreement(
     every at_b in old listings { not is_shared(at_a, at_b, valid) }
   }
 
-  Distinctive { frames: distinctive }
+  Distinctive { frames: distinctive, is_any_shared: false }
 }

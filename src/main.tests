@@ -861,7 +861,7 @@ test "only order tells apart two frames that were requested with one counter" {
     record_replay([sent(9)], [sent(65_541)], delay: 100_000)
     _ = expect_filled(filling(out: "near"), "1 of 3")
     record_replay([sent(9)], [sent(65_541)], delay: 100_001)
-    _ = expect_filled(filling(out: "apart"), "2 of 3")
+    _ = expect_filled(filling(out: "apart"), "1 of 3")
 
     record_replay([sent(9), sent(65_541), sent(9)])
     expect_refusal(filling(), 4, "doesn't fit")

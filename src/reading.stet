@@ -4,6 +4,9 @@
 //
 // There may be very many readings, but one of them gives every entry its earliest frame, and
 // another its latest. So they all agree on an entry just if those two do.
+//
+// A `tolerance` of none means that the two clocks may be any distance apart, so that only each
+// station's own order counts.
 part proofs/reading
 
 import ./place { Place }
@@ -38,19 +41,27 @@ spec fn fits_index(requests: [Range], entries: [Sighting], places: [Place]) -> B
     }
 }
 
+spec fn is_clearly_before(one: Sighting, other: Sighting, tolerance: Tolerance?) -> Bool {
+  tolerance is some(micros) and one.time + micros < other.time
+}
+
 // Neither station's entry has an earlier frame than one that the other heard clearly before it.
-spec fn fits_clocks(tolerance: Tolerance, entries: Entries, reading: Reading) -> Bool {
+spec fn fits_clocks(tolerance: Tolerance?, entries: Entries, reading: Reading) -> Bool {
   reading.a.size <= entries.a.size
     and reading.b.size <= entries.b.size
     and every i in 0..reading.a.size {
       every j in 0..reading.b.size {
-        (if entries.a[i].time + tolerance < entries.b[j].time { reading.a[i] <= reading.b[j] })
-          and if entries.b[j].time + tolerance < entries.a[i].time { reading.b[j] <= reading.a[i] }
+        (if is_clearly_before(entries.a[i], entries.b[j], tolerance) {
+          reading.a[i] <= reading.b[j]
+        })
+          and if is_clearly_before(entries.b[j], entries.a[i], tolerance) {
+            reading.b[j] <= reading.a[i]
+          }
       }
     }
 }
 
-pub spec fn Reading.fits(self, requests: [Range], tolerance: Tolerance, entries: Entries) -> Bool {
+pub spec fn Reading.fits(self, requests: [Range], tolerance: Tolerance?, entries: Entries) -> Bool {
   fits_index(requests, entries.a, @a)
     and fits_index(requests, entries.b, @b)
     and fits_clocks(tolerance, entries, self)
@@ -97,20 +108,22 @@ fn first_frame(requests: [Range], counter: u16, bound: Place) -> Place? {
 spec fn are_followed(
   own: [Sighting],
   other: [Sighting],
-  tolerance: Tolerance,
+  tolerance: Tolerance?,
   counts: [Size],
 ) -> Bool {
   counts.size == own.size and every i, count in counts {
     count <= other.size
-      and (count == 0 or other[count - 1].time + tolerance < own[i].time)
-      and every j in count..other.size { other[j].time + tolerance >= own[i].time }
+      and (count == 0 or is_clearly_before(other[count - 1], own[i], tolerance))
+      and every j in count..other.size { not is_clearly_before(other[j], own[i], tolerance) }
   }
 }
 
 // Returns, for each of one station's entries, how many of the other's it has to follow. That's up
 // to the last one that was heard more than the tolerance before it.
-fn count_followed(own: [Sighting], other: [Sighting], tolerance: Tolerance) -> List<Size> {
+fn count_followed(own: [Sighting], other: [Sighting], tolerance: Tolerance?) -> List<Size> {
   claim are_followed(own, other, tolerance, result)
+
+  micros = tolerance else return List.filled(own.size, 0)
 
   // A station's times may fall a little, so this searches the earliest time from each entry on.
   var earliest = other.map(entry => entry.time)
@@ -130,7 +143,7 @@ fn count_followed(own: [Sighting], other: [Sighting], tolerance: Tolerance) -> L
     every i in 0..=j { earliest[i] <= earliest[j] }
   }
 
-  own.map(entry => earliest.partition_point(time => time + tolerance < entry.time))
+  own.map(entry => earliest.partition_point(time => time + micros < entry.time))
 }
 
 // Returns the earliest frame for a station's next entry, given the frames of those that it follows.
@@ -142,7 +155,7 @@ fn next_frame(requests: [Range], counter: u16, own: [Place], other: [Place]) -> 
   first_frame(requests, counter, bound) else fail NoReading {}
 }
 
-fn earliest_reading(requests: [Range], tolerance: Tolerance, entries: Entries) -> Reading {
+fn earliest_reading(requests: [Range], tolerance: Tolerance?, entries: Entries) -> Reading {
   proved require are_in_order(requests)
   claim if succeeds { result.fits(requests, tolerance, entries) }
   claim every other: Reading {
@@ -200,7 +213,7 @@ fn Reading.mirrored(self) -> Reading {
   Reading { a: @a.reversed().map(mirror_place), b: @b.reversed().map(mirror_place) }
 }
 
-fn latest_reading(requests: [Range], tolerance: Tolerance, entries: Entries) -> Reading {
+fn latest_reading(requests: [Range], tolerance: Tolerance?, entries: Entries) -> Reading {
   proved require are_in_order(requests)
   claim if succeeds { result.fits(requests, tolerance, entries) }
   claim every other: Reading {
@@ -243,7 +256,7 @@ pub spec fn Reading.agrees_with(self, placement: Placement) -> Bool {
 pub spec fn Placement.is_right(
   self,
   requests: [Range],
-  tolerance: Tolerance,
+  tolerance: Tolerance?,
   entries: Entries,
 ) -> Bool {
   (every reading: Reading {
@@ -263,8 +276,16 @@ pub spec fn Placement.is_right(
     }
 }
 
+// Fails unless there's a reading. Each station's times have to run forward.
+pub fn check_fit(requests: [Range], tolerance: Tolerance, entries: Entries) {
+  proved require are_in_order(requests)
+  claim succeeds == any reading: Reading { reading.fits(requests, tolerance, entries) }
+
+  _ = earliest_reading(requests, tolerance, entries)
+}
+
 // Each station's times have to run forward.
-pub fn place_entries(requests: [Range], tolerance: Tolerance, entries: Entries) -> Placement {
+pub fn place_entries(requests: [Range], tolerance: Tolerance?, entries: Entries) -> Placement {
   proved require are_in_order(requests)
   claim if succeeds { result.is_right(requests, tolerance, entries) }
   claim if fails {

@@ -66,6 +66,7 @@ test "an entry is placed just if every reading gives it the same frame" (
   ends: [Spot; 6],
   replayed: List<Replayed>,
   is_faithful: Bool,
+  do_clocks_agree: Bool,
 ) {
   places = Set.of(ends).keys().sorted().map(spot => place_at(spot))
   requests = List.filled_by(places.size / 2, i => {
@@ -91,11 +92,12 @@ test "an entry is placed just if every reading gives it the same frame" (
   }
 
   counted.sort_by(entry => Int(entry.station))
-  expected = placed_by_every_reading(frames, counted, 100) else {
-    expect place_entries(requests, 100, entries) fails NoReading {}
+  tolerance: Tolerance? = if do_clocks_agree { 100 } else { none }
+  expected = placed_by_every_reading(frames, counted, tolerance) else {
+    expect place_entries(requests, tolerance, entries) fails NoReading {}
     return
   }
 
-  placement = place_entries(requests, 100, entries)
+  placement = place_entries(requests, tolerance, entries)
   expect placement.a + placement.b == expected
 }

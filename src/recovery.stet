@@ -73,7 +73,7 @@ fn download_checked<E>(
     result.0.is_as_read(frame_size)
       and accounts_for(result.0, timing, at_a + at_b)
       and not clocks_disagree(at_a + at_b, result.0.valid, timing.tolerance)
-      and result.1.is_of(result.0.valid)
+      and result.1.is_of(at_a + at_b, result.0.valid, timing.tolerance)
   }
 
   claim if fails BadClock.disagree(_, _) {
@@ -153,7 +153,9 @@ spec fn is_filled_from(
   any requested: List<Range> {
     any slots: List<Slot> {
       earlier.has_requests(requested)
-        and replay.are_slots_of(slots, requested, timing.tolerance, downloaded)
+        and replay.are_slots_of(
+          slots, requested, timing.tolerance, downloaded, distinctive.is_any_shared,
+        )
         and not fill.is_another_pass(slots, earlier, distinctive)
         and fill.has_frames_of(filled, earlier, slots)
         and fill.has_conflicts_of(filled, earlier, slots)
@@ -180,7 +182,8 @@ fn fill_from(
   }
 
   (damaged, replaced) = (downloaded.damaged.size, downloaded.replaced)
-  slots = replay.arrange(earlier.requests(), timing.tolerance, downloaded)
+  slots =
+    replay.arrange(earlier.requests(), timing.tolerance, downloaded, distinctive.is_any_shared)
   fill.check_same_pass(slots, earlier, distinctive)
   fill.fill(earlier, slots, damaged, replaced)
 }
@@ -211,7 +214,7 @@ pub fn recover_replay<E>(
         checked.is_as_read(old earlier.frame_size)
           and accounts_for(checked, timing, at_a + at_b)
           and not clocks_disagree(at_a + at_b, checked.valid, timing.tolerance)
-          and distinctive.is_of(checked.valid)
+          and distinctive.is_of(at_a + at_b, checked.valid, timing.tolerance)
           and any downloaded: Downloaded {
             downloaded.is_as_read(old earlier.frame_size)
               and (every listing: Listing {

@@ -251,19 +251,24 @@ spec fn is_placed_at(
   }
 }
 
-// The slots have the copies of the entries that every reading puts there, and no others.
+// The slots have the copies of the entries that every reading puts there, and no others. Unless the
+// clocks agree, that includes the readings that go against them, though some reading has to fit
+// them.
 pub spec fn are_slots_of(
   slots: [Slot],
   requests: [Range],
   tolerance: Tolerance,
   downloaded: Downloaded,
+  do_clocks_agree: Bool,
 ) -> Bool {
+  trusted: Tolerance? = if do_clocks_agree { tolerance } else { none }
   any at_a: List<Listing> {
     any at_b: List<Listing> {
       any placement: Placement {
         are_counted(at_a, :a, downloaded, tolerance)
           and are_counted(at_b, :b, downloaded, tolerance)
-          and placement.is_right(requests, tolerance, entries_of(at_a, at_b))
+          and (any one: Reading { one.fits(requests, tolerance, entries_of(at_a, at_b)) })
+          and placement.is_right(requests, trusted, entries_of(at_a, at_b))
           and are_in_slots(at_a, placement.a, slots, tolerance)
           and are_in_slots(at_b, placement.b, slots, tolerance)
           and every slot in slots {
@@ -279,14 +284,21 @@ pub spec fn are_slots_of(
 }
 
 // Returns the slots in true order.
-pub fn arrange(requests: [Range], tolerance: Tolerance, take downloaded: Downloaded) -> List<Slot> {
+pub fn arrange(
+  requests: [Range],
+  tolerance: Tolerance,
+  take downloaded: Downloaded,
+  do_clocks_agree: Bool,
+) -> List<Slot> {
   proved require are_in_order(requests)
   claim if succeeds { is_ascending(result) }
   claim if succeeds {
     every slot in result { reading.is_replayable(requests, slot.place) }
   }
 
-  claim if succeeds { are_slots_of(result, requests, tolerance, old downloaded) }
+  claim if succeeds {
+    are_slots_of(result, requests, tolerance, old downloaded, do_clocks_agree)
+  }
 
   var valid = take downloaded.valid
   if valid.is_empty() { fail NoValidFrame {} }
@@ -304,8 +316,12 @@ pub fn arrange(requests: [Range], tolerance: Tolerance, take downloaded: Downloa
   proof filter_is_counted(counted, :a, valid, old downloaded, tolerance)
   proof filter_is_counted(counted, :b, valid, old downloaded, tolerance)
   prove entries == entries_of(listings_of(at_a), listings_of(at_b))
-  placement = reading.place_entries(requests, tolerance, entries)
-  proof placed_frames_are_replayable(placement, requests, tolerance, entries)
+
+  // Clocks that aren't known to agree can refuse a replay, but they can't place any of it.
+  if not do_clocks_agree { reading.check_fit(requests, tolerance, entries) }
+  trusted: Tolerance? = if do_clocks_agree { tolerance } else { none }
+  placement = reading.place_entries(requests, trusted, entries)
+  proof placed_frames_are_replayable(placement, requests, trusted, entries)
   (from_a, from_b) = (placed_sources(at_a, placement.a), placed_sources(at_b, placement.b))
   spec sources_at_a = from_a
   spec sources_at_b = from_b

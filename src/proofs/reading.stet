@@ -22,7 +22,7 @@ proof fn mirror_keeps_requests(requests: [Range], mirrored: [Range]) {
 proof fn mirror_keeps_readings(
   requests: [Range],
   mirrored: [Range],
-  tolerance: Tolerance,
+  tolerance: Tolerance?,
   entries: Entries,
   reading: Reading,
 ) {

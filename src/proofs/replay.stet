@@ -46,7 +46,7 @@ proof fn filter_is_counted(
 proof fn placed_frames_are_replayable(
   placement: Placement,
   requests: [Range],
-  tolerance: Tolerance,
+  tolerance: Tolerance?,
   entries: Entries,
 ) {
   require placement.is_right(requests, tolerance, entries)
