@@ -885,14 +885,23 @@ test "a damaged entry counts even if its only valid twin would otherwise be skip
   })
 }
 
-test "a conflict is settled only by a replay that agrees with itself and with an earlier copy" {
-  (x, y, z) = (spelling(5, "xxxxxx"), spelling(5, "yyyyyy"), spelling(5, "zzzzzz"))
+const x = spelling(5, "xxxxxx")
+const y = spelling(5, "yyyyyy")
+const z = spelling(5, "zzzzzz")
+
+// Frames 0 to 9, of which 5 is `x` at a and `y` at b.
+fn record_conflicted_pass(lost: [Int] = []) {
   clear_stations()
   for number in 0..=9 {
+    if lost.has(number) { continue }
+
     record(:a, recently + 10_000 * number, if number == 5 { x } else { sent(number) })
     record(:b, recently + 10_000 * number, if number == 5 { y } else { sent(number) })
   }
+}
 
+test "a conflict is settled only by a replay that agrees with itself and with an earlier copy" {
+  record_conflicted_pass()
   with_stations(() => {
     expect run_command(arguments("first")).exit_code == 1
     record_replay([y])
@@ -1348,6 +1357,57 @@ test "one shared frame lets a clock place the other's entries, and it can refuse
     expect requested("shared") == ["0/0/5 until 0/0/6"]
     record_replay([sent(9)], [sent(3)], delay: 1_000_000)
     expect_refusal(filling(), 4, "doesn't fit")
+  })
+}
+
+// ## A replay that's used twice
+
+// Fills "first" from the stations' replay, which leaves frame 5 in conflict.
+fn fill_once() {
+  _ = expect_filled(filling(out: "once"), "0 of 1", exit_code: 1)
+}
+
+fn expect_nothing_settled() {
+  expect expect_filled(filling("once"), "0 of 1", exit_code: 1).contains("conflicts: 1\n")
+  for name in ["conflicts", "requests"] { expect lines_of(name) == lines_of(name, "once") }
+}
+
+test "a copy that's already in a conflict doesn't settle it, whichever station heard it" {
+  record_conflicted_pass()
+  with_stations(() => {
+    expect run_command(arguments("first")).exit_code == 1
+    record_replay([z])
+    fill_once()
+    delay: Int? = each(none, -100_001, -100_000, 100_000, 100_001)
+    if delay is some(micros) { record_replay([], [z], micros) }
+    if (delay else 0).abs() <= 100_000 { return expect_nothing_settled() }
+
+    expect expect_filled(filling("once"), "1 of 1").contains("conflicts: 0\n")
+    expect json.decode<SavedConflict>(lines_of("conflicts")[0]).settled == true
+  })
+}
+
+test "a replay that has a frame twice doesn't settle it by being used twice" {
+  record_conflicted_pass()
+  with_stations(() => {
+    expect run_command(arguments("first")).exit_code == 1
+    record_replay([z])
+    record(:a, replay_start + 1_000_000, z)
+    fill_once()
+    expect_nothing_settled()
+  })
+}
+
+test "the replay that settled a conflict doesn't settle it again once it has reopened" {
+  record_conflicted_pass(lost: [2, 8])
+  with_stations(() => {
+    expect run_command(limited(1, "first")).exit_code == 1
+    record_replay([y])
+    _ = expect_filled("{filling(out: "settled")} --max-requests 1", "1 of 3")
+    record_replay([], [z], delay: 1_000_000)
+    _ = expect_filled("{filling("settled", "reopened")} --max-requests 1", "0 of 2", exit_code: 1)
+    record_replay([y])
+    _ = expect_filled(filling("reopened"), "0 of 2", exit_code: 1)
   })
 }
 
