@@ -1,6 +1,6 @@
 import ./download { Downloaded }
 import ./helpers { heard, offered, received, usual }
-import ./index { Reception }
+import ./index { Reception, Station }
 import ./pass { reconstruct }
 import ./report
 import ./timing { Sighting, Timing }
@@ -143,4 +143,34 @@ test "a fill keeps every message, and marks just the others as new" (drawn: List
 
   at_once = reconstruct(usual, 12, Downloaded { valid: valid + replayed.map(s => s.copies[0]) })
   expect after.extracted == at_once.extracted and after.requests == at_once.requests
+}
+
+// ## Generated replays of one frame, which often share their copies
+
+// In steps of half the tolerance, so that copies are often just at its edge.
+type Delay = Int where 0 <= it <= 6
+type Spelling = xx | yy | zz
+
+data Echo { station: Station, delay: Delay, spelling: Spelling }
+
+fn Echo.reception(self, counter: u16) -> Reception {
+  sighting = heard(counter, 10 * Int(counter) + 50 * @delay)
+  received(@station, sighting, concat([[u8(0), 2], @spelling.name]))
+}
+
+test "a conflict is only settled for bytes that were heard twice, more than the tolerance apart" (
+  replays: List<(Echo, Echo?)>,
+) {
+  var pass = first_pass(), hearings = copy pass.conflicts[0].copies
+  for (one, other) in replays {
+    var copies: List<Reception> = [one.reception(3)]
+    if other is some(echo) { copies.push(echo.reception(3)) }
+    hearings.extend(copies)
+    pass = refill(pass, [Slot { place: pass.conflicts[0].place, copies }])
+    if not pass.is_settled(pass.conflicts[0]) { continue }
+
+    delivered = pass.recovered[1].reception.frame
+    times = hearings.filter(each => each.frame == delivered).map(each => each.listing.sighting.time)
+    expect times.any(early => times.any(late => late - early > usual.tolerance))
+  }
 }

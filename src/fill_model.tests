@@ -43,11 +43,17 @@ pub data Replayed {
 
 pub type Limit = Int where 1 <= it <= 4
 
+pub data Held { bytes: List<u8>, time: Int }
+
+fn Held.repeats(self, other: Held) -> Bool {
+  @bytes == other.bytes and (@time - other.time).abs() <= tolerance
+}
+
 // `conflicts` has the earlier copies of each frame that's ever been in conflict, and `contested`
 // has the frames whose latest replay had other bytes. `limit` is the last run's --max-requests.
 pub data Model {
-  frames: Map<Place, List<u8>> = Map(),
-  conflicts: Map<Place, List<List<u8>>> = Map(),
+  frames: Map<Place, Held> = Map(),
+  conflicts: Map<Place, List<Held>> = Map(),
   contested: Set<Place> = Set(),
   limit: Limit? = none,
 }
@@ -103,14 +109,14 @@ fn Model.replayable(self) -> List<Place> {
 }
 
 // A faithful replay has requested frames, in order. Any other seldom has a reading.
-pub fn Model.hear(self, replayed: [Replayed], is_faithful: Bool) -> List<Heard> {
+pub fn Model.hear(self, replayed: [Replayed], is_faithful: Bool, start: Int) -> List<Heard> {
   replayable = @replayable()
   var places = replayed.map(each => place_at(each.spot))
   if is_faithful and not replayable.is_empty() {
     places = replayed.map(each => replayable[each.spot % replayable.size]).sorted()
   }
 
-  var copies = List<Heard>(), time = 0
+  var copies = List<Heard>(), time = start
   for i, each in replayed {
     time += each.pause * tolerance / 2
     bytes = bytes_of(places[i], each.version)
@@ -127,19 +133,19 @@ pub fn Model.hear(self, replayed: [Replayed], is_faithful: Bool) -> List<Heard> 
   copies
 }
 
-// Returns the frames that are filled, or none if the replay is refused.
-pub fn Model.fill(edit self, copies: [Heard]) -> List<Place>? {
-  truth = Truth { frames: [SentFrame { boot: 0, number: 0, time_ns: 0, copies }] }
-  if is_wrong_clock(truth.clock_leads()) or not copies.any(each => each.is_intact()) { return none }
+fn is_twin(valid: Heard, entry: Heard) -> Bool {
+  valid.is_intact() and valid.looks_like(entry) and (valid.time - entry.time).abs() <= tolerance
+}
 
-  counted = copies.filter_map(entry => {
-    valid = try copies.first_where(other => {
-      other.is_intact() and other.looks_like(entry) and (other.time - entry.time).abs() <= tolerance
-    })
-
-    Heard { ..entry, bytes: valid.bytes }
-  })
-
+// Returns the copies that are placed at each frame, or none if there's no reading. An entry whose
+// own copy is damaged or wasn't fetched has the first twin that was.
+fn Model.place(
+  self,
+  copies: [Heard],
+  fetched: [Heard],
+  is_shared: Bool,
+) -> Map<Place, List<Heard>>? {
+  counted = copies.filter(entry => copies.any(each => is_twin(each, entry)))
   entries = counted.map(each => {
     Counted { station: each.station, time: each.time, counter: Int(each.bytes[1]) }
   })
@@ -147,38 +153,66 @@ pub fn Model.fill(edit self, copies: [Heard]) -> List<Place>? {
   // The clocks can always refuse a replay, but they only place it if they share a frame.
   by_clocks = try placed_by_every_reading(@replayable(), entries, tolerance)
   by_order = try placed_by_every_reading(@replayable(), entries, none)
-  places = if truth.clock_leads().is_empty() { by_order } else { by_clocks }
-  var placed = Map<Place, List<List<u8>>>()
-  for i, each in counted {
-    if places[i] is some(place) { placed.get_or_insert(place, []).push_unique(each.bytes) }
+  places = if is_shared { by_clocks } else { by_order }
+  var placed = Map<Place, List<Heard>>()
+  for i, entry in counted {
+    place = places[i] else continue
+    twins = fetched.filter(each => is_twin(each, entry))
+    source = twins.min_by(each => (each != entry, each.time)) else panic("no twin was fetched")
+    placed.get_or_insert(place, []).push_unique(source)
   }
 
-  differing =
-    placed.count((place, versions) => @frames.get(place) is some(kept) and versions != [kept])
-  matching = placed.count((place, versions) => {
+  placed
+}
+
+// Takes in the copies that are placed at one frame, and returns whether they fill it.
+fn Model.compare(edit self, place: Place, copies: [Heard]) -> Bool {
+  held =
+    copies.sorted_by(each => each.time).map(each => Held { bytes: each.bytes, time: each.time })
+  listed = copy @conflicts.get(place) else []
+  fresh = held.filter(each => not listed.any(other => each.repeats(other)))
+  if @frames.get(place) is some(kept) {
+    if held.all(each => each.bytes == kept.bytes) {
+      if fresh.any(each => not each.repeats(kept)) { @contested.swap_remove(place) }
+      return false
+    }
+
+    @contested.add(place)
+    if not listed.any(each => each.bytes == kept.bytes) {
+      @conflicts.get_or_insert(place, []).push(kept)
+    }
+  } else if held.all(each => each.bytes == held[0].bytes)
+      and (listed.is_empty() or fresh.any(each => listed.any(other => other.bytes == each.bytes))) {
+    @frames[place] = held[0]
+    return true
+  }
+
+  @conflicts.get_or_insert(place, []).extend(fresh)
+  false
+}
+
+// Returns the frames that are filled, or none if the replay is refused. Which of several twins is
+// fetched is left to the program.
+pub fn Model.fill(edit self, copies: [Heard], fetched: [Heard]) -> List<Place>? {
+  leads = Truth { frames: [SentFrame { boot: 0, number: 0, time_ns: 0, copies }] }.clock_leads()
+  if is_wrong_clock(leads) or not copies.any(each => each.is_intact()) { return none }
+
+  placed = try @place(copies, fetched, is_shared: not leads.is_empty())
+  differing = placed.count((place, heard) => {
+    @frames.get(place) is some(kept) and heard.any(each => each.bytes != kept.bytes)
+  })
+
+  matching = placed.count((place, heard) => {
     @frames.get(place) is some(kept)
-      and versions == [kept]
-      and distinctive_copies(copies).any(each => each.bytes == kept)
+      and heard.all(each => each.bytes == kept.bytes)
+      and distinctive_copies(copies).any(each => each.bytes == kept.bytes)
   })
 
   if differing >= 2 and differing > matching { return none }
 
   var filled = List<Place>()
-  for place in @replayable() {
-    versions = placed.get(place) else continue
-    if @frames.get(place) is some(kept) {
-      if versions == [kept] {
-        @contested.swap_remove(place)
-      } else {
-        @contested.add(place)
-        @conflicts.get_or_insert(place, []).extend(versions)
-      }
-    } else if versions.size == 1 and (@conflicts.get(place)?.has(versions[0]) else true) {
-      @frames[place] = versions[0]
-      filled.push(place)
-    } else {
-      @conflicts.get_or_insert(place, []).extend(versions)
-    }
+  for place in placed.keys().sorted() {
+    if @compare(place, placed[place]) { filled.push(place) }
   }
 
   filled

@@ -5,7 +5,9 @@ import server/scenarios {
   CommandResult, FakeResponse, PeerRequest, Peers, main_host, peer_address, read_file,
   read_file_bytes, remove_file, run_command, set_peer, write_file,
 }
-import ./fill_model { Limit, Model, Replayed, Version, bytes_of, first_place, last_place, place_at }
+import ./fill_model {
+  Held, Limit, Model, Replayed, Version, bytes_of, first_place, last_place, place_at,
+}
 import ./helpers { frame_bytes, garbled }
 import ./index { Entry, Quality, Station }
 import ./place { Place }
@@ -532,7 +534,7 @@ fn record_all(link: Link, truth: Truth) {
 }
 
 data SavedRequest is Json { from: Text, until: Text, frames: Int?, time_us: Int }
-data SavedCopy is Json { station: Station, record: Int }
+data SavedCopy is Json { station: Station, record: Int, time_us: Int, hex: Text }
 data SavedConflict is Json { frame: Text, copies: List<SavedCopy>, settled: Bool? }
 
 // Only counters are compared, since boots and cycles are numbered from what was heard.
@@ -1427,13 +1429,13 @@ fn record_modeled_pass(fates: [FirstFate; 9]) -> Model {
       :lost | :also_lost => {}
       :heard => {
         record_at_both(time, usual)
-        model.frames[place] = usual
+        model.frames[place] = Held { bytes: usual, time }
       }
 
       :in_conflict => {
         record(:a, time, usual)
         record(:b, time, altered)
-        model.conflicts[place] = [usual, altered]
+        model.conflicts[place] = [usual, altered].map(bytes => Held { bytes, time })
       }
     }
   }
@@ -1442,7 +1444,7 @@ fn record_modeled_pass(fates: [FirstFate; 9]) -> Model {
 }
 
 fn expect_modeled(folder: Str, model: Model, filled: [Place]) {
-  frames = model.places().map(place => model.frames[place])
+  frames = model.places().map(place => model.frames[place].bytes)
   expect read_file_bytes("{folder}/frames.bin") == frames.flat_map(bytes => bytes)
   expect lines_of("messages", folder).map(line => json.decode<SavedMessage>(line).hex)
     == frames.map(bytes => codec.hex(bytes[6..12]))
@@ -1453,42 +1455,52 @@ fn expect_modeled(folder: Str, model: Model, filled: [Place]) {
   conflicts = lines_of("conflicts", folder).map(line => json.decode<SavedConflict>(line))
   expect conflicts.map(line => (line.frame, line.settled == true))
     == model.conflicts.keys().sorted().map(place => (place.label(), model.is_settled(place)))
+  for i, place in model.conflicts.keys().sorted() {
+    expect conflicts[i].copies.map(each => (each.time_us, each.hex)).sorted()
+      == model.conflicts[place].map(each => (each.time, codec.hex(each.bytes[4..12]))).sorted()
+  }
 }
 
 fn with_limit(command: Str, limit: Limit?) -> Text {
   if limit is some(lines) { "{command} --max-requests {lines}" } else { command }
 }
 
+// Replays that begin together may have the same copies, as when one recording is used twice.
+type Replay = faithful | faithful_and_later | unfaithful | last_again
+
 // `limits` has the --max-requests of the first pass, and then of each fill.
 fn expect_fills_modeled(
   fates: [FirstFate; 9],
-  replays: [(List<Replayed>, Bool); 3],
+  replays: [(List<Replayed>, Replay); 3],
   limits: [Limit?; 4],
 ) {
   var model = Model { ..record_modeled_pass(fates), limit: limits[0] }
   with_stations(() => {
-    var earlier = "first"
+    var earlier = "first", copies = List<Heard>()
     expect run_command(with_limit(arguments(earlier), model.limit)).exit_code == model.exit_code()
     expect_modeled(earlier, model, [])
-    for round, (replayed, is_faithful) in replays {
-      clear_stations()
-      copies = model.hear(replayed.first_items(7), is_faithful or round == 0)
-      for each in copies {
-        record(each.station, replay_start + each.time, each.bytes, each.quality)
+    for round, (replayed, kind) in replays {
+      if kind != :last_again or round == 0 {
+        start = replay_start + if kind == :faithful_and_later { round * 60_000_000 } else { 0 }
+        copies = model.hear(replayed.first_items(7), kind != :unfaithful or round == 0, start)
       }
 
+      clear_stations()
+      for each in copies { record(each.station, each.time, each.bytes, each.quality) }
+
       out = "fill-{round}"
-      command = with_limit(filling(earlier, out), limits[round + 1])
+      outcome = run_command(with_limit(filling(earlier, out), limits[round + 1]))
       replayable = model.replayable_count()
-      filled = model.fill(copies) else {
-        expect run_command(command).exit_code == 4 and not has_folder(out)
+      filled = model.fill(copies, copies.filter(each => turn_of(each) is not none)) else {
+        expect outcome.exit_code == 4 and not has_folder(out)
         continue
       }
 
       model.limit = limits[round + 1]
-      summary = expect_filled(command, "{filled.size} of {replayable}", model.exit_code())
+      expect outcome.exit_code == model.exit_code()
+      expect outcome.stdout.ends_with("filled:    {filled.size} of {replayable}\n")
       extra = if model.limit is none { "" } else { ", extra frames: {model.extra_frames()}" }
-      expect summary.contains("requests:  {model.requests().size}{extra}\n")
+      expect outcome.stdout.contains("requests:  {model.requests().size}{extra}\n")
       expect_modeled(out, model, filled)
       expect Set.of(Peers.served).size == Peers.served.size
       earlier = out
@@ -1498,14 +1510,14 @@ fn expect_fills_modeled(
 
 test "each fill does what the model does" (
   fates: [FirstFate; 9],
-  replays: [(List<Replayed>, Bool); 3],
+  replays: [(List<Replayed>, Replay); 3],
 ) {
   expect_fills_modeled(fates, replays, [none; 4])
 }
 
 test "each fill does what the model does, whichever runs have --max-requests" (
   fates: [FirstFate; 9],
-  replays: [(List<Replayed>, Bool); 3],
+  replays: [(List<Replayed>, Replay); 3],
   limits: [Limit?; 4],
 ) {
   expect_fills_modeled(fates, replays, limits)
@@ -1528,9 +1540,9 @@ test "if the stations share no frame, no clock puts a replayed frame in the wron
   with_stations(() => {
     expect run_command(with_limit(arguments("first"), limit)).exit_code == model.exit_code()
     clear_stations()
-    for each in model.hear(unshared, is_faithful: true) {
+    for each in model.hear(unshared, is_faithful: true, start: replay_start) {
       error = if each.station == :b { b_ahead * tolerance / 2 } else { 0 }
-      record(each.station, replay_start + each.time + error, each.bytes)
+      record(each.station, each.time + error, each.bytes)
     }
 
     if run_command(filling()).exit_code == 4 { return }
