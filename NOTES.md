@@ -25,6 +25,7 @@
     distinctive ones that match.
 17. Where the stations share no distinctive frame, a wrong clock never puts a replayed frame in the
     wrong place.
+18. No copy settles a conflict by matching itself.
 
 ## Other rules
 - A stretch is 64 frames, and the better station is the one with the higher total quality over it.
@@ -74,11 +75,15 @@
 - A damaged copy at either end of a replay doesn't move an end of the pass.
 - A filled frame counts as from the station whose copy was fetched, or the one heard first if
   several were.
-- A conflict's line gains each valid copy that was fetched for that frame, in the order heard, with
-  its record and time in the replay. A fill that settles a conflict adds none, and a settled line
-  stays through later fills.
+- A conflict's line gains each valid copy that was fetched for that frame and isn't a repeat, in the
+  order heard, with its record and time in the replay. A fill that settles a conflict adds none, and
+  a settled line stays through later fills.
+- A repeat still differs from other bytes. So it keeps another copy in its replay from settling the
+  conflict, it can reopen an extra frame's, and it counts toward rule 16.
+- A copy that was skipped for a twin is a repeat if that twin is.
 - `"new":true` is only about the last fill, so the next fill drops it.
 - What's left of a request is timed as any other is, one period after the frame before it.
 - An extra frame whose copies all match EARLIER's changes nothing, except to settle its conflict.
+  By rule 18, a repeat of EARLIER's own copy doesn't settle it, even if that copy isn't on the line.
   If one differs, the conflict is open, even if it had been settled. Its line gains the replay's
   copies, after EARLIER's own if it has none with those bytes.

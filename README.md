@@ -94,11 +94,14 @@ counter may be requested in several cycles or boots, so order decides where a fr
    conflict, and stays requested.
 5. A frame that's already in conflict is filled only if those bytes also match one of its earlier
    copies, which settles it. Otherwise the new copies join its line.
+6. A copy is a *repeat* if its frame's conflict already has one with the same bytes, heard by either
+   station within `--tolerance` of it. A repeat can't settle the conflict, and isn't listed again.
 
 If EARLIER was saved with `--max-requests`, the replay is read against its joined ranges, whether or
 not the fill has the option. An extra frame is placed as any other is, but EARLIER's copy is always
 the one that's kept. If a valid copy differs from it, that's a conflict, though the frame isn't
-missing. A later replay settles it if the frame is extra again, and comes back as EARLIER has it.
+missing. A later replay settles it if the frame is extra again, and comes back as EARLIER has it, in
+a copy that isn't a repeat.
 
 If at least two extra frames differ, and they outnumber the distinctive ones that match (see "What
 it assumes"), the replay may be from another pass. The fill says so, saves nothing and exits with 4.
@@ -124,6 +127,9 @@ A fill has these limits:
   extra frames differ, or as many distinctive ones match. That's always so if EARLIER's ranges
   weren't joined, or none of its extra frames is placed. The right replay is refused too, if two of
   its extra frames differ and too few distinctive ones are placed to make up for them.
+- A repeat is known only by its bytes and its time. If a recording is stamped again, or its replay is
+  filled from each station in turn and their clocks are more than `--tolerance` apart, a frame that
+  was sent once can settle its own conflict. A narrower `--tolerance` than before can do that too.
 - Entries with the same counter and CRC-32 that are heard within `--tolerance` of each other are
   taken to have the same bytes, even if they're placed in different cycles.
 

@@ -6,9 +6,10 @@ import ./merge { Recovered, has_two_that_differ, is_in_order }
 import ./messages
 import ./pass { Fill, Pass }
 import ./place { Place }
+import ./plan { sort_key }
 import ./requests { Range }
 import ./timeline { Slot, is_ascending }
-import ./timing { Period, time_for }
+import ./timing { Period, Tolerance, time_for }
 
 fn find_slot(slots: [Slot], place: Place) -> Size? {
   proved require is_ascending(slots)
@@ -110,22 +111,83 @@ fn with_kept_copy(take slot: Slot, kept: Reception, conflicts: [Slot]) -> Slot {
   slot
 }
 
-// The replayed copies have to agree, and a frame that's in conflict needs an earlier copy to match.
-spec fn is_decisive(slot: Slot, conflicts: [Slot]) -> Bool {
+// One of the earlier copies has the same bytes, and was heard within the tolerance. So the frame
+// may have been sent just once, and the two prove nothing by matching.
+spec fn repeats(replayed: Reception, earlier: [Reception], tolerance: Tolerance) -> Bool {
+  any each in earlier {
+    each.frame == replayed.frame
+      and (each.listing.sighting.time - replayed.listing.sighting.time).abs() <= tolerance
+  }
+}
+
+fn without_repeats(
+  replayed: [Reception],
+  earlier: [Reception],
+  tolerance: Tolerance,
+) -> List<Reception> {
+  claim every each: Reception {
+    result.has(each) == (replayed.has(each) and not repeats(each, earlier, tolerance))
+  }
+
+  sorted = earlier.sorted_by(each => sort_key(each.listing))
+  replayed.filter(one => {
+    (counter, checksum, time) = sort_key(one.listing)
+    from =
+      sorted.partition_point(each => sort_key(each.listing) < (counter, checksum, time - tolerance))
+    until = sorted.partition_point(
+      each => sort_key(each.listing) <= (counter, checksum, time + tolerance)
+    )
+    not sorted[from..until].any(each => each.frame == one.frame)
+  })
+}
+
+spec fn is_repeat(
+  replayed: Reception,
+  place: Place,
+  conflicts: [Slot],
+  tolerance: Tolerance,
+) -> Bool {
+  any conflict in conflicts {
+    conflict.place == place and repeats(replayed, conflict.copies, tolerance)
+  }
+}
+
+// The replayed copies have to agree. If the frame is in conflict, an earlier copy has to match, and
+// they can't all be repeats.
+spec fn is_decisive(slot: Slot, conflicts: [Slot], tolerance: Tolerance) -> Bool {
   not has_two_that_differ(slot) and every conflict in conflicts {
     if conflict.place == slot.place {
-      any each in conflict.copies { each.frame == slot.copies[0].frame }
+      (any each in conflict.copies { each.frame == slot.copies[0].frame })
+        and any each in slot.copies { not repeats(each, conflict.copies, tolerance) }
     }
   }
 }
 
-fn fills_frame(slot: Slot, conflicts: [Slot]) -> Bool {
+fn fills_frame(slot: Slot, conflicts: [Slot], tolerance: Tolerance) -> Bool {
   proved require is_ascending(conflicts)
-  claim result == is_decisive(slot, conflicts)
+  claim result == is_decisive(slot, conflicts, tolerance)
 
   if merge.is_conflict(slot) { return false }
   at = find_slot(conflicts, slot.place) else return true
   conflicts[at].copies.any(each => each.frame == slot.copies[0].frame)
+    and not without_repeats(slot.copies, conflicts[at].copies, tolerance).is_empty()
+}
+
+// The copy that's kept may have come from a replay without joining the conflict, so it can be
+// repeated too.
+spec fn has_new_copy(slot: Slot, kept: Reception, conflicts: [Slot], tolerance: Tolerance) -> Bool {
+  any each in slot.copies {
+    not is_repeat(each, slot.place, conflicts, tolerance) and not repeats(each, [kept], tolerance)
+  }
+}
+
+fn brings_new_copy(slot: Slot, kept: Reception, conflicts: [Slot], tolerance: Tolerance) -> Bool {
+  proved require is_ascending(conflicts)
+  claim result == has_new_copy(slot, kept, conflicts, tolerance)
+
+  others = without_repeats(slot.copies, [kept], tolerance)
+  at = find_slot(conflicts, slot.place) else return not others.is_empty()
+  not without_repeats(others, conflicts[at].copies, tolerance).is_empty()
 }
 
 // The replay's own times say nothing of when the frame was first sent.
@@ -141,11 +203,24 @@ spec fn is_reported(slot: Slot, conflicts: [Slot]) -> Bool {
   }
 }
 
+// The same, apart from the copies that repeat one in the conflicts `before`.
+spec fn is_added(slot: Slot, before: [Slot], after: [Slot], tolerance: Tolerance) -> Bool {
+  any conflict in after {
+    conflict.place == slot.place and every each in slot.copies {
+      conflict.copies.has(each) or is_repeat(each, slot.place, before, tolerance)
+    }
+  }
+}
+
 // Each disputed slot joins its frame's conflict, or else is a new one.
-fn join_conflicts(take conflicts: List<Slot>, take disputed: List<Slot>) -> List<Slot> {
-  proved require is_ascending(conflicts)
+fn join_conflicts(
+  take conflicts: List<Slot>,
+  take disputed: List<Slot>,
+  tolerance: Tolerance,
+) -> List<Slot> {
+  proved require is_ascending(conflicts), is_ascending(disputed)
   claim every slot in old conflicts { is_reported(slot, result) }
-  claim every slot in old disputed { is_reported(slot, result) }
+  claim every slot in old disputed { is_added(slot, old conflicts, result, tolerance) }
 
   var fresh = List<Slot>()
   for slot in take disputed {
@@ -155,7 +230,7 @@ fn join_conflicts(take conflicts: List<Slot>, take disputed: List<Slot>) -> List
     }
 
     if find_slot(conflicts, slot.place) is some(at) {
-      conflicts[at].copies.extend(slot.copies)
+      conflicts[at].copies.append(without_repeats(slot.copies, conflicts[at].copies, tolerance))
     } else {
       fresh.push(slot)
     }
@@ -166,51 +241,74 @@ fn join_conflicts(take conflicts: List<Slot>, take disputed: List<Slot>) -> List
   conflicts
 }
 
-proof fn reports_carry_over(before: [Slot], after: [Slot]) {
+proof fn reports_carry_over(before: [Slot], disputed: [Slot], after: [Slot], tolerance: Tolerance) {
   require every slot in before { is_reported(slot, after) }
+  require every slot in disputed { is_added(slot, before, after, tolerance) }
   claim every slot: Slot {
-    if is_reported(slot, before) { is_reported(slot, after) }
+    if is_added(slot, before, before + disputed, tolerance) {
+      is_added(slot, before, after, tolerance)
+    }
   }
 
   claim every place: Place {
     every kept: Reception {
-      if shows(before, place, kept) { shows(after, place, kept) }
+      if shows(before + disputed, place, kept) { shows(after, place, kept) }
     }
   }
 }
 
 // The pass has the earlier frames as they were, and each that it lacked whose slot is decisive.
-pub spec fn has_frames_of(pass: Pass, earlier: Earlier, replayed: [Slot]) -> Bool {
+pub spec fn has_frames_of(
+  pass: Pass,
+  earlier: Earlier,
+  replayed: [Slot],
+  tolerance: Tolerance,
+) -> Bool {
   (every frame in earlier.recovered { pass.recovered.has(frame) })
     and (every slot in replayed {
-      if is_decisive(slot, earlier.conflicts) {
+      if is_decisive(slot, earlier.conflicts, tolerance) {
         any frame in pass.recovered { frame.place == slot.place }
       }
     })
     and every frame in pass.recovered {
       earlier.recovered.has(frame) or any slot in replayed {
         earlier.lacks(slot.place)
-          and is_decisive(slot, earlier.conflicts)
+          and is_decisive(slot, earlier.conflicts, tolerance)
           and frame.place == slot.place
           and frame.reception == slot.copies[0]
       }
     }
 }
 
-// The frame is contested just if a replayed copy differs from it, and then both sides are reported.
-spec fn is_compared(slot: Slot, kept: Reception, conflicts: [Slot], contested: Set<Place>) -> Bool {
+// If a replayed copy differs from the frame, it's contested, and both sides are reported. Otherwise
+// it stays contested just if the replay has only repeats.
+spec fn is_compared(
+  slot: Slot,
+  kept: Reception,
+  earlier: Earlier,
+  conflicts: [Slot],
+  contested: Set<Place>,
+  tolerance: Tolerance,
+) -> Bool {
   if any each in slot.copies { each.frame != kept.frame } {
     contested.has(slot.place)
-      and is_reported(slot, conflicts)
+      and is_added(slot, earlier.conflicts, conflicts, tolerance)
       and shows(conflicts, slot.place, kept)
   } else {
-    not contested.has(slot.place)
+    contested.has(slot.place)
+      == (earlier.contested.has(slot.place)
+        and not has_new_copy(slot, kept, earlier.conflicts, tolerance))
   }
 }
 
 // No earlier conflict is forgotten. A slot for a frame that was lacking is reported unless it's
 // decisive, and any other is compared with the frame that's kept.
-pub spec fn has_conflicts_of(pass: Pass, earlier: Earlier, replayed: [Slot]) -> Bool {
+pub spec fn has_conflicts_of(
+  pass: Pass,
+  earlier: Earlier,
+  replayed: [Slot],
+  tolerance: Tolerance,
+) -> Bool {
   (every slot in earlier.conflicts { is_reported(slot, pass.conflicts) })
     and (every place: Place {
       pass.contested.has(place) == earlier.contested.has(place)
@@ -218,11 +316,12 @@ pub spec fn has_conflicts_of(pass: Pass, earlier: Earlier, replayed: [Slot]) -> 
     })
     and every slot in replayed {
       (if earlier.lacks(slot.place) {
-        is_decisive(slot, earlier.conflicts) or is_reported(slot, pass.conflicts)
+        is_decisive(slot, earlier.conflicts, tolerance)
+          or is_added(slot, earlier.conflicts, pass.conflicts, tolerance)
       })
         and every frame in earlier.recovered {
           if frame.place == slot.place {
-            is_compared(slot, frame.reception, pass.conflicts, pass.contested)
+            is_compared(slot, frame.reception, earlier, pass.conflicts, pass.contested, tolerance)
           }
         }
     }
@@ -233,13 +332,14 @@ pub spec fn has_conflicts_of(pass: Pass, earlier: Earlier, replayed: [Slot]) -> 
 pub fn fill(
   take earlier: Earlier,
   take replayed: List<Slot>,
+  tolerance: Tolerance,
   damaged_copies: Size,
   replaced_copies: Size,
 ) -> Pass {
   proved require earlier.is_ordered(), is_ascending(replayed)
   proved require every slot in replayed { earlier.extent.covers(slot.place) }
-  claim has_frames_of(result, old earlier, old replayed)
-  claim has_conflicts_of(result, old earlier, old replayed)
+  claim has_frames_of(result, old earlier, old replayed, tolerance)
+  claim has_conflicts_of(result, old earlier, old replayed, tolerance)
   claim is_in_order(result.recovered) and result.has_faithful_messages()
   claim result.extent == old earlier.extent and result.requests_what_it_lacks()
 
@@ -250,7 +350,7 @@ pub fn fill(
   var contested = take earlier.contested
   for at, slot in take replayed {
     invariant every each in (old replayed)[..at] {
-      if is_decisive(each, (old earlier).conflicts) {
+      if is_decisive(each, (old earlier).conflicts, tolerance) {
         any frame in recovered { frame.place == each.place }
       } else if (old earlier).lacks(each.place) {
         disputed.has(each)
@@ -262,7 +362,14 @@ pub fn fill(
     invariant every each in (old replayed)[..at] {
       every frame in (old earlier).recovered {
         if frame.place == each.place {
-          is_compared(each, frame.reception, (old earlier).conflicts + disputed, contested)
+          is_compared(
+            each,
+            frame.reception,
+            old earlier,
+            (old earlier).conflicts + disputed,
+            contested,
+            tolerance,
+          )
         }
       }
     }
@@ -275,7 +382,7 @@ pub fn fill(
     invariant every frame in recovered {
       (old earlier).recovered.has(frame) or any each in (old replayed)[..at] {
         (old earlier).lacks(each.place)
-          and is_decisive(each, (old earlier).conflicts)
+          and is_decisive(each, (old earlier).conflicts, tolerance)
           and frame.place == each.place
           and frame.reception == each.copies[0]
       }
@@ -288,12 +395,14 @@ pub fn fill(
     if find_frame(recovered[..had], slot.place) is some(found) {
       kept = recovered[found].reception
       if slot.copies.all(each => each.frame == kept.frame) {
-        contested.swap_remove(slot.place)
+        if contested.has(slot.place) and brings_new_copy(slot, kept, earlier.conflicts, tolerance) {
+          contested.swap_remove(slot.place)
+        }
       } else {
         contested.add(slot.place)
         disputed.push(with_kept_copy(slot, kept, earlier.conflicts))
       }
-    } else if fills_frame(slot, earlier.conflicts) {
+    } else if fills_frame(slot, earlier.conflicts, tolerance) {
       time = filled_time(requested, earlier.period_ns, slot.place)
       var copies = take slot.copies
       recovered.push(Recovered { place: slot.place, reception: copies.swap_remove(0), time })
@@ -306,9 +415,9 @@ pub fn fill(
   recovered.sort_by(frame => frame.place)
   extracted = messages.extract(recovered)
   ranges = requests.missing(earlier.extent, recovered, earlier.period_ns)
-  spec unjoined = (old earlier).conflicts + disputed
-  conflicts = join_conflicts(take earlier.conflicts, disputed)
-  proof reports_carry_over(unjoined, conflicts)
+  spec unjoined = disputed
+  conflicts = join_conflicts(take earlier.conflicts, disputed, tolerance)
+  proof reports_carry_over((old earlier).conflicts, unjoined, conflicts, tolerance)
   Pass {
     frame_size: earlier.frame_size,
     period_ns: earlier.period_ns,

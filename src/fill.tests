@@ -12,18 +12,21 @@ fn reopened(pass: Pass) -> Earlier {
 }
 
 // A copy of the frame with this counter, whose one message is two letters.
-fn copy_of(counter: u16, letters: Str) -> Reception {
-  received(:a, heard(counter, 10 * Int(counter)), concat([[u8(0), 2], letters]))
+fn copy_of(counter: u16, letters: Str, minute: Int = 0) -> Reception {
+  received(:a, heard(counter, 60_000 * minute + 10 * Int(counter)), concat([[u8(0), 2], letters]))
 }
 
-fn slot_of(counter: u16, versions: [Str]) -> Slot {
+// A replay that begins so many minutes after the first pass.
+fn slot_of(counter: u16, versions: [Str], minute: Int = 1) -> Slot {
   Slot {
     place: Place { boot: 0, number: counter },
-    copies: versions.map(letters => copy_of(counter, letters)),
+    copies: versions.map(letters => copy_of(counter, letters, minute)),
   }
 }
 
-fn refill(pass: Pass, replayed: List<Slot>) -> Pass { fill(reopened(pass), replayed, 0, 0) }
+fn refill(pass: Pass, replayed: List<Slot>) -> Pass {
+  fill(reopened(pass), replayed, usual.tolerance, 0, 0)
+}
 
 // Frames 1 and 2 are missing, and frame 3 is in conflict.
 fn first_pass() -> Pass {
@@ -60,7 +63,7 @@ test "any other replay of a conflict joins it, and a later one may match that" {
   expect conflicts_of(refill(first_pass(), [slot_of(3, ["xx", "yy"])])) == ["3: xx yy xx yy"]
   pass = refill(first_pass(), [slot_of(3, ["zz"])])
   expect conflicts_of(pass) == ["3: xx yy zz"] and pass.needs_attention()
-  expect conflicts_of(refill(pass, [slot_of(3, ["zz"])])) == ["3: xx yy zz, settled"]
+  expect conflicts_of(refill(pass, [slot_of(3, ["zz"], minute: 2)])) == ["3: xx yy zz, settled"]
 }
 
 test "a frame that the pass already has isn't used again" {
@@ -73,8 +76,8 @@ test "a frame that's replayed with other bytes is kept, and is in conflict until
   expect pass.recovered.last() == first_pass().recovered.last() and pass.needs_attention()
   expect conflicts_of(pass) == ["3: xx yy, settled", "4: ee ee EE"]
   expect conflicts_of(refill(pass, [slot_of(1, ["bb"])])) == conflicts_of(pass)
-  expect conflicts_of(refill(pass, [slot_of(4, ["EE"])]))[1] == "4: ee ee EE EE"
-  expect conflicts_of(refill(pass, [slot_of(4, ["ee"])]))[1] == "4: ee ee EE, settled"
+  expect conflicts_of(refill(pass, [slot_of(4, ["EE"], minute: 2)]))[1] == "4: ee ee EE EE"
+  expect conflicts_of(refill(pass, [slot_of(4, ["ee"], minute: 2)]))[1] == "4: ee ee EE, settled"
 }
 
 test "a settled conflict opens again if its frame is replayed with other bytes" {
@@ -82,6 +85,19 @@ test "a settled conflict opens again if its frame is replayed with other bytes" 
   expect conflicts_of(refill(settled, [slot_of(3, ["yy"])])) == ["3: xx yy, settled"]
   pass = refill(settled, [slot_of(3, ["xx"])])
   expect conflicts_of(pass) == ["3: xx yy xx"] and pass.recovered == settled.recovered
+}
+
+test "a repeat of an extra frame neither settles its conflict nor joins it, but can reopen it" {
+  pass = refill(first_pass(), [slot_of(4, ["ee", "EE"])])
+  expect refill(pass, [slot_of(4, [each("ee", "EE")])]) == pass
+  settled = refill(pass, [slot_of(4, ["ee"], minute: 2)])
+  expect refill(settled, [slot_of(4, ["ee"])]) == settled
+  expect refill(settled, [slot_of(4, ["EE"])]) == pass
+}
+
+test "a repeat still keeps a new copy with other bytes from settling a conflict" {
+  pass = refill(first_pass(), [slot_of(3, ["zz"])])
+  expect conflicts_of(refill(pass, [slot_of(3, ["zz", "xx"])])) == ["3: xx yy zz xx"]
 }
 
 test "only the messages that this fill added are new" {

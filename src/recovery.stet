@@ -157,8 +157,8 @@ spec fn is_filled_from(
           slots, requested, timing.tolerance, downloaded, distinctive.is_any_shared,
         )
         and not fill.is_another_pass(slots, earlier, distinctive)
-        and fill.has_frames_of(filled, earlier, slots)
-        and fill.has_conflicts_of(filled, earlier, slots)
+        and fill.has_frames_of(filled, earlier, slots, timing.tolerance)
+        and fill.has_conflicts_of(filled, earlier, slots, timing.tolerance)
     }
   }
 }
@@ -185,7 +185,7 @@ fn fill_from(
   slots =
     replay.arrange(earlier.requests(), timing.tolerance, downloaded, distinctive.is_any_shared)
   fill.check_same_pass(slots, earlier, distinctive)
-  fill.fill(earlier, slots, damaged, replaced)
+  fill.fill(earlier, slots, timing.tolerance, damaged, replaced)
 }
 
 // The same for a replay of what the earlier pass requested.
