@@ -489,6 +489,48 @@ test "results that can't be saved are a failure" {
   })
 }
 
+// ## Noise outside the pass
+
+// Both stations hear frames 0 to 9, and noise so many milliseconds after frame 0.
+fn record_with_noise(noise: [(Station, Int)]) {
+  clear_stations()
+  bytes = List.filled_by(16, i => u8(7 + i))
+  for (station, ms) in noise.filter(each => each.1 < 0) {
+    record(station, recently + 1000 * ms, bytes)
+  }
+
+  for number in 0..=9 { record_at_both(recently + 10_000 * number, sent(number)) }
+  for (station, ms) in noise.filter(each => each.1 > 0) {
+    record(station, recently + 1000 * ms, bytes)
+  }
+}
+
+test "noise that's cut off by more than 10 s of silence is damaged, but requests nothing" {
+  record_with_noise([(:a, each(-3_600_000, -10_010, 10_100))])
+  with_stations(() => {
+    expect_refusal("{arguments()} --max-gap 10s", 4, "raise --max-gap")
+    summary = expect_merged(frames: 10)
+    expect summary.contains("damaged:   1 fetched") and summary.contains("requests:  0")
+  })
+}
+
+test "noise that's 10 s from the pass still moves its end" {
+  (ms, request) = each((-10_000, "0/-1/64536 until 0/0/0"), (10_090, "0/0/10 until 0/0/1010"))
+  record_with_noise([(:a, ms)])
+  with_stations(() => {
+    _ = expect_merged(frames: 10)
+    expect requested() == [request]
+  })
+}
+
+test "noise at either station breaks a silence" {
+  record_with_noise([(:a, -60_000), (:a, -16_000), (:b, -8000)])
+  with_stations(() => {
+    expect expect_merged(frames: 10).contains("damaged:   3 fetched")
+    expect requested() == ["0/-1/63936 until 0/0/0"]
+  })
+}
+
 // ## Faults
 
 test "whatever fails, a run saves the whole result or nothing" {
