@@ -6,6 +6,21 @@ import ./timing { Period, Sighting, Timing, ns, to_ns }
 
 pub type End = start | finish
 
+// Neither index lists anything for more than 10 s after `from`.
+spec fn begins_silence(from: Int, listings: [Listing]) -> Bool {
+  every each in listings { not from < each.sighting.time <= from + 10_000_000 }
+}
+
+// A silence lies between this copy and each sound one, so it's taken for noise.
+pub spec fn is_cut_off(listing: Listing, sound: [Listing], damaged: [Listing]) -> Bool {
+  every other in sound {
+    any last in sound + damaged {
+      (last.sighting.time < listing.sighting.time) != (last.sighting.time < other.sighting.time)
+        and begins_silence(last.sighting.time, sound + damaged)
+    }
+  }
+}
+
 // Turns a difference in frames, records or time into one that's positive toward this end.
 fn End.outward(self, difference: Int) -> Int {
   if self == :start { -difference } else { difference }

@@ -1,5 +1,5 @@
 // Works out which ranges of frames to ask for on the next pass.
-import ./ends { End }
+import ./ends { End, is_cut_off }
 import ./index { Listing }
 import ./merge { Recovered, is_in_order }
 import ./place { Place }
@@ -23,7 +23,8 @@ pub fn Range.frame_count(self) -> Int? {
   if @from.boot == @until.boot { @until.number - @from.number } else { none }
 }
 
-// The range is from `first` to `last`, and beyond them only as far as damaged copies were heard.
+// The range is from `first` to `last`, and beyond them only as far as damaged copies were heard
+// that no silence cuts off.
 pub spec fn is_extent(
   range: Range,
   timing: Timing,
@@ -34,10 +35,11 @@ pub spec fn is_extent(
 ) -> Bool {
   before = first.place.number - range.from.number
   after = range.until.number - 1 - last.place.number
+  near = damaged.filter(listing => not is_cut_off(listing, sound, damaged))
   range.from.boot == first.place.boot
     and range.until.boot == last.place.boot
-    and End.start.is_reach(before, timing, first.sighting(), sound, damaged)
-    and End.finish.is_reach(after, timing, last.sighting(), sound, damaged)
+    and End.start.is_reach(before, timing, first.sighting(), sound, near)
+    and End.finish.is_reach(after, timing, last.sighting(), sound, near)
 }
 
 // Returns the range from the first frame that was heard to the last, counting damaged ones.

@@ -223,14 +223,32 @@ fn Truth.may_leave_out(self, gap: Gap, period_ns: Int) -> Bool {
     )
 }
 
+// The frames that are heard in a burst with a valid copy. Over 10 s of silence ends a burst.
+fn Truth.frames_of_pass(self) -> List<SentFrame> {
+  var bursts = List<List<Heard>>()
+  for heard in @frames.flat_map(frame => frame.copies).sorted_by(each => each.time) {
+    if edit bursts.last() is some(burst) and heard.time - burst[burst.size - 1].time <= 10_000_000 {
+      burst.push(heard)
+    } else {
+      bursts.push([heard])
+    }
+  }
+
+  kept = bursts.filter(burst => burst.any(each => each.is_intact())).flat_map(burst => burst)
+  @frames
+    .map(frame => SentFrame { ..frame, copies: frame.copies.filter(each => kept.has(each)) })
+    .filter(frame => not frame.copies.is_empty())
+}
+
 // Returns each list of requests that would be right. There's only one if both ends are known.
 pub fn Truth.right_requests(self, period_ns: Int) -> List<List<Gap>> {
+  frames = @frames_of_pass()
   var gaps = List<Gap>()
   var rest = Gap {
-    from: @frames[0].start(),
-    until: @frames[@frames.size - 1].end(period_ns),
-    is_from_known: is_known(@frames),
-    is_until_known: is_known(@frames.reversed()),
+    from: frames[0].start(),
+    until: frames[frames.size - 1].end(period_ns),
+    is_from_known: is_known(frames),
+    is_until_known: is_known(frames.reversed()),
   }
 
   for frame in @frames.filter(each => each.is_recoverable()) {
