@@ -26,6 +26,8 @@
 17. Where the stations share no distinctive frame, a wrong clock never puts a replayed frame in the
     wrong place.
 18. No copy settles a conflict by matching itself.
+19. Every missing frame between the first and last valid ones is requested. A damaged copy that a
+    silence of more than 10 s cuts off from all the valid ones adds nothing to that.
 
 ## Other rules
 - A stretch is 64 frames, and the better station is the one with the higher total quality over it.
@@ -42,10 +44,11 @@
   been made good by the other station too.
 - "Cut short" counts only the messages whose start was recovered.
 - Nothing is requested from before the first frame that was heard, or after the last. A damaged
-  frame counts as heard. It moves an end of the pass only if it lies outside all the sound frames of
-  its own recording. It's located by its counter if that agrees and fits the clocks, and otherwise
-  by its time. So if that counter is garbled, the end may be out by about the tolerance. At 55 µs a
-  frame, one flipped bit can request 1,024 frames from after the pass.
+  frame counts as heard, apart from rule 19. It moves an end of the pass only if it lies outside all
+  the sound frames of its own recording. It's located by its counter if that agrees and fits the
+  clocks, and otherwise by its time. So if that counter is garbled, the end may be out by about the
+  tolerance. At 55 µs a frame, one flipped bit can request 1,024 frames from after the pass.
+- In rule 19, a copy that was skipped for a valid one counts as valid.
 - A restart that's seen always gives a request, since frames may have been lost just before it.
 - `--max-requests` is written in digits alone, with no sign, and has no upper limit.
 - A restart that happens to leave the counter where a wrap would have, within the tolerance, is

@@ -180,6 +180,16 @@ its request has the right times and the wrong frame names, as if the count had r
 damaged frames follow a restart of 3 s at 10 ms a frame, 305 frames of the old boot are requested,
 and not those five. At 55 µs a frame, about one restart in 18 looks like a wrap.
 
+A damaged copy at the edge of a recording is taken for a frame of the pass, so all up to it is
+requested. But it's taken for noise if it's cut off from all the valid copies by a silence of more
+than 10 s, in which neither index lists anything. It then counts as damaged, and toward `--max-gap`,
+but moves neither end of the pass. That rule has these limits:
+- Noise within 10 s of the pass still moves an end, and so does a chain of it, however long, that
+  has no such silence.
+- Real frames that were only heard damaged, beyond such a silence, aren't requested. If frames are
+  more than 10 s apart, no damaged one at either end is.
+- A pass that's already saved keeps its ends, in a fill too. Merge its recordings again to drop them.
+
 ## What a station serves
 Any web server that supports `Range` requests will do. Below the station's URL are two files, whose
 formats are this project's own, modeled on CCSDS telemetry.
@@ -242,9 +252,10 @@ differ and yet share a CRC-32 are missed. A conflict that a fill has settled kee
 ## What's proved, and what's tested
 Except for the refusals, the proofs are about runs that succeed. They hold whether the period is
 whole or has a fraction. They share two limits:
-- **"The pass" runs from the first frame that was heard to the last, damaged or not.** Nothing
-  beyond those two ends counts as missing. Noise or a garbled counter at the edge of a recording can
-  move an end outward, and then frames from outside the real pass are requested.
+- **"The pass" runs from the first frame that was heard to the last, damaged or not,** apart from
+  noise beyond a silence. Nothing beyond those two ends counts as missing. Other noise or a garbled
+  counter at the edge of a recording can move an end outward, and then frames from outside the real
+  pass are requested.
 - **A restart can go unseen,** as "What it assumes" says. Its range then counts as an ordinary one,
   so it has the wrong frame names, and `--max-requests` may join it to others.
 

@@ -55,6 +55,12 @@ test "a pass that's read back has the requests that were saved with it" {
     == [Range { ..pass.requests[0], until: Place { boot: 0, number: 4 } }]
 }
 
+test "a pass keeps its ends, even if noise moved one before that was ruled out" {
+  var pass = example()
+  pass.extent.from.number -= 360_000
+  expect decode(encode(pass), frames_of(pass)).requests()[0].from == pass.extent.from
+}
+
 test "a flipped bit, a cut or an added byte is noticed anywhere in either file" {
   (pass_file, frames_file) = (encode(example()), frames_of(example()))
   for at in 0..pass_file.size {

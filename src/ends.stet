@@ -2,16 +2,17 @@
 // frame was sent, but its counter may be garbled, and at a high frame rate a garbled counter can
 // still fit the clocks. So each is judged by the sound copies in its own station's recording.
 import ./index { Listing, Station }
-import ./timing { Period, Sighting, Timing, ns, to_ns }
+import ./timing { Period, Sighting, Time, Timing, ns, to_ns }
 
-pub type End = start | finish
+// In microseconds. A damaged copy beyond a longer silence is taken for noise.
+const max_silence = 10_000_000
 
 // Neither index lists anything for more than 10 s after `from`.
 spec fn begins_silence(from: Int, listings: [Listing]) -> Bool {
   every each in listings { not from < each.sighting.time <= from + 10_000_000 }
 }
 
-// A silence lies between this copy and each sound one, so it's taken for noise.
+// A silence lies between this copy and each sound one.
 pub spec fn is_cut_off(listing: Listing, sound: [Listing], damaged: [Listing]) -> Bool {
   every other in sound {
     any last in sound + damaged {
@@ -20,6 +21,38 @@ pub spec fn is_cut_off(listing: Listing, sound: [Listing], damaged: [Listing]) -
     }
   }
 }
+
+fn times_of(listings: [Listing]) -> List<Time> { listings.map(listing => listing.sighting.time) }
+
+// Returns the last time before each silence, in order.
+fn silences(take times: List<Time>) -> List<Time> {
+  var found = List<Time>()
+  times.sort_by_int(time => time)
+  for i in 1..times.size {
+    if times[i] - times[i - 1] > max_silence { found.push(times[i - 1]) }
+  }
+
+  found
+}
+
+// The silences divide the listings into bursts, which are numbered from 0.
+fn burst_of(listing: Listing, starts: [Time]) -> Size {
+  starts.partition_point(time => time < listing.sighting.time)
+}
+
+// Returns the damaged copies that may be frames of the pass.
+pub fn without_noise(sound: [Listing], damaged: [Listing]) -> List<Listing> {
+  claim every listing: Listing {
+    result.has(listing) == (damaged.has(listing) and not is_cut_off(listing, sound, damaged))
+  }
+
+  starts = silences(times_of(sound) + times_of(damaged))
+  var has_sound = List.filled(starts.size + 1, false)
+  for listing in sound { has_sound[burst_of(listing, starts)] = true }
+  damaged.filter(listing => has_sound[burst_of(listing, starts)])
+}
+
+pub type End = start | finish
 
 // Turns a difference in frames, records or time into one that's positive toward this end.
 fn End.outward(self, difference: Int) -> Int {

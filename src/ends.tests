@@ -1,3 +1,5 @@
+import ./helpers { heard, offered }
+
 // At 55 us a frame, the usual tolerance is over 1,800 frames wide.
 const fast = Timing { period_ns: 55_000, tolerance: 100_000 }
 
@@ -45,4 +47,13 @@ test "a garbled copy is timed from its own station's sound copies" {
 
 test "a station with no sound copy can still stretch the pass" {
   expect reaches([at_a(1020), at_a(1040)], [at_b(1018), at_b(1030)]) == (2, 0)
+}
+
+test "a damaged copy is noise if a silence cuts it off on both sides, in any order of listings" {
+  seconds = [45, 0, 60, 35, 9, 20]
+  damaged = seconds.map(second => offered(:b, heard(0, 1000 * second)))
+  sound = [55, 9].map(second => offered(:a, heard(0, 1000 * second)))
+  expect without_noise(sound, damaged) == damaged[..5]
+  expect without_noise(sound[1..], damaged) == [damaged[1], damaged[4]]
+  expect without_noise([], damaged).is_empty() and without_noise(sound, []).is_empty()
 }

@@ -42,7 +42,8 @@ pub spec fn is_extent(
     and End.finish.is_reach(after, timing, last.sighting(), sound, near)
 }
 
-// Returns the range from the first frame that was heard to the last, counting damaged ones.
+// Returns the range from the first frame that was heard to the last, counting damaged ones unless
+// they're noise.
 pub fn extent(timing: Timing, slots: [Slot], sound: [Listing], damaged: [Listing]) -> Range {
   require slots.size > 0
   proved require is_ascending(slots)
@@ -55,8 +56,9 @@ pub fn extent(timing: Timing, slots: [Slot], sound: [Listing], damaged: [Listing
 
   first = slots[0]
   last = slots[slots.size - 1]
-  before = End.start.reach(timing, first.sighting(), sound, damaged)
-  after = End.finish.reach(timing, last.sighting(), sound, damaged)
+  near = ends.without_noise(sound, damaged)
+  before = End.start.reach(timing, first.sighting(), sound, near)
+  after = End.finish.reach(timing, last.sighting(), sound, near)
   Range {
     from: first.place.plus(-before),
     until: last.place.plus(after + 1),
