@@ -103,9 +103,8 @@ def replay(frames, recovered):
     }
 
 
-def serve(recordings, port):
-    """Serves in the background, and returns a list that gets each (station, start, end) sent."""
-    served = []
+def handler(recordings, served):
+    """Returns a class that serves the recordings, and adds each (station, start, end) to a list."""
 
     class Handler(http.server.BaseHTTPRequestHandler):
         protocol_version = "HTTP/1.1"
@@ -134,15 +133,23 @@ def serve(recordings, port):
         def log_message(self, *_):
             pass
 
-    class Server(http.server.ThreadingHTTPServer):
-        request_queue_size = 64
+    return Handler
 
-        def handle_error(self, request, address):
-            # A client hangs up on one station when the other has failed.
-            if not isinstance(sys.exc_info()[1], ConnectionError):
-                super().handle_error(request, address)
 
-    threading.Thread(target=Server(("127.0.0.1", port), Handler).serve_forever, daemon=True).start()
+class Server(http.server.ThreadingHTTPServer):
+    request_queue_size = 64
+
+    def handle_error(self, request, address):
+        # A client hangs up on one station when the other has failed.
+        if not isinstance(sys.exc_info()[1], ConnectionError):
+            super().handle_error(request, address)
+
+
+def serve(recordings, port):
+    """Serves in the background, and returns a list that gets each (station, start, end) sent."""
+    served = []
+    server = Server(("127.0.0.1", port), handler(recordings, served))
+    threading.Thread(target=server.serve_forever, daemon=True).start()
     return served
 
 

@@ -1455,6 +1455,21 @@ test "the replay that settled a conflict doesn't settle it again once it has reo
   })
 }
 
+// ## One call at a time
+
+test "any run may have --one-at-a-time, which takes no value" {
+  with_stations(() => {
+    rest = "http://127.0.0.1:1/a http://127.0.0.1:1/b pass-1"
+    expect_refusal("{rest} --one-at-a-time", 3, "index.json")
+    expect_refusal("--one-at-a-time {rest} --max-requests 20", 3, "index.json")
+    expect_refusal("{rest}-filled --one-at-a-time --fill no-such-pass", 2, "no-such-pass")
+    expect_refusal("{rest} --one-at-a-time --timeout 0s", 2, "--timeout")
+    expect not has_folder("pass-1") and not has_folder("pass-1-filled")
+    write_file("pass-1/requests.jsonl", "")
+    expect_refusal("{rest} --one-at-a-time", 2, "exists")
+  })
+}
+
 // ## Generated fills, compared with a model that tries every reading
 
 type FirstFate = lost | also_lost | heard | in_conflict
