@@ -1,4 +1,4 @@
-// bestcopy STATION_A STATION_B OUT [--fill EARLIER] [--max-requests N]
+// bestcopy STATION_A STATION_B OUT [--fill EARLIER] [--max-requests N] [--one-at-a-time]
 //
 // Merges two ground stations' recordings of a pass, and saves the result in the new folder OUT.
 // With --fill, the recordings are of a replay, and it fills the gaps of the pass in EARLIER.
@@ -49,6 +49,7 @@ data Options {
   tolerance: Duration = 100ms,  // how far the stations' timestamps may disagree
   max_gap: Duration = 24h,      // the longest that a pass may go unheard by both stations
   timeout: Duration = 60s,      // the time limit for each request
+  one_at_a_time: Bool,          // keep at most one connection open, counting both stations
 } where timeout > 0s, "--timeout has to be above 0", max_gap > 0s, "--max-gap has to be above 0"
 
 Options is cli.Cli {

@@ -26,21 +26,27 @@ data Recording {
 }
 
 // `served` has the station and the record of each frame that was sent, in `ranges` responses.
-// `calls` counts the requests for the indexes too.
+// `calls` counts the requests for the indexes too. Each takes `delay_ms`, and `overlaps` counts
+// those that came while either station was busy with another.
 shared type Stations {
   a: Recording = Recording {},
   b: Recording = Recording {},
   served: List<(Text, Int)> = [],
   ranges: Size = 0,
   calls: Size = 0,
+  delay_ms: Int = 0,
+  busy_until: Moment? = none,
+  overlaps: Size = 0,
 }
 
 Stations is Peers {
   fn respond(edit self, request: PeerRequest) -> FakeResponse {
     @calls += 1
+    if @busy_until is some(end) and request.at < end { @overlaps += 1 }
+    @busy_until = request.at + Duration.from_ms(@delay_ms)
     recording = if request.peer == "a" { @a } else { @b }
     if request.route == ["GET", "index.json"] {
-      return FakeResponse { body: json.encode(recording.index) }
+      return FakeResponse { body: json.encode(recording.index), delay_ms: @delay_ms }
     }
 
     expect request.route == ["GET", "frames.bin"]
@@ -52,7 +58,7 @@ Stations is Peers {
     size = recording.index.frame_size
     for record in first / size..=last / size { @served.push((request.peer, record)) }
     @ranges += 1
-    FakeResponse { status: 206, headers, binary_body: bytes }
+    FakeResponse { status: 206, headers, binary_body: bytes, delay_ms: @delay_ms }
   }
 }
 
@@ -714,9 +720,9 @@ test "if no frame is damaged, each is fetched once" (
 }
 
 // All that a user or a station can see of a run.
-fn observe(out: Str) -> (CommandResult, List<Text?>, List<(Text, Int)>) {
+fn observe(out: Str, options: Str = "") -> (CommandResult, List<Text?>, List<(Text, Int)>) {
   Peers.served.clear()
-  outcome = run_command("{arguments(out)} --max-gap 10000h")
+  outcome = run_command("{arguments(out)} --max-gap 10000h {options}".trim_end())
   files = ["messages", "requests", "conflicts"].map(name => read_file("{out}/{name}.jsonl"))
   (outcome, files, Peers.served.sorted())
 }
@@ -1467,6 +1473,54 @@ test "any run may have --one-at-a-time, which takes no value" {
     expect not has_folder("pass-1") and not has_folder("pass-1-filled")
     write_file("pass-1/requests.jsonl", "")
     expect_refusal("{rest} --one-at-a-time", 2, "exists")
+  })
+}
+
+// The option changes neither the results nor what's fetched, and no two calls overlap.
+fn expect_same_one_at_a_time(out: Str, options: Str) {
+  Peers.delay_ms = 20
+  without = observe("{out}-at-once", options)
+  Peers.busy_until = none
+  Peers.overlaps = 0
+  expect observe(out, "{options} --one-at-a-time") == without and Peers.overlaps == 0
+  expect files_of(out) == files_of("{out}-at-once")
+}
+
+test "with --one-at-a-time, no two calls of a pass overlap" (
+  link: Link,
+  steps: List<Step>,
+  ends_in_mid_frame: Bool,
+) {
+  record_all(link, simulation.transmit(link, steps))
+  if ends_in_mid_frame { Peers.a.bytes.push(0) }
+  with_stations(() => expect_same_one_at_a_time("out", ""))
+}
+
+test "with --one-at-a-time, no two calls of a fill overlap" (
+  fates: [FirstFate; 9],
+  replayed: [Replayed; 7],
+) {
+  model = record_modeled_pass(fates)
+  with_stations(() => {
+    expect run_command(arguments("first")).exit_code == model.exit_code()
+    clear_stations()
+    for each in model.hear(replayed, is_faithful: true, start: replay_start) {
+      record(each.station, each.time, each.bytes, each.quality)
+    }
+
+    expect_same_one_at_a_time("out", "--fill first")
+  })
+}
+
+test "with --one-at-a-time, --timeout doesn't count the wait for a turn" {
+  clear_stations()
+  for n in 0..10 { record(:a, recently + 10_000 * n, sent(n), quality: 10) }
+  for n in 0..10 by 2 { record(:b, recently + 10_000 * n, sent(n), quality: 90) }
+  Peers.delay_ms = 800
+  with_stations(() => {
+    outcome = run_command("{arguments()} --one-at-a-time --timeout 1s")
+    expect outcome.exit_code == 0 and outcome.stderr == ""
+    expect Peers.calls == 8 and Peers.overlaps == 0
   })
 }
 
