@@ -28,6 +28,8 @@
 18. No copy settles a conflict by matching itself.
 19. Every missing frame between the first and last valid ones is requested. A damaged copy that a
     silence of more than 10 s cuts off from all the valid ones adds nothing to that.
+20. With `--one-at-a-time`, at most one connection is open, counting both stations, and the results
+    are the same as without it.
 
 ## Other rules
 - A stretch is 64 frames, and the better station is the one with the higher total quality over it.
@@ -61,7 +63,8 @@
   distinctive frame even where that station's copy is damaged, if the counter and checksum match.
 - If frames.bin has extra bytes and a fetched range doesn't end in its listed checksum, that many
   more bytes are fetched, to see whether the range's frames were pushed out of place.
-- Each request is tried up to four times, and up to eight run at once. Redirects aren't followed.
+- Each request is tried up to four times. With `--one-at-a-time`, no other is made between its
+  tries. Redirects aren't followed.
 
 ## Other rules of a fill
 - An OUT inside EARLIER is refused with exit code 2, since saving it would change EARLIER.

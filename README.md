@@ -6,7 +6,7 @@ and the ranges to request on the next pass. When the satellite has replayed thos
 them into the gaps.
 
 ## Running it
-    bestcopy STATION_A STATION_B OUT [--fill EARLIER] [--max-requests N]
+    bestcopy STATION_A STATION_B OUT [--fill EARLIER] [--max-requests N] [--one-at-a-time]
              [--tolerance 100ms] [--max-gap 24h] [--timeout 60s]
 
 The stations are URLs, and OUT is a new folder inside one that exists. To try it on two simulated
@@ -40,6 +40,17 @@ request frames that are already on the ground.
 
 A pass is held in memory. One of a million 256-byte frames took about 5 s and 870 MB over loopback,
 and so did a replay of that size. An index has to be under 1 GiB, which is about 12 million frames.
+
+## Stations that take one caller at a time
+A run makes up to eight calls at once, and keeps its connections open between calls. Use
+`--one-at-a-time` if a station can't take that: if a run sits idle and logs timeouts, as with a
+server that keeps to one connection until the caller closes it, or if it exits with 3 because a
+station answers 503 while it's busy. Any run may have the option, and its results are the same.
+
+The run then has at most one connection open, counting both stations, since they may share a server.
+Each call waits for the last and connects afresh, so it's slower. A pass of 60,000 frames, with 10%
+lost at each station, takes about 4,700 calls. `--timeout` doesn't count a call's wait for its turn.
+Two runs don't wait for each other.
 
 ## Fitting the requests to the uplink
 With `--max-requests N`, ranges are joined until requests.jsonl has only N lines. N is a whole
@@ -191,8 +202,8 @@ but moves neither end of the pass. That rule has these limits:
 - A pass that's already saved keeps its ends, in a fill too. Merge its recordings again to drop them.
 
 ## What a station serves
-Any web server that supports `Range` requests will do. Below the station's URL are two files, whose
-formats are this project's own, modeled on CCSDS telemetry.
+Any web server that supports `Range` requests will do, though some need `--one-at-a-time`. Below the
+station's URL are two files, whose formats are this project's own, modeled on CCSDS telemetry.
 
 **frames.bin** is the frames as they were heard, one after another. Numbers are big-endian.
 

@@ -5,6 +5,7 @@
 import cli
 import file_trees
 import io
+import semaphore { Semaphore }
 import settings
 import system
 import tasks
@@ -19,7 +20,7 @@ import ./place { Place }
 import ./reading { NoReading }
 import ./recovery
 import ./report
-import ./station { Server, StationError }
+import ./station { Line, Server, StationError }
 import ./timeline { Contradiction }
 import ./timing { Period, Timing, Tolerance }
 import ./uplink { MaxRequests, RequestList }
@@ -79,7 +80,11 @@ fn connect(options: Options) -> (Server, Server) {
     else fail Failure.bad_argument("STATION_A isn't an http or https URL")
   url_b = settings.parse_url(options.station_b.setting())
     else fail Failure.bad_argument("STATION_B isn't an http or https URL")
-  (Server.at(:a, url_a, options.timeout), Server.at(:b, url_b, options.timeout)) catch e {
+  (timeout, one_at_a_time) = (options.timeout, options.one_at_a_time)
+  (
+    Server.at(:a, url_a, timeout, one_at_a_time),
+    Server.at(:b, url_b, timeout, one_at_a_time),
+  ) catch e {
     fail Failure.bad_argument("station {e.station.name}: {e.reason}")
   }
 }
@@ -210,7 +215,7 @@ fn run(options: Options) -> (Pass, RequestList) {
   check_out(out)
   to_fill = options.fill.map(folder => read_earlier(folder.path(), out))
 
-  merged = fetch_pass(a, b, options, to_fill) catch e {
+  merged = with Line = Semaphore.new(1) { fetch_pass(a, b, options, to_fill) } catch e {
     fail match e {
       Failure(failure) => failure
       StationError(problem) =>

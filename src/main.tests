@@ -35,15 +35,15 @@ shared type Stations {
   ranges: Size = 0,
   calls: Size = 0,
   delay_ms: Int = 0,
-  busy_until: Moment? = none,
+  busy_until_ms: Int = 0,
   overlaps: Size = 0,
 }
 
 Stations is Peers {
   fn respond(edit self, request: PeerRequest) -> FakeResponse {
     @calls += 1
-    if @busy_until is some(end) and request.at < end { @overlaps += 1 }
-    @busy_until = request.at + Duration.from_ms(@delay_ms)
+    if request.at.ms() < @busy_until_ms { @overlaps += 1 }
+    @busy_until_ms = request.at.ms() + @delay_ms
     recording = if request.peer == "a" { @a } else { @b }
     if request.route == ["GET", "index.json"] {
       return FakeResponse { body: json.encode(recording.index), delay_ms: @delay_ms }
@@ -1480,7 +1480,7 @@ test "any run may have --one-at-a-time, which takes no value" {
 fn expect_same_one_at_a_time(out: Str, options: Str) {
   Peers.delay_ms = 20
   without = observe("{out}-at-once", options)
-  Peers.busy_until = none
+  Peers.busy_until_ms = 0
   Peers.overlaps = 0
   expect observe(out, "{options} --one-at-a-time") == without and Peers.overlaps == 0
   expect files_of(out) == files_of("{out}-at-once")

@@ -1,4 +1,5 @@
 // A ground station's web server, which has two files: index.json and frames.bin.
+import semaphore { Semaphore }
 import web
 import ./frame
 import ./index { Index, Station }
@@ -6,19 +7,36 @@ import ./index { Index, Station }
 // The JSON reader takes no more than this, which is about 12 million frames.
 const max_index_bytes = (1 << 30) - 1
 
-pub type Server { station: Station, api: web.Client }
+// The stations may share a server, so with --one-at-a-time the calls to both wait in one line.
+pub shared port Line = Semaphore
+
+pub type Server { station: Station, api: web.Client, one_at_a_time: Bool }
 
 pub data StationError { station: Station, reason: LogLine }
 
-pub fn Server.at(station: Station, url: Url, timeout: Duration) -> Server {
+pub fn Server.at(
+  station: Station,
+  url: Url,
+  timeout: Duration,
+  one_at_a_time: Bool = false,
+) -> Server {
   site = web.site(url) catch e { fail StationError { station, reason: "{e}" } }
   retry = web.Retry { max_attempts: 4, statuses: [429, 500, 502, 503, 504] }
-  Server { station, api: web.Client { site, timeout, retry } }
+
+  // A connection that's kept for reuse would still be open during the other station's calls.
+  network = web.Network { reuse: if one_at_a_time { :never } else { :always } }
+  Server { station, api: web.Client { site, timeout, retry, network }, one_at_a_time }
+}
+
+// Every call goes through this. Its time limit doesn't start until its turn has come.
+fn Server.request(self, path: Url, call: web.Request) -> web.Response {
+  if not @one_at_a_time { return @api.request(path, call) }
+  semaphore.with_permit(Line, () => @api.request(path, call))
 }
 
 pub fn Server.index(self) -> Index {
   call = web.Request { max_body: max_index_bytes, decompress: true }
-  @api.request("/index.json", call).parse_json<Index>() catch e {
+  @request("/index.json", call).parse_json<Index>() catch e {
     fail StationError { station: @station, reason: "can't read index.json: {e}" }
   }
 }
@@ -33,7 +51,7 @@ fn Server.read_range(self, start: Int, end: Int) -> (List<u8>, Int?) {
 
   // If the server ignores the range, this stops reading just past the size that was asked for.
   call = web.Request { headers, max_body: end - start + 1, truncate_body: true }
-  response = @api.request("/frames.bin", call) catch e {
+  response = @request("/frames.bin", call) catch e {
     fail StationError { station: @station, reason: "can't read frames.bin: {e}" }
   }
 

@@ -1,5 +1,7 @@
 import ./index { Entry }
 
+with Line = Semaphore.new(1)
+
 fn server() -> Server { Server.at(:b, "https://station.example/passes/17", 10s) }
 
 fn hundred_bytes() -> Index {
