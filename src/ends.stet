@@ -12,23 +12,44 @@ spec fn begins_silence(from: Int, listings: [Listing]) -> Bool {
   every each in listings { not from < each.sighting.time <= from + 10_000_000 }
 }
 
-// A silence lies between this copy and each sound one.
-pub spec fn is_cut_off(listing: Listing, sound: [Listing], damaged: [Listing]) -> Bool {
-  every other in sound {
-    any last in sound + damaged {
-      (last.sighting.time < listing.sighting.time) != (last.sighting.time < other.sighting.time)
-        and begins_silence(last.sighting.time, sound + damaged)
-    }
+// A silence lies between the two.
+spec fn are_parted(one: Listing, other: Listing, listings: [Listing]) -> Bool {
+  any last in listings {
+    (last.sighting.time < one.sighting.time) != (last.sighting.time < other.sighting.time)
+      and begins_silence(last.sighting.time, listings)
   }
+}
+
+pub spec fn is_cut_off(listing: Listing, sound: [Listing], damaged: [Listing]) -> Bool {
+  every other in sound { are_parted(listing, other, sound + damaged) }
 }
 
 fn times_of(listings: [Listing]) -> List<Time> { listings.map(listing => listing.sighting.time) }
 
+spec fn is_last_before_silence(time: Time, times: [Time]) -> Bool {
+  times.has(time)
+    and (any later in times { time < later })
+    and every other in times { not time < other <= time + 10_000_000 }
+}
+
 // Returns the last time before each silence, in order.
 fn silences(take times: List<Time>) -> List<Time> {
+  claim result.is_sorted()
+  claim every time: Time { result.has(time) == is_last_before_silence(time, old times) }
+
   var found = List<Time>()
   times.sort_by_int(time => time)
+  prove every time: Time { times.has(time) == (old times).has(time) }
   for i in 1..times.size {
+    invariant found.is_sorted()
+    invariant every time in found {
+      is_last_before_silence(time, times) and time < times[min(i, times.size) - 1]
+    }
+
+    invariant every k in 0..min(i, times.size) {
+      if is_last_before_silence(times[k], times) { found.has(times[k]) or times[k] == times[i - 1] }
+    }
+
     if times[i] - times[i - 1] > max_silence { found.push(times[i - 1]) }
   }
 
@@ -40,6 +61,22 @@ fn burst_of(listing: Listing, starts: [Time]) -> Size {
   starts.partition_point(time => time < listing.sighting.time)
 }
 
+proof fn silences_part_bursts(
+  one: Listing,
+  other: Listing,
+  listings: [Listing],
+  times: [Time],
+  starts: [Time],
+) {
+  require listings.has(one), listings.has(other), starts.is_sorted()
+  require times == listings.map(listing => listing.sighting.time)
+  require every time: Time { starts.has(time) == is_last_before_silence(time, times) }
+  claim (burst_of(one, starts) != burst_of(other, starts)) == are_parted(one, other, listings)
+
+  prove are_parted(one, other, listings)
+    == any time in starts { (time < one.sighting.time) != (time < other.sighting.time) }
+}
+
 // Returns the damaged copies that may be frames of the pass.
 pub fn without_noise(sound: [Listing], damaged: [Listing]) -> List<Listing> {
   claim every listing: Listing {
@@ -48,7 +85,23 @@ pub fn without_noise(sound: [Listing], damaged: [Listing]) -> List<Listing> {
 
   starts = silences(times_of(sound) + times_of(damaged))
   var has_sound = List.filled(starts.size + 1, false)
-  for listing in sound { has_sound[burst_of(listing, starts)] = true }
+  for at, listing in sound {
+    invariant has_sound.size == starts.size + 1
+    invariant every burst in 0..=starts.size {
+      has_sound[burst] == any each in sound[..at] { burst_of(each, starts) == burst }
+    }
+
+    has_sound[burst_of(listing, starts)] = true
+  }
+
+  prove every one in damaged {
+    every other in sound {
+      (burst_of(one, starts) != burst_of(other, starts)) == are_parted(one, other, sound + damaged)
+    }
+  } by {
+    silences_part_bursts(one, other, sound + damaged, times_of(sound) + times_of(damaged), starts)
+  }
+
   damaged.filter(listing => has_sound[burst_of(listing, starts)])
 }
 

@@ -223,7 +223,16 @@ fn join_conflicts(
   claim every slot in old disputed { is_added(slot, old conflicts, result, tolerance) }
 
   var fresh = List<Slot>()
-  for slot in take disputed {
+  for done, slot in take disputed {
+    invariant every i, conflict in old conflicts {
+      conflicts.get(i) == conflict
+        or any each in (old disputed)[..done] { each.place == conflict.place }
+    }
+
+    invariant every each in (old disputed)[..done] {
+      fresh.has(each) or is_added(each, old conflicts, conflicts, tolerance)
+    }
+
     invariant conflicts.size == (old conflicts).size and every i, conflict in old conflicts {
       conflicts[i].place == conflict.place
         and every each in conflict.copies { conflicts[i].copies.has(each) }
@@ -327,6 +336,47 @@ pub spec fn has_conflicts_of(
     }
 }
 
+// Whatever settles a conflict was heard twice, more than the tolerance apart.
+pub proof fn no_copy_matches_itself(
+  pass: Pass,
+  earlier: Earlier,
+  replayed: [Slot],
+  tolerance: Tolerance,
+) {
+  require has_frames_of(pass, earlier, replayed, tolerance)
+  require has_conflicts_of(pass, earlier, replayed, tolerance)
+  claim every frame in pass.recovered {
+    every conflict in earlier.conflicts {
+      if conflict.place == frame.place and not earlier.recovered.has(frame) {
+        any each in conflict.copies {
+          each.frame == frame.reception.frame
+            and is_heard_again(each, frame.place, replayed, tolerance)
+        }
+      }
+    }
+  }
+
+  claim every frame in earlier.recovered {
+    if earlier.contested.has(frame.place) and not pass.contested.has(frame.place) {
+      is_heard_again(frame.reception, frame.place, replayed, tolerance)
+    }
+  }
+}
+
+spec fn is_heard_again(
+  first: Reception,
+  place: Place,
+  replayed: [Slot],
+  tolerance: Tolerance,
+) -> Bool {
+  any slot in replayed {
+    slot.place == place and any each in slot.copies {
+      each.frame == first.frame
+        and (each.listing.sighting.time - first.listing.sighting.time).abs() > tolerance
+    }
+  }
+}
+
 // `replayed` has a slot for each frame at which entries are placed, in true order. Some may be for
 // extra frames, which the pass already has.
 pub fn fill(
@@ -392,6 +442,11 @@ pub fn fill(
       every i in 0..j { recovered[i].place != recovered[j].place }
     }
 
+    invariant is_ascending(disputed)
+    invariant every each in disputed { at > 0 and each.place <= (old replayed)[at - 1].place }
+
+    prove every each in (old replayed)[..at] { each.place < slot.place }
+    prove contested.has(slot.place) == (old earlier).contested.has(slot.place)
     if find_frame(recovered[..had], slot.place) is some(found) {
       kept = recovered[found].reception
       if slot.copies.all(each => each.frame == kept.frame) {

@@ -288,6 +288,16 @@ pub fn check_fit(requests: [Range], tolerance: Tolerance, entries: Entries) {
 pub fn place_entries(requests: [Range], tolerance: Tolerance?, entries: Entries) -> Placement {
   proved require are_in_order(requests)
   claim if succeeds { result.is_right(requests, tolerance, entries) }
+
+  // Whatever the times say, an entry is then placed only at the frame that was really sent.
+  claim if succeeds and tolerance is none {
+    every sent: Reading {
+      if fits_index(requests, entries.a, sent.a) and fits_index(requests, entries.b, sent.b) {
+        sent.agrees_with(result)
+      }
+    }
+  }
+
   claim if fails {
     every reading: Reading { not reading.fits(requests, tolerance, entries) }
   }
