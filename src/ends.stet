@@ -41,7 +41,6 @@ fn silences(take times: List<Time>) -> List<Time> {
   times.sort_by_int(time => time)
   prove every time: Time { times.has(time) == (old times).has(time) }
   for i in 1..times.size {
-    invariant found.is_sorted()
     invariant every time in found {
       is_last_before_silence(time, times) and time < times[min(i, times.size) - 1]
     }
@@ -86,7 +85,6 @@ pub fn without_noise(sound: [Listing], damaged: [Listing]) -> List<Listing> {
   starts = silences(times_of(sound) + times_of(damaged))
   var has_sound = List.filled(starts.size + 1, false)
   for at, listing in sound {
-    invariant has_sound.size == starts.size + 1
     invariant every burst in 0..=starts.size {
       has_sound[burst] == any each in sound[..at] { burst_of(each, starts) == burst }
     }

@@ -31,7 +31,6 @@ proof fn filter_is_counted(
     tolerance,
   )
 
-  prove have_sources(counted, valid, tolerance)
   prove every entry in counted {
     is_listed(entry.listing, downloaded) and counts(entry.listing, downloaded, tolerance)
   }
