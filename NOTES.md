@@ -1,5 +1,10 @@
 # Notes
 
+## Open questions
+- Should EARLIER's frames help to judge what's distinctive in a replay? Today only the replay's own
+  copies do. So an idle frame is distinctive if the replay has no other, however many EARLIER has,
+  and it then counts as a match in rule 16, or as shared in rule 17.
+
 ## Rules that must always hold
 1. Frames with the same counter from different cycles are never merged.
 2. No message is assembled across a missing frame.
@@ -72,8 +77,7 @@
   the satellite is taken to have replayed.
 - The replay's period plays no part in placing frames, but its two indexes have to agree on it.
   `--tolerance` has to be under half a cycle at the longer of that period and the first pass's.
-- Whether a frame is distinctive is judged from the replay's copies alone. So an idle frame is
-  distinctive if the replay has no other, however many EARLIER has.
+- Whether a frame is distinctive is judged from the replay's copies alone.
 - An entry counts through the other station's valid copy even if the stations share no distinctive
   frame, as with an idle one. It has those bytes whatever the clocks say.
 - A copy that was skipped for a valid one is fetched after all if a damaged entry could count only

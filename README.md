@@ -32,7 +32,7 @@ It prints:
 | 1 | Saved, but there are unsettled conflicts or malformed messages, or `--max-requests` couldn't be met. |
 | 2 | An argument is wrong, OUT exists, its parent is missing or isn't a folder, or EARLIER can't be used. |
 | 3 | A station failed, sent something other than what was asked for, or its two files don't match. |
-| 4 | The recordings can't be merged: their timing contradicts itself, no frame is valid, or a replay doesn't fit EARLIER. |
+| 4 | The recordings can't be merged: their timing contradicts itself, no frame is valid, or a replay doesn't fit EARLIER or may be from another pass. |
 | 5 | OUT couldn't be saved. |
 
 Both stations are needed. If one is down the run fails, since it would miss conflicts, and would
@@ -138,9 +138,9 @@ A fill has these limits:
   extra frames differ, or as many distinctive ones match. That's always so if EARLIER's ranges
   weren't joined, or none of its extra frames is placed. The right replay is refused too, if two of
   its extra frames differ and too few distinctive ones are placed to make up for them.
-- A repeat is known only by its bytes and its time. If a recording is stamped again, or its replay is
-  filled from each station in turn and their clocks are more than `--tolerance` apart, a frame that
-  was sent once can settle its own conflict. A narrower `--tolerance` than before can do that too.
+- A repeat is known only by its bytes and its time. So a frame that was sent once can settle its own
+  conflict if its recording is given new times, or if each station's recording is used in a fill of
+  its own, and their clocks are more than the later fill's `--tolerance` apart.
 - Entries with the same counter and CRC-32 that are heard within `--tolerance` of each other are
   taken to have the same bytes, even if they're placed in different cycles.
 
@@ -199,7 +199,7 @@ but moves neither end of the pass. That rule has these limits:
   has no such silence.
 - Real frames that were only heard damaged, beyond such a silence, aren't requested. If frames are
   more than 10 s apart, no damaged one at either end is.
-- A pass that's already saved keeps its ends, in a fill too. Merge its recordings again to drop them.
+- A pass that's already saved keeps its ends, in a fill too. To drop the noise, merge it again.
 
 ## What a station serves
 Any web server that supports `Range` requests will do, though some need `--one-at-a-time`. Below the
@@ -299,8 +299,10 @@ whole or has a fraction. They share two limits:
 - Between the two ends of the pass, the requests cover exactly the places that weren't recovered,
   including conflicts, in as few ranges as possible. That's before `--max-requests` joins any
   (src/requests.stet, src/pass.stet).
-- An end lies beyond the outermost valid frame only for a damaged copy at the edge of its recording.
-  It agrees with that copy's time, to within the tolerance and one frame (src/ends.stet).
+- An end lies beyond the outermost valid frame only for a damaged copy at the edge of its recording,
+  and never for one that a silence of more than 10 s cuts off from all the valid and skipped copies.
+  It agrees with that copy's time, to within the tolerance and one frame. Every valid frame is
+  between the ends (src/ends.stet, src/requests.stet).
 - The pass that's handed over to be saved is the one that all this is proved of (src/main.stet).
 
 **Proved of a first pass, if the valid copies meet the three assumptions above.** These are about
@@ -322,14 +324,22 @@ that a filled frame is the one that the satellite first sent, since the wrong re
 - An entry counts just if a valid copy that was fetched has its counter and checksum, and was heard
   within the tolerance of it (src/replay.stet).
 - An entry is placed just if every reading gives it the same frame, so never where order leaves a
-  doubt. A replay is refused for having no reading only if it has none (src/reading.stet).
+  doubt. The times narrow the readings just if both indexes list a distinctive frame within the
+  tolerance. Otherwise, if each station heard only requested frames, in order, no clock can place an
+  entry at the wrong frame (src/clocks.stet, src/reading.stet, src/replay.stet).
+- A replay with no reading that fits its times isn't saved, and the search for a reading fails only
+  if there's none (src/reading.stet, src/replay.stet).
 - The copies that are compared for a frame are valid, and each has the counter and checksum of an
   entry that's placed there. Each placed entry has such a copy (src/replay.stet).
-- A missing frame is filled just if those copies agree, and match an earlier copy if it was in
-  conflict. Otherwise they're all kept in a conflict. No earlier conflict loses a copy
-  (src/fill.stet).
-- If one of an extra frame's copies differs from EARLIER's, they're all kept in a conflict that has
-  EARLIER's bytes too (src/fill.stet).
+- A replay isn't saved if at least two extra frames differ, and they outnumber the distinctive ones
+  that match. That check refuses nothing else (src/fill.stet, src/recovery.stet).
+- A missing frame is filled just if those copies agree. If it was in conflict, they also have to
+  match an earlier copy, and can't all be repeats. Otherwise all but the repeats are added to a
+  conflict. No earlier conflict loses a copy (src/fill.stet).
+- If one of an extra frame's copies differs from EARLIER's, all but the repeats are added to a
+  conflict that has EARLIER's bytes too (src/fill.stet).
+- A conflict is settled only by two copies with the same bytes that were stamped more than the
+  tolerance apart, so never by one that matches itself (src/fill.stet).
 - Each of EARLIER's frames keeps its name, its bytes and its time, and no place is recovered twice.
   No message crosses a missing frame. The pass keeps its two ends, and the requests cover exactly
   what's still missing between them, in as few ranges as possible, before `--max-requests` joins any
@@ -358,6 +368,7 @@ the checksum listed there.
 - that `--max-requests` gives a tie to the earliest pair;
 - reading the options and the indexes, rounding the period, and handing them to the proved code;
 - the HTTP calls, that each goes to the right station, and which extra bytes are ignored;
+- that `--one-at-a-time` keeps to one connection, and changes no result;
 - the text of the output, the counts in the summary and the exit codes;
 - that OUT is checked before a station is called, and is saved whole or not at all;
 - that frames.bin and pass.bin read back as they were saved, and so that a fill has the same
@@ -365,8 +376,8 @@ the checksum listed there.
 - that a fill leaves EARLIER alone;
 - that a fill keeps each of EARLIER's messages, which messages are new, which conflicts are marked
   settled, and the time of a filled frame;
-- that a fill passes on every valid copy that it fetched to be placed, and reports no conflict
-  without cause;
+- that a fill passes on every valid copy that it fetched to be placed, reports no conflict without
+  cause, and doesn't list a repeat again;
 - that a fill fetches a skipped copy, in a third round, if a damaged entry counts only through it,
   and that a valid entry is compared by its own copy.
 
@@ -376,3 +387,5 @@ jitter. They also run the command with one clock wrong, under network faults, ki
 and on a pass of 300,000 frames. Chains of fills are compared with a model that tries every reading,
 and a fill is run under the same faults, and on a replay of that size. `--max-requests` is compared
 with joining one pair at a time, and is run in those chains and on a pass of that size.
+`--one-at-a-time` is run on generated passes and fills, and over real sockets against servers that
+take one connection or one call at a time.
