@@ -138,6 +138,8 @@ A fill has these limits:
   extra frames differ, or as many distinctive ones match. That's always so if EARLIER's ranges
   weren't joined, or none of its extra frames is placed. The right replay is refused too, if two of
   its extra frames differ and too few distinctive ones are placed to make up for them.
+- Only the replay's own copies decide what's distinctive. So a replay's only idle frame counts as
+  distinctive, however many EARLIER has. It can then vouch for the clocks, or count as a match.
 - A repeat is known only by its bytes and its time. So a frame that was sent once can settle its own
   conflict if its recording is given new times, or if each station's recording is used in a fill of
   its own, and their clocks are more than the later fill's `--tolerance` apart.
@@ -197,6 +199,8 @@ than 10 s, in which neither index lists anything. It then counts as damaged, and
 but moves neither end of the pass. That rule has these limits:
 - Noise within 10 s of the pass still moves an end, and so does a chain of it, however long, that
   has no such silence.
+- A garbled counter at the edge of a recording can put an end out by about `--tolerance`. At 55 µs a
+  frame, one flipped bit can request 1,024 frames from after the pass.
 - Real frames that were only heard damaged, beyond such a silence, aren't requested. If frames are
   more than 10 s apart, no damaged one at either end is.
 - A pass that's already saved keeps its ends, in a fill too. To drop the noise, merge it again.
@@ -238,7 +242,8 @@ boots and cycles are counted from what was heard in this pass.
 
 **messages.jsonl** has the messages in the order that they were sent, each with the time that its
 first frame was heard. A filled frame's time is its request's, plus the first pass's period for each
-frame before it there. After a fill, each message that EARLIER lacked has `"new":true`.
+frame before it there. After a fill, each message that EARLIER lacked has `"new":true`, which the
+next fill drops.
 
     {"first_frame":"0/0/65535","last_frame":"0/1/0","time_us":1800000005350000,"hex":"68656c6c6f"}
 
