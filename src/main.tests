@@ -21,7 +21,7 @@ import ./simulation {
 const recently = 1_800_000_000_000_000
 
 data Recording {
-  index: Index = Index { frame_size: 12, frame_period_us: 10_000.0, frames: [] },
+  index: Index = Index { frame_size: 16, frame_period_us: 10_000.0, frames: [] },
   bytes: List<u8> = [],
 }
 
@@ -74,20 +74,22 @@ fn record(station: Station, time: Int, bytes: [u8], quality: Quality = 50) {
   recording.bytes.extend(bytes)
 }
 
-// Its one message is its number.
-fn numbered_frame(number: u16) -> List<u8> {
-  frame_bytes(number, 0, concat([[u8(0), 2], number.be_bytes()]))
+// A frame with one message. Six bytes fill a frame of the usual size.
+fn holding(number: Int, message: [u8]) -> List<u8> {
+  frame_bytes(u16(number % 65_536), 0, concat([u16(message.size).be_bytes(), message]))
 }
 
-// Records a 16-byte frame for each number, on a clock that's `ahead` by so many microseconds. The
-// frame's one message is its number, unless six other bytes are given.
+fn six_bytes(value: Int) -> List<u8> { copy u64(value).be_bytes()[2..] }
+
+// The usual frame, whose message is its number.
+fn sent(number: Int) -> List<u8> { holding(number, six_bytes(number)) }
+
+// Records each of these frames as it was sent, or else with `message`, on a clock that's `ahead` by
+// so many microseconds.
 fn record_numbers(station: Station, first: Int, last: Int, ahead: Int = 0, message: Str? = none) {
-  edit index = if station == :a { Peers.a.index } else { Peers.b.index }
-  index.frame_size = 16
-  period = index.frame_period_us
+  period = if station == :a { Peers.a.index.frame_period_us } else { Peers.b.index.frame_period_us }
   for number in first..=last {
-    body = if message is some(text) { copy text.bytes } else { copy u64(number).be_bytes()[2..] }
-    bytes = frame_bytes(u16(number % 65_536), 0, concat([[u8(0), 6], body]))
+    bytes = if message is some(text) { holding(number, text) } else { sent(number) }
     elapsed = (F64(number) * period).round().to_int() else panic("the time is in range")
     record(station, recently + elapsed + ahead, bytes)
   }
@@ -115,6 +117,7 @@ fn short_pass() -> List<List<u8>> {
 
 // "hello" spans a wrap, and neither station has all of it intact. Nobody heard frame 2.
 fn record_short_pass() {
+  clear_stations(frame_size: 12)
   frames = short_pass()
   record(:a, 0, frames[0], quality: 90)
   record(:a, 10_000, garbled(frames[1], 5), quality: 90)
@@ -171,8 +174,8 @@ test "it merges a pass, and fetches a second copy of just the damaged frame" {
 }
 
 test "a conflict is saved, and the exit code says so" {
-  record(:a, 0, frame_bytes(7, 0, [0, 2, 'n', 'o']), quality: 100)
-  record(:b, 0, frame_bytes(7, 0, [0, 2, 'o', 'k']), quality: 1)
+  record(:a, 0, holding(7, "this.."), quality: 100)
+  record(:b, 0, holding(7, "that.."), quality: 1)
   with_stations(() => {
     expect run_command(arguments()).exit_code == 1
     expect lines_of("conflicts").size == 1 and lines_of("messages").is_empty()
@@ -181,11 +184,10 @@ test "a conflict is saved, and the exit code says so" {
 }
 
 test "a garbled counter in mid-recording requests nothing, even if it fits the clocks" {
-  Peers.a.index.frame_period_us = 55.0
-  Peers.b.index.frame_period_us = 55.0
+  clear_stations(period_us: 55.0)
   quality_at_b = each(10, 90)  // At 90, none of station a's intact copies is fetched.
   for i in 0..6 {
-    bytes = frame_bytes(u16(256 + i), 0, [0, 2, 'o', 'k'])
+    bytes = holding(256 + i, "same..")
     record(:a, recently + i * 55, if i == 3 { garbled(bytes, 0) } else { bytes })
     record(:b, recently + i * 55, bytes, quality_at_b)
   }
@@ -198,8 +200,7 @@ test "a garbled counter in mid-recording requests nothing, even if it fits the c
 
 // At 55.4 us a frame, nobody hears the 22 s in the middle.
 fn record_with_fractional_period() {
-  Peers.a.index.frame_period_us = 55.4
-  Peers.b.index.frame_period_us = 55.4
+  clear_stations(period_us: 55.4)
   record_numbers(:a, 0, 9)
   record_numbers(:b, 400_000, 400_009)
 }
@@ -221,11 +222,10 @@ test "periods that differ by a nanosecond once they're rounded are refused" {
 }
 
 test "a dropout that's filled with zeros isn't fetched a frame at a time" {
-  Peers.a.index.frame_period_us = 55.0
-  Peers.b.index.frame_period_us = 55.0
+  clear_stations(period_us: 55.0)
   for i in 0..200 {
     is_lost = 10 <= i < 190
-    bytes = if is_lost { List.filled(12, u8(0)) } else { numbered_frame(u16(i)) }
+    bytes = if is_lost { List.filled(16, u8(0)) } else { sent(i) }
     record(:a, recently + i * 55, bytes)
   }
 
@@ -313,7 +313,7 @@ test "a recording with frames that its index leaves out is the station's failure
 
 test "a recording that was replaced after its index was made is the station's failure" {
   record_short_pass()
-  Peers.a.bytes = [900, 901, 902].flat_map(n => frame_bytes(u16(n), 0, [0, 2, 'n', 'o']))
+  Peers.a.bytes = [900, 901, 902].flat_map(n => holding(n, "no"))
   with_stations(() => expect_refusal(arguments(), 3, "station a: frames.bin"))
 }
 
@@ -344,8 +344,8 @@ test "a silence may be as long as --max-gap, and no longer" {
 }
 
 test "a clock that's far out is refused, until the tolerance allows for it" {
-  record(:a, 0, frame_bytes(500, 0, [0, 2, 'o', 'k']))
-  record(:b, 2_000_000, frame_bytes(500, 0, [0, 2, 'o', 'k']))
+  record(:a, 0, holding(500, "same.."))
+  record(:b, 2_000_000, holding(500, "same.."))
   with_stations(() => {
     expect_refusal(arguments(), 4, "station b's clock seems 2000000 microseconds ahead of a's")
     expect run_command("{arguments()} --tolerance 2s").exit_code == 0
@@ -354,9 +354,9 @@ test "a clock that's far out is refused, until the tolerance allows for it" {
 }
 
 test "counters and times that contradict each other are refused, though no frame is distinctive" {
-  record(:a, 0, frame_bytes(500, 0, [0, 2, 'o', 'k']))
-  record(:b, 2_000_000, frame_bytes(500, 0, [0, 2, 'o', 'k']))
-  record(:b, 2_010_000, frame_bytes(501, 0, [0, 2, 'o', 'k']))
+  record(:a, 0, holding(500, "same.."))
+  record(:b, 2_000_000, holding(500, "same.."))
+  record(:b, 2_010_000, holding(501, "same.."))
   with_stations(() => {
     expect_refusal(arguments(), 4, "counter 500 at time 2000000 doesn't fit with 500 at 0")
   })
@@ -423,7 +423,7 @@ test "idle frames that line up don't vouch for a clock that's a cycle out" {
 fn record_with_wrong_time(station: Station, wrong: Int, time: Int) {
   for i in 0..5 {
     stamp = if i == wrong { time } else { recently + i * 10_000 }
-    record(station, stamp, frame_bytes(u16(500 + i), 0, [0, 2, 'o', 'k']))
+    record(station, stamp, holding(500 + i, "same.."))
   }
 }
 
@@ -440,9 +440,9 @@ test "a time that's out of order in its recording is refused, even if it's a who
 }
 
 test "a station whose clock was never set is refused, until --max-gap allows for it" {
-  record(:a, 0, frame_bytes(500, 0, [0, 2, 'o', 'k']))
+  record(:a, 0, holding(500, "same.."))
   is_shared = each(false, true)
-  record(:b, recently, frame_bytes(if is_shared { 500 } else { 501 }, 0, [0, 2, 'o', 'k']))
+  record(:b, recently, holding(if is_shared { 500 } else { 501 }, "same.."))
   with_stations(() => {
     expect_refusal(arguments(), 4, "until 1800000000000000; check the clocks, or raise --max-gap")
     command = "{arguments()} --max-gap 500000h"
@@ -565,20 +565,15 @@ test "of two runs into one folder, one saves its result and the other fails" {
 
 // ## Generated passes, compared with what the satellite really sent
 
-fn record_all(link: Link, truth: Truth) {
-  index = Index {
-    frame_size: link.data_size + 8,
-    frame_period_us: F64(link.rate.period_ns) / 1000.0,
-    frames: [],
-  }
+// The stations have just these copies.
+fn record_copies(copies: [Heard], frame_size: Int = 16, period_us: F64 = 10_000.0) {
+  clear_stations(frame_size, period_us)
+  for each in copies { record(each.station, each.time, each.bytes, each.quality) }
+}
 
-  Peers.a.index = index
-  Peers.b.index = index
-  for frame in truth.frames {
-    for heard in frame.copies {
-      record(heard.station, heard.time, heard.bytes, heard.quality)
-    }
-  }
+fn record_all(link: Link, truth: Truth) {
+  period_us = F64(link.rate.period_ns) / 1000.0
+  record_copies(truth.frames.flat_map(frame => frame.copies), link.data_size + 8, period_us)
 }
 
 data SavedRequest is Json { from: Text, until: Text, frames: Int?, time_us: Int }
@@ -706,7 +701,7 @@ test "if no frame is damaged, each is fetched once" (
   quality: Quality,
 ) {
   for number, only in hearers + [none] {
-    bytes = frame_bytes(u16(number), 0, [0, 0, 0, 0])
+    bytes = idle(number)
     if only != :b { record(:a, 1_000_000 + number * 10_000, bytes) }
     if only != :a {
       record(:b, 1_000_000 + number * 10_000 + skew, bytes, quality)
@@ -746,7 +741,7 @@ test "part of a frame at the end of a recording changes nothing" (
 
 type Mishap = bit_flipped | bytes_added | bytes_lost | frame_added | frame_lost | frame_replaced
 type RecordNumber = Int where 0 <= it < 4
-type ByteCount = Int where 1 <= it < 12
+type ByteCount = Int where 1 <= it < 16
 
 fn after_mishap(bytes: [u8], mishap: Mishap, at: Int, count: ByteCount) -> List<u8> {
   (before, rest) = (bytes[..at], bytes[at..])
@@ -754,9 +749,9 @@ fn after_mishap(bytes: [u8], mishap: Mishap, at: Int, count: ByteCount) -> List<
     :bit_flipped => garbled(bytes, at + count)
     :bytes_added => concat([before, List.filled(count, u8(0)), rest])
     :bytes_lost => concat([before, rest[count..]])
-    :frame_added => concat([before, numbered_frame(9), rest])
-    :frame_lost => concat([before, rest[12..]])
-    :frame_replaced => concat([before, numbered_frame(9), rest[12..]])
+    :frame_added => concat([before, sent(9), rest])
+    :frame_lost => concat([before, rest[16..]])
+    :frame_replaced => concat([before, sent(9), rest[16..]])
   }
 }
 
@@ -765,24 +760,24 @@ test "a run that succeeds has used every valid frame in the recording" (
   affected: RecordNumber,
   count: ByteCount,
 ) {
-  for number in 0..4 { record(:a, number * 10_000, numbered_frame(u16(number))) }
-  Peers.a.bytes = after_mishap(Peers.a.bytes, mishap, affected * 12, count)
-  on_the_ground = [u16(0), 1, 2, 3, 9].filter(n => Peers.a.bytes.contains(numbered_frame(n)))
+  for number in 0..4 { record(:a, number * 10_000, sent(number)) }
+  Peers.a.bytes = after_mishap(Peers.a.bytes, mishap, affected * 16, count)
+  on_the_ground = [0, 1, 2, 3, 9].filter(n => Peers.a.bytes.contains(sent(n)))
   with_stations(() => {
     outcome = run_command(arguments())
     if outcome.exit_code == 3 and mishap != :bit_flipped { return }
 
     expect outcome.exit_code == 0
     expect lines_of("messages").map(line => copy json.parse(line).at("hex").text())
-      == on_the_ground.map(number => number.hex(4))
+      == on_the_ground.map(number => number.hex(12))
   })
 }
 
 test "part of a frame at the end isn't held against a frame that was damaged after it was indexed" {
-  for number in 0..4 { record(:a, number * 10_000, numbered_frame(u16(number))) }
-  (start, end) = each((36, 37), (40, 41), (47, 48), (36, 48))
+  for number in 0..4 { record(:a, number * 10_000, sent(number)) }
+  (start, end) = each((48, 49), (52, 53), (63, 64), (48, 64))
   for at in start..end { Peers.a.bytes[at] ^= 0xff }
-  Peers.a.bytes.extend(numbered_frame(4)[..each(1, 11)])
+  Peers.a.bytes.extend(sent(4)[..each(1, 15)])
   with_stations(() => {
     expect expect_merged(frames: 3).contains("damaged:   1 fetched")
   })
@@ -791,17 +786,6 @@ test "part of a frame at the end isn't held against a frame that was damaged aft
 // ## Fills
 
 const replay_start = 1_800_005_400_000_000
-
-// A 16-byte frame whose one message is `value` as six bytes.
-fn holding(counter: Int, value: Int) -> List<u8> {
-  frame_bytes(u16(counter % 65_536), 0, concat([[u8(0), 6], u64(value).be_bytes()[2..]]))
-}
-
-fn sent(number: Int) -> List<u8> { holding(number, number) }
-
-fn spelling(counter: u16, letters: Str) -> List<u8> {
-  frame_bytes(counter, 0, concat([[u8(0), 6], letters]))
-}
 
 fn clear_stations(frame_size: Int = 16, period_us: F64 = 10_000.0) {
   empty = Recording { index: Index { frame_size, frame_period_us: period_us, frames: [] } }
@@ -921,7 +905,6 @@ test "only order tells apart two frames that were requested with one counter" {
 }
 
 test "a damaged entry counts even if its only valid twin would otherwise be skipped" {
-  clear_stations()
   for n in [4, 6, 7, 8, 10, 65_540, 65_542] { record_at_both(recently + 10_000 * n, sent(n)) }
   with_stations(() => {
     expect run_command(arguments("first")).exit_code == 0
@@ -935,9 +918,9 @@ test "a damaged entry counts even if its only valid twin would otherwise be skip
   })
 }
 
-const x = spelling(5, "xxxxxx")
-const y = spelling(5, "yyyyyy")
-const z = spelling(5, "zzzzzz")
+const x = holding(5, "xxxxxx")
+const y = holding(5, "yyyyyy")
+const z = holding(5, "zzzzzz")
 
 // Frames 0 to 9, of which 5 is `x` at a and `y` at b.
 fn record_conflicted_pass(lost: [Int] = []) {
@@ -969,15 +952,24 @@ test "a conflict is settled only by a replay that agrees with itself and with an
   })
 }
 
-// Frame 4 is missing, and so are the new boot's 0, 1 and 6.
-fn save_restarted_pass() {
-  record_first_pass(9, [4], sent)
-  for n in [2, 3, 4, 5, 7, 8, 9] {
-    record_at_both(recently + 3_100_000 + 10_000 * n, holding(n, 100 + n))
-  }
+// The frame with this number in the boot after a restart.
+fn rebooted(number: Int) -> List<u8> { holding(number, six_bytes(100 + number)) }
 
+// Frames 0 to 9, a restart, and then the new boot's 2 to 9.
+fn record_restarted_pass(lost_before: [Int], lost_after: [Int]) {
+  record_first_pass(9, lost_before, sent)
+  for n in 2..=9 {
+    if not lost_after.has(n) {
+      record_at_both(recently + 3_100_000 + 10_000 * n, rebooted(n))
+    }
+  }
+}
+
+// Saves a pass as "first", and leaves the stations with the replay of its two gaps.
+fn save_restarted_pass() {
+  record_restarted_pass(lost_before: [4], lost_after: [6])
   expect run_command(arguments("first")).exit_code == 0
-  record_replay([sent(4), holding(6, 106)])
+  record_replay([sent(4), rebooted(6)])
 }
 
 test "a range across a restart stays requested" {
@@ -1088,7 +1080,7 @@ test "a replay may have any pace and period" {
     save_restarted_pass()
     clear_stations(period_us: each(1.0, 55.4, 4_000_000_000.0))
     record(:a, replay_start, sent(4))
-    record(:a, replay_start + each(0, 1, 3_600_000_000), holding(6, 106))
+    record(:a, replay_start + each(0, 1, 3_600_000_000), rebooted(6))
     _ = expect_filled(filling(), "2 of 2")
     expect new_messages() == [("0/0/4", recently + 40_000), ("1/0/6", recently + 3_160_000)]
   })
@@ -1175,7 +1167,6 @@ test "a pass with nothing missing has no requests and no extra frames" {
 }
 
 test "ranges are joined across a wrap" {
-  clear_stations()
   for n in 65_530..=65_545 {
     if n != 65_534 and n != 65_537 { record_at_both(recently + 10_000 * n, sent(n)) }
   }
@@ -1188,11 +1179,7 @@ test "ranges are joined across a wrap" {
 }
 
 test "a restart can keep the list too long, and the shortest one is saved" {
-  record_first_pass(9, [2, 4], sent)
-  for n in [2, 3, 5, 6, 8, 9] {
-    record_at_both(recently + 3_100_000 + 10_000 * n, holding(n, 100 + n))
-  }
-
+  record_restarted_pass(lost_before: [2, 4], lost_after: [4, 7])
   with_stations(() => {
     expect_requests_line(limited(4, "four"), "4, extra frames: 1")
     expect_requests_line(limited(3, "three"), "3, extra frames: 3")
@@ -1206,12 +1193,7 @@ test "a restart can keep the list too long, and the shortest one is saved" {
 }
 
 test "a frame that's in conflict is joined as a missing one is, and isn't extra" {
-  clear_stations()
-  for n in [0, 1, 3, 4, 5, 6, 7, 8, 9] {
-    record(:a, recently + 10_000 * n, if n == 5 { spelling(5, "xxxxxx") } else { sent(n) })
-    record(:b, recently + 10_000 * n, if n == 5 { spelling(5, "yyyyyy") } else { sent(n) })
-  }
-
+  record_conflicted_pass(lost: [2])
   with_stations(() => {
     outcome = run_command(limited(1))
     expect outcome.exit_code == 1 and outcome.stdout.contains("conflicts: 1")
@@ -1255,7 +1237,6 @@ test "a replay of a joined range fills just its gaps, and the next list isn't jo
 }
 
 test "an extra frame never fills a gap that has its counter in another cycle" {
-  clear_stations()
   for n in [3, 5, 7, 65_540, 65_542] { record_at_both(recently + 10_000 * n, sent(n)) }
   with_stations(() => {
     expect run_command(limited(3, "first")).exit_code == 0
@@ -1269,7 +1250,7 @@ test "an extra frame never fills a gap that has its counter in another cycle" {
 test "an extra frame that comes back with other bytes is a conflict, and EARLIER's is kept" {
   with_stations(() => {
     save_joined_pass()
-    record_replay([sent(2), spelling(3, "zzzzzz"), sent(4)])
+    record_replay([sent(2), holding(3, "zzzzzz"), sent(4)])
     expect expect_filled(filling(), "2 of 6", exit_code: 1).contains("conflicts: 1")
     expect lines_of("messages", "first").all(line => lines_of("messages").has(line))
     expect requested()[0] == "0/0/8 until 0/0/10"
@@ -1283,7 +1264,7 @@ test "an extra frame that comes back with other bytes is a conflict, and EARLIER
 
 // ## Another pass's replay
 
-fn foreign(number: Int) -> List<u8> { holding(number, 500 + number) }
+fn foreign(number: Int) -> List<u8> { holding(number, six_bytes(500 + number)) }
 
 fn idle(number: Int) -> List<u8> { frame_bytes(u16(number), 0, List.filled(8, u8(0))) }
 
@@ -1503,17 +1484,12 @@ test "with --one-at-a-time, no two calls of a fill overlap" (
   model = record_modeled_pass(fates)
   with_stations(() => {
     expect run_command(arguments("first")).exit_code == model.exit_code()
-    clear_stations()
-    for each in model.hear(replayed, is_faithful: true, start: replay_start) {
-      record(each.station, each.time, each.bytes, each.quality)
-    }
-
+    record_copies(model.hear(replayed, is_faithful: true, start: replay_start))
     expect_same_one_at_a_time("out", "--fill first")
   })
 }
 
 test "with --one-at-a-time, --timeout doesn't count the wait for a turn" {
-  clear_stations()
   for n in 0..10 { record(:a, recently + 10_000 * n, sent(n), quality: 10) }
   for n in 0..10 by 2 { record(:b, recently + 10_000 * n, sent(n), quality: 90) }
   Peers.delay_ms = 800
@@ -1596,9 +1572,7 @@ fn expect_fills_modeled(
         copies = model.hear(replayed.first_items(7), kind != :unfaithful or round == 0, start)
       }
 
-      clear_stations()
-      for each in copies { record(each.station, each.time, each.bytes, each.quality) }
-
+      record_copies(copies)
       out = "fill-{round}"
       outcome = run_command(with_limit(filling(earlier, out), limits[round + 1]))
       replayable = model.replayable_count()
