@@ -2,98 +2,25 @@
 import codec
 import json { Json }
 import server/scenarios {
-  CommandResult, FakeResponse, PeerRequest, Peers, main_host, peer_address, read_file,
-  read_file_bytes, remove_file, run_command, set_peer, write_file,
+  CommandResult, Peers, main_host, peer_address, read_file, read_file_bytes, remove_file,
+  run_command, set_peer, write_file,
 }
 import ./fill_model {
   Held, Limit, Model, Replayed, Version, bytes_of, first_place, last_place, place_at,
 }
 import ./helpers { frame_bytes, garbled }
-import ./index { Entry, Quality, Station }
-import ./place { Place }
+import ./index { Quality, Station }
+import ./scenes/frames { foreign, holding, idle, rebooted, sent, x, y, z }
+import ./scenes/stations {
+  Recording, Stations, clear_stations, recently, record, record_all, record_at_both, record_copies,
+  record_first_pass, record_numbers, record_replay, replay_start, turn_of,
+}
 import ./simulation {
   Gap, Heard, Link, Skew, Step, Truth, is_wrong_clock, tolerance, tolerance_ns, widest_error,
 }
 
-// ## The fake stations
-
-// A time in January 2027.
-const recently = 1_800_000_000_000_000
-
-data Recording {
-  index: Index = Index { frame_size: 16, frame_period_us: 10_000.0, frames: [] },
-  bytes: List<u8> = [],
-}
-
-// `served` has the station and the record of each frame that was sent, in `ranges` responses.
-// `calls` counts the requests for the indexes too. Each takes `delay_ms`, and `overlaps` counts
-// those that came while either station was busy with another.
-shared type Stations {
-  a: Recording = Recording {},
-  b: Recording = Recording {},
-  served: List<(Text, Int)> = [],
-  ranges: Size = 0,
-  calls: Size = 0,
-  delay_ms: Int = 0,
-  busy_until_ms: Int = 0,
-  overlaps: Size = 0,
-}
-
-Stations is Peers {
-  fn respond(edit self, request: PeerRequest) -> FakeResponse {
-    @calls += 1
-    if request.at.ms() < @busy_until_ms { @overlaps += 1 }
-    @busy_until_ms = request.at.ms() + @delay_ms
-    recording = if request.peer == "a" { @a } else { @b }
-    if request.route == ["GET", "index.json"] {
-      return FakeResponse { body: json.encode(recording.index), delay_ms: @delay_ms }
-    }
-
-    expect request.route == ["GET", "frames.bin"]
-
-    range = (request.header("range") else "").trim_prefix("bytes=")
-    [first, last] = range.split('-').filter_map(each => each.to_int()) else panic("no range")
-    bytes = copy recording.bytes.slice(first, last + 1) else return FakeResponse { status: 416 }
-    headers: List<(Text, Text)> = [("content-range", "bytes {range}/{recording.bytes.size}")]
-    size = recording.index.frame_size
-    for record in first / size..=last / size { @served.push((request.peer, record)) }
-    @ranges += 1
-    FakeResponse { status: 206, headers, binary_body: bytes, delay_ms: @delay_ms }
-  }
-}
-
 with scenarios
 with Peers = Stations {}
-
-// The station indexes whatever it hears, so a garbled frame may get a garbled entry.
-fn record(station: Station, time: Int, bytes: [u8], quality: Quality = 50) {
-  counter = bytes.be16(0) else panic("a frame has a counter")
-  checksum = bytes.be32(bytes.size - 4) else panic("a frame has a checksum")
-  edit recording = if station == :a { Peers.a } else { Peers.b }
-  recording.index.frames.push(Entry { time_us: time, counter, quality, checksum })
-  recording.bytes.extend(bytes)
-}
-
-// A frame with one message. Six bytes fill a frame of the usual size.
-fn holding(number: Int, message: [u8]) -> List<u8> {
-  frame_bytes(u16(number % 65_536), 0, concat([u16(message.size).be_bytes(), message]))
-}
-
-fn six_bytes(value: Int) -> List<u8> { copy u64(value).be_bytes()[2..] }
-
-// The usual frame, whose message is its number.
-fn sent(number: Int) -> List<u8> { holding(number, six_bytes(number)) }
-
-// Records each of these frames as it was sent, or else with `message`, on a clock that's `ahead` by
-// so many microseconds.
-fn record_numbers(station: Station, first: Int, last: Int, ahead: Int = 0, message: Str? = none) {
-  period = if station == :a { Peers.a.index.frame_period_us } else { Peers.b.index.frame_period_us }
-  for number in first..=last {
-    bytes = if message is some(text) { holding(number, text) } else { sent(number) }
-    elapsed = (F64(number) * period).round().to_int() else panic("the time is in range")
-    record(station, recently + elapsed + ahead, bytes)
-  }
-}
 
 fn with_stations(story: fn()) { scenarios.run(main, autostart: false, story) }
 
@@ -152,8 +79,6 @@ fn expect_merged(frames: Int) -> Text {
   expect outcome.exit_code == 0 and outcome.stdout.starts_with("frames:    {frames} recovered")
   outcome.stdout
 }
-
-// ## Tests
 
 test "it merges a pass, and fetches a second copy of just the damaged frame" {
   record_short_pass()
@@ -495,8 +420,6 @@ test "results that can't be saved are a failure" {
   })
 }
 
-// ## Noise outside the pass
-
 // Both stations hear frames 0 to 9, and noise so many milliseconds after frame 0.
 fn record_with_noise(noise: [(Station, Int)]) {
   clear_stations()
@@ -537,8 +460,6 @@ test "noise at either station breaks a silence" {
   })
 }
 
-// ## Faults
-
 test "whatever fails, a run saves the whole result or nothing" {
   record_short_pass()
   with_stations(() => {
@@ -563,19 +484,6 @@ test "of two runs into one folder, one saves its result and the other fails" {
   })
 }
 
-// ## Generated passes, compared with what the satellite really sent
-
-// The stations have just these copies.
-fn record_copies(copies: [Heard], frame_size: Int = 16, period_us: F64 = 10_000.0) {
-  clear_stations(frame_size, period_us)
-  for each in copies { record(each.station, each.time, each.bytes, each.quality) }
-}
-
-fn record_all(link: Link, truth: Truth) {
-  period_us = F64(link.rate.period_ns) / 1000.0
-  record_copies(truth.frames.flat_map(frame => frame.copies), link.data_size + 8, period_us)
-}
-
 data SavedRequest is Json { from: Text, until: Text, frames: Int?, time_us: Int }
 data SavedCopy is Json { station: Station, record: Int, time_us: Int, hex: Text }
 data SavedConflict is Json { frame: Text, copies: List<SavedCopy>, settled: Bool? }
@@ -593,8 +501,6 @@ fn expect_conflicts(truth: Truth) {
       == frame.copies.map(each => (Int(each.station), each.record))
   }
 }
-
-fn turn_of(heard: Heard) -> Int? { Peers.served.find((heard.station.name, heard.record)) }
 
 // A copy is fetched unless one that looks the same has already turned out to be valid.
 fn expect_fetches(truth: Truth) {
@@ -737,8 +643,6 @@ test "part of a frame at the end of a recording changes nothing" (
   })
 }
 
-// ## Generated mishaps to a recording, after it was indexed
-
 type Mishap = bit_flipped | bytes_added | bytes_lost | frame_added | frame_lost | frame_replaced
 type RecordNumber = Int where 0 <= it < 4
 type ByteCount = Int where 1 <= it < 16
@@ -781,37 +685,6 @@ test "part of a frame at the end isn't held against a frame that was damaged aft
   with_stations(() => {
     expect expect_merged(frames: 3).contains("damaged:   1 fetched")
   })
-}
-
-// ## Fills
-
-const replay_start = 1_800_005_400_000_000
-
-fn clear_stations(frame_size: Int = 16, period_us: F64 = 10_000.0) {
-  empty = Recording { index: Index { frame_size, frame_period_us: period_us, frames: [] } }
-  Peers.a = empty
-  Peers.b = empty
-  Peers.served.clear()
-  Peers.calls = 0
-}
-
-fn record_at_both(time: Int, bytes: [u8]) {
-  for station in Station.all { record(station, time, bytes) }
-}
-
-// Both stations hear frames 0 to `last`, except those that are `lost`.
-fn record_first_pass(last: Int, lost: [Int], frame: fn(Int) -> List<u8>) {
-  clear_stations()
-  for number in 0..=last {
-    if not lost.has(number) { record_at_both(recently + 10_000 * number, frame(number)) }
-  }
-}
-
-// Station b's entries are `delay` later than a's.
-fn record_replay(at_a: [List<u8>], at_b: [List<u8>] = [], delay: Int = 0) {
-  clear_stations()
-  for i, bytes in at_a { record(:a, replay_start + 10_000 * i, bytes) }
-  for i, bytes in at_b { record(:b, replay_start + delay + 10_000 * i, bytes) }
 }
 
 fn filling(earlier: Str = "first", out: Str = "out") -> Text { "{arguments(out)} --fill {earlier}" }
@@ -918,10 +791,6 @@ test "a damaged entry counts even if its only valid twin would otherwise be skip
   })
 }
 
-const x = holding(5, "xxxxxx")
-const y = holding(5, "yyyyyy")
-const z = holding(5, "zzzzzz")
-
 // Frames 0 to 9, of which 5 is `x` at a and `y` at b.
 fn record_conflicted_pass(lost: [Int] = []) {
   clear_stations()
@@ -952,9 +821,6 @@ test "a conflict is settled only by a replay that agrees with itself and with an
   })
 }
 
-// The frame with this number in the boot after a restart.
-fn rebooted(number: Int) -> List<u8> { holding(number, six_bytes(100 + number)) }
-
 // Frames 0 to 9, a restart, and then the new boot's 2 to 9.
 fn record_restarted_pass(lost_before: [Int], lost_after: [Int]) {
   record_first_pass(9, lost_before, sent)
@@ -980,8 +846,6 @@ test "a range across a restart stays requested" {
     expect requested() == ["0/0/10 until 1/0/2"]
   })
 }
-
-// ## Fills that are refused
 
 const out_files: List<Text> = [
   "messages.jsonl", "requests.jsonl", "conflicts.jsonl", "frames.bin", "pass.bin",
@@ -1110,8 +974,6 @@ test "two fills of one pass can run at once" {
     expect runs.all(each => each.exit_code == 0) and files_of("one") == files_of("other")
   })
 }
-
-// ## Fitting the request list to the uplink
 
 const six_lost: List<Int> = [2, 4, 8, 9, 13, 18]
 
@@ -1262,12 +1124,6 @@ test "an extra frame that comes back with other bytes is a conflict, and EARLIER
   })
 }
 
-// ## Another pass's replay
-
-fn foreign(number: Int) -> List<u8> { holding(number, six_bytes(500 + number)) }
-
-fn idle(number: Int) -> List<u8> { frame_bytes(u16(number), 0, List.filled(8, u8(0))) }
-
 // Station a hears frames 2 to `last`.
 fn record_replay_to(last: Int, frame: fn(Int) -> List<u8>) {
   record_replay(List.filled_by(last - 1, i => frame(i + 2)))
@@ -1351,8 +1207,6 @@ test "a replay is refused just if its extra frames tell against it" (drawn: [Joi
   })
 }
 
-// ## A replay whose clocks can't be compared
-
 test "a clock that no shared frame has checked doesn't place the other station's entries" {
   set_time_limit(120s)
   record_first_pass(65_550, [5, 9, 65_541], sent)
@@ -1390,8 +1244,6 @@ test "one shared frame lets a clock place the other's entries, and it can refuse
     expect_refusal(filling(), 4, "doesn't fit")
   })
 }
-
-// ## A replay that's used twice
 
 // Fills "first" from the stations' replay, which leaves frame 5 in conflict.
 fn fill_once() {
@@ -1441,8 +1293,6 @@ test "the replay that settled a conflict doesn't settle it again once it has reo
     _ = expect_filled(filling("reopened"), "0 of 2", exit_code: 1)
   })
 }
-
-// ## One call at a time
 
 test "any run may have --one-at-a-time, which takes no value" {
   with_stations(() => {
@@ -1499,8 +1349,6 @@ test "with --one-at-a-time, --timeout doesn't count the wait for a turn" {
     expect Peers.calls == 8 and Peers.overlaps == 0
   })
 }
-
-// ## Generated fills, compared with a model that tries every reading
 
 type FirstFate = lost | also_lost | heard | in_conflict
 
