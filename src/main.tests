@@ -1,16 +1,23 @@
 // These tests run the real main against two fake stations, on a simulated machine.
 import codec
-import json { Json }
+import json
 import server/scenarios {
   CommandResult, Peers, main_host, peer_address, read_file, read_file_bytes, remove_file,
   run_command, set_peer, write_file,
 }
-import ./fill_model {
-  Held, Limit, Model, Replayed, Version, bytes_of, first_place, last_place, place_at,
-}
+import ./fill_model { Limit, Model, Replayed, Version, bytes_of, first_place, last_place, place_at }
 import ./helpers { frame_bytes, garbled }
 import ./index { Quality, Station }
+import ./scenes/commands {
+  SavedConflict, SavedMessage, SavedRequest, arguments, expect_filled, expect_merged,
+  expect_refusal, files_of, filling, has_folder, limited, lines_of, new_messages, observe,
+  out_files, requested, with_limit,
+}
 import ./scenes/frames { foreign, holding, idle, rebooted, sent, x, y, z }
+import ./scenes/samples {
+  FirstFate, expect_short_pass_saved, record_conflicted_pass, record_modeled_pass,
+  record_restarted_pass, record_short_pass, save_joined_pass, save_restarted_pass, six_lost,
+}
 import ./scenes/stations {
   Recording, Stations, clear_stations, recently, record, record_all, record_at_both, record_copies,
   record_first_pass, record_numbers, record_replay, replay_start, turn_of,
@@ -23,62 +30,6 @@ with scenarios
 with Peers = Stations {}
 
 fn with_stations(story: fn()) { scenarios.run(main, autostart: false, story) }
-
-fn arguments(out: Str = "out") -> Text { "{peer_address("a")} {peer_address("b")} {out}" }
-
-fn has_folder(path: Str) -> Bool { main_host().edit_disk(disk => disk.folders.has(path)) }
-
-fn lines_of(name: Str, folder: Str = "out") -> List<Text> {
-  text = read_file("{folder}/{name}.jsonl") else panic("{name} wasn't saved")
-  text.lines().map(line => copy line)
-}
-
-fn short_pass() -> List<List<u8>> {
-  [
-    frame_bytes(65_535, 0, [0, 5, 'h', 'e']),
-    frame_bytes(0, 3, ['l', 'l', 'o', 0]),
-    frame_bytes(1, 2, [1, '!', 0, 4]),
-    frame_bytes(3, 0, [0, 2, 'o', 'k']),
-  ]
-}
-
-// "hello" spans a wrap, and neither station has all of it intact. Nobody heard frame 2.
-fn record_short_pass() {
-  clear_stations(frame_size: 12)
-  frames = short_pass()
-  record(:a, 0, frames[0], quality: 90)
-  record(:a, 10_000, garbled(frames[1], 5), quality: 90)
-  record(:a, 20_000, frames[2], quality: 90)
-  record(:b, 45_000, frames[1])
-  record(:b, 55_000, frames[2])
-  record(:b, 75_000, frames[3])
-}
-
-fn expect_short_pass_saved() {
-  expect lines_of("messages") == [
-    `{"first_frame":"0/0/65535","last_frame":"0/1/0","time_us":0,"hex":"68656c6c6f"}`,
-    `{"first_frame":"0/1/0","last_frame":"0/1/1","time_us":45000,"hex":"21"}`,
-    `{"first_frame":"0/1/3","last_frame":"0/1/3","time_us":75000,"hex":"6f6b"}`,
-  ]
-  expect lines_of("requests") == [`{"from":"0/1/2","until":"0/1/3","frames":1,"time_us":30000}`]
-  expect lines_of("conflicts").is_empty()
-  expect read_file_bytes("out/frames.bin") == short_pass().flat_map(bytes => bytes)
-}
-
-fn expect_refusal(command: Str, exit_code: Int, message: Str) {
-  outcome = run_command(command)
-  expect outcome.exit_code == exit_code
-    and outcome.stderr.contains(message)
-    and outcome.stdout == ""
-  expect read_file("out/messages.jsonl") is none
-}
-
-// Returns the summary.
-fn expect_merged(frames: Int) -> Text {
-  outcome = run_command(arguments())
-  expect outcome.exit_code == 0 and outcome.stdout.starts_with("frames:    {frames} recovered")
-  outcome.stdout
-}
 
 test "it merges a pass, and fetches a second copy of just the damaged frame" {
   record_short_pass()
@@ -484,10 +435,6 @@ test "of two runs into one folder, one saves its result and the other fails" {
   })
 }
 
-data SavedRequest is Json { from: Text, until: Text, frames: Int?, time_us: Int }
-data SavedCopy is Json { station: Station, record: Int, time_us: Int, hex: Text }
-data SavedConflict is Json { frame: Text, copies: List<SavedCopy>, settled: Bool? }
-
 // Only counters are compared, since boots and cycles are numbered from what was heard.
 fn names(label: Str, number: Int) -> Bool { label.ends_with("/{number % 65_536}") }
 
@@ -620,14 +567,6 @@ test "if no frame is damaged, each is fetched once" (
   })
 }
 
-// All that a user or a station can see of a run.
-fn observe(out: Str, options: Str = "") -> (CommandResult, List<Text?>, List<(Text, Int)>) {
-  Peers.served.clear()
-  outcome = run_command("{arguments(out)} --max-gap 10000h {options}".trim_end())
-  files = ["messages", "requests", "conflicts"].map(name => read_file("{out}/{name}.jsonl"))
-  (outcome, files, Peers.served.sorted())
-}
-
 test "part of a frame at the end of a recording changes nothing" (
   link: Link,
   steps: List<Step>,
@@ -685,31 +624,6 @@ test "part of a frame at the end isn't held against a frame that was damaged aft
   with_stations(() => {
     expect expect_merged(frames: 3).contains("damaged:   1 fetched")
   })
-}
-
-fn filling(earlier: Str = "first", out: Str = "out") -> Text { "{arguments(out)} --fill {earlier}" }
-
-// Returns the summary.
-fn expect_filled(command: Str, count: Str, exit_code: Int = 0) -> Text {
-  outcome = run_command(command)
-  expect outcome.exit_code == exit_code and outcome.stdout.ends_with("filled:    {count}\n")
-  outcome.stdout
-}
-
-fn requested(folder: Str = "out") -> List<Text> {
-  lines_of("requests", folder).map(line => {
-    request = json.decode<SavedRequest>(line)
-    "{request.from} until {request.until}"
-  })
-}
-
-data SavedMessage is Json { first_frame: Text, time_us: Int, hex: Text, new: Bool? }
-
-fn new_messages(folder: Str = "out") -> List<(Text, Int)> {
-  lines_of("messages", folder)
-    .map(line => json.decode<SavedMessage>(line))
-    .filter(message => message.new == true)
-    .map(message => (message.first_frame, message.time_us))
 }
 
 // Each message is 14 bytes, and fills two frames.
@@ -791,17 +705,6 @@ test "a damaged entry counts even if its only valid twin would otherwise be skip
   })
 }
 
-// Frames 0 to 9, of which 5 is `x` at a and `y` at b.
-fn record_conflicted_pass(lost: [Int] = []) {
-  clear_stations()
-  for number in 0..=9 {
-    if lost.has(number) { continue }
-
-    record(:a, recently + 10_000 * number, if number == 5 { x } else { sent(number) })
-    record(:b, recently + 10_000 * number, if number == 5 { y } else { sent(number) })
-  }
-}
-
 test "a conflict is settled only by a replay that agrees with itself and with an earlier copy" {
   record_conflicted_pass()
   with_stations(() => {
@@ -821,23 +724,6 @@ test "a conflict is settled only by a replay that agrees with itself and with an
   })
 }
 
-// Frames 0 to 9, a restart, and then the new boot's 2 to 9.
-fn record_restarted_pass(lost_before: [Int], lost_after: [Int]) {
-  record_first_pass(9, lost_before, sent)
-  for n in 2..=9 {
-    if not lost_after.has(n) {
-      record_at_both(recently + 3_100_000 + 10_000 * n, rebooted(n))
-    }
-  }
-}
-
-// Saves a pass as "first", and leaves the stations with the replay of its two gaps.
-fn save_restarted_pass() {
-  record_restarted_pass(lost_before: [4], lost_after: [6])
-  expect run_command(arguments("first")).exit_code == 0
-  record_replay([sent(4), rebooted(6)])
-}
-
 test "a range across a restart stays requested" {
   with_stations(() => {
     save_restarted_pass()
@@ -845,14 +731,6 @@ test "a range across a restart stays requested" {
     expect summary.starts_with("frames:    18 recovered") and summary.contains("restarts:  1")
     expect requested() == ["0/0/10 until 1/0/2"]
   })
-}
-
-const out_files: List<Text> = [
-  "messages.jsonl", "requests.jsonl", "conflicts.jsonl", "frames.bin", "pass.bin",
-]
-
-fn files_of(folder: Str) -> List<List<u8>?> {
-  out_files.map(name => read_file_bytes("{folder}/{name}"))
 }
 
 test "an EARLIER that's missing, old or not a pass is refused before a station is called" {
@@ -975,10 +853,6 @@ test "two fills of one pass can run at once" {
   })
 }
 
-const six_lost: List<Int> = [2, 4, 8, 9, 13, 18]
-
-fn limited(limit: Int, out: Str = "out") -> Text { "{arguments(out)} --max-requests {limit}" }
-
 fn expect_requests_line(command: Str, line: Str, exit_code: Int = 0) {
   outcome = run_command(command)
   expect outcome.exit_code == exit_code and outcome.stderr == ""
@@ -1073,12 +947,6 @@ test "a fill may have --max-requests" {
     expect summary.contains("requests:  2, extra frames: 7\n")
     expect requested() == ["0/0/2 until 0/0/3", "0/0/8 until 0/0/19"]
   })
-}
-
-// Frames 2 to 18 are requested, and eleven of them are extra.
-fn save_joined_pass() {
-  record_first_pass(19, six_lost, sent)
-  expect run_command(limited(1, "first")).exit_code == 0
 }
 
 test "a replay of a joined range fills just its gaps, and the next list isn't joined" {
@@ -1350,34 +1218,6 @@ test "with --one-at-a-time, --timeout doesn't count the wait for a turn" {
   })
 }
 
-type FirstFate = lost | also_lost | heard | in_conflict
-
-fn record_modeled_pass(fates: [FirstFate; 9]) -> Model {
-  clear_stations()
-  var model = Model {}, places: List<(Place, FirstFate)> = [(first_place, :heard)]
-  for spot, fate in fates { places.push((place_at(spot), fate)) }
-  places.push((last_place, :heard))
-  for (place, fate) in places {
-    time = recently + 700_000_000 * place.boot + 10_000 * place.number
-    (usual, altered) = (bytes_of(place, :usual), bytes_of(place, :altered))
-    match fate {
-      :lost | :also_lost => {}
-      :heard => {
-        record_at_both(time, usual)
-        model.frames[place] = Held { bytes: usual, time }
-      }
-
-      :in_conflict => {
-        record(:a, time, usual)
-        record(:b, time, altered)
-        model.conflicts[place] = [usual, altered].map(bytes => Held { bytes, time })
-      }
-    }
-  }
-
-  model
-}
-
 fn expect_modeled(folder: Str, model: Model, filled: [Place]) {
   frames = model.places().map(place => model.frames[place].bytes)
   expect read_file_bytes("{folder}/frames.bin") == frames.flat_map(bytes => bytes)
@@ -1394,10 +1234,6 @@ fn expect_modeled(folder: Str, model: Model, filled: [Place]) {
     expect conflicts[i].copies.map(each => (each.time_us, each.hex)).sorted()
       == model.conflicts[place].map(each => (each.time, codec.hex(each.bytes[4..12]))).sorted()
   }
-}
-
-fn with_limit(command: Str, limit: Limit?) -> Text {
-  if limit is some(lines) { "{command} --max-requests {lines}" } else { command }
 }
 
 // Replays that begin together may have the same copies, as when one recording is used twice.
