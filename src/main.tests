@@ -29,88 +29,8 @@ import ./simulation {
 with scenarios
 with Peers = Stations {}
 
-fn with_stations(story: fn()) { scenarios.run(main, autostart: false, story) }
-
-test "it merges a pass, and fetches a second copy of just the damaged frame" {
-  record_short_pass()
-  with_stations(() => {
-    stdout = """
-      frames:    4 recovered, 2 from a and 2 from b
-      damaged:   1 fetched, 1 replaced by another copy
-      conflicts: 0
-      restarts:  0
-      messages:  3 recovered, 1 cut short, 0 malformed
-      requests:  1
-
-      """
-    expect run_command(arguments()) == CommandResult { stdout }
-    expect_short_pass_saved()
-    expect Peers.served.sorted() == [("a", 0), ("a", 1), ("a", 2), ("b", 0), ("b", 2)]
-  })
-}
-
-test "a conflict is saved, and the exit code says so" {
-  record(:a, 0, holding(7, "this.."), quality: 100)
-  record(:b, 0, holding(7, "that.."), quality: 1)
-  with_stations(() => {
-    expect run_command(arguments()).exit_code == 1
-    expect lines_of("conflicts").size == 1 and lines_of("messages").is_empty()
-    expect lines_of("requests") == [`{"from":"0/0/7","until":"0/0/8","frames":1,"time_us":0}`]
-  })
-}
-
-test "a garbled counter in mid-recording requests nothing, even if it fits the clocks" {
-  clear_stations(period_us: 55.0)
-  quality_at_b = each(10, 90)  // At 90, none of station a's intact copies is fetched.
-  for i in 0..6 {
-    bytes = holding(256 + i, "same..")
-    record(:a, recently + i * 55, if i == 3 { garbled(bytes, 0) } else { bytes })
-    record(:b, recently + i * 55, bytes, quality_at_b)
-  }
-
-  with_stations(() => {
-    expect run_command(arguments()).exit_code == 0
-    expect lines_of("messages").size == 6 and lines_of("requests").is_empty()
-  })
-}
-
-// At 55.4 us a frame, nobody hears the 22 s in the middle.
-fn record_with_fractional_period() {
-  clear_stations(period_us: 55.4)
-  record_numbers(:a, 0, 9)
-  record_numbers(:b, 400_000, 400_009)
-}
-
-test "a period with a fraction doesn't turn a long gap into a restart" {
-  record_with_fractional_period()
-  Peers.b.index.frame_period_us = each(55.4, 55.40000001, 55.3996, 55.4004)
-  with_stations(() => {
-    expect expect_merged(frames: 20).contains("restarts:  0")
-    expect lines_of("requests")
-      == [`{"from":"0/0/10","until":"0/6/6784","frames":399990,"time_us":1800000000000554}`]
-  })
-}
-
-test "periods that differ by a nanosecond once they're rounded are refused" {
-  record_with_fractional_period()
-  Peers.b.index.frame_period_us = each(55.401, 55.4006, 55.3994)
-  with_stations(() => expect_refusal(arguments(), 4, "the stations disagree"))
-}
-
-test "a dropout that's filled with zeros isn't fetched a frame at a time" {
-  clear_stations(period_us: 55.0)
-  for i in 0..200 {
-    is_lost = 10 <= i < 190
-    bytes = if is_lost { List.filled(16, u8(0)) } else { sent(i) }
-    record(:a, recently + i * 55, bytes)
-  }
-
-  with_stations(() => {
-    expect run_command(arguments()).exit_code == 0
-    expect lines_of("messages").size == 20 and lines_of("requests").size == 1
-    expect Peers.ranges <= 3
-  })
-}
+// A scene's story runs the real main, as a user would.
+pub fn with_stations(story: fn()) { scenarios.run(main, autostart: false, story) }
 
 test "bad arguments are refused" {
   record_short_pass()
@@ -126,88 +46,6 @@ test "bad arguments are refused" {
     expect_refusal(arguments(), 2, "already exists")
     expect read_file("out/mine") == "keep"
   })
-}
-
-test "nothing is saved if a station fails" {
-  record_short_pass()
-  with_stations(() => {
-    command = arguments()
-    set_peer("b", each(:down, :stall, :drop, :status(500), :status(404)))
-    expect_refusal(command, 3, "station b: can't read index.json")
-  })
-}
-
-test "--timeout limits the calls to each station" {
-  record_short_pass()
-  with_stations(() => {
-    command = "{arguments()} --timeout 200ms"
-    silent = each("a", "b")
-    set_peer(silent, :stall)
-    started = Clock.monotonic()
-    expect_refusal(command, 3, "station {silent}: can't read index.json")
-    expect Clock.monotonic() - started < 10s
-  })
-}
-
-test "a recording that's shorter than its index is the station's failure" {
-  record_short_pass()
-  Peers.a.bytes.truncate(30)
-  with_stations(() => expect_refusal(arguments(), 3, "station a: can't read frames.bin"))
-}
-
-test "a recorder that stopped in mid-frame costs nothing" {
-  record_numbers(:a, 0, 9)
-  record_numbers(:b, 5, 14)
-  Peers.b.bytes.grow_by(each(1, 15), 0)
-  with_stations(() => {
-    expect expect_merged(frames: 15).contains("damaged:   0 fetched")
-  })
-}
-
-test "a whole frame too many, or a byte too few, is the station's failure" {
-  record_numbers(:a, 0, 9)
-  record_numbers(:b, 5, 14)
-  if each(true, false) { Peers.b.bytes.grow_by(16, 0) } else { _ = Peers.b.bytes.pop() }
-  with_stations(() => expect_refusal(arguments(), 3, "station b:"))
-}
-
-test "stray bytes before a listed frame are the station's failure" {
-  record_numbers(:a, 0, 3)
-  record_numbers(:b, 4, 5)
-  at = 16 * each(0..4)
-  bytes = Peers.a.bytes
-  Peers.a.bytes = concat([bytes[..at], List.filled(each(1, 15), u8(0)), bytes[at..]])
-  with_stations(() => expect_refusal(arguments(), 3, "the rest aren't at its end"))
-}
-
-test "a recording with frames that its index leaves out is the station's failure" {
-  record_short_pass()
-  _ = Peers.b.index.frames.remove(each(0..3))
-  Peers.b.index.frames[0].quality = 100
-  with_stations(() => expect_refusal(arguments(), 3, "station b: frames.bin"))
-}
-
-test "a recording that was replaced after its index was made is the station's failure" {
-  record_short_pass()
-  Peers.a.bytes = [900, 901, 902].flat_map(n => holding(n, "no"))
-  with_stations(() => expect_refusal(arguments(), 3, "station a: frames.bin"))
-}
-
-test "recordings that can't be merged are refused" {
-  with_stations(() => {
-    expect_refusal(arguments(), 4, "neither station has a valid frame")
-    Peers.b.index.frame_period_us = 20_000.0
-    expect_refusal(arguments(), 4, "the stations disagree")
-  })
-}
-
-test "stations that disagree about the size of a frame are refused" {
-  (small, large) = each((Station.a, Station.b), (Station.b, Station.a))
-  record_numbers(small, 0, 9)
-  edit index = if large == :a { Peers.a.index } else { Peers.b.index }
-  index.frame_size = 32
-  record(large, recently + 100_000, frame_bytes(10, 0, List.filled(24, u8(0))))
-  with_stations(() => expect_refusal(arguments(), 4, "the stations disagree about the size"))
 }
 
 test "a silence may be as long as --max-gap, and no longer" {
@@ -371,46 +209,6 @@ test "results that can't be saved are a failure" {
   })
 }
 
-// Both stations hear frames 0 to 9, and noise so many milliseconds after frame 0.
-fn record_with_noise(noise: [(Station, Int)]) {
-  clear_stations()
-  bytes = List.filled_by(16, i => u8(7 + i))
-  for (station, ms) in noise.filter(each => each.1 < 0) {
-    record(station, recently + 1000 * ms, bytes)
-  }
-
-  for number in 0..=9 { record_at_both(recently + 10_000 * number, sent(number)) }
-  for (station, ms) in noise.filter(each => each.1 > 0) {
-    record(station, recently + 1000 * ms, bytes)
-  }
-}
-
-test "noise that's cut off by more than 10 s of silence is damaged, but requests nothing" {
-  record_with_noise([(:a, each(-3_600_000, -10_010, 10_100))])
-  with_stations(() => {
-    expect_refusal("{arguments()} --max-gap 10s", 4, "raise --max-gap")
-    summary = expect_merged(frames: 10)
-    expect summary.contains("damaged:   1 fetched") and summary.contains("requests:  0")
-  })
-}
-
-test "noise that's 10 s from the pass still moves its end" {
-  (ms, request) = each((-10_000, "0/-1/64536 until 0/0/0"), (10_090, "0/0/10 until 0/0/1010"))
-  record_with_noise([(:a, ms)])
-  with_stations(() => {
-    _ = expect_merged(frames: 10)
-    expect requested() == [request]
-  })
-}
-
-test "noise at either station breaks a silence" {
-  record_with_noise([(:a, -60_000), (:a, -16_000), (:b, -8000)])
-  with_stations(() => {
-    expect expect_merged(frames: 10).contains("damaged:   3 fetched")
-    expect requested() == ["0/-1/63936 until 0/0/0"]
-  })
-}
-
 test "whatever fails, a run saves the whole result or nothing" {
   record_short_pass()
   with_stations(() => {
@@ -564,65 +362,6 @@ test "if no frame is damaged, each is fetched once" (
   with_stations(() => {
     expect run_command(arguments()).exit_code == 0
     expect Peers.served.size == hearers.size + 1 and lines_of("requests").is_empty()
-  })
-}
-
-test "part of a frame at the end of a recording changes nothing" (
-  link: Link,
-  steps: List<Step>,
-  after_a: List<u8>,
-  after_b: List<u8>,
-) {
-  record_all(link, simulation.transmit(link, steps))
-  with_stations(() => {
-    without = observe("first")
-    Peers.a.bytes.extend(after_a.first_items(Peers.a.index.frame_size - 1))
-    Peers.b.bytes.extend(after_b.first_items(Peers.b.index.frame_size - 1))
-    expect observe("second") == without
-  })
-}
-
-type Mishap = bit_flipped | bytes_added | bytes_lost | frame_added | frame_lost | frame_replaced
-type RecordNumber = Int where 0 <= it < 4
-type ByteCount = Int where 1 <= it < 16
-
-fn after_mishap(bytes: [u8], mishap: Mishap, at: Int, count: ByteCount) -> List<u8> {
-  (before, rest) = (bytes[..at], bytes[at..])
-  match mishap {
-    :bit_flipped => garbled(bytes, at + count)
-    :bytes_added => concat([before, List.filled(count, u8(0)), rest])
-    :bytes_lost => concat([before, rest[count..]])
-    :frame_added => concat([before, sent(9), rest])
-    :frame_lost => concat([before, rest[16..]])
-    :frame_replaced => concat([before, sent(9), rest[16..]])
-  }
-}
-
-test "a run that succeeds has used every valid frame in the recording" (
-  mishap: Mishap,
-  affected: RecordNumber,
-  count: ByteCount,
-) {
-  for number in 0..4 { record(:a, number * 10_000, sent(number)) }
-  Peers.a.bytes = after_mishap(Peers.a.bytes, mishap, affected * 16, count)
-  on_the_ground = [0, 1, 2, 3, 9].filter(n => Peers.a.bytes.contains(sent(n)))
-  with_stations(() => {
-    outcome = run_command(arguments())
-    if outcome.exit_code == 3 and mishap != :bit_flipped { return }
-
-    expect outcome.exit_code == 0
-    expect lines_of("messages").map(line => copy json.parse(line).at("hex").text())
-      == on_the_ground.map(number => number.hex(12))
-  })
-}
-
-test "part of a frame at the end isn't held against a frame that was damaged after it was indexed" {
-  for number in 0..4 { record(:a, number * 10_000, sent(number)) }
-  (start, end) = each((48, 49), (52, 53), (63, 64), (48, 64))
-  for at in start..end { Peers.a.bytes[at] ^= 0xff }
-  Peers.a.bytes.extend(sent(4)[..each(1, 15)])
-  with_stations(() => {
-    expect expect_merged(frames: 3).contains("damaged:   1 fetched")
   })
 }
 
