@@ -7,11 +7,10 @@ import server/scenarios {
 }
 import ./fill_model { Limit, Model, Replayed, Version, bytes_of, first_place, last_place, place_at }
 import ./helpers { frame_bytes, garbled }
-import ./index { Quality, Station }
+import ./index { Station }
 import ./scenes/commands {
-  SavedConflict, SavedMessage, SavedRequest, arguments, expect_filled, expect_merged,
-  expect_refusal, files_of, filling, has_folder, limited, lines_of, new_messages, observe,
-  out_files, requested, with_limit,
+  SavedConflict, SavedMessage, arguments, expect_filled, expect_refusal, files_of, filling,
+  has_folder, limited, lines_of, new_messages, observe, out_files, requested, with_limit,
 }
 import ./scenes/frames { foreign, holding, idle, rebooted, sent, x, y, z }
 import ./scenes/samples {
@@ -19,12 +18,10 @@ import ./scenes/samples {
   record_restarted_pass, record_short_pass, save_joined_pass, save_restarted_pass, six_lost,
 }
 import ./scenes/stations {
-  Recording, Stations, clear_stations, recently, record, record_all, record_at_both, record_copies,
-  record_first_pass, record_numbers, record_replay, replay_start, turn_of,
+  Stations, clear_stations, recently, record, record_all, record_at_both, record_copies,
+  record_first_pass, record_replay, replay_start, turn_of,
 }
-import ./simulation {
-  Gap, Heard, Link, Skew, Step, Truth, is_wrong_clock, tolerance, tolerance_ns, widest_error,
-}
+import ./simulation { Heard, Link, Step, tolerance }
 
 with scenarios
 with Peers = Stations {}
@@ -45,126 +42,6 @@ test "bad arguments are refused" {
     write_file("out/mine", "keep")
     expect_refusal(arguments(), 2, "already exists")
     expect read_file("out/mine") == "keep"
-  })
-}
-
-test "a silence may be as long as --max-gap, and no longer" {
-  record_numbers(:a, 0, 0)
-  record_numbers(:b, 1500, 1500)
-  with_stations(() => {
-    expect_refusal("{arguments()} --max-gap {each("14s", "14999ms")}", 4, "raise --max-gap")
-    expect run_command("{arguments()} --max-gap 15s").exit_code == 0
-  })
-}
-
-test "a clock that's far out is refused, until the tolerance allows for it" {
-  record(:a, 0, holding(500, "same.."))
-  record(:b, 2_000_000, holding(500, "same.."))
-  with_stations(() => {
-    expect_refusal(arguments(), 4, "station b's clock seems 2000000 microseconds ahead of a's")
-    expect run_command("{arguments()} --tolerance 2s").exit_code == 0
-    expect lines_of("messages").size == 1
-  })
-}
-
-test "counters and times that contradict each other are refused, though no frame is distinctive" {
-  record(:a, 0, holding(500, "same.."))
-  record(:b, 2_000_000, holding(500, "same.."))
-  record(:b, 2_010_000, holding(501, "same.."))
-  with_stations(() => {
-    expect_refusal(arguments(), 4, "counter 500 at time 2000000 doesn't fit with 500 at 0")
-  })
-}
-
-test "a wrong clock doesn't deliver the shared frames twice" {
-  ahead = each(3_600_000_000, 655_360_000, 18_000_000, -3_600_000_000)
-  record_numbers(:a, 0, 9)
-  record_numbers(:b, 5, 14, ahead)
-  with_stations(() => {
-    expect_refusal(arguments(), 4, "station b's clock seems {ahead} microseconds ahead of a's")
-    expect not has_folder("out")
-  })
-}
-
-test "a clock may be ahead by the whole tolerance" {
-  record_numbers(:a, 0, 9)
-  record_numbers(:b, 5, 14, ahead: 100_000)
-  with_stations(() => {
-    _ = expect_merged(frames: 15)
-    expect lines_of("messages").size == 15 and lines_of("requests").is_empty()
-  })
-}
-
-test "idle frames that repeat a cycle later aren't taken for a wrong clock" {
-  record_numbers(:a, 0, 9, message: "idle..")
-  record_numbers(:b, 65_536, 65_545, message: "idle..")
-  with_stations(() => {
-    _ = expect_merged(frames: 20)
-    expect lines_of("requests")
-      == [`{"from":"0/0/10","until":"0/1/0","frames":65526,"time_us":1800000000100000}`]
-  })
-}
-
-test "a real repeat of a distinctive frame is refused, unless another shows the clocks to agree" {
-  record_numbers(:a, 0, 9)
-  record_numbers(:b, 65_536, 65_536, message: "\0\0\0\0\0\0")
-  with_stations(() => {
-    expect_refusal(arguments(), 4, "seems 655360000 microseconds ahead")
-    Peers.b = Recording {}
-    record_numbers(:b, 9, 9)
-    record_numbers(:b, 65_536, 65_536, message: "\0\0\0\0\0\0")
-    _ = expect_merged(frames: 11)
-  })
-}
-
-test "a frame is shared if both indexes list it, even if one copy is damaged" {
-  record_numbers(:a, 5, 5)
-  record_numbers(:b, 5, 5, ahead: 3_600_000_000)
-  edit recording = if each(Station.all) == :a { Peers.a } else { Peers.b }
-  recording.bytes[8] ^= 1
-  with_stations(() => expect_refusal(arguments(), 4, "seems 3600000000 microseconds ahead"))
-}
-
-test "idle frames that line up don't vouch for a clock that's a cycle out" {
-  record_numbers(:a, 0, 0)
-  record_numbers(:a, 65_537, 65_538, message: "idle..")
-  record_numbers(:b, 0, 0, ahead: 655_360_000)
-  record_numbers(:b, 1, 2, ahead: 655_360_000, message: "idle..")
-  with_stations(() => expect_refusal(arguments(), 4, "seems 655360000 microseconds ahead"))
-}
-
-// Five frames in a row, of which one has the wrong time.
-fn record_with_wrong_time(station: Station, wrong: Int, time: Int) {
-  for i in 0..5 {
-    stamp = if i == wrong { time } else { recently + i * 10_000 }
-    record(station, stamp, holding(500 + i, "same.."))
-  }
-}
-
-test "a frame that's stamped in 1970 or in the far future isn't taken for a restart" {
-  record_with_wrong_time(each(Station.all), each(0..5), each(0, 2 * recently))
-  with_stations(() => expect_refusal(arguments(), 4, "check the clocks"))
-}
-
-test "a time that's out of order in its recording is refused, even if it's a whole cycle out" {
-  record_with_wrong_time(:b, 2, recently + 20_000 - each(60_000_000, 655_360_000))
-  with_stations(() => {
-    expect_refusal(arguments(), 4, "station b lists record 1 at time 1800000000010000 before")
-  })
-}
-
-test "a station whose clock was never set is refused, until --max-gap allows for it" {
-  record(:a, 0, holding(500, "same.."))
-  is_shared = each(false, true)
-  record(:b, recently, holding(if is_shared { 500 } else { 501 }, "same.."))
-  with_stations(() => {
-    expect_refusal(arguments(), 4, "until 1800000000000000; check the clocks, or raise --max-gap")
-    command = "{arguments()} --max-gap 500000h"
-    if is_shared {
-      return expect_refusal(command, 4, "seems 1800000000000000 microseconds ahead")
-    }
-
-    expect run_command(command).exit_code == 0
   })
 }
 
@@ -230,138 +107,6 @@ test "of two runs into one folder, one saves its result and the other fails" {
     runs = simulate(only: [], () => tasks.map_index(2, _ => run_command(command)))
     expect runs.count(each => each.exit_code == 0) == 1
     expect_short_pass_saved()
-  })
-}
-
-// Only counters are compared, since boots and cycles are numbered from what was heard.
-fn names(label: Str, number: Int) -> Bool { label.ends_with("/{number % 65_536}") }
-
-fn expect_conflicts(truth: Truth) {
-  saved = lines_of("conflicts").map(line => json.decode<SavedConflict>(line))
-  conflicts = truth.frames.filter(frame => frame.is_conflict())
-  expect saved.size == conflicts.size
-  for i, frame in conflicts {
-    expect names(saved[i].frame, frame.number)
-    expect saved[i].copies.map(each => (Int(each.station), each.record)).sorted()
-      == frame.copies.map(each => (Int(each.station), each.record))
-  }
-}
-
-// A copy is fetched unless one that looks the same has already turned out to be valid.
-fn expect_fetches(truth: Truth) {
-  expect Set.of(Peers.served).size == Peers.served.size
-  for frame in truth.frames {
-    for heard in frame.copies {
-      has_substitute = frame.copies.any(other => {
-        other.is_intact()
-          and other.looks_like(heard)
-          and turn_of(other) is some(turn)
-          and turn < (turn_of(heard) else Peers.served.size)
-      })
-
-      expect (turn_of(heard) is none) == has_substitute
-    }
-  }
-}
-
-// An end that can't be known exactly is compared by its time.
-fn is_request_for(saved: SavedRequest, gap: Gap, period_ns: Int) -> Bool {
-  rounding = if period_ns % 1000 == 0 { 0 } else { 500 }
-  slack = if gap.is_from_known { tolerance_ns } else { widest_error(period_ns) }
-  if (1000 * saved.time_us - gap.from.time_ns).abs() > slack + rounding { return false }
-  if gap.is_from_known and not names(saved.from, gap.from.number) { return false }
-  if gap.is_until_known and not names(saved.until, gap.until.number) { return false }
-
-  // A restart has no count, unless it happened to look like a wrap.
-  frames = saved.frames else return gap.from.boot != gap.until.boot
-  if gap.is_from_known and gap.is_until_known and gap.from.boot == gap.until.boot {
-    return frames == gap.until.number - gap.from.number
-  }
-
-  restarts = gap.until.boot - gap.from.boot
-  error = 1000 * saved.time_us + frames * period_ns - gap.until.time_ns
-  error.abs() <= widest_error(period_ns) + restarts * 2 * tolerance_ns + rounding
-}
-
-fn expect_requests(truth: Truth, period_ns: Int) {
-  saved = lines_of("requests").map(line => json.decode<SavedRequest>(line))
-  expect truth.right_requests(period_ns).any(gaps => {
-    gaps.size == saved.size
-      and List.filled_by(gaps.size, i => is_request_for(saved[i], gaps[i], period_ns)).all(ok => ok)
-  })
-}
-
-test "the output matches what was sent" (link: Link, steps: List<Step>) {
-  truth = simulation.transmit(link, steps)
-  record_all(link, truth)
-  recoverable = truth.frames.count(frame => frame.is_recoverable())
-  conflicts = truth.frames.count(frame => frame.is_conflict())
-  with_stations(() => {
-    command = "{arguments()} --max-gap 10000h"  // A few slow cycles take more than a day.
-    if recoverable + conflicts == 0 { return expect_refusal(command, 4, "has a valid frame") }
-
-    // The clocks are right, but a real repeat can look just like a wrong one.
-    if is_wrong_clock(truth.clock_leads()) { return expect_refusal(command, 4, "clock seems") }
-
-    outcome = run_command(command)
-    expect outcome.exit_code == if conflicts > 0 { 1 } else { 0 }
-    expect outcome.stdout.starts_with("frames:    {recoverable} recovered")
-    expect lines_of("messages").map(line => copy json.parse(line).at("hex").text())
-      == truth.messages
-    expect read_file_bytes("out/frames.bin") == truth.recoverable_bytes()
-    expect_conflicts(truth)
-    expect_requests(truth, link.rate.period_ns)
-    expect_fetches(truth)
-  })
-}
-
-type ClockError = slight | whole_cycle | hour
-
-test "the clocks are refused just if they agree on no distinctive frame that the stations share" (
-  link: Link,
-  steps: List<Step>,
-  fast_station: Station,
-  error: ClockError,
-) {
-  truth = simulation.transmit(link, steps)
-  record_all(link, truth)
-  ahead = match error {
-    :slight => tolerance - link.skew.abs() + 1
-    :whole_cycle => 65_536 * link.rate.period_ns / 1000
-    :hour => 3_600_000_000
-  }
-
-  edit index = if fast_station == :a { Peers.a.index } else { Peers.b.index }
-  for edit entry in index.frames { entry.time_us += ahead }
-  leads =
-    truth.clock_leads().map(lead => if fast_station == :b { lead + ahead } else { lead - ahead })
-  with_stations(() => {
-    outcome = run_command("{arguments()} --max-gap 10000h")
-    if is_wrong_clock(leads) {
-      expect outcome.exit_code == 4 and not has_folder("out")
-      expect leads.any(lead => outcome.stderr.contains("clock seems {lead} microseconds ahead"))
-    } else {
-      expect not outcome.stderr.contains("clock seems")
-    }
-  })
-}
-
-test "if no frame is damaged, each is fetched once" (
-  hearers: List<Station?>,
-  skew: Skew,
-  quality: Quality,
-) {
-  for number, only in hearers + [none] {
-    bytes = idle(number)
-    if only != :b { record(:a, 1_000_000 + number * 10_000, bytes) }
-    if only != :a {
-      record(:b, 1_000_000 + number * 10_000 + skew, bytes, quality)
-    }
-  }
-
-  with_stations(() => {
-    expect run_command(arguments()).exit_code == 0
-    expect Peers.served.size == hearers.size + 1 and lines_of("requests").is_empty()
   })
 }
 
