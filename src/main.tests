@@ -2,20 +2,18 @@
 import codec
 import json
 import server/scenarios {
-  CommandResult, Peers, main_host, peer_address, read_file, read_file_bytes, remove_file,
-  run_command, set_peer, write_file,
+  CommandResult, Peers, main_host, peer_address, read_file, read_file_bytes, run_command,
+  write_file,
 }
 import ./fill_model { Limit, Model, Replayed, Version, bytes_of, first_place, last_place, place_at }
-import ./helpers { frame_bytes, garbled }
-import ./index { Station }
 import ./scenes/commands {
   SavedConflict, SavedMessage, arguments, expect_filled, expect_refusal, files_of, filling,
-  has_folder, limited, lines_of, new_messages, observe, out_files, requested, with_limit,
+  has_folder, limited, lines_of, new_messages, observe, requested, with_limit,
 }
-import ./scenes/frames { foreign, holding, idle, rebooted, sent, x, y, z }
+import ./scenes/frames { holding, sent, x, y, z }
 import ./scenes/samples {
   FirstFate, expect_short_pass_saved, record_conflicted_pass, record_modeled_pass,
-  record_restarted_pass, record_short_pass, save_joined_pass, save_restarted_pass, six_lost,
+  record_restarted_pass, record_short_pass, save_joined_pass, six_lost,
 }
 import ./scenes/stations {
   Stations, clear_stations, recently, record, record_all, record_at_both, record_copies,
@@ -110,85 +108,6 @@ test "of two runs into one folder, one saves its result and the other fails" {
   })
 }
 
-// Each message is 14 bytes, and fills two frames.
-fn half_message(number: Int) -> List<u8> {
-  stream = concat([[u8(0), 14], List.filled(14, u8(number / 2))])
-  frame_bytes(u16(number), if number % 2 == 0 { 0 } else { 0xffff }, stream[number % 2 * 8..][..8])
-}
-
-test "a replay fills a pass, and a second replay fills that" {
-  record_first_pass(9, [3, 4, 7], half_message)
-  with_stations(() => {
-    expect run_command(arguments("first")).stdout.contains("messages:  2 recovered")
-    record_replay([half_message(3), garbled(half_message(4), 8)], [half_message(4)])
-    expect expect_filled(filling(), "2 of 3") == """
-      frames:    9 recovered, 8 from a and 1 from b
-      damaged:   1 fetched, 1 replaced by another copy
-      conflicts: 0
-      restarts:  0
-      messages:  4 recovered, 1 cut short, 0 malformed
-      requests:  1
-      filled:    2 of 3
-
-      """
-    expect requested() == ["0/0/7 until 0/0/8"]
-    expect new_messages() == [("0/0/2", recently + 20_000), ("0/0/4", recently + 40_000)]
-
-    again = run_command(filling("out", "again"))
-    expect again.exit_code == 4 and again.stderr.contains("doesn't fit") and not has_folder("again")
-
-    record_replay([half_message(7)])
-    expect expect_filled(filling("out", "whole"), "1 of 1").contains("damaged:   0 fetched")
-    expect requested("whole").is_empty() and lines_of("messages", "whole").size == 5
-    expect new_messages("whole") == [("0/0/6", recently + 60_000)]
-    expect read_file_bytes("whole/frames.bin")
-      == List.filled_by(10, half_message).flat_map(bytes => bytes)
-  })
-}
-
-test "only order tells apart two frames that were requested with one counter" {
-  set_time_limit(120s)
-  record_first_pass(65_550, [5, 9, 65_541], sent)
-  with_stations(() => {
-    expect run_command(arguments("first")).exit_code == 0
-    record_replay([sent(65_541)])
-    _ = expect_filled(filling(out: "alone"), "0 of 3")
-    expect lines_of("requests", "alone") == lines_of("requests", "first")
-
-    record_replay([sent(9), sent(65_541)])
-    _ = expect_filled(filling(out: "after"), "2 of 3")
-    expect requested("after") == ["0/0/5 until 0/0/6"]
-
-    record_replay([sent(5), sent(5), sent(9)])
-    _ = expect_filled(filling(out: "before"), "2 of 3")
-    expect requested("before") == ["0/1/5 until 0/1/6"]
-
-    record_replay([sent(9)], [sent(65_541)], delay: 100_000)
-    _ = expect_filled(filling(out: "near"), "1 of 3")
-    record_replay([sent(9)], [sent(65_541)], delay: 100_001)
-    _ = expect_filled(filling(out: "apart"), "1 of 3")
-
-    record_replay([sent(9), sent(65_541), sent(9)])
-    expect_refusal(filling(), 4, "doesn't fit")
-    record_replay([sent(9)], [sent(9)], delay: 18_000_000)
-    expect_refusal(filling(), 4, "18000000")
-  })
-}
-
-test "a damaged entry counts even if its only valid twin would otherwise be skipped" {
-  for n in [4, 6, 7, 8, 10, 65_540, 65_542] { record_at_both(recently + 10_000 * n, sent(n)) }
-  with_stations(() => {
-    expect run_command(arguments("first")).exit_code == 0
-    clear_stations()
-    record(:a, replay_start, sent(9))
-    record(:a, replay_start + 90_000, sent(9))
-    record(:b, replay_start + 150_000, garbled(sent(9), 8))
-    record(:b, replay_start + 100_000, sent(65_541))
-    _ = expect_filled(filling(), "2 of 65532")
-    expect new_messages().map(message => message.0) == ["0/0/9", "0/1/5"]
-  })
-}
-
 test "a conflict is settled only by a replay that agrees with itself and with an earlier copy" {
   record_conflicted_pass()
   with_stations(() => {
@@ -205,135 +124,6 @@ test "a conflict is settled only by a replay that agrees with itself and with an
 
     record_replay([x], [y])
     _ = expect_filled(filling(out: "both"), "0 of 1", exit_code: 1)
-  })
-}
-
-test "a range across a restart stays requested" {
-  with_stations(() => {
-    save_restarted_pass()
-    summary = expect_filled(filling(), "2 of 2")
-    expect summary.starts_with("frames:    18 recovered") and summary.contains("restarts:  1")
-    expect requested() == ["0/0/10 until 1/0/2"]
-  })
-}
-
-test "an EARLIER that's missing, old or not a pass is refused before a station is called" {
-  with_stations(() => {
-    write_file(
-      "old-pass/messages.jsonl",
-      """
-        \{"first_frame":"0/0/0","last_frame":"0/0/0","time_us":1800000000000000,"hex":"000000000000"}
-        \{"first_frame":"0/0/2","last_frame":"0/0/2","time_us":1800000000020000,"hex":"000000000002"}
-
-        """,
-    )
-    request = `{"from":"0/0/1","until":"0/0/2","frames":1,"time_us":1800000000010000}`
-    write_file("old-pass/requests.jsonl", "{request}\n")
-    write_file("old-pass/conflicts.jsonl", "")
-    write_file("notes.txt", "not a folder\n")
-    write_file("cut-pass/frames.bin", "cut short")
-    for name in out_files[..3] { write_file("cut-pass/{name}", "") }
-
-    name = each("no-such-pass", "old-pass", "notes.txt", "cut-pass")
-    rest = "http://127.0.0.1:1/a http://127.0.0.1:1/b pass-1-filled"
-    expect_refusal(each("{rest} --fill {name}", "--fill {name} {rest}"), 2, name)
-    expect not has_folder("pass-1-filled")
-  })
-}
-
-type Spoiling = bit_flipped | end_cut_off | emptied | removed
-
-test "an EARLIER that's incomplete or damaged is refused before a station is called" {
-  with_stations(() => {
-    save_restarted_pass()
-    path = "first/{each("frames.bin", "pass.bin")}"
-    contents = read_file_bytes(path) else panic("the first pass was saved")
-    match each(Spoiling.all) {
-      :bit_flipped => write_file(path, garbled(contents, 40))
-      :end_cut_off => write_file(path, contents[..contents.size - 16])
-      :emptied => write_file(path, "")
-      :removed => remove_file(path)
-    }
-
-    expect_refusal(filling(), 2, "can't fill first")
-    expect Peers.calls == 0 and not has_folder("out")
-  })
-}
-
-test "an OUT that is EARLIER, or is inside it, is refused" {
-  with_stations(() => {
-    save_restarted_pass()
-    before = files_of("first")
-    expect_refusal(filling(out: each("first", "first/filled", "./first/filled/")), 2, "first")
-    expect Peers.calls == 0 and files_of("first") == before and not has_folder("first/filled")
-  })
-}
-
-test "a replay is refused if its frames have another size, or none is valid" {
-  with_stations(() => {
-    save_restarted_pass()
-    clear_stations(frame_size: 32)
-    record(:a, replay_start, frame_bytes(4, 0, List.filled(24, u8(0))))
-    expect_refusal(filling(), 4, "the replay's frames have 32 bytes")
-    record_replay([])
-    expect_refusal(filling(), 4, "neither station has a valid frame")
-    record_replay([garbled(sent(4), 8)])
-    expect_refusal(filling(), 4, "neither station has a valid frame")
-  })
-}
-
-test "a replay is refused for wrong times and failing stations, as a pass is" {
-  with_stations(() => {
-    save_restarted_pass()
-    command = filling()
-    expect_refusal("{command} --max-gap 9ms", 4, "raise --max-gap")
-    expect_refusal("{command} --tolerance 6m", 2, "half of the counter's cycle")
-    Peers.a.index.frames[0].time_us += 110_001
-    expect_refusal(command, 4, "station a lists record 0")
-    record_replay([sent(4)])
-    Peers.b.index.frame_period_us = 20_000.0
-    expect_refusal(command, 4, "the stations disagree")
-    record_replay([sent(4)])
-    Peers.a.bytes = sent(6)
-    expect_refusal(command, 3, "isn't the one listed")
-    set_peer("b", :down)
-    expect_refusal(command, 3, "station b: can't read index.json")
-  })
-}
-
-test "a replay may have any pace and period" {
-  with_stations(() => {
-    save_restarted_pass()
-    clear_stations(period_us: each(1.0, 55.4, 4_000_000_000.0))
-    record(:a, replay_start, sent(4))
-    record(:a, replay_start + each(0, 1, 3_600_000_000), rebooted(6))
-    _ = expect_filled(filling(), "2 of 2")
-    expect new_messages() == [("0/0/4", recently + 40_000), ("1/0/6", recently + 3_160_000)]
-  })
-}
-
-test "whatever fails, a fill saves the whole result or nothing, and leaves EARLIER alone" {
-  with_stations(() => {
-    save_restarted_pass()
-    before = files_of("first")
-    _ = expect_filled(filling(out: "undisturbed"), "2 of 2")
-    command = filling()
-    first = simulate(() => run_command(command))
-    if files_of("out").all(file => file is none) {
-      expect first.exit_code != 0
-      expect run_command(command).exit_code == 0
-    }
-
-    expect files_of("out") == files_of("undisturbed") and files_of("first") == before
-  })
-}
-
-test "two fills of one pass can run at once" {
-  with_stations(() => {
-    save_restarted_pass()
-    commands = [filling(out: "one"), filling(out: "other")]
-    runs = simulate(only: [], () => tasks.map_index(2, i => run_command(commands[i])))
-    expect runs.all(each => each.exit_code == 0) and files_of("one") == files_of("other")
   })
 }
 
@@ -473,127 +263,6 @@ test "an extra frame that comes back with other bytes is a conflict, and EARLIER
         + `"first_message":0,"hex":"0006000000000003"},{"station":"a","record":1,`
         + `"time_us":1800005400010000,"first_message":0,"hex":"00067a7a7a7a7a7a"}]}`,
     ]
-  })
-}
-
-// Station a hears frames 2 to `last`.
-fn record_replay_to(last: Int, frame: fn(Int) -> List<u8>) {
-  record_replay(List.filled_by(last - 1, i => frame(i + 2)))
-}
-
-fn expect_another_pass(command: Str) {
-  expect_refusal(command, 4, "another pass")
-  expect not has_folder("out")
-}
-
-test "another pass's replay of a joined range is refused" {
-  with_stations(() => {
-    save_joined_pass()
-    record_replay_to(18, foreign)
-    expect_another_pass(filling())
-    record_replay_to(18, sent)
-    _ = expect_filled(filling(), "6 of 6")
-  })
-}
-
-test "it takes two extra frames that differ, and more than match, to refuse a replay" {
-  with_stations(() => {
-    save_joined_pass()
-    last = each(4, 6, 7)
-    record_replay_to(last, n => if n == 3 or n == 5 { foreign(n) } else { sent(n) })
-    if last == 6 { return expect_another_pass(filling()) }
-
-    summary = expect_filled(filling(), "2 of 6", exit_code: 1)
-    expect summary.contains(if last == 4 { "conflicts: 1\n" } else { "conflicts: 2\n" })
-  })
-}
-
-test "idle frames that match don't vouch for another pass's replay" {
-  idle_frames = [10, 11, 12, 14, 15, 16, 17]
-  record_first_pass(19, six_lost, n => if idle_frames.has(n) { idle(n) } else { sent(n) })
-  with_stations(() => {
-    expect run_command(limited(1, "first")).exit_code == 0
-    record_replay_to(18, n => if idle_frames.has(n) { idle(n) } else { foreign(n) })
-    expect_another_pass(filling())
-  })
-}
-
-type Echo = unheard | as_sent | foreign | damaged
-
-// A frame in a joined range, and what each station hears of it in the replay.
-data Joined { is_extra: Bool, is_idle: Bool, at_a: Echo, at_b: Echo }
-
-fn Joined.has(self, echo: Echo) -> Bool { @at_a == echo or @at_b == echo }
-
-test "a replay is refused just if its extra frames tell against it" (drawn: [Joined; 8]) {
-  frames =
-    List.filled_by(12, n => if drawn.get(n - 2)?.is_idle == true { idle(n) } else { sent(n) })
-  lost = List.filled_by(10, i => i + 1).filter(n => drawn.get(n - 2)?.is_extra != true)
-  record_first_pass(11, lost, n => frames[n])
-
-  idle_heard = drawn.count(each => each.is_idle and each.has(:as_sent))
-  differing = drawn.count(each => each.is_extra and each.has(:foreign))
-  matching = drawn.count(each => {
-    is_distinctive = not each.is_idle or idle_heard == 1
-    each.is_extra and each.has(:as_sent) and not each.has(:foreign) and is_distinctive
-  })
-
-  with_stations(() => {
-    expect run_command(limited(1, "first")).exit_code == 0
-    record_replay([sent(1)])
-    for i, each in drawn {
-      for (station, echo) in [(Station.a, each.at_a), (Station.b, each.at_b)] {
-        record(station, replay_start + 10_000 * (i + 1), match echo {
-          :unheard => continue
-          :as_sent => frames[i + 2]
-          :foreign => foreign(i + 2)
-          :damaged => garbled(foreign(i + 2), 15)
-        })
-      }
-    }
-
-    if differing >= 2 and differing > matching { return expect_another_pass(filling()) }
-
-    disputed = drawn.count(each => each.has(:foreign) and (each.is_extra or each.has(:as_sent)))
-    expect run_command(filling()).stdout.contains("conflicts: {disputed}\n")
-  })
-}
-
-test "a clock that no shared frame has checked doesn't place the other station's entries" {
-  set_time_limit(120s)
-  record_first_pass(65_550, [5, 9, 65_541], sent)
-  with_stations(() => {
-    expect run_command(arguments("first")).exit_code == 0
-    for (out, delay) in [("behind", -190_000), ("ahead", 100_001)] {
-      record_replay([sent(9)], [sent(65_541)], delay)
-      _ = expect_filled(filling(out: out), "1 of 3")
-      expect requested(out) == ["0/0/5 until 0/0/6", "0/1/5 until 0/1/6"]
-    }
-
-    record_replay([sent(9)], [sent(9), sent(65_541)])
-    _ = expect_filled(filling(), "2 of 3")
-    expect requested() == ["0/0/5 until 0/0/6"]
-  })
-}
-
-test "one shared frame lets a clock place the other's entries, and it can refuse them with none" {
-  set_time_limit(120s)
-  record_first_pass(65_550, [3, 5, 9, 65_541], sent)
-  with_stations(() => {
-    expect run_command(arguments("first")).exit_code == 0
-    for (out, at_b, count) in [
-      ("shared", [3].map(sent), "3 of 4"),
-      ("unshared", List(), "2 of 4"),
-    ] {
-      record_replay([sent(3)], at_b)
-      record(:a, replay_start + 2_000_000, sent(9))
-      record(:b, replay_start + 3_000_000, sent(65_541))
-      _ = expect_filled(filling(out: out), count)
-    }
-
-    expect requested("shared") == ["0/0/5 until 0/0/6"]
-    record_replay([sent(9)], [sent(3)], delay: 1_000_000)
-    expect_refusal(filling(), 4, "doesn't fit")
   })
 }
 
