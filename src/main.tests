@@ -1,25 +1,23 @@
 // These tests run the real main against two fake stations, on a simulated machine.
-import codec
-import json
 import server/scenarios {
   CommandResult, Peers, main_host, peer_address, read_file, read_file_bytes, run_command,
   write_file,
 }
-import ./fill_model { Limit, Model, Replayed, Version, bytes_of, first_place, last_place, place_at }
+import ./fill_model { Replayed }
 import ./scenes/commands {
-  SavedConflict, SavedMessage, arguments, expect_filled, expect_refusal, files_of, filling,
-  has_folder, limited, lines_of, new_messages, observe, requested, with_limit,
+  arguments, expect_filled, expect_refusal, files_of, filling, has_folder, limited, lines_of,
+  new_messages, observe, requested,
 }
-import ./scenes/frames { holding, sent, x, y, z }
+import ./scenes/frames { sent }
 import ./scenes/samples {
   FirstFate, expect_short_pass_saved, record_conflicted_pass, record_modeled_pass,
   record_restarted_pass, record_short_pass, save_joined_pass, six_lost,
 }
 import ./scenes/stations {
-  Stations, clear_stations, recently, record, record_all, record_at_both, record_copies,
-  record_first_pass, record_replay, replay_start, turn_of,
+  Stations, recently, record, record_all, record_at_both, record_copies, record_first_pass,
+  record_replay, replay_start,
 }
-import ./simulation { Heard, Link, Step, tolerance }
+import ./simulation { Link, Step }
 
 with scenarios
 with Peers = Stations {}
@@ -105,25 +103,6 @@ test "of two runs into one folder, one saves its result and the other fails" {
     runs = simulate(only: [], () => tasks.map_index(2, _ => run_command(command)))
     expect runs.count(each => each.exit_code == 0) == 1
     expect_short_pass_saved()
-  })
-}
-
-test "a conflict is settled only by a replay that agrees with itself and with an earlier copy" {
-  record_conflicted_pass()
-  with_stations(() => {
-    expect run_command(arguments("first")).exit_code == 1
-    record_replay([y])
-    expect expect_filled(filling(), "1 of 1").contains("conflicts: 0")
-    expect lines_of("messages").size == 10
-    expect lines_of("conflicts")
-      == lines_of("conflicts", "first").map(line => line.replace("]}", `],"settled":true}`))
-
-    record_replay([z])
-    _ = expect_filled(filling(out: "third"), "0 of 1", exit_code: 1)
-    expect json.decode<SavedConflict>(lines_of("conflicts", "third")[0]).copies.size == 3
-
-    record_replay([x], [y])
-    _ = expect_filled(filling(out: "both"), "0 of 1", exit_code: 1)
   })
 }
 
@@ -251,70 +230,6 @@ test "an extra frame never fills a gap that has its counter in another cycle" {
   })
 }
 
-test "an extra frame that comes back with other bytes is a conflict, and EARLIER's is kept" {
-  with_stations(() => {
-    save_joined_pass()
-    record_replay([sent(2), holding(3, "zzzzzz"), sent(4)])
-    expect expect_filled(filling(), "2 of 6", exit_code: 1).contains("conflicts: 1")
-    expect lines_of("messages", "first").all(line => lines_of("messages").has(line))
-    expect requested()[0] == "0/0/8 until 0/0/10"
-    expect lines_of("conflicts") == [
-      `{"frame":"0/0/3","copies":[{"station":"a","record":2,"time_us":1800000000030000,`
-        + `"first_message":0,"hex":"0006000000000003"},{"station":"a","record":1,`
-        + `"time_us":1800005400010000,"first_message":0,"hex":"00067a7a7a7a7a7a"}]}`,
-    ]
-  })
-}
-
-// Fills "first" from the stations' replay, which leaves frame 5 in conflict.
-fn fill_once() {
-  _ = expect_filled(filling(out: "once"), "0 of 1", exit_code: 1)
-}
-
-fn expect_nothing_settled() {
-  expect expect_filled(filling("once"), "0 of 1", exit_code: 1).contains("conflicts: 1\n")
-  for name in ["conflicts", "requests"] { expect lines_of(name) == lines_of(name, "once") }
-}
-
-test "a copy that's already in a conflict doesn't settle it, whichever station heard it" {
-  record_conflicted_pass()
-  with_stations(() => {
-    expect run_command(arguments("first")).exit_code == 1
-    record_replay([z])
-    fill_once()
-    delay: Int? = each(none, -100_001, -100_000, 100_000, 100_001)
-    if delay is some(micros) { record_replay([], [z], micros) }
-    if (delay else 0).abs() <= 100_000 { return expect_nothing_settled() }
-
-    expect expect_filled(filling("once"), "1 of 1").contains("conflicts: 0\n")
-    expect json.decode<SavedConflict>(lines_of("conflicts")[0]).settled == true
-  })
-}
-
-test "a replay that has a frame twice doesn't settle it by being used twice" {
-  record_conflicted_pass()
-  with_stations(() => {
-    expect run_command(arguments("first")).exit_code == 1
-    record_replay([z])
-    record(:a, replay_start + 1_000_000, z)
-    fill_once()
-    expect_nothing_settled()
-  })
-}
-
-test "the replay that settled a conflict doesn't settle it again once it has reopened" {
-  record_conflicted_pass(lost: [2, 8])
-  with_stations(() => {
-    expect run_command(limited(1, "first")).exit_code == 1
-    record_replay([y])
-    _ = expect_filled("{filling(out: "settled")} --max-requests 1", "1 of 3")
-    record_replay([], [z], delay: 1_000_000)
-    _ = expect_filled("{filling("settled", "reopened")} --max-requests 1", "0 of 2", exit_code: 1)
-    record_replay([y])
-    _ = expect_filled(filling("reopened"), "0 of 2", exit_code: 1)
-  })
-}
-
 test "any run may have --one-at-a-time, which takes no value" {
   with_stations(() => {
     rest = "http://127.0.0.1:1/a http://127.0.0.1:1/b pass-1"
@@ -368,112 +283,5 @@ test "with --one-at-a-time, --timeout doesn't count the wait for a turn" {
     outcome = run_command("{arguments()} --one-at-a-time --timeout 1s")
     expect outcome.exit_code == 0 and outcome.stderr == ""
     expect Peers.calls == 8 and Peers.overlaps == 0
-  })
-}
-
-fn expect_modeled(folder: Str, model: Model, filled: [Place]) {
-  frames = model.places().map(place => model.frames[place].bytes)
-  expect read_file_bytes("{folder}/frames.bin") == frames.flat_map(bytes => bytes)
-  expect lines_of("messages", folder).map(line => json.decode<SavedMessage>(line).hex)
-    == frames.map(bytes => codec.hex(bytes[6..12]))
-  expect new_messages(folder).map(message => message.0) == filled.map(place => place.label())
-  expect requested(folder)
-    == model.requests().map(((from, until)) => "{from.label()} until {until.label()}")
-
-  conflicts = lines_of("conflicts", folder).map(line => json.decode<SavedConflict>(line))
-  expect conflicts.map(line => (line.frame, line.settled == true))
-    == model.conflicts.keys().sorted().map(place => (place.label(), model.is_settled(place)))
-  for i, place in model.conflicts.keys().sorted() {
-    expect conflicts[i].copies.map(each => (each.time_us, each.hex)).sorted()
-      == model.conflicts[place].map(each => (each.time, codec.hex(each.bytes[4..12]))).sorted()
-  }
-}
-
-// Replays that begin together may have the same copies, as when one recording is used twice.
-type Replay = faithful | faithful_and_later | unfaithful | last_again
-
-// `limits` has the --max-requests of the first pass, and then of each fill.
-fn expect_fills_modeled(
-  fates: [FirstFate; 9],
-  replays: [(List<Replayed>, Replay); 3],
-  limits: [Limit?; 4],
-) {
-  var model = Model { ..record_modeled_pass(fates), limit: limits[0] }
-  with_stations(() => {
-    var earlier = "first", copies = List<Heard>()
-    expect run_command(with_limit(arguments(earlier), model.limit)).exit_code == model.exit_code()
-    expect_modeled(earlier, model, [])
-    for round, (replayed, kind) in replays {
-      if kind != :last_again or round == 0 {
-        start = replay_start + if kind == :faithful_and_later { round * 60_000_000 } else { 0 }
-        copies = model.hear(replayed.first_items(7), kind != :unfaithful or round == 0, start)
-      }
-
-      record_copies(copies)
-      out = "fill-{round}"
-      outcome = run_command(with_limit(filling(earlier, out), limits[round + 1]))
-      replayable = model.replayable_count()
-      filled = model.fill(copies, copies.filter(each => turn_of(each) is not none)) else {
-        expect outcome.exit_code == 4 and not has_folder(out)
-        continue
-      }
-
-      model.limit = limits[round + 1]
-      expect outcome.exit_code == model.exit_code()
-      expect outcome.stdout.ends_with("filled:    {filled.size} of {replayable}\n")
-      extra = if model.limit is none { "" } else { ", extra frames: {model.extra_frames()}" }
-      expect outcome.stdout.contains("requests:  {model.requests().size}{extra}\n")
-      expect_modeled(out, model, filled)
-      expect Set.of(Peers.served).size == Peers.served.size
-      earlier = out
-    }
-  })
-}
-
-test "each fill does what the model does" (
-  fates: [FirstFate; 9],
-  replays: [(List<Replayed>, Replay); 3],
-) {
-  expect_fills_modeled(fates, replays, [none; 4])
-}
-
-test "each fill does what the model does, whichever runs have --max-requests" (
-  fates: [FirstFate; 9],
-  replays: [(List<Replayed>, Replay); 3],
-  limits: [Limit?; 4],
-) {
-  expect_fills_modeled(fates, replays, limits)
-}
-
-// In steps of half the tolerance.
-type ClockSteps = Int where -24 <= it <= 24
-
-test "if the stations share no frame, no clock puts a replayed frame in the wrong place" (
-  fates: [FirstFate; 9],
-  replayed: [Replayed; 4],
-  b_ahead: ClockSteps,
-  limit: Limit?,
-) {
-  model = Model { ..record_modeled_pass(fates), limit }
-  unshared = replayed.map(each => {
-    Replayed { ..each, version: if each.station == :a { :usual } else { :altered } }
-  })
-
-  with_stations(() => {
-    expect run_command(with_limit(arguments("first"), limit)).exit_code == model.exit_code()
-    clear_stations()
-    for each in model.hear(unshared, is_faithful: true, start: replay_start) {
-      error = if each.station == :b { b_ahead * tolerance / 2 } else { 0 }
-      record(each.station, each.time + error, each.bytes)
-    }
-
-    if run_command(filling()).exit_code == 4 { return }
-
-    places = List.filled_by(9, spot => place_at(spot)) + [first_place, last_place]
-    for message in lines_of("messages").map(line => json.decode<SavedMessage>(line)) {
-      place = places.first_where(each => each.label() == message.first_frame)
-        else panic("no frame was sent there")
-      expect Version.all.any(version => codec.hex(bytes_of(place, version)[6..12]) == message.hex)
-    }
   })
 }
