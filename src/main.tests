@@ -1,4 +1,6 @@
-// These tests run the real main against two fake stations, on a simulated machine.
+// A scene runs the real main against two fake stations, on a simulated machine. These are about the
+// arguments and OUT. The others are in scenes/, with a file for each subject, and they share the
+// helpers in its stations.tests, frames.tests, samples.tests and commands.tests.
 import server/scenarios { Peers, main_host, peer_address, read_file, run_command, write_file }
 import ./scenes/commands { arguments, expect_refusal, has_folder }
 import ./scenes/samples { expect_short_pass_saved, record_short_pass }
@@ -7,8 +9,9 @@ import ./scenes/stations { Stations }
 with scenarios
 with Peers = Stations {}
 
-// A scene's story runs the real main, as a user would.
 pub fn with_stations(story: fn()) { scenarios.run(main, autostart: false, story) }
+
+// ## Arguments
 
 test "bad arguments are refused" {
   record_short_pass()
@@ -25,6 +28,29 @@ test "bad arguments are refused" {
     expect read_file("out/mine") == "keep"
   })
 }
+
+test "a refusal names the argument at fault, and makes or changes no file" {
+  with_stations(() => {
+    write_file("notes.txt", "keep\n")
+    write_file("spoiled-pass/pass.bin", "cut short")
+    write_file("spoiled-pass/frames.bin", "")
+    (a, b) = ("http://127.0.0.1:1/a", "http://127.0.0.1:1/b")
+    expect_refusal("{a} {b}", 2, "OUT")
+    expect_refusal("ftp://127.0.0.1:1/a {b} pass-1", 2, "STATION_A")
+    expect_refusal("{a} recordings/b pass-1", 2, "STATION_B")
+    expect_refusal("{a} {b} pass-1 --max-gap 0s", 2, "--max-gap")
+    expect_refusal("{a} {b} pass-1 --tolerance 100", 2, "--tolerance")
+    expect_refusal("{a} {b} pass-1 --tolerance 2s --max-gap 1h --timeout 5s", 3, "index.json")
+    expect_refusal("{a} {b} notes.txt", 2, "exists")
+    expect_refusal("{a} {b} pass-1-filled --fill spoiled-pass", 2, "damaged")
+    expect not has_folder("pass-1") and not has_folder("pass-1-filled")
+    expect read_file("notes.txt") == "keep\n"
+    expect read_file("spoiled-pass/pass.bin") == "cut short"
+    expect read_file("spoiled-pass/frames.bin") == ""
+  })
+}
+
+// ## OUT
 
 test "an OUT whose parent is missing or isn't a folder is refused before a station is called" {
   with_stations(() => {
@@ -66,6 +92,8 @@ test "results that can't be saved are a failure" {
     expect_refusal(arguments(), 5, "can't save the results")
   })
 }
+
+// ## Faults
 
 test "whatever fails, a run saves the whole result or nothing" {
   record_short_pass()
