@@ -140,23 +140,23 @@ class Server(http.server.ThreadingHTTPServer):
     request_queue_size = 64
 
     def handle_error(self, request, address):
-        # A client hangs up on one station when the other has failed.
+        # A client hangs up on one station when the other has failed. Python aborts if a thread is
+        # still reporting that as it exits.
         if not isinstance(sys.exc_info()[1], ConnectionError):
             super().handle_error(request, address)
 
 
-def serve(recordings, port):
-    """Serves in the background, and returns a list that gets each (station, start, end) sent."""
-    served = []
-    server = Server(("127.0.0.1", port), handler(recordings, served))
+def serve(handler, port=0, server_class=Server):
+    """Serves in the background, on a free port unless one is given, and returns the URL."""
+    server = server_class(("127.0.0.1", port), handler)
     threading.Thread(target=server.serve_forever, daemon=True).start()
-    return served
+    return f"http://127.0.0.1:{server.server_port}"
 
 
 if __name__ == "__main__":
     port = int(sys.argv[1]) if len(sys.argv) > 1 else 8017
     frames, _, recordings = simulate(6000)
     recordings |= replay(frames, recordings["a"].intact | recordings["b"].intact)
-    serve(recordings, port)
-    print(f"The stations are http://127.0.0.1:{port}/a and http://127.0.0.1:{port}/b", flush=True)
+    url = serve(handler(recordings, []), port)
+    print(f"The stations are {url}/a and {url}/b", flush=True)
     time.sleep(600)

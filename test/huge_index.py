@@ -3,9 +3,10 @@
 # real socket shows this, since the memory is reserved when the body's first byte arrives.
 import http.server
 import os
-import subprocess
 import sys
-import threading
+
+sys.dont_write_bytecode = True
+from harness import both, run, stations
 
 
 class Handler(http.server.BaseHTTPRequestHandler):
@@ -19,21 +20,6 @@ class Handler(http.server.BaseHTTPRequestHandler):
         pass
 
 
-class Server(http.server.ThreadingHTTPServer):
-    def handle_error(self, request, address):
-        # The client hangs up on one station when the other has failed. Python aborts if a thread is
-        # still reporting that as it exits.
-        if not isinstance(sys.exc_info()[1], ConnectionError):
-            super().handle_error(request, address)
-
-
-port = int(os.environ["PORT"])
-server = Server(("127.0.0.1", port), Handler)
-threading.Thread(target=server.serve_forever, daemon=True).start()
-
-url = f"http://127.0.0.1:{port}"
-command = [os.environ["PROGRAM"], f"{url}/a", f"{url}/b", "out"]
-run = subprocess.run(command, capture_output=True, text=True)
-assert run.returncode == 3, run.returncode
-assert "can't read index.json: the response was too large" in run.stderr, run.stderr
+done = run(both(stations.serve(Handler)), "out", exit_code=3)
+assert "can't read index.json: the response was too large" in done.stderr, done.stderr
 assert not os.path.exists("out")

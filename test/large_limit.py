@@ -1,48 +1,20 @@
 #!/usr/bin/env python3
 # Runs the built program with --max-requests over a real socket, on a long pass that lacks about
 # every third frame, and fills it from the replay of the joined list. FRAMES sets the pass's length.
-import json
-import os
 import pathlib
 import random
-import subprocess
 import sys
-import time
 
 sys.dont_write_bytecode = True
-sys.path.insert(0, str(pathlib.Path(__file__).resolve().parent.parent / "demo"))
-import stations
+from harness import both, frame_count, record_at_both, requests_of, run, stations
 
 LIMIT = 100
 
 rng = random.Random(1)
-frames, _ = stations.transmit(int(os.environ.get("FRAMES", 300_000)), rng)
+frames, _ = stations.transmit(frame_count(300_000), rng)
 heard = [i for i in range(len(frames)) if i in (0, len(frames) - 1) or rng.random() < 2 / 3]
-recordings = {name: stations.record([frames[i] for i in heard], 0, 1, 0, rng) for name in "ab"}
-first = {heard[i] for each in recordings.values() for i in each.intact}
-assert {0, len(frames) - 1} <= first, "the checks below suppose that both ends were heard"
-
-port = int(os.environ["PORT"])
-stations.serve(recordings, port)
-
-
-def run(prefix, out, *options):
-    urls = [f"http://127.0.0.1:{port}/{prefix}{name}" for name in "ab"]
-    started = time.monotonic()
-    command = [os.environ["PROGRAM"], *options, *urls, out]
-    summary = subprocess.run(command, check=True, stdout=subprocess.PIPE, text=True).stdout
-    print(f"{out} took {time.monotonic() - started:.1f} s\n{summary}")
-    return summary
-
-
-def place(label):
-    boot, cycle, counter = map(int, label.split("/"))
-    return boot, cycle * 65_536 + counter
-
-
-def requests_of(out):
-    with open(f"{out}/requests.jsonl") as lines:
-        return [(place(r["from"]), place(r["until"])) for r in map(json.loads, lines)]
+recordings, first = record_at_both(frames, heard, rng)
+url = stations.serve(stations.handler(recordings, []))
 
 
 def places_in(ranges):
@@ -50,8 +22,8 @@ def places_in(ranges):
     return {(boot, n) for (boot, start), (_, end) in within_a_boot for n in range(start, end)}
 
 
-run("", "plain")
-summary = run("", "joined", "--max-requests", str(LIMIT))
+run(both(url), "plain")
+summary = run(both(url), "joined", "--max-requests", str(LIMIT)).stdout
 for name in ["messages.jsonl", "conflicts.jsonl", "frames.bin"]:
     assert pathlib.Path("joined", name).read_bytes() == pathlib.Path("plain", name).read_bytes()
 
@@ -66,7 +38,7 @@ assert f"requests:  {LIMIT}, extra frames: {extra}\n" in summary
 
 # The replay has the extra frames too, and each comes out once.
 recordings |= stations.replay(frames, {i for i in first if frames[i][:2] not in requested})
-run("replay/", "filled", "--fill", "joined")
+run(both(f"{url}/replay"), "filled", "--fill", "joined")
 intact = first | recordings["replay/a"].intact | recordings["replay/b"].intact
 sent = b"".join(frames[i].content for i in sorted(intact))
 assert pathlib.Path("filled/frames.bin").read_bytes() == sent

@@ -2,17 +2,14 @@
 # Runs the built program with --one-at-a-time against servers that take one caller at a time. Only
 # real sockets show a connection that's left open. FRAMES sets the length of the long pass.
 import http.server
-import os
 import pathlib
 import random
-import subprocess
 import sys
 import threading
 import time
 
 sys.dont_write_bytecode = True
-sys.path.insert(0, str(pathlib.Path(__file__).resolve().parent.parent / "demo"))
-import stations
+from harness import frame_count, run, stations
 
 frames, _, recordings = stations.simulate(6000)
 recordings |= stations.replay(frames, recordings["a"].intact | recordings["b"].intact)
@@ -43,42 +40,34 @@ class OneCall(Ordinary):
         super().do_GET()
 
 
-def start(server_class, handler):
-    server = server_class(("127.0.0.1", 0), handler)
-    threading.Thread(target=server.serve_forever, daemon=True).start()
-    return f"http://127.0.0.1:{server.server_port}"
-
-
-def run(urls, prefix, out, *options):
+def results(servers, prefix, out, *options):
     """Returns the summary and OUT's files."""
-    command = [os.environ["PROGRAM"], f"{urls[0]}/{prefix}a", f"{urls[1]}/{prefix}b", out, *options]
-    started = time.monotonic()
-    done = subprocess.run(command, capture_output=True, text=True, timeout=50)
-    print(f"{out} took {time.monotonic() - started:.1f} s")
-    assert (done.returncode, done.stderr, refused) == (0, "", []), (done, len(refused))
+    done = run([f"{servers[0]}/{prefix}a", f"{servers[1]}/{prefix}b"], out, *options, timeout=50)
+    assert (done.stderr, refused) == ("", []), (done, len(refused))
     return done.stdout, {path.name: path.read_bytes() for path in pathlib.Path(out).iterdir()}
 
 
-def run_demo(urls, name, *options):
-    first = run(urls, "", name, *options)
-    return first, run(urls, "replay/", f"{name}-filled", "--fill", name, *options)
+def run_demo(servers, name, *options):
+    first = results(servers, "", name, *options)
+    return first, results(servers, "replay/", f"{name}-filled", "--fill", name, *options)
 
 
-ordinary = [start(stations.Server, Ordinary)] * 2
-busy = [start(stations.Server, OneCall)] * 2
-single = [start(http.server.HTTPServer, OneConnection) for _ in "ab"]
+ordinary = [stations.serve(Ordinary)] * 2
+busy = [stations.serve(OneCall)] * 2
+single = [stations.serve(OneConnection, server_class=http.server.HTTPServer) for _ in "ab"]
 
 expected = run_demo(ordinary, "ordinary")
 assert expected[0][0].startswith("frames:    5946 recovered, 2997 from a and 2949 from b\n")
 assert expected[1][0].endswith("filled:    53 of 54\n")
-for name, urls in [("one-server", single[:1] * 2), ("two-servers", single), ("busy", busy)]:
-    assert run_demo(urls, name, "--one-at-a-time") == expected, name
+for name, servers in [("one-server", single[:1] * 2), ("two-servers", single), ("busy", busy)]:
+    assert run_demo(servers, name, "--one-at-a-time") == expected, name
 
 # Each station loses a tenth of this pass, so it takes thousands of calls.
 rng = random.Random(1)
-frames, _ = stations.transmit(int(os.environ.get("FRAMES", 60_000)), rng)
+frames, _ = stations.transmit(frame_count(60_000), rng)
 for name in "ab":
     heard = [frame for frame in frames if rng.random() < 0.9]
     recordings[f"long/{name}"] = stations.record(heard, 0, 1, 0, rng)
 
-assert run(busy, "long/", "long-busy", "--one-at-a-time") == run(ordinary, "long/", "long")
+expected = results(ordinary, "long/", "long")
+assert results(busy, "long/", "long-busy", "--one-at-a-time") == expected
