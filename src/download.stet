@@ -115,7 +115,7 @@ fn split_others(choices: [Choice], results: [Reception?]) -> (List<Listing>, Lis
   (skipped, spares)
 }
 
-// Sorting by this brings together the copies that one request can fetch.
+// Sorting by this brings together the copies that one call can fetch.
 fn position(listing: Listing) -> (Int, Int) { (Int(listing.station), listing.record) }
 
 fn count_replaced(choices: [Choice], spare_results: [Reception?]) -> Size {
@@ -167,7 +167,7 @@ pub fn download<E>(
   // No other copy is asked for until the first has turned out to be damaged.
   claim before read_span(span, _) { has_only_due(span, old choices, frame_size) }
 
-  // However many copies look the same, there are just two rounds of requests.
+  // However many copies look the same, there are just two rounds of calls.
   claim fetch.fetch.calls.size <= 2
 
   choices.sort_by(choice => position(choice.copies[0]))

@@ -32,8 +32,8 @@ spec fn is_last_before_silence(time: Time, times: [Time]) -> Bool {
     and every other in times { not time < other <= time + 10_000_000 }
 }
 
-// Returns the last time before each silence, in order.
-fn silences(take times: List<Time>) -> List<Time> {
+// Returns the silences in order, each as the last time that anything was heard before it.
+fn find_silences(take times: List<Time>) -> List<Time> {
   claim result.is_sorted()
   claim every time: Time { result.has(time) == is_last_before_silence(time, old times) }
 
@@ -56,8 +56,8 @@ fn silences(take times: List<Time>) -> List<Time> {
 }
 
 // The silences divide the listings into bursts, which are numbered from 0.
-fn burst_of(listing: Listing, starts: [Time]) -> Size {
-  starts.partition_point(time => time < listing.sighting.time)
+fn burst_of(listing: Listing, silences: [Time]) -> Size {
+  silences.partition_point(time => time < listing.sighting.time)
 }
 
 proof fn silences_part_bursts(
@@ -65,15 +65,15 @@ proof fn silences_part_bursts(
   other: Listing,
   listings: [Listing],
   times: [Time],
-  starts: [Time],
+  silences: [Time],
 ) {
-  require listings.has(one), listings.has(other), starts.is_sorted()
+  require listings.has(one), listings.has(other), silences.is_sorted()
   require times == listings.map(listing => listing.sighting.time)
-  require every time: Time { starts.has(time) == is_last_before_silence(time, times) }
-  claim (burst_of(one, starts) != burst_of(other, starts)) == are_parted(one, other, listings)
+  require every time: Time { silences.has(time) == is_last_before_silence(time, times) }
+  claim (burst_of(one, silences) != burst_of(other, silences)) == are_parted(one, other, listings)
 
   prove are_parted(one, other, listings)
-    == any time in starts { (time < one.sighting.time) != (time < other.sighting.time) }
+    == any time in silences { (time < one.sighting.time) != (time < other.sighting.time) }
 }
 
 // Returns the damaged copies that may be frames of the pass.
@@ -82,25 +82,26 @@ pub fn without_noise(sound: [Listing], damaged: [Listing]) -> List<Listing> {
     result.has(listing) == (damaged.has(listing) and not is_cut_off(listing, sound, damaged))
   }
 
-  starts = silences(times_of(sound) + times_of(damaged))
-  var has_sound = List.filled(starts.size + 1, false)
+  silences = find_silences(times_of(sound) + times_of(damaged))
+  var has_sound = List.filled(silences.size + 1, false)
   for at, listing in sound {
-    invariant every burst in 0..=starts.size {
-      has_sound[burst] == any each in sound[..at] { burst_of(each, starts) == burst }
+    invariant every burst in 0..=silences.size {
+      has_sound[burst] == any each in sound[..at] { burst_of(each, silences) == burst }
     }
 
-    has_sound[burst_of(listing, starts)] = true
+    has_sound[burst_of(listing, silences)] = true
   }
 
   prove every one in damaged {
     every other in sound {
-      (burst_of(one, starts) != burst_of(other, starts)) == are_parted(one, other, sound + damaged)
+      (burst_of(one, silences) != burst_of(other, silences))
+        == are_parted(one, other, sound + damaged)
     }
   } by {
-    silences_part_bursts(one, other, sound + damaged, times_of(sound) + times_of(damaged), starts)
+    silences_part_bursts(one, other, sound + damaged, times_of(sound) + times_of(damaged), silences)
   }
 
-  damaged.filter(listing => has_sound[burst_of(listing, starts)])
+  damaged.filter(listing => has_sound[burst_of(listing, silences)])
 }
 
 pub type End = start | finish

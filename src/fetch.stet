@@ -5,7 +5,7 @@ import ./index { Listing, Reception, Station }
 
 // A longer run of frames is fetched in pieces, so that a retry doesn't repeat much.
 const max_span_bytes = 1 << 20
-const max_requests_at_once = 8
+const max_calls_at_once = 8
 
 // The bytes of a station's recording from `start` up to but not including `end`.
 pub data Span { station: Station, start: Int, end: Int }
@@ -16,7 +16,7 @@ spec fn is_run(batch: [Listing]) -> Bool {
   }
 }
 
-// Splits the listings into runs of neighboring records, each of which takes one request.
+// Splits the listings into runs of neighboring records, each of which takes one call.
 fn batches(listings: [Listing], frame_size: FrameSize) -> List<List<Listing>> {
   claim result.flat_map(batch => batch) == listings
   claim every batch in result { is_run(batch) }
@@ -128,8 +128,7 @@ pub fn fetch<E>(
   }
 
   runs = batches(listings, frame_size)
-  by_run =
-    tasks.map(runs, max_tasks: max_requests_at_once, run => fetch_batch(run, frame_size, read))
+  by_run = tasks.map(runs, max_tasks: max_calls_at_once, run => fetch_batch(run, frame_size, read))
   prove every at, run in runs { by_run[at].size == run.size }
   prove every at, run in runs {
     every i, listing in run { is_outcome(listing, by_run[at][i]) }

@@ -22,7 +22,7 @@ import ./recovery
 import ./report
 import ./station { Line, Server, StationError }
 import ./timeline { Contradiction }
-import ./timing { Period, Timing, Tolerance }
+import ./timing { Timing, Tolerance }
 import ./uplink { MaxRequests, RequestList }
 
 // Unlike an Int, this can be read from a number of any size. No list is long enough to tell the

@@ -11,7 +11,7 @@ part proofs/reading
 
 import ./place { Place }
 import ./requests { Range, are_in_order }
-import ./timing { Sighting, Time, Tolerance, cycle_length }
+import ./timing { Sighting, Tolerance, cycle_length }
 
 // Each station's entries that count, in the order of its index.
 pub data Entries { a: List<Sighting>, b: List<Sighting> }

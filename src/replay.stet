@@ -8,7 +8,7 @@ import ./index { Listing, Reception, Station }
 import ./pass { NoValidFrame }
 import ./place { Place }
 import ./plan { sort_key }
-import ./reading { Entries, NoReading, Placement, Reading }
+import ./reading { Entries, Placement, Reading }
 import ./requests { Range, are_in_order }
 import ./timeline { Slot, is_ascending }
 import ./timing { Tolerance }

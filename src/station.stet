@@ -29,14 +29,14 @@ pub fn Server.at(
 }
 
 // Every call goes through this. Its time limit doesn't start until its turn has come.
-fn Server.request(self, path: Url, call: web.Request) -> web.Response {
-  if not @one_at_a_time { return @api.request(path, call) }
-  semaphore.with_permit(Line, () => @api.request(path, call))
+fn Server.call(self, path: Url, options: web.Request) -> web.Response {
+  if not @one_at_a_time { return @api.request(path, options) }
+  semaphore.with_permit(Line, () => @api.request(path, options))
 }
 
 pub fn Server.index(self) -> Index {
-  call = web.Request { max_body: max_index_bytes, decompress: true }
-  @request("/index.json", call).parse_json<Index>() catch e {
+  options = web.Request { max_body: max_index_bytes, decompress: true }
+  @call("/index.json", options).parse_json<Index>() catch e {
     fail StationError { station: @station, reason: "can't read index.json: {e}" }
   }
 }
@@ -50,8 +50,8 @@ fn Server.read_range(self, start: Int, end: Int) -> (List<u8>, Int?) {
   headers: [(Str, Str)] = [("range", "bytes={range}")]
 
   // If the server ignores the range, this stops reading just past the size that was asked for.
-  call = web.Request { headers, max_body: end - start + 1, truncate_body: true }
-  response = @request("/frames.bin", call) catch e {
+  options = web.Request { headers, max_body: end - start + 1, truncate_body: true }
+  response = @call("/frames.bin", options) catch e {
     fail StationError { station: @station, reason: "can't read frames.bin: {e}" }
   }
 

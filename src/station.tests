@@ -33,7 +33,7 @@ test "frames are asked for by a range of bytes" {
   expect http.sent[0].header("range") == "bytes=4-7"
 }
 
-test "less than a frame too many is ignored, with no further request" {
+test "less than a frame too many is ignored, with no further call" {
   var http = web.FakeHttp { replies: [partial("bytes 10-19/{each(101, 109)}", "012345abcd")] }
   with Http = edit http {
     expect server().read(10, 20, hundred_bytes()) == "012345abcd".bytes
