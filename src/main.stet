@@ -8,11 +8,9 @@ import io
 import semaphore { Semaphore }
 import settings
 import system
-import tasks
 import unix { FileInfo }
 import ./clocks { BadClock }
 import ./earlier { Earlier }
-import ./fetch { Span }
 import ./fill { AnotherPass }
 import ./index { Index, WrongFrame }
 import ./pass { NoValidFrame, Pass }
@@ -20,7 +18,7 @@ import ./place { Place }
 import ./reading { NoReading }
 import ./recovery
 import ./report
-import ./station { Line, Server, StationError }
+import ./station { Line, Recordings, Server, StationError }
 import ./timeline { Contradiction }
 import ./timing { Timing, Tolerance }
 import ./uplink { MaxRequests, RequestList }
@@ -113,29 +111,19 @@ fn shared_timing(a: Index, b: Index, tolerance: Duration, to_fill: Earlier?) -> 
   fail Failure.bad_argument("--tolerance has to be less than half of the counter's cycle")
 }
 
-fn read_span(span: Span, a: Server, index_a: Index, b: Server, index_b: Index) -> List<u8> {
-  match span.station {
-    :a => a.read(span.start, span.end, index_a)
-    :b => b.read(span.start, span.end, index_b)
-  }
-}
-
-fn fetch_pass(a: Server, b: Server, options: Options, take to_fill: Earlier?) -> Pass {
+fn fetch_pass(take a: Server, take b: Server, options: Options, take to_fill: Earlier?) -> Pass {
   proved require if to_fill is some(pass) { pass.is_ordered() }
 
-  (index_a, index_b) = tasks.all(() => a.index(), () => b.index())
+  recordings = Recordings.open(a, b)
+  (index_a, index_b) = (recordings.a.index, recordings.b.index)
   timing = shared_timing(index_a, index_b, options.tolerance, to_fill)
   (at_a, at_b) = (index_a.listings(:a), index_b.listings(:b))
   max_gap = options.max_gap.micros()
   if take to_fill is some(pass) {
-    return recovery.recover_replay(pass, timing, max_gap, at_a, at_b, span => {
-      read_span(span, a, index_a, b, index_b)
-    })
+    return recovery.recover_replay(pass, timing, max_gap, at_a, at_b, span => recordings.read(span))
   }
 
-  recovery.recover(timing, max_gap, at_a, at_b, index_a.frame_size, span => {
-    read_span(span, a, index_a, b, index_b)
-  })
+  recovery.recover(timing, max_gap, at_a, at_b, index_a.frame_size, span => recordings.read(span))
 }
 
 // Saving would refuse these too, but only after the whole download.

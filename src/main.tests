@@ -1,6 +1,7 @@
 // A scene runs the real main against two fake stations, on a simulated machine. These are about the
 // arguments and OUT. The others are in scenes/, with a file for each subject, and they share the
 // helpers in its stations.tests, frames.tests, samples.tests and commands.tests.
+import tasks
 import server/scenarios { Peers, main_host, peer_address, read_file, run_command, write_file }
 import ./scenes/commands { arguments, expect_refusal, has_folder }
 import ./scenes/samples { expect_short_pass_saved, record_short_pass }

@@ -1,6 +1,8 @@
 // A ground station's web server, which has two files: index.json and frames.bin.
 import semaphore { Semaphore }
+import tasks
 import web
+import ./fetch { Span }
 import ./frame
 import ./index { Index, Station }
 
@@ -97,4 +99,23 @@ pub fn Server.read(self, start: Int, end: Int, index: Index) -> List<u8> {
   }
 
   bytes
+}
+
+// A station whose index has been read.
+pub data Recording { server: Server, index: Index }
+
+pub data Recordings { a: Recording, b: Recording }
+
+// Reads the two indexes at once.
+pub fn Recordings.open(take a: Server, take b: Server) -> Recordings {
+  (index_a, index_b) = tasks.all(() => a.index(), () => b.index())
+  Recordings {
+    a: Recording { server: a, index: index_a },
+    b: Recording { server: b, index: index_b },
+  }
+}
+
+pub fn Recordings.read(self, span: Span) -> List<u8> {
+  recording = if span.station == :a { @a } else { @b }
+  recording.server.read(span.start, span.end, recording.index)
 }
