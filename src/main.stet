@@ -126,6 +126,34 @@ fn fetch_pass(take a: Server, take b: Server, options: Options, take to_fill: Ea
   recovery.recover(timing, max_gap, at_a, at_b, index_a.frame_size, span => recordings.read(span))
 }
 
+// Turns each way that fetching can fail into a Failure.
+fn fetch_or_explain(
+  take a: Server,
+  take b: Server,
+  options: Options,
+  take to_fill: Earlier?,
+) -> Pass {
+  proved require if to_fill is some(pass) { pass.is_ordered() }
+
+  with Line = Semaphore.new(1) { fetch_pass(a, b, options, to_fill) } catch e {
+    fail match e {
+      Failure(failure) => failure
+      StationError(problem) =>
+        Failure.bad_station("station {problem.station.name}: {problem.reason}")
+      WrongFrame(wrong) => Failure.bad_station("{wrong}")
+      NoValidFrame(_) => Failure.cannot_merge("neither station has a valid frame")
+      NoReading(_) =>
+        Failure.cannot_merge("the replay doesn't fit what the earlier pass requested, in its order")
+      AnotherPass(counts) => Failure.cannot_merge("{counts}")
+      Contradiction(pair) => Failure.cannot_merge("{pair}; check the clocks, or raise --tolerance")
+      BadClock(fault) => {
+        limit: LogLine = if fault is :long_gap(_, _) { "--max-gap" } else { "--tolerance" }
+        Failure.cannot_merge("{fault}; check the clocks, or raise {limit}")
+      }
+    }
+  }
+}
+
 // Saving would refuse these too, but only after the whole download.
 fn check_out(out: Path) {
   is_taken = io.exists(out) catch e { fail Failure.cannot_save("{e}") }
@@ -174,53 +202,38 @@ fn save(out: Path, merged: Pass, list: RequestList) {
   })
 }
 
-fn run(options: Options) -> (Pass, RequestList) {
-  // What's saved is just what was recovered, so the claims on `recover` or `recover_replay` hold of
-  // it.
-  claim before save(_, saved, _) {
-    (any recovery.recover returned recovered { identical(saved, recovered) })
-      or any recovery.recover_replay returned filled { identical(saved, filled) }
-  }
+// The claims on `recover` or `recover_replay` hold of such a pass.
+spec fn was_recovered(merged: Pass) -> Bool {
+  (any recovery.recover returned recovered { identical(merged, recovered) })
+    or any recovery.recover_replay returned filled { identical(merged, filled) }
+}
 
-  claim before save(_, saved, list) {
-    list.max_requests == options.max_requests?.lines
-      and uplink.is_best_list(list.ranges, saved.requests, list.max_requests)
-  }
+spec fn is_fitted(list: RequestList, merged: Pass, max_requests: MaxRequests?) -> Bool {
+  list.max_requests == max_requests
+    and uplink.is_best_list(list.ranges, merged.requests, max_requests)
+}
 
-  // Every missing frame is requested, and nothing outside the pass is.
-  claim before save(_, saved, list) {
-    every place: Place {
-      if any range in list.ranges { range.covers(place) } {
-        saved.extent.covers(place)
-      } else {
-        not saved.extent.covers(place) or any frame in saved.recovered { frame.place == place }
-      }
+// Every missing frame is requested, and nothing outside the pass is.
+spec fn requests_the_gaps(list: RequestList, merged: Pass) -> Bool {
+  every place: Place {
+    if any range in list.ranges { range.covers(place) } {
+      merged.extent.covers(place)
+    } else {
+      not merged.extent.covers(place) or any frame in merged.recovered { frame.place == place }
     }
   }
+}
+
+fn run(options: Options) -> (Pass, RequestList) {
+  claim before save(_, saved, _) { was_recovered(saved) }
+  claim before save(_, saved, list) { is_fitted(list, saved, options.max_requests?.lines) }
+  claim before save(_, saved, list) { requests_the_gaps(list, saved) }
 
   (a, b) = connect(options)
   out = options.out.path()
   check_out(out)
   to_fill = options.fill.map(folder => read_earlier(folder.path(), out))
-
-  merged = with Line = Semaphore.new(1) { fetch_pass(a, b, options, to_fill) } catch e {
-    fail match e {
-      Failure(failure) => failure
-      StationError(problem) =>
-        Failure.bad_station("station {problem.station.name}: {problem.reason}")
-      WrongFrame(wrong) => Failure.bad_station("{wrong}")
-      NoValidFrame(_) => Failure.cannot_merge("neither station has a valid frame")
-      NoReading(_) =>
-        Failure.cannot_merge("the replay doesn't fit what the earlier pass requested, in its order")
-      AnotherPass(counts) => Failure.cannot_merge("{counts}")
-      Contradiction(pair) => Failure.cannot_merge("{pair}; check the clocks, or raise --tolerance")
-      BadClock(fault) => {
-        limit: LogLine = if fault is :long_gap(_, _) { "--max-gap" } else { "--tolerance" }
-        Failure.cannot_merge("{fault}; check the clocks, or raise {limit}")
-      }
-    }
-  }
-
+  merged = fetch_or_explain(a, b, options, to_fill)
   list = uplink.fit(merged.requests, options.max_requests?.lines)
   proof uplink.joins_do_no_harm(list.ranges, merged.requests, list.max_requests, merged.extent)
   save(out, merged, list) catch e { fail Failure.cannot_save("can't save the results: {e}") }
