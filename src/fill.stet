@@ -6,10 +6,10 @@ import ./merge { Recovered, has_two_that_differ, is_in_order }
 import ./messages
 import ./pass { Fill, Pass }
 import ./place { Place }
-import ./plan { sort_key }
 import ./requests { Range }
 import ./timeline { Slot, is_ascending }
 import ./timing { Period, Tolerance, time_for }
+import ./twins { are_twins, is_before_twins, sort_key }
 
 fn find_slot(slots: [Slot], place: Place) -> Size? {
   proved require is_ascending(slots)
@@ -131,13 +131,9 @@ fn without_repeats(
 
   sorted = earlier.sorted_by(each => sort_key(each.listing))
   replayed.filter(one => {
-    (counter, checksum, time) = sort_key(one.listing)
-    from =
-      sorted.partition_point(each => sort_key(each.listing) < (counter, checksum, time - tolerance))
-    until = sorted.partition_point(
-      each => sort_key(each.listing) <= (counter, checksum, time + tolerance)
-    )
-    not sorted[from..until].any(each => each.frame == one.frame)
+    from = sorted.partition_point(each => is_before_twins(each.listing, one.listing, tolerance))
+    count = sorted[from..].partition_point(each => are_twins(each.listing, one.listing, tolerance))
+    not sorted[from..][..count].any(each => each.frame == one.frame)
   })
 }
 

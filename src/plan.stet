@@ -2,6 +2,7 @@
 // fetched is still verified, placed and compared.
 import ./index { Listing, Station }
 import ./timing { Timing }
+import ./twins { are_twins, sort_key }
 
 // One station is preferred for this many frames at a time, so that two of about equal quality don't
 // split the download into single frames.
@@ -46,17 +47,7 @@ pub spec fn is_plan(timing: Timing, choices: [Choice], listings: [Listing]) -> B
     }
 }
 
-fn is_repeat(timing: Timing, first: Listing, later: Listing) -> Bool {
-  later.sighting.counter == first.sighting.counter
-    and later.checksum == first.checksum
-    and 0 <= later.sighting.time - first.sighting.time <= timing.tolerance
-}
-
-// Sorting by this brings together the copies that look the same.
-pub fn sort_key(listing: Listing) -> (u16, u32, Int) {
-  (listing.sighting.counter, listing.checksum, listing.sighting.time)
-}
-
+// Each choice has the earliest copy that's left, and its twins.
 fn pair_up(timing: Timing, take listings: List<Listing>) -> List<Choice> {
   claim is_plan(timing, result, old listings)
   claim is_permutation(result.flat_map(choice => choice.copies), old listings)
@@ -65,7 +56,10 @@ fn pair_up(timing: Timing, take listings: List<Listing>) -> List<Choice> {
   var choices = List<Choice>()
   for at, listing in listings {
     invariant every choice in choices {
-      every each in choice.copies { is_repeat(timing, choice.copies[0], each) }
+      every each in choice.copies {
+        are_twins(choice.copies[0], each, timing.tolerance)
+          and choice.copies[0].sighting.time <= each.sighting.time
+      }
     }
 
     invariant identical(choices.flat_map(choice => choice.copies), listings[..at])
@@ -80,11 +74,12 @@ fn pair_up(timing: Timing, take listings: List<Listing>) -> List<Choice> {
     invariant every j in 0..choices.size {
       every i in 0..j {
         sort_key(choices[i].copies[0]) <= sort_key(choices[j].copies[0])
-          and not is_repeat(timing, choices[i].copies[0], choices[j].copies[0])
+          and not are_twins(choices[i].copies[0], choices[j].copies[0], timing.tolerance)
       }
     }
 
-    if edit choices.last() is some(choice) and is_repeat(timing, choice.copies[0], listing) {
+    if edit choices.last() is some(choice)
+        and are_twins(choice.copies[0], listing, timing.tolerance) {
       choice.copies.push(listing)
     } else {
       choices.push(Choice { copies: [listing] })

@@ -7,11 +7,11 @@ import ./frame { FrameSize }
 import ./index { Listing, Reception, Station }
 import ./pass { NoValidFrame }
 import ./place { Place }
-import ./plan { sort_key }
 import ./reading { Entries, Placement, Reading }
 import ./requests { Range, are_in_order }
 import ./timeline { Slot, is_ascending }
 import ./timing { Tolerance }
+import ./twins { are_twins, is_before_twins, sort_key }
 
 // An entry that counts. Its bytes are those of the valid copy whose index is `source`.
 data Counted { listing: Listing, source: Size }
@@ -29,13 +29,6 @@ spec fn is_sorted(listings: [Listing]) -> Bool {
   }
 }
 
-// If either copy is valid, it vouches for the other's entry.
-fn are_twins(one: Listing, other: Listing, tolerance: Tolerance) -> Bool {
-  one.sighting.counter == other.sighting.counter
-    and one.checksum == other.checksum
-    and (one.sighting.time - other.sighting.time).abs() <= tolerance
-}
-
 fn find_twin(candidates: [Listing], listing: Listing, tolerance: Tolerance) -> Size? {
   proved require is_sorted(candidates)
   claim if result is some(at) {
@@ -44,8 +37,7 @@ fn find_twin(candidates: [Listing], listing: Listing, tolerance: Tolerance) -> S
     every each in candidates { not vouches_for(each, listing, tolerance) }
   }
 
-  earliest = (listing.sighting.counter, listing.checksum, listing.sighting.time - tolerance)
-  at = candidates.partition_point(each => sort_key(each) < earliest)
+  at = candidates.partition_point(each => is_before_twins(each, listing, tolerance))
   if are_twins(try candidates.get(at), listing, tolerance) { at } else { none }
 }
 
