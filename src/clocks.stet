@@ -113,22 +113,36 @@ pub spec fn clocks_disagree(listings: [Listing], valid: [Reception], tolerance: 
     }
 }
 
-// `frames` has the counter and the checksum of each distinctive frame. If `is_any_shared`, both
-// indexes list one of them within the tolerance, which shows that the clocks agree.
-pub data Distinctive { frames: Set<(u16, u32)>, is_any_shared: Bool }
+// The counter and the checksum of each distinctive frame.
+pub data Distinctive { frames: Set<(u16, u32)> }
 
 pub fn Distinctive.has(self, listing: Listing) -> Bool {
   @frames.has((listing.sighting.counter, listing.checksum))
 }
 
-pub spec fn Distinctive.is_of(
+// The clocks are trusted, to within the tolerance, if both indexes list a distinctive frame within
+// it. Otherwise they may be any distance apart.
+pub type Trust = trusted(Tolerance) | untrusted
+
+// If the clocks are trusted, it's to within this tolerance.
+pub spec fn Trust.is_at(self, tolerance: Tolerance) -> Bool {
+  if self is :trusted(micros) { micros == tolerance }
+}
+
+// How far the clocks can be trusted, and the frames that they were judged by.
+pub data Agreement { trust: Trust, distinctive: Distinctive }
+
+pub spec fn Agreement.is_of(
   self,
   listings: [Listing],
   valid: [Reception],
   tolerance: Tolerance,
 ) -> Bool {
-  (every listing: Listing { @has(listing) == lists_distinctive(listing, valid) })
-    and @is_any_shared == any at_a in listings {
+  (every listing: Listing {
+    @distinctive.has(listing) == lists_distinctive(listing, valid)
+  })
+    and @trust.is_at(tolerance)
+    and (@trust is :trusted(_)) == any at_a in listings {
       any at_b in listings {
         is_shared(at_a, at_b, valid)
           and (at_b.sighting.time - at_a.sighting.time).abs() <= tolerance
@@ -136,11 +150,8 @@ pub spec fn Distinctive.is_of(
     }
 }
 
-// Returns the counter and the checksum of each distinctive frame.
-fn distinctive_frames(valid: [Reception]) -> Set<(u16, u32)> {
-  claim every listing: Listing {
-    result.has((listing.sighting.counter, listing.checksum)) == lists_distinctive(listing, valid)
-  }
+fn distinctive_frames(valid: [Reception]) -> Distinctive {
+  claim every listing: Listing { result.has(listing) == lists_distinctive(listing, valid) }
 
   var counters = Map<[u8], u16>(), repeated = Set<[u8]>()
   for at, each in valid {
@@ -177,16 +188,16 @@ fn distinctive_frames(valid: [Reception]) -> Set<(u16, u32)> {
     if not repeated.has(each.frame.data) { found.add((each.frame.counter, each.frame.checksum)) }
   }
 
-  found
+  Distinctive { frames: found }
 }
 
 // A clock that's far out looks like a restart or another cycle, and the frames that both stations
-// heard would come out twice. Returns the frames that the clocks were judged by.
+// heard would come out twice.
 pub fn check_agreement(
   take listings: List<Listing>,
   valid: [Reception],
   tolerance: Tolerance,
-) -> Distinctive {
+) -> Agreement {
   claim fails == clocks_disagree(old listings, valid, tolerance)
   claim if succeeds { result.is_of(old listings, valid, tolerance) }
   claim if fails BadClock.disagree(at_a, at_b) {
@@ -205,7 +216,7 @@ pub fn check_agreement(
     }
 
     invariant every seen in listings[..at] {
-      if distinctive.has((seen.sighting.counter, seen.checksum)) {
+      if distinctive.has(seen) {
         latest.get((seen.station, seen.sighting.counter, seen.checksum)) is some(last)
           and seen.sighting.time <= last.sighting.time
       }
@@ -226,16 +237,16 @@ pub fn check_agreement(
         and is_shared(at_a, at_b, valid)
     }
 
-    (counter, checksum) = (listing.sighting.counter, listing.checksum)
-    if not distinctive.has((counter, checksum)) { continue }
+    if not distinctive.has(listing) { continue }
 
+    (counter, checksum) = (listing.sighting.counter, listing.checksum)
     other: Station = if listing.station == :a { :b } else { :a }
     if latest.get((other, counter, checksum)) is some(earlier) {
       if listing.sighting.time - earlier.sighting.time <= tolerance {
         prove is_shared(earlier, listing, valid) or is_shared(listing, earlier, valid)
         prove (old listings).has(earlier) and (old listings).has(listing)
         prove not clocks_disagree(old listings, valid, tolerance)
-        return Distinctive { frames: distinctive, is_any_shared: true }
+        return Agreement { trust: :trusted(tolerance), distinctive }
       }
 
       fault = if other == :a { :disagree(earlier, listing) } else { :disagree(listing, earlier) }
@@ -249,5 +260,5 @@ pub fn check_agreement(
     every at_b in old listings { not is_shared(at_a, at_b, valid) }
   }
 
-  Distinctive { frames: distinctive, is_any_shared: false }
+  Agreement { trust: :untrusted, distinctive }
 }

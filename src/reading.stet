@@ -5,13 +5,13 @@
 // There may be very many readings, but one of them gives every entry its earliest frame, and
 // another its latest. So they all agree on an entry just if those two do.
 //
-// A `tolerance` of none means that the two clocks may be any distance apart, so that only each
-// station's own order counts.
+// Unless the clocks are trusted, only each station's own order counts.
 part proofs/reading
 
+import ./clocks { Trust }
 import ./place { Place }
 import ./requests { Range, are_in_order }
-import ./timing { Sighting, Tolerance, cycle_length }
+import ./timing { Sighting, cycle_length }
 
 // Each station's entries that count, in the order of its index.
 pub data Entries { a: List<Sighting>, b: List<Sighting> }
@@ -41,30 +41,28 @@ spec fn fits_index(requests: [Range], entries: [Sighting], places: [Place]) -> B
     }
 }
 
-spec fn is_clearly_before(one: Sighting, other: Sighting, tolerance: Tolerance?) -> Bool {
-  tolerance is some(micros) and one.time + micros < other.time
+spec fn is_clearly_before(one: Sighting, other: Sighting, trust: Trust) -> Bool {
+  trust is :trusted(tolerance) and one.time + tolerance < other.time
 }
 
 // Neither station's entry has an earlier frame than one that the other heard clearly before it.
-spec fn fits_clocks(tolerance: Tolerance?, entries: Entries, reading: Reading) -> Bool {
+spec fn fits_clocks(trust: Trust, entries: Entries, reading: Reading) -> Bool {
   reading.a.size <= entries.a.size
     and reading.b.size <= entries.b.size
     and every i in 0..reading.a.size {
       every j in 0..reading.b.size {
-        (if is_clearly_before(entries.a[i], entries.b[j], tolerance) {
-          reading.a[i] <= reading.b[j]
-        })
-          and if is_clearly_before(entries.b[j], entries.a[i], tolerance) {
+        (if is_clearly_before(entries.a[i], entries.b[j], trust) { reading.a[i] <= reading.b[j] })
+          and if is_clearly_before(entries.b[j], entries.a[i], trust) {
             reading.b[j] <= reading.a[i]
           }
       }
     }
 }
 
-pub spec fn Reading.fits(self, requests: [Range], tolerance: Tolerance?, entries: Entries) -> Bool {
+pub spec fn Reading.fits(self, requests: [Range], trust: Trust, entries: Entries) -> Bool {
   fits_index(requests, entries.a, @a)
     and fits_index(requests, entries.b, @b)
-    and fits_clocks(tolerance, entries, self)
+    and fits_clocks(trust, entries, self)
 }
 
 // None of the frames is after the other list's frame for the same entry.
@@ -105,25 +103,20 @@ fn first_frame(requests: [Range], counter: u16, bound: Place) -> Place? {
   none
 }
 
-spec fn are_followed(
-  own: [Sighting],
-  other: [Sighting],
-  tolerance: Tolerance?,
-  counts: [Size],
-) -> Bool {
+spec fn are_followed(own: [Sighting], other: [Sighting], trust: Trust, counts: [Size]) -> Bool {
   counts.size == own.size and every i, count in counts {
     count <= other.size
-      and (count == 0 or is_clearly_before(other[count - 1], own[i], tolerance))
-      and every j in count..other.size { not is_clearly_before(other[j], own[i], tolerance) }
+      and (count == 0 or is_clearly_before(other[count - 1], own[i], trust))
+      and every j in count..other.size { not is_clearly_before(other[j], own[i], trust) }
   }
 }
 
 // Returns, for each of one station's entries, how many of the other's it has to follow. That's up
 // to the last one that was heard more than the tolerance before it.
-fn count_followed(own: [Sighting], other: [Sighting], tolerance: Tolerance?) -> List<Size> {
-  claim are_followed(own, other, tolerance, result)
+fn count_followed(own: [Sighting], other: [Sighting], trust: Trust) -> List<Size> {
+  claim are_followed(own, other, trust, result)
 
-  micros = tolerance else return List.filled(own.size, 0)
+  :trusted(tolerance) = trust else return List.filled(own.size, 0)
 
   // A station's times may fall a little, so this searches the earliest time from each entry on.
   var earliest = other.map(entry => entry.time)
@@ -143,7 +136,7 @@ fn count_followed(own: [Sighting], other: [Sighting], tolerance: Tolerance?) -> 
     every i in 0..=j { earliest[i] <= earliest[j] }
   }
 
-  own.map(entry => earliest.partition_point(time => time + micros < entry.time))
+  own.map(entry => earliest.partition_point(time => time + tolerance < entry.time))
 }
 
 // Returns the earliest frame for a station's next entry, given the frames of those that it follows.
@@ -155,24 +148,24 @@ fn next_frame(requests: [Range], counter: u16, own: [Place], other: [Place]) -> 
   first_frame(requests, counter, bound) else fail NoReading {}
 }
 
-fn earliest_reading(requests: [Range], tolerance: Tolerance?, entries: Entries) -> Reading {
+fn earliest_reading(requests: [Range], trust: Trust, entries: Entries) -> Reading {
   proved require are_in_order(requests)
-  claim if succeeds { result.fits(requests, tolerance, entries) }
+  claim if succeeds { result.fits(requests, trust, entries) }
   claim every other: Reading {
-    if other.fits(requests, tolerance, entries) { succeeds and result.is_no_later_than(other) }
+    if other.fits(requests, trust, entries) { succeeds and result.is_no_later_than(other) }
   }
 
-  a_follows = count_followed(entries.a, entries.b, tolerance)
-  b_follows = count_followed(entries.b, entries.a, tolerance)
+  a_follows = count_followed(entries.a, entries.b, trust)
+  b_follows = count_followed(entries.b, entries.a, trust)
   var a = List<Place>(), b = List<Place>()
   while a.size < entries.a.size or b.size < entries.b.size {
     invariant a.size <= entries.a.size and fits_index(requests, entries.a[..a.size], a)
     invariant b.size <= entries.b.size and fits_index(requests, entries.b[..b.size], b)
     invariant (every i in 0..a.size { a_follows[i] <= b.size })
       and every j in 0..b.size { b_follows[j] <= a.size }
-    invariant fits_clocks(tolerance, entries, Reading { a, b })
+    invariant fits_clocks(trust, entries, Reading { a, b })
     invariant every other: Reading {
-      if other.fits(requests, tolerance, entries) {
+      if other.fits(requests, trust, entries) {
         are_no_later(a, other.a) and are_no_later(b, other.b)
       }
     }
@@ -213,26 +206,26 @@ fn Reading.mirrored(self) -> Reading {
   Reading { a: @a.reversed().map(mirror_place), b: @b.reversed().map(mirror_place) }
 }
 
-fn latest_reading(requests: [Range], tolerance: Tolerance?, entries: Entries) -> Reading {
+fn latest_reading(requests: [Range], trust: Trust, entries: Entries) -> Reading {
   proved require are_in_order(requests)
-  claim if succeeds { result.fits(requests, tolerance, entries) }
+  claim if succeeds { result.fits(requests, trust, entries) }
   claim every other: Reading {
-    if other.fits(requests, tolerance, entries) { succeeds and other.is_no_later_than(result) }
+    if other.fits(requests, trust, entries) { succeeds and other.is_no_later_than(result) }
   }
 
   mirrored = requests.reversed().map(mirror_range)
   proof mirror_keeps_requests(requests, mirrored)
   prove every other: Reading {
-    other.mirrored().fits(mirrored, tolerance, entries.mirrored())
-      == other.fits(requests, tolerance, entries)
+    other.mirrored().fits(mirrored, trust, entries.mirrored())
+      == other.fits(requests, trust, entries)
   } by {
-    mirror_keeps_readings(requests, mirrored, tolerance, entries, other)
+    mirror_keeps_readings(requests, mirrored, trust, entries, other)
   }
 
-  earliest = earliest_reading(mirrored, tolerance, entries.mirrored())
+  earliest = earliest_reading(mirrored, trust, entries.mirrored())
   proof mirror_undoes_itself(earliest)
   prove every other: Reading {
-    if other.fits(requests, tolerance, entries) { other.is_no_later_than(earliest.mirrored()) }
+    if other.fits(requests, trust, entries) { other.is_no_later_than(earliest.mirrored()) }
   } by {
     mirror_turns_order(earliest, other)
   }
@@ -253,19 +246,14 @@ pub spec fn Reading.agrees_with(self, placement: Placement) -> Bool {
 }
 
 // There's a reading, and an entry is placed just if every reading gives it the same frame.
-pub spec fn Placement.is_right(
-  self,
-  requests: [Range],
-  tolerance: Tolerance?,
-  entries: Entries,
-) -> Bool {
+pub spec fn Placement.is_right(self, requests: [Range], trust: Trust, entries: Entries) -> Bool {
   (every reading: Reading {
-    if reading.fits(requests, tolerance, entries) { reading.agrees_with(self) }
+    if reading.fits(requests, trust, entries) { reading.agrees_with(self) }
   })
     and any one: Reading {
       any other: Reading {
-        one.fits(requests, tolerance, entries)
-          and other.fits(requests, tolerance, entries)
+        one.fits(requests, trust, entries)
+          and other.fits(requests, trust, entries)
           and (every i, place in one.a {
             @a.get(i) is some(placed) and (placed is none) == (place != other.a[i])
           })
@@ -277,20 +265,20 @@ pub spec fn Placement.is_right(
 }
 
 // Fails unless there's a reading. Each station's times have to run forward.
-pub fn check_fit(requests: [Range], tolerance: Tolerance, entries: Entries) {
+pub fn check_fit(requests: [Range], trust: Trust, entries: Entries) {
   proved require are_in_order(requests)
-  claim succeeds == any reading: Reading { reading.fits(requests, tolerance, entries) }
+  claim succeeds == any reading: Reading { reading.fits(requests, trust, entries) }
 
-  _ = earliest_reading(requests, tolerance, entries)
+  _ = earliest_reading(requests, trust, entries)
 }
 
 // Each station's times have to run forward.
-pub fn place_entries(requests: [Range], tolerance: Tolerance?, entries: Entries) -> Placement {
+pub fn place_entries(requests: [Range], trust: Trust, entries: Entries) -> Placement {
   proved require are_in_order(requests)
-  claim if succeeds { result.is_right(requests, tolerance, entries) }
+  claim if succeeds { result.is_right(requests, trust, entries) }
 
   // Whatever the times say, an entry is then placed only at the frame that was really sent.
-  claim if succeeds and tolerance is none {
+  claim if succeeds and trust == :untrusted {
     every sent: Reading {
       if fits_index(requests, entries.a, sent.a) and fits_index(requests, entries.b, sent.b) {
         sent.agrees_with(result)
@@ -299,10 +287,10 @@ pub fn place_entries(requests: [Range], tolerance: Tolerance?, entries: Entries)
   }
 
   claim if fails {
-    every reading: Reading { not reading.fits(requests, tolerance, entries) }
+    every reading: Reading { not reading.fits(requests, trust, entries) }
   }
 
-  earliest = earliest_reading(requests, tolerance, entries)
-  latest = latest_reading(requests, tolerance, entries)
+  earliest = earliest_reading(requests, trust, entries)
+  latest = latest_reading(requests, trust, entries)
   Placement { a: where_agreed(earliest.a, latest.a), b: where_agreed(earliest.b, latest.b) }
 }

@@ -12,7 +12,7 @@ fn range(from: Int, until: Int, boot: Int = 0, until_boot: Int? = none) -> Range
 
 // Names the frame of each of a's entries and then of b's, with "?" for one that isn't placed.
 fn labels(requests: [Range], a: [Sighting], b: [Sighting] = []) -> List<Text> {
-  placement = place_entries(requests, 100_000, Entries { a, b })
+  placement = place_entries(requests, :trusted(100_000), Entries { a, b })
   (placement.a + placement.b).map(place => place?.label() else "?")
 }
 
@@ -66,7 +66,7 @@ test "an entry is placed just if every reading gives it the same frame" (
   ends: [Spot; 6],
   replayed: List<Replayed>,
   is_faithful: Bool,
-  do_clocks_agree: Bool,
+  is_trusted: Bool,
 ) {
   places = Set.of(ends).keys().sorted().map(spot => place_at(spot))
   requests = List.filled_by(places.size / 2, i => {
@@ -92,12 +92,13 @@ test "an entry is placed just if every reading gives it the same frame" (
   }
 
   counted.sort_by(entry => Int(entry.station))
-  tolerance: Tolerance? = if do_clocks_agree { 100 } else { none }
+  trust: Trust = if is_trusted { :trusted(100) } else { :untrusted }
+  tolerance: Int? = if is_trusted { 100 } else { none }
   expected = placed_by_every_reading(frames, counted, tolerance) else {
-    expect place_entries(requests, tolerance, entries) fails NoReading {}
+    expect place_entries(requests, trust, entries) fails NoReading {}
     return
   }
 
-  placement = place_entries(requests, tolerance, entries)
+  placement = place_entries(requests, trust, entries)
   expect placement.a + placement.b == expected
 }

@@ -1,5 +1,5 @@
 // The whole way from the two indexes to the merged pass. Its claims join up those of the steps.
-import ./clocks { BadClock, Distinctive, clocks_disagree, is_one_pass, runs_forward }
+import ./clocks { Agreement, BadClock, clocks_disagree, is_one_pass, runs_forward }
 import ./download { Downloaded }
 import ./earlier { Earlier }
 import ./fetch { Span }
@@ -58,6 +58,9 @@ spec fn are_times_in_order(at_a: [Listing], at_b: [Listing], timing: Timing, max
     and is_one_pass((at_a + at_b).map(listing => listing.sighting.time), max_gap)
 }
 
+// The copies, and what they show of the clocks.
+data Checked { downloaded: Downloaded, agreement: Agreement }
+
 // Fetches the copies, and refuses clocks that can't be right.
 fn download_checked<E>(
   timing: Timing,
@@ -66,14 +69,14 @@ fn download_checked<E>(
   at_b: [Listing],
   frame_size: FrameSize,
   read: concurrent fn(Span) -> List<u8> fails E,
-) -> (Downloaded, Distinctive) {
+) -> Checked {
   require max_gap >= 0
   claim if succeeds { are_times_in_order(at_a, at_b, timing, max_gap) }
   claim if succeeds {
-    result.0.is_as_read(frame_size)
-      and accounts_for(result.0, timing, at_a + at_b)
-      and not clocks_disagree(at_a + at_b, result.0.valid, timing.tolerance)
-      and result.1.is_of(at_a + at_b, result.0.valid, timing.tolerance)
+    result.downloaded.is_as_read(frame_size)
+      and accounts_for(result.downloaded, timing, at_a + at_b)
+      and not clocks_disagree(at_a + at_b, result.downloaded.valid, timing.tolerance)
+      and result.agreement.is_of(at_a + at_b, result.downloaded.valid, timing.tolerance)
   }
 
   claim if fails BadClock.disagree(_, _) {
@@ -92,8 +95,8 @@ fn download_checked<E>(
   spec planned = choices
   downloaded = download.download(choices, frame_size, read)
   proof nothing_is_passed_over(downloaded, timing, planned, at_a + at_b)
-  distinctive = clocks.check_agreement(at_a + at_b, downloaded.valid, timing.tolerance)
-  (downloaded, distinctive)
+  agreement = clocks.check_agreement(at_a + at_b, downloaded.valid, timing.tolerance)
+  Checked { downloaded, agreement }
 }
 
 // `read` has to return all of a span's bytes, or fail.
@@ -138,8 +141,8 @@ pub fn recover<E>(
     }
   }
 
-  (downloaded, _) = download_checked(timing, max_gap, at_a, at_b, frame_size, read)
-  pass.reconstruct(timing, frame_size, downloaded)
+  checked = download_checked(timing, max_gap, at_a, at_b, frame_size, read)
+  pass.reconstruct(timing, frame_size, take checked.downloaded)
 }
 
 // The slots are the replay's answer to the earlier pass's requests, and are all that it has gained.
@@ -148,15 +151,13 @@ spec fn is_filled_from(
   earlier: Earlier,
   timing: Timing,
   downloaded: Downloaded,
-  distinctive: Distinctive,
+  agreement: Agreement,
 ) -> Bool {
   any requested: List<Range> {
     any slots: List<Slot> {
       earlier.has_requests(requested)
-        and replay.are_slots_of(
-          slots, requested, timing.tolerance, downloaded, distinctive.is_any_shared,
-        )
-        and not fill.is_another_pass(slots, earlier, distinctive)
+        and replay.are_slots_of(slots, requested, timing.tolerance, downloaded, agreement.trust)
+        and not fill.is_another_pass(slots, earlier, agreement.distinctive)
         and fill.has_frames_of(filled, earlier, slots, timing.tolerance)
         and fill.has_conflicts_of(filled, earlier, slots, timing.tolerance)
     }
@@ -167,11 +168,11 @@ fn fill_from(
   take earlier: Earlier,
   timing: Timing,
   take downloaded: Downloaded,
-  distinctive: Distinctive,
+  agreement: Agreement,
 ) -> Pass {
-  proved require earlier.is_ordered()
+  proved require earlier.is_ordered(), agreement.trust.is_at(timing.tolerance)
   claim if succeeds {
-    is_filled_from(result, old earlier, timing, old downloaded, distinctive)
+    is_filled_from(result, old earlier, timing, old downloaded, agreement)
   }
 
   claim if succeeds {
@@ -182,9 +183,8 @@ fn fill_from(
   }
 
   (damaged, replaced) = (downloaded.damaged.size, downloaded.replaced)
-  slots =
-    replay.arrange(earlier.requests(), timing.tolerance, downloaded, distinctive.is_any_shared)
-  fill.check_same_pass(slots, earlier, distinctive)
+  slots = replay.arrange(earlier.requests(), timing.tolerance, downloaded, agreement.trust)
+  fill.check_same_pass(slots, earlier, agreement.distinctive)
   fill.fill(earlier, slots, timing.tolerance, damaged, replaced)
 }
 
@@ -210,25 +210,24 @@ pub fn recover_replay<E>(
   // `checked` is the download before any twins were added to it.
   claim if succeeds {
     any checked: Downloaded {
-      any distinctive: Distinctive {
+      any agreement: Agreement {
         checked.is_as_read(old earlier.frame_size)
           and accounts_for(checked, timing, at_a + at_b)
           and not clocks_disagree(at_a + at_b, checked.valid, timing.tolerance)
-          and distinctive.is_of(at_a + at_b, checked.valid, timing.tolerance)
+          and agreement.is_of(at_a + at_b, checked.valid, timing.tolerance)
           and any downloaded: Downloaded {
             downloaded.is_as_read(old earlier.frame_size)
               and (every listing: Listing {
                 downloaded.times_counted(listing) == (at_a + at_b).count_of(listing)
               })
-              and is_filled_from(result, old earlier, timing, downloaded, distinctive)
+              and is_filled_from(result, old earlier, timing, downloaded, agreement)
           }
       }
     }
   }
 
-  var (downloaded, distinctive) =
-    download_checked(timing, max_gap, at_a, at_b, earlier.frame_size, read)
-  replay.fetch_twins(edit downloaded, timing.tolerance, earlier.frame_size, read)
-  prove downloaded.is_as_read(earlier.frame_size)
-  fill_from(earlier, timing, downloaded, distinctive)
+  var checked = download_checked(timing, max_gap, at_a, at_b, earlier.frame_size, read)
+  replay.fetch_twins(edit checked.downloaded, timing.tolerance, earlier.frame_size, read)
+  prove checked.downloaded.is_as_read(earlier.frame_size)
+  fill_from(earlier, timing, take checked.downloaded, checked.agreement)
 }

@@ -1,6 +1,7 @@
 // Turns the downloaded copies of a replay into a slot for each frame at which entries are placed.
 part proofs/replay
 
+import ./clocks { Trust }
 import ./download { Downloaded }
 import ./fetch { Span }
 import ./frame { FrameSize }
@@ -244,23 +245,24 @@ spec fn is_placed_at(
 }
 
 // The slots have the copies of the entries that every reading puts there, and no others. Unless the
-// clocks agree, that includes the readings that go against them, though some reading has to fit
-// them.
+// clocks are trusted, that includes the readings that go against them, though some reading has to
+// fit them.
 pub spec fn are_slots_of(
   slots: [Slot],
   requests: [Range],
   tolerance: Tolerance,
   downloaded: Downloaded,
-  do_clocks_agree: Bool,
+  trust: Trust,
 ) -> Bool {
-  trusted: Tolerance? = if do_clocks_agree { tolerance } else { none }
   any at_a: List<Listing> {
     any at_b: List<Listing> {
       any placement: Placement {
         are_counted(at_a, :a, downloaded, tolerance)
           and are_counted(at_b, :b, downloaded, tolerance)
-          and (any one: Reading { one.fits(requests, tolerance, entries_of(at_a, at_b)) })
-          and placement.is_right(requests, trusted, entries_of(at_a, at_b))
+          and (any one: Reading {
+            one.fits(requests, :trusted(tolerance), entries_of(at_a, at_b))
+          })
+          and placement.is_right(requests, trust, entries_of(at_a, at_b))
           and are_in_slots(at_a, placement.a, slots, tolerance)
           and are_in_slots(at_b, placement.b, slots, tolerance)
           and every slot in slots {
@@ -280,16 +282,16 @@ pub fn arrange(
   requests: [Range],
   tolerance: Tolerance,
   take downloaded: Downloaded,
-  do_clocks_agree: Bool,
+  trust: Trust,
 ) -> List<Slot> {
-  proved require are_in_order(requests)
+  proved require are_in_order(requests), trust.is_at(tolerance)
   claim if succeeds { is_ascending(result) }
   claim if succeeds {
     every slot in result { reading.is_replayable(requests, slot.place) }
   }
 
   claim if succeeds {
-    are_slots_of(result, requests, tolerance, old downloaded, do_clocks_agree)
+    are_slots_of(result, requests, tolerance, old downloaded, trust)
   }
 
   var valid = take downloaded.valid
@@ -309,11 +311,10 @@ pub fn arrange(
   proof filter_is_counted(counted, :b, valid, old downloaded, tolerance)
   prove entries == entries_of(listings_of(at_a), listings_of(at_b))
 
-  // Clocks that aren't known to agree can refuse a replay, but they can't place any of it.
-  if not do_clocks_agree { reading.check_fit(requests, tolerance, entries) }
-  trusted: Tolerance? = if do_clocks_agree { tolerance } else { none }
-  placement = reading.place_entries(requests, trusted, entries)
-  proof placed_frames_are_replayable(placement, requests, trusted, entries)
+  // Clocks that aren't trusted can refuse a replay, but they can't place any of it.
+  if trust == :untrusted { reading.check_fit(requests, :trusted(tolerance), entries) }
+  placement = reading.place_entries(requests, trust, entries)
+  proof placed_frames_are_replayable(placement, requests, trust, entries)
   (from_a, from_b) = (placed_sources(at_a, placement.a), placed_sources(at_b, placement.b))
   spec sources_at_a = from_a
   spec sources_at_b = from_b

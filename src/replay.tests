@@ -20,7 +20,7 @@ fn valid(station: Station, record: Size, counter: u16, milliseconds: Int, data: 
 
 // Describes each slot by its frame, and the station and the record of each copy.
 fn placed(downloaded: Downloaded) -> List<Text> {
-  arrange(requests(), 100_000, downloaded, do_clocks_agree: true).map(slot => {
+  arrange(requests(), 100_000, downloaded, :trusted(100_000)).map(slot => {
     copies = slot.copies.map(each => "{each.listing.station.name}{each.listing.record}")
     "{slot.place.label()} {copies.join(" ")}"
   })

@@ -22,7 +22,7 @@ proof fn mirror_keeps_requests(requests: [Range], mirrored: [Range]) {
 proof fn mirror_keeps_readings(
   requests: [Range],
   mirrored: [Range],
-  tolerance: Tolerance?,
+  trust: Trust,
   entries: Entries,
   reading: Reading,
 ) {
@@ -30,8 +30,8 @@ proof fn mirror_keeps_readings(
     is_replayable(mirrored, mirror_place(place)) == is_replayable(requests, place)
   }
 
-  claim reading.mirrored().fits(mirrored, tolerance, entries.mirrored())
-    == reading.fits(requests, tolerance, entries)
+  claim reading.mirrored().fits(mirrored, trust, entries.mirrored())
+    == reading.fits(requests, trust, entries)
 }
 
 proof fn mirror_turns_order(one: Reading, other: Reading) {

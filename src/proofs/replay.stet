@@ -45,10 +45,10 @@ proof fn filter_is_counted(
 proof fn placed_frames_are_replayable(
   placement: Placement,
   requests: [Range],
-  tolerance: Tolerance?,
+  trust: Trust,
   entries: Entries,
 ) {
-  require placement.is_right(requests, tolerance, entries)
+  require placement.is_right(requests, trust, entries)
   claim placement.a.size == entries.a.size and placement.b.size == entries.b.size
   claim every each in placement.a {
     if each is some(place) { reading.is_replayable(requests, place) }
