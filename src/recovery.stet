@@ -15,18 +15,30 @@ import ./requests { Range }
 import ./timeline { Slot }
 import ./timing { Timing }
 
-// Each copy is counted once. It's only passed over for a valid one with the same counter, from the
-// same cycle and with the same checksum, so both sides of a conflict are fetched.
-spec fn accounts_for(downloaded: Downloaded, timing: Timing, listings: [Listing]) -> Bool {
-  (every listing: Listing {
+spec fn counts_each_once(downloaded: Downloaded, listings: [Listing]) -> Bool {
+  every listing: Listing {
     downloaded.times_counted(listing) == listings.count_of(listing)
-  })
-    and every listing in listings {
-      downloaded.damaged.has(listing) or any valid in downloaded.valid {
-        valid.listing.checksum == listing.checksum
-          and timing.allows(valid.listing.sighting, listing.sighting, 0)
-      }
+  }
+}
+
+// A copy is only passed over for a valid one with the same counter, from the same cycle and with
+// the same checksum, so both sides of a conflict are fetched.
+spec fn accounts_for(downloaded: Downloaded, timing: Timing, listings: [Listing]) -> Bool {
+  counts_each_once(downloaded, listings) and every listing in listings {
+    downloaded.damaged.has(listing) or any valid in downloaded.valid {
+      valid.listing.checksum == listing.checksum
+        and timing.allows(valid.listing.sighting, listing.sighting, 0)
     }
+  }
+}
+
+spec fn is_download_of(
+  downloaded: Downloaded,
+  timing: Timing,
+  listings: [Listing],
+  frame_size: FrameSize,
+) -> Bool {
+  downloaded.is_as_read(frame_size) and accounts_for(downloaded, timing, listings)
 }
 
 spec fn is_made_from(merged: Pass, timing: Timing, downloaded: Downloaded) -> Bool {
@@ -61,6 +73,20 @@ spec fn are_times_in_order(at_a: [Listing], at_b: [Listing], timing: Timing, max
 // The copies, and what they show of the clocks.
 data Checked { downloaded: Downloaded, agreement: Agreement }
 
+spec fn Checked.is_of(self, timing: Timing, listings: [Listing], frame_size: FrameSize) -> Bool {
+  is_download_of(@downloaded, timing, listings, frame_size)
+    and not clocks_disagree(listings, @downloaded.valid, timing.tolerance)
+    and @agreement.is_of(listings, @downloaded.valid, timing.tolerance)
+}
+
+// One distinctive frame on which the clocks agree is enough to rule this out.
+spec fn shows_wrong_clock(timing: Timing, listings: [Listing], frame_size: FrameSize) -> Bool {
+  any downloaded: Downloaded {
+    is_download_of(downloaded, timing, listings, frame_size)
+      and clocks_disagree(listings, downloaded.valid, timing.tolerance)
+  }
+}
+
 // Fetches the copies, and refuses clocks that can't be right.
 fn download_checked<E>(
   timing: Timing,
@@ -72,20 +98,8 @@ fn download_checked<E>(
 ) -> Checked {
   require max_gap >= 0
   claim if succeeds { are_times_in_order(at_a, at_b, timing, max_gap) }
-  claim if succeeds {
-    result.downloaded.is_as_read(frame_size)
-      and accounts_for(result.downloaded, timing, at_a + at_b)
-      and not clocks_disagree(at_a + at_b, result.downloaded.valid, timing.tolerance)
-      and result.agreement.is_of(at_a + at_b, result.downloaded.valid, timing.tolerance)
-  }
-
-  claim if fails BadClock.disagree(_, _) {
-    any downloaded: Downloaded {
-      downloaded.is_as_read(frame_size)
-        and accounts_for(downloaded, timing, at_a + at_b)
-        and clocks_disagree(at_a + at_b, downloaded.valid, timing.tolerance)
-    }
-  }
+  claim if succeeds { result.is_of(timing, at_a + at_b, frame_size) }
+  claim if fails BadClock.disagree(_, _) { shows_wrong_clock(timing, at_a + at_b, frame_size) }
 
   clocks.check_order(at_a, timing.tolerance)
   clocks.check_order(at_b, timing.tolerance)
@@ -109,14 +123,7 @@ pub fn recover<E>(
   read: concurrent fn(Span) -> List<u8> fails E,
 ) -> Pass {
   require max_gap >= 0
-  claim if succeeds {
-    runs_forward(at_a, timing.tolerance) and runs_forward(at_b, timing.tolerance)
-  }
-
-  claim if succeeds {
-    is_one_pass((at_a + at_b).map(listing => listing.sighting.time), max_gap)
-  }
-
+  claim if succeeds { are_times_in_order(at_a, at_b, timing, max_gap) }
   claim if succeeds {
     is_in_order(result.recovered)
       and result.has_faithful_messages()
@@ -124,22 +131,13 @@ pub fn recover<E>(
   }
 
   claim if succeeds {
-    any downloaded: Downloaded {
-      downloaded.is_as_read(frame_size)
-        and accounts_for(downloaded, timing, at_a + at_b)
-        and not clocks_disagree(at_a + at_b, downloaded.valid, timing.tolerance)
-        and is_made_from(result, timing, downloaded)
+    any checked: Checked {
+      checked.is_of(timing, at_a + at_b, frame_size)
+        and is_made_from(result, timing, checked.downloaded)
     }
   }
 
-  // One distinctive frame on which the clocks agree is enough to rule this refusal out.
-  claim if fails BadClock.disagree(_, _) {
-    any downloaded: Downloaded {
-      downloaded.is_as_read(frame_size)
-        and accounts_for(downloaded, timing, at_a + at_b)
-        and clocks_disagree(at_a + at_b, downloaded.valid, timing.tolerance)
-    }
-  }
+  claim if fails BadClock.disagree(_, _) { shows_wrong_clock(timing, at_a + at_b, frame_size) }
 
   checked = download_checked(timing, max_gap, at_a, at_b, frame_size, read)
   pass.reconstruct(timing, frame_size, take checked.downloaded)
@@ -209,19 +207,11 @@ pub fn recover_replay<E>(
 
   // `checked` is the download before any twins were added to it.
   claim if succeeds {
-    any checked: Downloaded {
-      any agreement: Agreement {
-        checked.is_as_read(old earlier.frame_size)
-          and accounts_for(checked, timing, at_a + at_b)
-          and not clocks_disagree(at_a + at_b, checked.valid, timing.tolerance)
-          and agreement.is_of(at_a + at_b, checked.valid, timing.tolerance)
-          and any downloaded: Downloaded {
-            downloaded.is_as_read(old earlier.frame_size)
-              and (every listing: Listing {
-                downloaded.times_counted(listing) == (at_a + at_b).count_of(listing)
-              })
-              and is_filled_from(result, old earlier, timing, downloaded, agreement)
-          }
+    any checked: Checked {
+      checked.is_of(timing, at_a + at_b, old earlier.frame_size) and any downloaded: Downloaded {
+        downloaded.is_as_read(old earlier.frame_size)
+          and counts_each_once(downloaded, at_a + at_b)
+          and is_filled_from(result, old earlier, timing, downloaded, checked.agreement)
       }
     }
   }
