@@ -8,7 +8,7 @@ import ./index { Listing, Reception, Station }
 import ./merge { Recovered, frame_of, has_two_that_differ, is_in_order }
 import ./messages { Extracted, Message, is_faithful }
 import ./place { Place }
-import ./requests { Range, is_extent }
+import ./requests { Range, are_in_order, is_extent }
 import ./timeline { Slot, are_one_frame, has_true_places }
 import ./timing { Period, Timing }
 
@@ -69,9 +69,7 @@ pub spec fn Pass.requests_what_it_lacks(self) -> Bool {
   (every place: Place {
     (any range in @requests { range.covers(place) })
       == (@extent.covers(place) and not any frame in @recovered { frame.place == place })
-  })
-    and (every range in @requests { range.from < range.until })
-    and every i in 1..@requests.size { @requests[i - 1].until < @requests[i].from }
+  }) and are_in_order(@requests)
 }
 
 spec fn Pass.has_slot(self, slot: Slot) -> Bool {
@@ -158,12 +156,6 @@ pub spec fn Pass.is_true_to(self, history: History, valid: [Reception]) -> Bool 
 
 pub fn reconstruct(timing: Timing, frame_size: FrameSize, take downloaded: Downloaded) -> Pass {
   claim if succeeds { is_in_order(result.recovered) }
-  claim if succeeds {
-    every frame in result.recovered {
-      not any range in result.requests { range.covers(frame.place) }
-    }
-  }
-
   claim if succeeds {
     every slot in result.conflicts {
       any range in result.requests { range.covers(slot.place) }

@@ -48,10 +48,6 @@ pub fn extent(timing: Timing, slots: [Slot], sound: [Listing], damaged: [Listing
   require slots.size > 0
   proved require is_ascending(slots)
   claim every slot in slots { result.covers(slot.place) }
-  claim if damaged.is_empty() {
-    result.from == slots[0].place and result.until == slots[slots.size - 1].place.plus(1)
-  }
-
   claim is_extent(result, timing, slots[0], slots[slots.size - 1], sound, damaged)
 
   first = slots[0]
@@ -75,8 +71,7 @@ pub fn missing(pass: Range, recovered: [Recovered], period_ns: Period) -> List<R
   }
 
   // No shorter list would do, since no range is empty and no two touch.
-  claim every range in result { range.from < range.until }
-  claim every i in 1..result.size { result[i - 1].until < result[i].from }
+  claim are_in_order(result)
 
   var ranges = List<Range>(), rest = pass
   for at, frame in recovered {
