@@ -1,8 +1,8 @@
 // Adds a replay's frames to an earlier pass.
-import ./clocks { Distinctive }
 import ./earlier { Earlier }
+import ./extra { matches }
 import ./index { Reception }
-import ./merge { Recovered, has_two_that_differ, is_in_order }
+import ./merge { Recovered, find_frame, has_two_that_differ, is_in_order }
 import ./messages
 import ./pass { Fill, Pass }
 import ./place { Place }
@@ -21,76 +21,6 @@ fn find_slot(slots: [Slot], place: Place) -> Size? {
 
   at = slots.partition_point(slot => slot.place < place)
   if slots.get(at)?.place == place { at } else { none }
-}
-
-fn find_frame(frames: [Recovered], place: Place) -> Size? {
-  proved require is_in_order(frames)
-  claim if result is some(at) {
-    at < frames.size and frames[at].place == place
-  } else {
-    every frame in frames { frame.place != place }
-  }
-
-  at = frames.partition_point(frame => frame.place < place)
-  if frames.get(at)?.place == place { at } else { none }
-}
-
-// So many extra frames differ from the earlier pass's, and so many distinctive ones match.
-pub data AnotherPass { differing: Size, matching: Size }
-
-pub AnotherPass is Shown {
-  fn text(self) -> LogLine {
-    counts: LogLine =
-      "{@differing} differ from the earlier pass's, and {@matching} match and are distinctive"
-    "the replay may be from another pass: of its extra frames, {counts}"
-  }
-}
-
-spec fn is_extra_that_differs(slot: Slot, earlier: Earlier) -> Bool {
-  any kept in earlier.recovered {
-    kept.place == slot.place and any each in slot.copies { each.frame != kept.reception.frame }
-  }
-}
-
-spec fn is_extra_that_matches(slot: Slot, earlier: Earlier) -> Bool {
-  any kept in earlier.recovered {
-    kept.place == slot.place and every each in slot.copies { each.frame == kept.reception.frame }
-  }
-}
-
-// At least two extra frames differ, and they outnumber the distinctive ones that match.
-pub spec fn is_another_pass(replayed: [Slot], earlier: Earlier, distinctive: Distinctive) -> Bool {
-  differing = replayed.count(slot => is_extra_that_differs(slot, earlier))
-  differing >= 2
-    and differing > replayed.count(slot => {
-      is_extra_that_matches(slot, earlier) and distinctive.has(slot.copies[0].listing)
-    })
-}
-
-// Returns none unless the slot is for an extra frame.
-fn matches_earlier(slot: Slot, earlier: Earlier) -> Bool? {
-  proved require is_in_order(earlier.recovered)
-  claim (result == true) == is_extra_that_matches(slot, earlier)
-  claim (result == false) == is_extra_that_differs(slot, earlier)
-
-  kept = earlier.recovered[try find_frame(earlier.recovered, slot.place)]
-  slot.copies.all(each => each.frame == kept.reception.frame)
-}
-
-// A frame doesn't say which pass it's from, but an extra one can be compared. An idle frame would
-// match in any pass.
-pub fn check_same_pass(replayed: [Slot], earlier: Earlier, distinctive: Distinctive) {
-  proved require is_in_order(earlier.recovered)
-  claim fails == is_another_pass(replayed, earlier, distinctive)
-
-  differing = replayed.count(slot => matches_earlier(slot, earlier) == false)
-  if differing < 2 { return }
-
-  matching = replayed.count(slot => {
-    matches_earlier(slot, earlier) == true and distinctive.has(slot.copies[0].listing)
-  })
-
-  if differing > matching { fail AnotherPass { differing, matching } }
 }
 
 spec fn shows(conflicts: [Slot], place: Place, kept: Reception) -> Bool {
@@ -445,7 +375,7 @@ pub fn fill(
     prove contested.has(slot.place) == (old earlier).contested.has(slot.place)
     if find_frame(recovered[..had], slot.place) is some(found) {
       kept = recovered[found].reception
-      if slot.copies.all(each => each.frame == kept.frame) {
+      if matches(slot, kept) {
         if contested.has(slot.place) and brings_new_copy(slot, kept, earlier.conflicts, tolerance) {
           contested.swap_remove(slot.place)
         }

@@ -11,7 +11,7 @@ import system
 import unix { FileInfo }
 import ./clocks { BadClock }
 import ./earlier { Earlier }
-import ./fill { AnotherPass }
+import ./extra { AnotherPass }
 import ./index { Index, WrongFrame }
 import ./pass { NoValidFrame, Pass }
 import ./place { Place }

@@ -32,6 +32,16 @@ pub spec fn is_in_order(frames: [Recovered]) -> Bool {
   }
 }
 
+pub fn find_frame(frames: [Recovered], place: Place) -> Size? {
+  claim if result is some(at) { at < frames.size and frames[at].place == place }
+  claim if result is none and is_in_order(frames) {
+    every frame in frames { frame.place != place }
+  }
+
+  at = frames.partition_point(frame => frame.place < place)
+  if frames.get(at)?.place == place { at } else { none }
+}
+
 pub fn settle(take slots: List<Slot>) -> Merged {
   proved require is_ascending(slots)
   claim identical(result.conflicts, (old slots).filter(slot => has_two_that_differ(slot)))

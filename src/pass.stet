@@ -5,7 +5,7 @@ import ./download { Downloaded }
 import ./frame { FrameSize }
 import ./history { History, are_placed_truly }
 import ./index { Listing, Reception, Station }
-import ./merge { Recovered, frame_of, has_two_that_differ, is_in_order }
+import ./merge { Recovered, find_frame, frame_of, has_two_that_differ, is_in_order }
 import ./messages { Extracted, Message, is_faithful }
 import ./place { Place }
 import ./requests { Range, are_in_order, is_extent }
@@ -223,8 +223,7 @@ pub fn Pass.frames_from(self, station: Station) -> Size {
 
 // Unless it's contested, a frame that's both recovered and in conflict was settled by a fill.
 pub fn Pass.is_settled(self, conflict: Slot) -> Bool {
-  at = @recovered.partition_point(frame => frame.place < conflict.place)
-  @recovered.get(at)?.place == conflict.place and not @contested.has(conflict.place)
+  find_frame(@recovered, conflict.place) is not none and not @contested.has(conflict.place)
 }
 
 pub fn Pass.open_conflicts(self) -> Size { @conflicts.count(slot => not @is_settled(slot)) }

@@ -2,6 +2,7 @@
 import ./clocks { Agreement, BadClock, clocks_disagree, is_one_pass, runs_forward }
 import ./download { Downloaded }
 import ./earlier { Earlier }
+import ./extra
 import ./fetch { Span }
 import ./fill
 import ./frame { FrameSize }
@@ -155,7 +156,7 @@ spec fn is_filled_from(
     any slots: List<Slot> {
       earlier.has_requests(requested)
         and replay.are_slots_of(slots, requested, timing.tolerance, downloaded, agreement.trust)
-        and not fill.is_another_pass(slots, earlier, agreement.distinctive)
+        and not extra.is_another_pass(slots, earlier, agreement.distinctive)
         and fill.has_frames_of(filled, earlier, slots, timing.tolerance)
         and fill.has_conflicts_of(filled, earlier, slots, timing.tolerance)
     }
@@ -182,7 +183,7 @@ fn fill_from(
 
   (damaged, replaced) = (downloaded.damaged.size, downloaded.replaced)
   slots = replay.arrange(earlier.requests(), timing.tolerance, downloaded, agreement.trust)
-  fill.check_same_pass(slots, earlier, agreement.distinctive)
+  extra.check_same_pass(slots, earlier, agreement.distinctive)
   fill.fill(earlier, slots, timing.tolerance, damaged, replaced)
 }
 
