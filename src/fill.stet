@@ -1,4 +1,10 @@
 // Adds a replay's frames to an earlier pass.
+part proofs/fill
+
+import ./conflicts {
+  add_to_conflicts, has_bytes_of, repeats_one_of, repeats_reported_copy, reported_copies,
+  reports_bytes_of, reports_every_copy, reports_every_new_copy, without_repeats,
+}
 import ./earlier { Earlier }
 import ./extra { matches }
 import ./index { Reception }
@@ -9,73 +15,16 @@ import ./place { Place }
 import ./requests { Range }
 import ./timeline { Slot, is_ascending }
 import ./timing { Period, Tolerance, time_for }
-import ./twins { are_twins, is_before_twins, sort_key }
 
-fn find_slot(slots: [Slot], place: Place) -> Size? {
-  proved require is_ascending(slots)
-  claim if result is some(at) {
-    at < slots.size and slots[at].place == place
-  } else {
-    every slot in slots { slot.place != place }
-  }
-
-  at = slots.partition_point(slot => slot.place < place)
-  if slots.get(at)?.place == place { at } else { none }
-}
-
-spec fn shows(conflicts: [Slot], place: Place, kept: Reception) -> Bool {
-  any conflict in conflicts {
-    conflict.place == place and any each in conflict.copies { each.frame == kept.frame }
-  }
-}
-
-// A conflict shows both sides, so the copy that's kept leads the slot unless it's already shown.
+// A conflict reports both sides, so the kept copy leads the slot unless its bytes are there
+// already.
 fn with_kept_copy(take slot: Slot, kept: Reception, conflicts: [Slot]) -> Slot {
   proved require is_ascending(conflicts)
   claim result.place == old slot.place and every each in old slot.copies { result.copies.has(each) }
-  claim result.copies.has(kept) or shows(conflicts, result.place, kept)
+  claim result.copies.has(kept) or reports_bytes_of(conflicts, result.place, kept)
 
-  is_shown = find_slot(conflicts, slot.place) is some(at)
-    and conflicts[at].copies.any(each => each.frame == kept.frame)
-  if not is_shown { slot.copies.insert(0, kept) }
+  if not has_bytes_of(reported_copies(conflicts, slot.place), kept) { slot.copies.insert(0, kept) }
   slot
-}
-
-// One of the earlier copies has the same bytes, and was heard within the tolerance. So the frame
-// may have been sent just once, and the two prove nothing by matching.
-spec fn repeats(replayed: Reception, earlier: [Reception], tolerance: Tolerance) -> Bool {
-  any each in earlier {
-    each.frame == replayed.frame
-      and (each.listing.sighting.time - replayed.listing.sighting.time).abs() <= tolerance
-  }
-}
-
-fn without_repeats(
-  replayed: [Reception],
-  earlier: [Reception],
-  tolerance: Tolerance,
-) -> List<Reception> {
-  claim every each: Reception {
-    result.has(each) == (replayed.has(each) and not repeats(each, earlier, tolerance))
-  }
-
-  sorted = earlier.sorted_by(each => sort_key(each.listing))
-  replayed.filter(one => {
-    from = sorted.partition_point(each => is_before_twins(each.listing, one.listing, tolerance))
-    count = sorted[from..].partition_point(each => are_twins(each.listing, one.listing, tolerance))
-    not sorted[from..][..count].any(each => each.frame == one.frame)
-  })
-}
-
-spec fn is_repeat(
-  replayed: Reception,
-  place: Place,
-  conflicts: [Slot],
-  tolerance: Tolerance,
-) -> Bool {
-  any conflict in conflicts {
-    conflict.place == place and repeats(replayed, conflict.copies, tolerance)
-  }
 }
 
 // The replayed copies have to agree. If the frame is in conflict, an earlier copy has to match, and
@@ -84,7 +33,7 @@ spec fn is_decisive(slot: Slot, conflicts: [Slot], tolerance: Tolerance) -> Bool
   not has_two_that_differ(slot) and every conflict in conflicts {
     if conflict.place == slot.place {
       (any each in conflict.copies { each.frame == slot.copies[0].frame })
-        and any each in slot.copies { not repeats(each, conflict.copies, tolerance) }
+        and any each in slot.copies { not repeats_one_of(each, conflict.copies, tolerance) }
     }
   }
 }
@@ -94,16 +43,18 @@ fn fills_frame(slot: Slot, conflicts: [Slot], tolerance: Tolerance) -> Bool {
   claim result == is_decisive(slot, conflicts, tolerance)
 
   if merge.is_conflict(slot) { return false }
-  at = find_slot(conflicts, slot.place) else return true
-  conflicts[at].copies.any(each => each.frame == slot.copies[0].frame)
-    and not without_repeats(slot.copies, conflicts[at].copies, tolerance).is_empty()
+  reported = reported_copies(conflicts, slot.place)
+  if reported.is_empty() { return true }
+  has_bytes_of(reported, slot.copies[0])
+    and not without_repeats(slot.copies, reported, tolerance).is_empty()
 }
 
 // The copy that's kept may have come from a replay without joining the conflict, so it can be
 // repeated too.
 spec fn has_new_copy(slot: Slot, kept: Reception, conflicts: [Slot], tolerance: Tolerance) -> Bool {
   any each in slot.copies {
-    not is_repeat(each, slot.place, conflicts, tolerance) and not repeats(each, [kept], tolerance)
+    not repeats_reported_copy(each, slot.place, conflicts, tolerance)
+      and not repeats_one_of(each, [kept], tolerance)
   }
 }
 
@@ -112,84 +63,13 @@ fn brings_new_copy(slot: Slot, kept: Reception, conflicts: [Slot], tolerance: To
   claim result == has_new_copy(slot, kept, conflicts, tolerance)
 
   others = without_repeats(slot.copies, [kept], tolerance)
-  at = find_slot(conflicts, slot.place) else return not others.is_empty()
-  not without_repeats(others, conflicts[at].copies, tolerance).is_empty()
+  not without_repeats(others, reported_copies(conflicts, slot.place), tolerance).is_empty()
 }
 
 // The replay's own times say nothing of when the frame was first sent.
 fn filled_time(requested: [Range], period_ns: Period, place: Place) -> Int {
   request = requested[requested.partition_point(range => range.until <= place)]
   request.time + time_for(place.number - request.from.number, period_ns)
-}
-
-// A conflict at the slot's frame has all of the slot's copies.
-spec fn is_reported(slot: Slot, conflicts: [Slot]) -> Bool {
-  any conflict in conflicts {
-    conflict.place == slot.place and every each in slot.copies { conflict.copies.has(each) }
-  }
-}
-
-// The same, apart from the copies that repeat one in the conflicts `before`.
-spec fn is_added(slot: Slot, before: [Slot], after: [Slot], tolerance: Tolerance) -> Bool {
-  any conflict in after {
-    conflict.place == slot.place and every each in slot.copies {
-      conflict.copies.has(each) or is_repeat(each, slot.place, before, tolerance)
-    }
-  }
-}
-
-// Each disputed slot joins its frame's conflict, or else is a new one.
-fn join_conflicts(
-  take conflicts: List<Slot>,
-  take disputed: List<Slot>,
-  tolerance: Tolerance,
-) -> List<Slot> {
-  proved require is_ascending(conflicts), is_ascending(disputed)
-  claim every slot in old conflicts { is_reported(slot, result) }
-  claim every slot in old disputed { is_added(slot, old conflicts, result, tolerance) }
-
-  var fresh = List<Slot>()
-  for done, slot in take disputed {
-    invariant every i, conflict in old conflicts {
-      conflicts.get(i) == conflict
-        or any each in (old disputed)[..done] { each.place == conflict.place }
-    }
-
-    invariant every each in (old disputed)[..done] {
-      fresh.has(each) or is_added(each, old conflicts, conflicts, tolerance)
-    }
-
-    invariant conflicts.size == (old conflicts).size and every i, conflict in old conflicts {
-      conflicts[i].place == conflict.place
-        and every each in conflict.copies { conflicts[i].copies.has(each) }
-    }
-
-    if find_slot(conflicts, slot.place) is some(at) {
-      conflicts[at].copies.append(without_repeats(slot.copies, conflicts[at].copies, tolerance))
-    } else {
-      fresh.push(slot)
-    }
-  }
-
-  conflicts.append(fresh)
-  conflicts.sort_by(slot => slot.place)
-  conflicts
-}
-
-proof fn reports_carry_over(before: [Slot], disputed: [Slot], after: [Slot], tolerance: Tolerance) {
-  require every slot in before { is_reported(slot, after) }
-  require every slot in disputed { is_added(slot, before, after, tolerance) }
-  claim every slot: Slot {
-    if is_added(slot, before, before + disputed, tolerance) {
-      is_added(slot, before, after, tolerance)
-    }
-  }
-
-  claim every place: Place {
-    every kept: Reception {
-      if shows(before + disputed, place, kept) { shows(after, place, kept) }
-    }
-  }
 }
 
 // The pass has the earlier frames as they were, and each that it lacked whose slot is decisive.
@@ -227,8 +107,8 @@ spec fn is_compared(
 ) -> Bool {
   if any each in slot.copies { each.frame != kept.frame } {
     contested.has(slot.place)
-      and is_added(slot, earlier.conflicts, conflicts, tolerance)
-      and shows(conflicts, slot.place, kept)
+      and reports_every_new_copy(conflicts, slot, earlier.conflicts, tolerance)
+      and reports_bytes_of(conflicts, slot.place, kept)
   } else {
     contested.has(slot.place)
       == (earlier.contested.has(slot.place)
@@ -244,7 +124,7 @@ pub spec fn has_conflicts_of(
   replayed: [Slot],
   tolerance: Tolerance,
 ) -> Bool {
-  (every slot in earlier.conflicts { is_reported(slot, pass.conflicts) })
+  (every slot in earlier.conflicts { reports_every_copy(pass.conflicts, slot) })
     and (every place: Place {
       pass.contested.has(place) == earlier.contested.has(place)
         or any slot in replayed { slot.place == place }
@@ -252,7 +132,7 @@ pub spec fn has_conflicts_of(
     and every slot in replayed {
       (if earlier.lacks(slot.place) {
         is_decisive(slot, earlier.conflicts, tolerance)
-          or is_added(slot, earlier.conflicts, pass.conflicts, tolerance)
+          or reports_every_new_copy(pass.conflicts, slot, earlier.conflicts, tolerance)
       })
         and every frame in earlier.recovered {
           if frame.place == slot.place {
@@ -260,47 +140,6 @@ pub spec fn has_conflicts_of(
           }
         }
     }
-}
-
-// Whatever settles a conflict was heard twice, more than the tolerance apart.
-pub proof fn no_copy_matches_itself(
-  pass: Pass,
-  earlier: Earlier,
-  replayed: [Slot],
-  tolerance: Tolerance,
-) {
-  require has_frames_of(pass, earlier, replayed, tolerance)
-  require has_conflicts_of(pass, earlier, replayed, tolerance)
-  claim every frame in pass.recovered {
-    every conflict in earlier.conflicts {
-      if conflict.place == frame.place and not earlier.recovered.has(frame) {
-        any each in conflict.copies {
-          each.frame == frame.reception.frame
-            and is_heard_again(each, frame.place, replayed, tolerance)
-        }
-      }
-    }
-  }
-
-  claim every frame in earlier.recovered {
-    if earlier.contested.has(frame.place) and not pass.contested.has(frame.place) {
-      is_heard_again(frame.reception, frame.place, replayed, tolerance)
-    }
-  }
-}
-
-spec fn is_heard_again(
-  first: Reception,
-  place: Place,
-  replayed: [Slot],
-  tolerance: Tolerance,
-) -> Bool {
-  any slot in replayed {
-    slot.place == place and any each in slot.copies {
-      each.frame == first.frame
-        and (each.listing.sighting.time - first.listing.sighting.time).abs() > tolerance
-    }
-  }
 }
 
 // `replayed` has a slot for each frame at which entries are placed, in true order. Some may be for
@@ -397,7 +236,7 @@ pub fn fill(
   extracted = messages.extract(recovered)
   ranges = requests.missing(earlier.extent, recovered, earlier.period_ns)
   spec unjoined = disputed
-  conflicts = join_conflicts(take earlier.conflicts, disputed, tolerance)
+  conflicts = add_to_conflicts(take earlier.conflicts, disputed, tolerance)
   proof reports_carry_over((old earlier).conflicts, unjoined, conflicts, tolerance)
   Pass {
     frame_size: earlier.frame_size,

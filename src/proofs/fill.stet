@@ -1,0 +1,59 @@
+// Why the conflicts keep all that a fill added to them, and why no copy can settle one by itself.
+part of fill
+
+proof fn reports_carry_over(before: [Slot], added: [Slot], after: [Slot], tolerance: Tolerance) {
+  require every slot in before { reports_every_copy(after, slot) }
+  require every slot in added { reports_every_new_copy(after, slot, before, tolerance) }
+  claim every slot: Slot {
+    if reports_every_new_copy(before + added, slot, before, tolerance) {
+      reports_every_new_copy(after, slot, before, tolerance)
+    }
+  }
+
+  claim every place: Place {
+    every kept: Reception {
+      if reports_bytes_of(before + added, place, kept) { reports_bytes_of(after, place, kept) }
+    }
+  }
+}
+
+spec fn is_heard_again(
+  first: Reception,
+  place: Place,
+  replayed: [Slot],
+  tolerance: Tolerance,
+) -> Bool {
+  any slot in replayed {
+    slot.place == place and any each in slot.copies {
+      each.frame == first.frame
+        and (each.listing.sighting.time - first.listing.sighting.time).abs() > tolerance
+    }
+  }
+}
+
+// Whatever settles a conflict was heard twice, more than the tolerance apart.
+pub proof fn no_copy_matches_itself(
+  pass: Pass,
+  earlier: Earlier,
+  replayed: [Slot],
+  tolerance: Tolerance,
+) {
+  require has_frames_of(pass, earlier, replayed, tolerance)
+  require has_conflicts_of(pass, earlier, replayed, tolerance)
+  claim every frame in pass.recovered {
+    every conflict in earlier.conflicts {
+      if conflict.place == frame.place and not earlier.recovered.has(frame) {
+        any each in conflict.copies {
+          each.frame == frame.reception.frame
+            and is_heard_again(each, frame.place, replayed, tolerance)
+        }
+      }
+    }
+  }
+
+  claim every frame in earlier.recovered {
+    if earlier.contested.has(frame.place) and not pass.contested.has(frame.place) {
+      is_heard_again(frame.reception, frame.place, replayed, tolerance)
+    }
+  }
+}
