@@ -109,7 +109,11 @@ pub fn add_to_conflicts(
   take slots: List<Slot>,
   tolerance: Tolerance,
 ) -> List<Slot> {
-  proved require is_ascending(conflicts), is_ascending(slots)
+  proved require is_ascending(conflicts)
+  proved require every j in 0..slots.size {
+    every i in 0..j { slots[i].place != slots[j].place }
+  }
+
   claim every slot in old conflicts { reports_every_copy(result, slot) }
   claim every slot in old slots {
     reports_every_new_copy(result, slot, old conflicts, tolerance)

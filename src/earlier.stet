@@ -19,6 +19,7 @@ pub data Earlier {
   extent: Range,
   recovered: List<Recovered>,
   conflicts: List<Slot>,
+  // The recovered frames whose latest replay had other bytes.
   contested: Set<Place>,
   max_requests: MaxRequests?,
 }
@@ -29,8 +30,12 @@ pub spec fn Earlier.is_ordered(self) -> Bool {
     and every frame in @recovered { @extent.covers(frame.place) }
 }
 
+pub spec fn Earlier.has_frame(self, place: Place) -> Bool {
+  any frame in @recovered { frame.place == place }
+}
+
 pub spec fn Earlier.lacks(self, place: Place) -> Bool {
-  @extent.covers(place) and not any frame in @recovered { frame.place == place }
+  @extent.covers(place) and not @has_frame(place)
 }
 
 spec fn Earlier.has_gaps(self, ranges: [Range]) -> Bool {

@@ -157,7 +157,7 @@ spec fn is_filled_from(
       earlier.has_requests(requested)
         and replay.are_slots_of(slots, requested, timing.tolerance, downloaded, agreement.trust)
         and not extra.is_another_pass(slots, earlier, agreement.distinctive)
-        and fill.has_frames_of(filled, earlier, slots, timing.tolerance)
+        and fill.has_frames_of(filled.recovered, earlier, slots, timing.tolerance)
         and fill.has_conflicts_of(filled, earlier, slots, timing.tolerance)
     }
   }

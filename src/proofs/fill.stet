@@ -1,5 +1,22 @@
-// Why the conflicts keep all that a fill added to them, and why no copy can settle one by itself.
+// Carries what's known of each step of a fill over to the whole, and shows that no copy can settle
+// a conflict by itself.
 part of fill
+
+proof fn only_missing_slots_fill(
+  recovered: [Recovered],
+  earlier: Earlier,
+  replayed: [Slot],
+  missing: [Slot],
+  tolerance: Tolerance,
+) {
+  require missing == replayed.filter(slot => not earlier.has_frame(slot.place))
+  require has_frames_of(recovered, earlier, missing, tolerance)
+  claim has_frames_of(recovered, earlier, replayed, tolerance)
+
+  prove every slot: Slot {
+    missing.has(slot) == (replayed.has(slot) and not earlier.has_frame(slot.place))
+  }
+}
 
 proof fn reports_carry_over(before: [Slot], added: [Slot], after: [Slot], tolerance: Tolerance) {
   require every slot in before { reports_every_copy(after, slot) }
@@ -38,7 +55,7 @@ pub proof fn no_copy_matches_itself(
   replayed: [Slot],
   tolerance: Tolerance,
 ) {
-  require has_frames_of(pass, earlier, replayed, tolerance)
+  require has_frames_of(pass.recovered, earlier, replayed, tolerance)
   require has_conflicts_of(pass, earlier, replayed, tolerance)
   claim every frame in pass.recovered {
     every conflict in earlier.conflicts {
