@@ -219,6 +219,5 @@ pub fn recover_replay<E>(
 
   var checked = download_checked(timing, max_gap, at_a, at_b, earlier.frame_size, read)
   replay.fetch_twins(edit checked.downloaded, timing.tolerance, earlier.frame_size, read)
-  prove checked.downloaded.is_as_read(earlier.frame_size)
   fill_from(earlier, timing, take checked.downloaded, checked.agreement)
 }

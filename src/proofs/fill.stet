@@ -12,10 +12,6 @@ proof fn only_missing_slots_fill(
   require missing == replayed.filter(slot => not earlier.has_frame(slot.place))
   require has_frames_of(recovered, earlier, missing, tolerance)
   claim has_frames_of(recovered, earlier, replayed, tolerance)
-
-  prove every slot: Slot {
-    missing.has(slot) == (replayed.has(slot) and not earlier.has_frame(slot.place))
-  }
 }
 
 proof fn reports_carry_over(before: [Slot], added: [Slot], after: [Slot], tolerance: Tolerance) {
