@@ -6,7 +6,7 @@ import ./conflicts {
   reports_every_copy, reports_every_new_copy, without_repeats,
 }
 import ./earlier { Earlier }
-import ./extra
+import ./extra { Compared }
 import ./index { Reception }
 import ./merge { Recovered, has_two_that_differ, is_in_order }
 import ./messages
@@ -146,36 +146,20 @@ pub fn fill(
 
   replayable = earlier.gaps().sum(range => range.frame_count() else 0)
   compared = extra.compare(edit earlier, replayed, tolerance)
-  spec missing = compared.missing
+  spec split = compared
   decided = fill_missing(edit earlier, take compared.missing, tolerance)
-  proof only_missing_slots_fill(earlier.recovered, old earlier, old replayed, missing, tolerance)
+  spec undecided = decided.undecided
   extracted = messages.extract(earlier.recovered)
   ranges = requests.missing(earlier.extent, earlier.recovered, earlier.period_ns)
-
-  contested = take earlier.contested
   var to_report = take compared.differing
-  spec differing = to_report
-  spec undecided = decided.undecided
   to_report.append(take decided.undecided)
   conflicts = add_to_conflicts(take earlier.conflicts, to_report, tolerance)
-  prove every slot in differing + undecided {
-    reports_every_new_copy(conflicts, slot, (old earlier).conflicts, tolerance)
-  }
-
-  proof reports_carry_over((old earlier).conflicts, differing, conflicts, tolerance)
-  prove extra.are_compared(old replayed, old earlier, conflicts, contested, tolerance)
-  prove every slot in old replayed {
-    if (old earlier).lacks(slot.place) {
-      is_decisive(slot, (old earlier).conflicts, tolerance) or undecided.has(slot)
-    }
-  }
-
-  Pass {
+  pass = Pass {
     frame_size: earlier.frame_size,
     period_ns: earlier.period_ns,
     recovered: take earlier.recovered,
     conflicts,
-    contested,
+    contested: take earlier.contested,
     extracted,
     extent: earlier.extent,
     requests: ranges,
@@ -184,4 +168,8 @@ pub fn fill(
     replaced_copies,
     fill: Fill { filled: take decided.filled, replayable },
   }
+
+  proof frames_carry_over(pass, old earlier, old replayed, split.missing, tolerance)
+  proof conflicts_carry_over(pass, old earlier, old replayed, split, undecided, tolerance)
+  pass
 }

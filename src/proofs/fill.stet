@@ -2,16 +2,16 @@
 // a conflict by itself.
 part of fill
 
-proof fn only_missing_slots_fill(
-  recovered: [Recovered],
+proof fn frames_carry_over(
+  pass: Pass,
   earlier: Earlier,
   replayed: [Slot],
   missing: [Slot],
   tolerance: Tolerance,
 ) {
   require missing == replayed.filter(slot => not earlier.has_frame(slot.place))
-  require has_frames_of(recovered, earlier, missing, tolerance)
-  claim has_frames_of(recovered, earlier, replayed, tolerance)
+  require has_frames_of(pass.recovered, earlier, missing, tolerance)
+  claim has_frames_of(pass.recovered, earlier, replayed, tolerance)
 }
 
 proof fn reports_carry_over(before: [Slot], added: [Slot], after: [Slot], tolerance: Tolerance) {
@@ -26,6 +26,40 @@ proof fn reports_carry_over(before: [Slot], added: [Slot], after: [Slot], tolera
   claim every place: Place {
     every kept: Reception {
       if reports_bytes_of(before + added, place, kept) { reports_bytes_of(after, place, kept) }
+    }
+  }
+}
+
+proof fn conflicts_carry_over(
+  pass: Pass,
+  earlier: Earlier,
+  replayed: [Slot],
+  compared: Compared,
+  undecided: [Slot],
+  tolerance: Tolerance,
+) {
+  require compared.missing == replayed.filter(slot => not earlier.has_frame(slot.place))
+  require undecided
+    == compared.missing.filter(slot => not is_decisive(slot, earlier.conflicts, tolerance))
+  require extra.are_compared(
+    replayed,
+    earlier,
+    earlier.conflicts + compared.differing,
+    pass.contested,
+    tolerance,
+  )
+  require every slot in earlier.conflicts { reports_every_copy(pass.conflicts, slot) }
+  require every slot in compared.differing + undecided {
+    reports_every_new_copy(pass.conflicts, slot, earlier.conflicts, tolerance)
+  }
+
+  claim has_conflicts_of(pass, earlier, replayed, tolerance)
+
+  reports_carry_over(earlier.conflicts, compared.differing, pass.conflicts, tolerance)
+  prove extra.are_compared(replayed, earlier, pass.conflicts, pass.contested, tolerance)
+  prove every slot in replayed {
+    if earlier.lacks(slot.place) {
+      is_decisive(slot, earlier.conflicts, tolerance) or undecided.has(slot)
     }
   }
 }
