@@ -140,8 +140,8 @@ pub fn recover<E>(
 
   claim if fails BadClock.disagree(_, _) { shows_wrong_clock(timing, at_a + at_b, frame_size) }
 
-  checked = download_checked(timing, max_gap, at_a, at_b, frame_size, read)
-  pass.reconstruct(timing, frame_size, take checked.downloaded)
+  downloaded = download_checked(timing, max_gap, at_a, at_b, frame_size, read).downloaded
+  pass.reconstruct(timing, frame_size, downloaded)
 }
 
 // The slots are the replay's answer to the earlier pass's requests, and are all that it has gained.
