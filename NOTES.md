@@ -26,6 +26,7 @@
     are the same as without it.
 
 ## Other rules
+- A first pass is fetched in at most two rounds of calls, however many copies are damaged.
 - A stretch is 64 frames, and the better station is the one with the higher total quality over it.
   A tie goes to STATION_A.
 - No frame is fetched just to save calls, so each hole in the better station's recording takes one.
