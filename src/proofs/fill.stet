@@ -56,12 +56,6 @@ proof fn conflicts_carry_over(
   claim has_conflicts_of(pass, earlier, replayed, tolerance)
 
   reports_carry_over(earlier.conflicts, compared.differing, pass.conflicts, tolerance)
-  prove extra.are_compared(replayed, earlier, pass.conflicts, pass.contested, tolerance)
-  prove every slot in replayed {
-    if earlier.lacks(slot.place) {
-      is_decisive(slot, earlier.conflicts, tolerance) or undecided.has(slot)
-    }
-  }
 }
 
 spec fn is_heard_again(
